@@ -1,0 +1,96 @@
+// Points, segments and polygons in the sheet's plane.
+
+// A place or a movement, in millimetres.
+pub data Point { x: F64, y: F64 }
+
+pub data Segment { from: Point, to: Point }
+
+// The corners may go round either way, and the last one joins the first. Where a polygon overlaps
+// itself, a place is inside if an odd number of edges separate it from the outside.
+pub data Polygon { corners: List<Point> }
+
+pub fn Point.is_finite(self) -> Bool { @x.is_finite() and @y.is_finite() }
+
+pub fn Point.minus(self, other: Point) -> Point { Point { x: @x - other.x, y: @y - other.y } }
+
+pub fn Point.dot(self, other: Point) -> F64 { @x * other.x + @y * other.y }
+
+pub fn Point.cross(self, other: Point) -> F64 { @x * other.y - @y * other.x }
+
+pub fn Segment.at(self, share: F64) -> Point {
+  along = @to.minus(@from)
+  Point { x: @from.x + share * along.x, y: @from.y + share * along.y }
+}
+
+// A point on the line counts as being on its right. So a cut that passes exactly through a lattice
+// point leaves it on one side, and neither frees it nor leaves it as a bridge.
+fn Segment.has_on_left(self, point: Point) -> Bool {
+  @to.minus(@from).cross(point.minus(@from)) > 0.0
+}
+
+// Whether this segment separates the ends of the other. It's enough to touch it with a tip.
+pub fn Segment.cuts(self, other: Segment) -> Bool {
+  if @has_on_left(other.from) == @has_on_left(other.to) { return false }
+  along = other.to.minus(other.from)
+  first = along.cross(@from.minus(other.from))
+  second = along.cross(@to.minus(other.from))
+  min(first, second) <= 0.0 <= max(first, second)
+}
+
+fn Segment.is_within(self, distance: F64, point: Point) -> Bool {
+  along = @to.minus(@from)
+  reach = along.dot(point.minus(@from))
+  share = if reach <= 0.0 { 0.0 } else { min(reach / along.dot(along), 1.0) }
+  gap = point.minus(@at(share))
+  gap.dot(gap) <= distance * distance
+}
+
+pub fn Polygon.rectangle(left: F64, bottom: F64, right: F64, top: F64) -> Polygon {
+  Polygon {
+    corners: [
+      Point { x: left, y: bottom },
+      Point { x: right, y: bottom },
+      Point { x: right, y: top },
+      Point { x: left, y: top },
+    ],
+  }
+}
+
+fn Polygon.edge(self, index: Size) -> Segment {
+  next = if index + 1 == @corners.size { 0 } else { index + 1 }
+  Segment { from: @corners[index], to: @corners[next] }
+}
+
+pub fn Polygon.contains(self, point: Point) -> Bool {
+  var is_inside = false
+  for index in 0..@corners.size {
+    edge = @edge(index)
+    rises = edge.to.y > point.y
+    if rises != (edge.from.y > point.y) and rises == edge.has_on_left(point) {
+      is_inside = not is_inside
+    }
+  }
+
+  is_inside
+}
+
+pub fn Polygon.has_edge_within(self, distance: F64, point: Point) -> Bool {
+  any index in 0..@corners.size { @edge(index).is_within(distance, point) }
+}
+
+pub fn Polygon.cuts(self, segment: Segment) -> Bool {
+  any index in 0..@corners.size { @edge(index).cuts(segment) }
+}
+
+// Returns the diagonal of the smallest upright rectangle around it, from the lower left.
+pub fn Polygon.bounds(self) -> Segment {
+  require not @corners.is_empty()
+
+  var low = @corners[0], high = @corners[0]
+  for corner in @corners {
+    low = Point { x: min(low.x, corner.x), y: min(low.y, corner.y) }
+    high = Point { x: max(high.x, corner.x), y: max(high.y, corner.y) }
+  }
+
+  Segment { from: low, to: high }
+}

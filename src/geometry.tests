@@ -1,0 +1,49 @@
+fn at(x: F64, y: F64) -> Point { Point { x, y } }
+
+fn segment(x: F64, y: F64, to_x: F64, to_y: F64) -> Segment {
+  Segment { from: at(x, y), to: at(to_x, to_y) }
+}
+
+fn letter_l() -> Polygon {
+  Polygon { corners: [at(0, 0), at(4, 0), at(4, 2), at(2, 2), at(2, 4), at(0, 4)] }
+}
+
+test "a concave polygon contains the same points whichever way it goes round" {
+  polygon = each(letter_l(), Polygon { corners: letter_l().corners.reversed() })
+  expect polygon.contains(at(1, 3)) and polygon.contains(at(3, 1))
+  expect not polygon.contains(at(3, 3))
+
+  // These are level with corners.
+  expect polygon.contains(at(1, 2))
+  expect not polygon.contains(at(-1, 2)) and not polygon.contains(at(-1, 4))
+}
+
+test "the bounds are those of the furthest corners" {
+  expect letter_l().bounds() == segment(0, 0, 4, 4)
+}
+
+test "nearness is to an edge, and not to the line that it lies on" {
+  expect letter_l().has_edge_within(0.1, at(3, 2.05))
+  expect not letter_l().has_edge_within(0.1, at(1, 2))
+}
+
+test "a repeated corner is harmless" {
+  polygon = Polygon { corners: [at(0, 0), at(4, 0), at(4, 0), at(0, 4), at(0, 0)] }
+  expect polygon.contains(at(1, 1))
+  expect not polygon.has_edge_within(0.1, at(1, 1))
+  expect not polygon.cuts(segment(1, 1, 2, 1))
+}
+
+test "a segment cuts what it reaches" {
+  bond = segment(0, 0, 2, 0)
+  expect segment(1, -1, 1, 1).cuts(bond)
+  expect segment(1, -1, 1, 0).cuts(bond)
+  expect not segment(1, -1, 1, -0.1).cuts(bond)
+  expect not segment(3, -1, 3, 1).cuts(bond)
+  expect not segment(-1, 0, 3, 0).cuts(bond)
+}
+
+test "a cut through a point parts it from one side only" {
+  cut = segment(0, -1, 0, 1)
+  expect cut.cuts(segment(-1, 0, 0, 0)) != cut.cuts(segment(0, 0, 1, 0))
+}
