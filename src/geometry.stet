@@ -1,5 +1,7 @@
 // Points, segments and polygons in the sheet's plane.
 
+import ./problem { Part, Problem, check_number }
+
 // A place or a movement, in millimetres.
 pub data Point { x: F64, y: F64 }
 
@@ -93,4 +95,9 @@ pub fn Polygon.bounds(self) -> Segment {
   }
 
   Segment { from: low, to: high }
+}
+
+pub fn Polygon.check(self, part: Part, index: Size = 0) fails Problem {
+  if @corners.size < 3 { fail Problem { part, index, fault: :too_few_corners } }
+  check_number(@corners.all(corner => corner.is_finite()), part, index)
 }

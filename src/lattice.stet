@@ -1,0 +1,119 @@
+// Lays a lattice of equal-sided triangles over an outline, and cuts the holes out of it.
+
+import ./geometry { Point, Polygon, Segment }
+import ./problem { Problem, check_number, is_positive }
+
+// The distance between rows, in spacings.
+pub const row_height: F64 = F64(3).sqrt() / 2.0
+
+// A place in the lattice. Columns are half a spacing apart, and a row uses every other one.
+pub data Site { column: Int, row: Int }
+
+pub table Direction | columns: Int | rows: Int {
+  east              | 2            | 0
+  north_east        | 1            | 1
+  north_west        | -1           | 1
+}
+
+pub fn Direction.unit(self) -> Point {
+  Point { x: F64(@columns) / 2.0, y: F64(@rows) * row_height }
+}
+
+// Two neighboring points, by their numbers.
+pub data Link { from: Size, to: Size, direction: Direction }
+
+// Points are numbered a row at a time, from the lower left.
+pub data Lattice { spacing: F64, origin: Point, sites: List<Site>, links: List<Link> }
+
+// A point this close to an edge, in spacings, is left out, since rounding would decide its side.
+const edge_clearance = 1e-6
+
+// `max_points` limits the points in the rectangle around the outline.
+pub fn Lattice.new(outline: Polygon, holes: [Polygon], spacing: F64, max_points: Int) -> Lattice
+    fails Problem {
+  check_number(is_positive(spacing), :spacing)
+  outline.check(:outline)
+  var lattice = grid_over(outline.bounds(), spacing, max_points)
+  lattice = lattice.trimmed(outline, keeps_inside: true)
+
+  // Each hole is tried on the whole sheet, since one that lies in another isn't a mistake.
+  for index, hole in holes {
+    hole.check(:hole, index)
+    if lattice.trimmed(hole, keeps_inside: false).links.size == lattice.links.size {
+      fail Problem { part: :hole, index, fault: :misses_lattice }
+    }
+  }
+
+  for hole in holes { lattice = lattice.trimmed(hole, keeps_inside: false) }
+  if lattice.links.is_empty() { fail Problem { part: :outline, fault: :misses_lattice } }
+  lattice
+}
+
+// Returns the place at a column and a row, which needn't be whole numbers.
+pub fn Lattice.place(self, column: F64, row: F64) -> Point {
+  Point { x: @origin.x + column * @spacing / 2.0, y: @origin.y + row * @spacing * row_height }
+}
+
+pub fn Lattice.position(self, point: Size) -> Point {
+  @place(F64(@sites[point].column), F64(@sites[point].row))
+}
+
+pub fn Lattice.segment(self, link: Link) -> Segment {
+  Segment { from: @position(link.from), to: @position(link.to) }
+}
+
+// The grid is centered, so that the cells of its points cover the rectangle as nearly as they can.
+fn grid_over(bounds: Segment, spacing: F64, max_points: Int) -> Lattice fails Problem {
+  too_fine = Problem { part: :spacing, fault: :too_many_points }
+  size = bounds.to.minus(bounds.from)
+  columns = (2.0 * size.x / spacing).round().to_int() else fail too_fine
+  rows = (size.y / (spacing * row_height)).round().to_int() else fail too_fine
+  if columns == 0 or rows == 0 { fail Problem { part: :outline, fault: :misses_lattice } }
+  if (i128(columns) * i128(rows) + 1) / 2 > i128(max_points) { fail too_fine }
+
+  var sites = List<Site>(), numbers = Map<Site, Size>()
+  for row in 0..rows {
+    for column in (row % 2)..columns by 2 {
+      numbers[Site { column, row }] = sites.size
+      sites.push(Site { column, row })
+    }
+  }
+
+  var links = List<Link>()
+  for from, site in sites {
+    for direction in Direction.all {
+      neighbor = Site { column: site.column + direction.columns, row: site.row + direction.rows }
+      if numbers.get(neighbor) is some(to) { links.push(Link { from, to, direction }) }
+    }
+  }
+
+  center = bounds.at(0.5)
+  origin = Point {
+    x: center.x - F64(columns - 1) * spacing / 4.0,
+    y: center.y - F64(rows - 1) * spacing * row_height / 2.0,
+  }
+
+  Lattice { spacing, origin, sites, links }
+}
+
+// Keeps one side of a polygon. A link that crosses an edge goes even if both of its ends stay, so
+// that a slit parts the glass however narrow it is.
+fn Lattice.trimmed(self, polygon: Polygon, keeps_inside: Bool) -> Lattice {
+  var sites = List<Site>(), numbers = List<Size?>()
+  for point, site in @sites {
+    position = @position(point)
+    is_kept = polygon.contains(position) == keeps_inside
+      and not polygon.has_edge_within(edge_clearance * @spacing, position)
+    numbers.push(if is_kept { sites.size } else { none })
+    if is_kept { sites.push(site) }
+  }
+
+  var links = List<Link>()
+  for link in @links {
+    from = numbers[link.from] else continue
+    to = numbers[link.to] else continue
+    if not polygon.cuts(@segment(link)) { links.push(Link { ..link, from, to }) }
+  }
+
+  Lattice { spacing: @spacing, origin: @origin, sites, links }
+}

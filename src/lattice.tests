@@ -1,0 +1,85 @@
+fn plate(holes: [Polygon]) -> Lattice { Lattice(Polygon.rectangle(0, 0, 10, 7), holes, 1.0, 1000) }
+
+test "a rectangle is filled with triangles" {
+  lattice = plate([])
+  expect lattice.sites.size == 10 * 8
+  expect lattice.links.size == 9 * 8 + 19 * 7
+  for link in lattice.links {
+    segment = lattice.segment(link)
+    error = segment.to.minus(segment.from).minus(link.direction.unit())
+    expect error.dot(error) < 1e-24
+  }
+
+  first = lattice.position(0)
+  last = lattice.position(79)
+  expect first.x.is_near(0.25, 1e-12) and last.x.is_near(9.75, 1e-12)
+  expect first.y.is_near(7.0 - last.y, 1e-12)
+}
+
+test "a hole takes the points in it, and no others" {
+  hole = Polygon.rectangle(3, 2, 6, 5)
+  lattice = plate([hole])
+  expect lattice.sites.size == 80 - 3 * 4
+  expect every point in 0..lattice.sites.size { not hole.contains(lattice.position(point)) }
+}
+
+test "no link crosses a slit, even one that's narrow or that runs through points" {
+  left = each(4.9, 4.75)
+  lattice = plate([Polygon.rectangle(left, -1, left + 0.01, 8)])
+  expect lattice.sites.size == if left == 4.75 { 76 } else { 80 }
+  for link in lattice.links {
+    expect (lattice.position(link.from).x < left) == (lattice.position(link.to).x < left)
+  }
+}
+
+test "a hole may lie in another" {
+  outer = Polygon.rectangle(2, 1, 8, 6)
+  expect plate([outer, Polygon.rectangle(3, 2, 6, 5)]) == plate([outer])
+}
+
+test "a hole that would change nothing is refused" {
+  hole = each(Polygon.rectangle(20, 2, 22, 5), Polygon.rectangle(1.24, 0.9, 1.26, 0.92))
+  expect plate([Polygon.rectangle(3, 2, 6, 5), hole]) fails Problem {
+    part: :hole,
+    index: 1,
+    fault: :misses_lattice,
+  }
+}
+
+test "an outline that has no room for a link is refused" {
+  outline = each(Polygon.rectangle(0, 0, 0.4, 0.5), Polygon.rectangle(0, 0, 0, 1e15))
+  expect Lattice(outline, [], 1.0, 1000) fails Problem {
+    part: :outline,
+    fault: :misses_lattice,
+    ..,
+  }
+}
+
+test "a spacing that's too fine is refused before any memory is used" {
+  square = Polygon.rectangle(0, 0, 10, 7)
+  expect Lattice(square, [], each(1.0, 1e-9, 1e-300), 79) fails Problem {
+    fault: :too_many_points,
+    ..,
+  }
+
+  expect Lattice(square, [], 1.0, 80) succeeds
+}
+
+test "bad numbers and shapes are refused" {
+  expect Lattice(
+    Polygon.rectangle(0, 0, 10, 7),
+    [],
+    each(0.0, -1.0, F64.nan(), F64.infinity()),
+    99,
+  ) fails Problem { part: :spacing, fault: :out_of_range, .. }
+  expect Lattice(Polygon.rectangle(0, 0, F64.nan(), 7), [], 1.0, 99) fails Problem {
+    part: :outline,
+    fault: :out_of_range,
+    ..,
+  }
+
+  expect plate([Polygon { corners: [] }]) fails Problem { part: :hole, fault: :too_few_corners, .. }
+}
+
+expect Problem { part: :hole, index: 2, fault: :too_few_corners }.text()
+  == "hole 2 has fewer than three corners"
