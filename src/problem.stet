@@ -5,6 +5,9 @@ pub table Part | title: Str    | is_listed: Bool {
   outline      | "the outline" | false
   spacing      | "the spacing" | false
   hole         | "hole"        | true
+  glass        | "the glass"   | false
+  flaw         | "flaw"        | true
+  zone         | "stress zone" | true
 }
 
 pub table Fault   | phrase: Str {

@@ -1,0 +1,84 @@
+import ./samples { even_glass, flaw, plate }
+
+const uneven_glass = Glass { ..even_glass, weibull_modulus: 5.0 }
+
+test "strengths follow the Weibull distribution" {
+  bonds = make_bonds(plate(50, 40), uneven_glass, [], [])
+  for limit in [60.0, 80.0, 100.0, 120.0] {
+    share = F64(bonds.count(bond => bond.strength < limit)) / F64(bonds.size)
+    expect share.is_near(1.0 - (-(limit / 100.0).powi(5)).exp(), 0.02)
+  }
+}
+
+test "the seed changes a bond's strength, and a hole elsewhere doesn't" {
+  whole = make_bonds(plate(10, 7), uneven_glass, [], [])
+  drilled = make_bonds(plate(10, 7, [Polygon.rectangle(2, 2, 5, 4)]), uneven_glass, [], [])
+  other = make_bonds(plate(10, 7), Glass { ..uneven_glass, seed: 1 }, [], [])
+  expect drilled.last()?.strength == whole.last()?.strength
+  expect other.last()?.strength != whole.last()?.strength
+}
+
+test "a cut parts the bonds that it crosses, and a scratch weakens them" {
+  bonds = make_bonds(plate(10, 7), even_glass, [flaw(3, -1, 3, 2.3), flaw(7, -1, 7, 2.3, 0.25)], [])
+
+  // Each crosses three rows, and the two bands between them.
+  expect bonds.count(bond => bond.state is :cut) == 5
+  expect bonds.count(bond => bond.state is :intact and bond.strength == 25.0) == 5
+  expect bonds.count(bond => bond.strength == 100.0) == bonds.size - 10
+}
+
+test "zones that overlap add up" {
+  zones = [
+    StressZone { region: Polygon.rectangle(0, 0, 10, 7), stress: Stress { xx: 10.0 } },
+    StressZone { region: Polygon.rectangle(0, 0, 10, 2), stress: Stress { xx: 5.0 } },
+  ]
+
+  bonds = make_bonds(plate(10, 7), even_glass, [], zones)
+  still = List.filled(80 * 3, 0.0)
+  expect bonds[0].stress(even_glass.elasticity(), still).is_near(15.0, 1e-12)
+  expect bonds[bonds.size - 1].stress(even_glass.elasticity(), still).is_near(10.0, 1e-12)
+}
+
+test "a flaw or a zone that would change nothing is refused" {
+  expect make_bonds(
+    plate(10, 7),
+    even_glass,
+    [flaw(3, -1, 3, 2), flaw(3, -1, 3, 0.01)],
+    [],
+  ) fails Problem { part: :flaw, index: 1, fault: :misses_lattice }
+  zone = StressZone { region: Polygon.rectangle(20, 0, 30, 7), stress: Stress {} }
+  expect make_bonds(plate(10, 7), even_glass, [], [zone]) fails Problem {
+    part: :zone,
+    index: 0,
+    fault: :misses_lattice,
+  }
+}
+
+test "numbers out of range are refused" {
+  glass = each(
+    Glass { ..even_glass, thickness: 0.0 },
+    Glass { ..even_glass, youngs_modulus: F64.infinity() },
+    Glass { ..even_glass, strength: F64.nan() },
+    Glass { ..even_glass, poissons_ratio: 0.34 },
+    Glass { ..even_glass, poissons_ratio: -0.1 },
+    Glass { ..even_glass, weibull_modulus: 0.0 },
+  )
+
+  expect make_bonds(plate(4, 4), glass, [], []) fails Problem { part: :glass, .. }
+}
+
+test "a flaw or a zone with a bad number is refused" {
+  bad = each(flaw(2, -1, 2, 2, -0.1), flaw(2, -1, 2, 2, 1.1), flaw(2, -1, 2, F64.infinity()))
+  expect make_bonds(plate(4, 4), even_glass, [bad], []) fails Problem {
+    part: :flaw,
+    index: 0,
+    fault: :out_of_range,
+  }
+
+  zone = StressZone { region: Polygon.rectangle(0, 0, 4, 4), stress: Stress { xy: F64.nan() } }
+  expect make_bonds(plate(4, 4), even_glass, [], [zone]) fails Problem {
+    part: :zone,
+    index: 0,
+    fault: :out_of_range,
+  }
+}

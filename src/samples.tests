@@ -1,0 +1,23 @@
+// What several modules' tests start from.
+
+import ./bonds { Flaw, Glass }
+import ./geometry { Point, Polygon, Segment }
+import ./lattice { Lattice }
+
+// Every bond of it has the same strength.
+pub const even_glass = Glass {
+  thickness: 0.5,
+  youngs_modulus: 70_000.0,
+  poissons_ratio: 0.22,
+  strength: 100.0,
+  weibull_modulus: F64.infinity(),
+  seed: 0,
+}
+
+pub fn plate(width: F64, height: F64, holes: [Polygon] = []) -> Lattice {
+  Lattice(Polygon.rectangle(0, 0, width, height), holes, 1.0, 100_000)
+}
+
+pub fn flaw(x: F64, y: F64, to_x: F64, to_y: F64, strength_left: F64 = 0.0) -> Flaw {
+  Flaw { line: Segment { from: Point { x, y }, to: Point { x: to_x, y: to_y } }, strength_left }
+}
