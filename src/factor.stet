@@ -199,3 +199,42 @@ simd fn Front.solve_backward(self, edit local: [F64]) {
     local[j] -= math.dot(column[1..], local[j + 1..])
   }
 }
+
+// Takes one of the springs out, which changes only the fronts above its points and so costs far
+// less than factoring again. Returns false if rounding has spoiled the factor, which is then of no
+// use.
+pub fn Factor.remove(edit self, spring: Spring) -> Bool {
+  var values = List.filled(@ranks.size, 0.0), local = List<F64>()
+  for k, rank in @ranks_of(spring.link) { values[rank] = spring.weights[k] }
+  var scale = -spring.stiffness, next: Size? = @first_front(spring.link)
+  while next is some(index) {
+    edit front = @fronts[index]
+    front.gather(values, edit local)
+    scale = front.add_outer_product(scale, edit local) else return false
+    for row, rank in front.rows { values[rank] = local[row] }
+    next = front.parent
+  }
+
+  true
+}
+
+// This is method C1 of Gill, Golub, Murray and Saunders (1974). It leaves the vector for the fronts
+// above in `local`, and returns their scale.
+simd fn Front.add_outer_product(edit self, first_scale: F64, edit local: [F64]) -> F64? {
+  var scale = first_scale
+  for j in 0..@width {
+    edit column = @columns[column_start(j, local.size)..column_start(j + 1, local.size)]
+    value = local[j]
+    pivot = column[0] + scale * value * value
+
+    // In exact arithmetic, no pivot is less than the tether.
+    if not (pivot > tether / 2.0) { return none }
+    gain = scale * value / pivot
+    scale *= column[0] / pivot
+    column[0] = pivot
+    subtract_multiple(edit local[j + 1..], value, column[1..])
+    subtract_multiple(edit column[1..], -gain, local[j + 1..])
+  }
+
+  scale
+}

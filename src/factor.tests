@@ -54,3 +54,22 @@ test "dissection keeps the factor small" {
   dissected = Factor(dissect(lattice.sites), all_springs)
   expect dissected.fronts.sum(front => front.columns.size) < 200 * lattice.sites.size
 }
+
+test "it stays right as every spring is taken out" (seed: u32) {
+  var rng = random.new(seed)
+  lattice = plate(4, 4)
+  var all_springs = random_springs(lattice, edit rng)
+  var factor = Factor(dissect(lattice.sites), all_springs)
+  rng.shuffle(edit all_springs)
+  while all_springs.pop() is some(spring) {
+    expect factor.remove(spring)
+    expect solves(factor, all_springs, edit rng)
+  }
+}
+
+test "taking out a spring that isn't there is noticed" {
+  lattice = plate(4, 4)
+  var factor = Factor(dissect(lattice.sites), [])
+  weights = springs.weights_of(:east)[0]
+  expect not factor.remove(Spring { link: lattice.links[0], weights, stiffness: 1.0 })
+}
