@@ -8,13 +8,17 @@ pub table Part | title: Str    | is_listed: Bool {
   glass        | "the glass"   | false
   flaw         | "flaw"        | true
   zone         | "stress zone" | true
+  grip         | "grip"        | true
+  stage        | "stage"       | true
 }
 
-pub table Fault   | phrase: Str {
-  out_of_range    | "has a number that's out of range"
-  too_few_corners | "has fewer than three corners"
-  too_many_points | "needs more lattice points than max_points allows"
-  misses_lattice  | "misses the lattice: it's off the glass, or too small for the spacing"
+pub table Fault    | phrase: Str {
+  out_of_range     | "has a number that's out of range"
+  too_few_corners  | "has fewer than three corners"
+  too_many_points  | "needs more lattice points than max_points allows"
+  misses_lattice   | "misses the lattice: it's off the glass, or too small for the spacing"
+  overlaps         | "holds a point in a direction that an earlier grip already does"
+  wrong_pose_count | "doesn't have one pose for each grip"
 }
 
 // `index` counts from 0 in the part's list, and is 0 for a part that isn't in a list.

@@ -3,6 +3,7 @@
 import ./bonds { Flaw, Glass }
 import ./geometry { Point, Polygon, Segment }
 import ./lattice { Lattice }
+import ./rig { Grip, Hold }
 
 // Every bond of it has the same strength.
 pub const even_glass = Glass {
@@ -20,4 +21,13 @@ pub fn plate(width: F64, height: F64, holes: [Polygon] = []) -> Lattice {
 
 pub fn flaw(x: F64, y: F64, to_x: F64, to_y: F64, strength_left: F64 = 0.0) -> Flaw {
   Flaw { line: Segment { from: Point { x, y }, to: Point { x: to_x, y: to_y } }, strength_left }
+}
+
+// Grips a millimetre at each end of a plate.
+pub fn end_grips(width: F64, height: F64, hold: Hold) -> List<Grip> {
+  [0.0, width].map(x => Grip {
+    region: Polygon.rectangle(x - 1.0, -1, x + 1.0, height + 1.0),
+    hold,
+    pivot: Point { x, y: height / 2.0 },
+  })
 }

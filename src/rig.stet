@@ -1,0 +1,132 @@
+// The grips that hold the sheet, and the schedule that moves them.
+//
+// A load is a place in the schedule: 0 is the start, 1 is the end of the first stage, and 1.25 is a
+// quarter of the way through the second.
+
+import ./geometry { Point, Polygon }
+import ./lattice { Lattice }
+import ./problem { Problem, check_number }
+import ./springs { Triple, freedoms }
+
+// A clamp holds its points rigidly. The others are rollers, which let them slide the other way.
+pub type Hold = clamp | x_only | y_only
+
+// Holds the lattice points in `region`. It turns about `pivot`, and its moment is taken about that.
+pub data Grip { region: Polygon, hold: Hold, pivot: Point }
+
+// How far a grip is from where it began, in millimetres and counterclockwise radians.
+pub data Pose { x: F64 = 0.0, y: F64 = 0.0, turn: F64 = 0.0 }
+
+// Moves the grips steadily from where the last stage left them to these poses, one for each grip.
+pub data Stage { poses: List<Pose> }
+
+// Where a grip is, and what it puts on the glass, in newtons and newton-millimetres.
+pub data Reading { pose: Pose, force_x: F64, force_y: F64, moment: F64 }
+
+// One movement that a grip sets, and how it depends on the pose's three numbers.
+data Tie { place: Size, response: Triple }
+
+pub type Rig {
+  ties_of_grip: List<List<Tie>>,
+  pub readonly schedule: List<Stage>,
+  // For each movement, whether a grip sets it.
+  pub readonly is_held: List<Bool>,
+}
+
+pub fn Rig.new(lattice: Lattice, grips: [Grip], schedule: [Stage]) -> Rig fails Problem {
+  var is_held = List.filled(lattice.sites.size * freedoms, false), ties_of_grip = List<List<Tie>>()
+  for index, grip in grips {
+    grip.region.check(:grip, index)
+    check_number(grip.pivot.is_finite(), :grip, index)
+    ties = grip.ties(lattice)
+    if ties.is_empty() { fail Problem { part: :grip, index, fault: :misses_lattice } }
+    for tie in ties {
+      if is_held[tie.place] { fail Problem { part: :grip, index, fault: :overlaps } }
+      is_held[tie.place] = true
+    }
+
+    ties_of_grip.push(ties)
+  }
+
+  for index, stage in schedule {
+    if stage.poses.size != grips.size {
+      fail Problem { part: :stage, index, fault: :wrong_pose_count }
+    }
+
+    for pose in stage.poses {
+      check_number(
+        pose.x.is_finite() and pose.y.is_finite() and pose.turn.is_finite(),
+        :stage,
+        index,
+      )
+    }
+  }
+
+  Rig { ties_of_grip, schedule, is_held }
+}
+
+fn Grip.ties(self, lattice: Lattice) -> List<Tie> {
+  var ties = List<Tie>()
+  scale = 1.0 / lattice.spacing
+  for point in 0..lattice.sites.size {
+    if not @region.contains(lattice.position(point)) { continue }
+    arm = lattice.position(point).minus(@pivot)
+    place = point * freedoms
+    if @hold != :y_only {
+      ties.push(Tie { place, response: [scale, 0.0, -arm.y * scale] })
+    }
+
+    if @hold != :x_only {
+      ties.push(Tie { place: place + 1, response: [0.0, scale, arm.x * scale] })
+    }
+
+    if @hold == :clamp {
+      ties.push(Tie { place: place + 2, response: [0.0, 0.0, 1.0] })
+    }
+  }
+
+  ties
+}
+
+pub fn Rig.last_load(self) -> F64 { F64(@schedule.size) }
+
+fn Rig.pose_after(self, stage_count: Size, grip: Size) -> Pose {
+  if stage_count == 0 { Pose {} } else { @schedule[stage_count - 1].poses[grip] }
+}
+
+fn Rig.pose_at(self, load: F64, grip: Size) -> Pose {
+  done = load.floor().to_int(0, @schedule.size) else panic("the load is outside the schedule")
+  from = @pose_after(done, grip)
+  if done == @schedule.size { return from }
+  to = @pose_after(done + 1, grip)
+  share = load - load.floor()
+  Pose {
+    x: from.x + share * (to.x - from.x),
+    y: from.y + share * (to.y - from.y),
+    turn: from.turn + share * (to.turn - from.turn),
+  }
+}
+
+// Puts the held points where the schedule has them at this load.
+pub fn Rig.move_grips(self, load: F64, edit movements: [F64]) {
+  for grip, ties in @ties_of_grip {
+    pose = @pose_at(load, grip)
+    for tie in ties {
+      movements[tie.place] =
+        tie.response[0] * pose.x + tie.response[1] * pose.y + tie.response[2] * pose.turn
+    }
+  }
+}
+
+// `forces` are those of the bonds on the points, which the grips oppose. `work_unit` is the work of
+// a unit of force over one spacing, in newton-millimetres.
+pub fn Rig.readings(self, load: F64, forces: [F64], work_unit: F64) -> List<Reading> {
+  List.filled_by(@ties_of_grip.size, grip => {
+    var total = [0.0; 3]
+    for tie in @ties_of_grip[grip] {
+      for k in 0..3 { total[k] -= work_unit * forces[tie.place] * tie.response[k] }
+    }
+
+    Reading { pose: @pose_at(load, grip), force_x: total[0], force_y: total[1], moment: total[2] }
+  })
+}

@@ -1,0 +1,76 @@
+import ./samples { end_grips, plate }
+
+fn stage(right: Pose) -> Stage { Stage { poses: [Pose {}, right] } }
+
+fn movements_at(rig: Rig, load: F64) -> List<F64> {
+  var movements = List.filled(rig.is_held.size, 9.0)
+  rig.move_grips(load, edit movements)
+  movements
+}
+
+test "each stage starts from where the last one ended" {
+  rig = Rig(plate(10, 7), end_grips(10, 7, :clamp), [
+    stage(Pose { x: 4.0 }),
+    stage(Pose { y: 2.0 }),
+  ])
+  poses = [0.0, 0.5, 1.0, 1.25, 2.0].map(load => rig.pose_at(load, 1))
+  expect poses
+    == [Pose {}, Pose { x: 2.0 }, Pose { x: 4.0 }, Pose { x: 3.0, y: 0.5 }, Pose { y: 2.0 }]
+}
+
+test "a clamp turns its points about its pivot, and leaves the rest alone" {
+  lattice = plate(10, 7)
+  movements = movements_at(Rig(lattice, end_grips(10, 7, :clamp), [stage(Pose { turn: 0.5 })]), 1.0)
+  corner = lattice.position(79)
+  expect movements[79 * 3..] == [-0.5 * (corner.y - 3.5), 0.5 * (corner.x - 10.0), 0.5]
+  expect movements[..6] == [0.0, 0.0, 0.0, 9.0, 9.0, 9.0]
+}
+
+test "a roller sets one direction only" {
+  schedule = [stage(Pose { x: 1.0, y: 2.0 })]
+  along = Rig(plate(10, 7), end_grips(10, 7, :x_only), schedule)
+  across = Rig(plate(10, 7), end_grips(10, 7, :y_only), schedule)
+  expect movements_at(along, 1.0)[79 * 3..] == [1.0, 9.0, 9.0]
+  expect movements_at(across, 1.0)[79 * 3..] == [9.0, 2.0, 9.0]
+}
+
+test "a grip's reading opposes the forces on its points" {
+  lattice = plate(10, 7)
+  rig = Rig(lattice, end_grips(10, 7, :clamp), [])
+  var forces = List.filled(80 * 3, 0.0)
+  forces[79 * 3] = -1.0
+  moment = -2.0 * (lattice.position(79).y - 3.5)
+  expect rig.readings(0.0, forces, 2.0)[1]
+    == Reading { pose: Pose {}, force_x: 2.0, force_y: 0.0, moment }
+}
+
+test "grips may share a point only if they hold it in different directions" {
+  along = end_grips(10, 7, :x_only)
+  expect Rig(plate(10, 7), along + end_grips(10, 7, :y_only), []) succeeds
+  expect Rig(plate(10, 7), along + end_grips(10, 7, :clamp), []) fails Problem {
+    part: :grip,
+    index: 2,
+    fault: :overlaps,
+  }
+}
+
+test "a grip that holds nothing and a bad stage are refused" {
+  expect Rig(plate(10, 7), end_grips(20, 7, :clamp), []) fails Problem {
+    part: :grip,
+    index: 1,
+    fault: :misses_lattice,
+  }
+
+  grips = end_grips(10, 7, :clamp)
+  expect Rig(plate(10, 7), grips, [stage(Pose {}), Stage { poses: [Pose {}] }]) fails Problem {
+    part: :stage,
+    index: 1,
+    fault: :wrong_pose_count,
+  }
+
+  expect Rig(plate(10, 7), grips, [stage(Pose { turn: F64.nan() })]) fails Problem {
+    part: :stage,
+    index: 0,
+    fault: :out_of_range,
+  }
+}
