@@ -1,0 +1,121 @@
+// Relaxes the lattice, by conjugate gradients with the factor as their preconditioner.
+
+import arrays
+import math
+import ./bonds { Bond, forces_of }
+import ./dissection { dissect }
+import ./factor { Factor, Spring }
+import ./lattice { Link, Site }
+import ./springs { Elasticity }
+
+// What stays the same while bonds break.
+pub data Setting {
+  elasticity: Elasticity,
+  // For each movement, whether a grip sets it.
+  is_held: List<Bool>,
+  // The largest net force that a free point of a settled lattice can have.
+  tolerance: F64,
+  max_iterations: Int,
+}
+
+// Whether the forces on every free point balance. A force that has overflowed anywhere rules it
+// out.
+pub fn Setting.is_balanced(self, forces: [F64]) -> Bool {
+  every place, force in forces {
+    force.is_finite() and (@is_held[place] or force.abs() <= @tolerance)
+  }
+}
+
+// The factor is none until it's first needed, and after rounding has spoiled it.
+pub type Solver { groups: List<List<Size>>, factor: Factor? = none }
+
+pub fn Solver.new(sites: [Site]) -> Solver { Solver { groups: dissect(sites) } }
+
+// Call this when a bond breaks.
+pub fn Solver.remove(edit self, setting: Setting, link: Link) {
+  for spring in setting.springs_of(link) {
+    if edit @factor is some(factor) and not factor.remove(spring) { @factor = none }
+  }
+}
+
+// Returns the movements at which the lattice settles, or none if it doesn't in `max_iterations`.
+// Held points stay where `start` has them.
+pub fn Solver.relax(edit self, setting: Setting, bonds: [Bond], start: [F64]) -> List<F64>? {
+  claim if result is some(movements) {
+    setting.is_balanced(forces_of(bonds, setting.elasticity, movements))
+  }
+
+  // A factor that has had springs taken out has gathered rounding errors, so a new one may do
+  // better.
+  if @factor is some(factor) and descend(factor, setting, bonds, start) is some(movements) {
+    return movements
+  }
+
+  @factor = none
+  var all_springs = List<Spring>()
+  for bond in bonds {
+    if bond.state is :intact { all_springs.extend(setting.springs_of(bond.link)) }
+  }
+
+  factor = Factor(@groups, all_springs)
+  movements = descend(factor, setting, bonds, start)
+  @factor = factor
+  movements
+}
+
+fn Setting.springs_of(self, link: Link) -> [Spring; 3] {
+  var weights = springs.weights_of(link.direction)
+  for k, place in springs.places_of(link) {
+    if not @is_held[place] { continue }
+    for spring in 0..3 { weights[spring][k] = 0.0 }
+  }
+
+  stiffnesses = @elasticity.stiffnesses()
+  arrays.map([0, 1, 2], spring => Spring {
+    link,
+    weights: weights[spring],
+    stiffness: stiffnesses[spring],
+  })
+}
+
+fn descend(factor: Factor, setting: Setting, bonds: [Bond], start: [F64]) -> List<F64>? {
+  var movements = copy start
+  var direction = List.filled(start.size, 0.0)
+  var last_descent = F64.infinity()
+  var iterations = 0
+  loop {
+    // The forces are worked out afresh each time, so rounding can't make the lattice only seem
+    // settled.
+    var forces = forces_of(bonds, setting.elasticity, movements)
+    if setting.is_balanced(forces) { return movements }
+    if iterations >= setting.max_iterations { return none }
+    iterations += 1
+
+    for place, is_held in setting.is_held {
+      if is_held { forces[place] = 0.0 }
+    }
+
+    guess = factor.solve(forces)
+    descent = math.dot(forces, guess)
+    carry = descent / last_descent
+    for place, part in guess { direction[place] = part + carry * direction[place] }
+    last_descent = descent
+
+    distance = math.dot(forces, direction) / stiffness_along(direction, bonds, setting.elasticity)
+    for place, part in direction { movements[place] += distance * part }
+  }
+}
+
+fn stiffness_along(direction: [F64], bonds: [Bond], elasticity: Elasticity) -> F64 {
+  stiffnesses = elasticity.stiffnesses()
+  var total = 0.0
+  for bond in bonds {
+    if bond.state is not :intact { continue }
+    strain = springs.strain_of(bond.link, direction)
+    for spring in 0..3 {
+      total += stiffnesses[spring] * strain[spring] * strain[spring]
+    }
+  }
+
+  total
+}
