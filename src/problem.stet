@@ -1,15 +1,16 @@
 // Why a panel can't be tested as it was described.
 
 // The part of the description that's at fault.
-pub table Part | title: Str    | is_listed: Bool {
-  outline      | "the outline" | false
-  spacing      | "the spacing" | false
-  hole         | "hole"        | true
-  glass        | "the glass"   | false
-  flaw         | "flaw"        | true
-  zone         | "stress zone" | true
-  grip         | "grip"        | true
-  stage        | "stage"       | true
+pub table Part | title: Str          | is_listed: Bool {
+  outline      | "the outline"       | false
+  spacing      | "the spacing"       | false
+  hole         | "hole"              | true
+  glass        | "the glass"         | false
+  flaw         | "flaw"              | true
+  zone         | "stress zone"       | true
+  grip         | "grip"              | true
+  stage        | "stage"             | true
+  limits       | "the set of limits" | false
 }
 
 pub table Fault    | phrase: Str {

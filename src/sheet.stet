@@ -1,0 +1,169 @@
+// A sheet under test. This is the only module that can break a bond or move the load.
+
+import ./bonds { Bond, Flaw, Glass, StressZone, forces_of, make_bonds }
+import ./geometry { Point, Polygon }
+import ./lattice { Lattice }
+import ./problem { Problem, check_number }
+import ./rig { Grip, Reading, Rig, Stage }
+import ./solver { Setting, Solver }
+import ./springs
+
+// Lengths are in millimetres. A hole that crosses the outline makes a notch.
+pub data Panel {
+  outline: Polygon,
+  holes: List<Polygon> = [],
+  flaws: List<Flaw> = [],
+  built_in: List<StressZone> = [],
+  glass: Glass,
+  // The length of a bond.
+  spacing: F64,
+}
+
+pub data Limits {
+  // The most lattice points that the rectangle around the outline may need.
+  max_points: Int = 1_000_000,
+  // How many iterations one attempt to relax may take. It usually needs one or two.
+  max_iterations: Int = 50,
+  // The lattice has settled when no free point has a net force of more than this share of the force
+  // that breaks a typical bond. It has to be more than 0 and less than 1.
+  tolerance: F64 = 1e-8,
+}
+
+export fn Limits.standard() -> Limits { Limits {} }
+
+// A bond's failure. `load` is the place in the schedule: 1.25 is a quarter of the way through the
+// second stage. `stress`, in MPa, and `grips` are from just before it broke.
+pub data Break { bond: Size, at: Point, load: F64, stress: F64, grips: List<Reading> }
+
+// What one step did. After `finished` or `unsettled`, another step changes nothing.
+pub type Step = relaxed | broke | loaded | finished | unsettled
+
+pub type Sheet {
+  lattice: Lattice,
+  rig: Rig,
+  setting: Setting,
+  solver: Solver,
+  thickness: F64,
+  bonds: List<Bond>,
+  movements: List<F64>,
+  load: F64 = 0.0,
+  breaks: List<Break> = [],
+}
+
+// Makes a sheet that has no load on it, and hasn't yet relaxed.
+export fn Sheet.new(panel: Panel, grips: [Grip], schedule: [Stage], limits: Limits) -> Sheet
+    fails Problem {
+  check_number(limits.max_points >= 1 and limits.max_iterations >= 1, :limits)
+  check_number(0.0 < limits.tolerance < 1.0, :limits)
+  lattice = Lattice(panel.outline, panel.holes, panel.spacing, limits.max_points)
+  bonds = make_bonds(lattice, panel.glass, panel.flaws, panel.built_in)
+  rig = Rig(lattice, grips, schedule)
+  setting = Setting {
+    elasticity: panel.glass.elasticity(),
+    is_held: rig.is_held,
+    tolerance: limits.tolerance * panel.glass.strength / panel.glass.youngs_modulus,
+    max_iterations: limits.max_iterations,
+  }
+
+  movements = List.filled(rig.is_held.size, 0.0)
+  solver = Solver(lattice.sites)
+  Sheet { lattice, rig, setting, solver, thickness: panel.glass.thickness, bonds, movements }
+}
+
+// Does the first of these that's due: relaxes the lattice, breaks the most overloaded bond, or
+// moves the load on.
+export fn Sheet.step(edit self) -> Step {
+  if not @is_settled() {
+    @movements = @solver.relax(@setting, @bonds, @movements) else return :unsettled
+    return :relaxed
+  }
+
+  if @most_overloaded() is some(bond) {
+    @break_bond(bond)
+    return :broke
+  }
+
+  if @load >= @rig.last_load() { return :finished }
+  if @move_load() { :loaded } else { :unsettled }
+}
+
+// Steps to the end of the schedule. Returns false if it stopped short of that because the lattice
+// wouldn't settle. All that happened until then can still be read.
+export fn Sheet.run(edit self) -> Bool {
+  loop {
+    match @step() {
+      :finished => return true
+      :unsettled => return false
+      :relaxed | :broke | :loaded => {}
+    }
+  }
+}
+
+export fn Sheet.is_settled(self) -> Bool { @setting.is_balanced(@forces()) }
+
+fn Sheet.forces(self) -> List<F64> { forces_of(@bonds, @setting.elasticity, @movements) }
+
+fn Sheet.stress(self, bond: Size) -> F64 { @bonds[bond].stress(@setting.elasticity, @movements) }
+
+// Overload is stress over strength. Of bonds that tie, it returns the first.
+fn Sheet.most_overloaded(self) -> Size? {
+  var worst: Size? = none, worst_overload = 0.0
+  for index, bond in @bonds {
+    stress = @stress(index)
+    if bond.state is :intact and stress > bond.strength {
+      overload = stress / bond.strength
+      if worst is none or overload > worst_overload { (worst, worst_overload) = (index, overload) }
+    }
+  }
+
+  worst
+}
+
+fn Sheet.break_bond(edit self, bond: Size) {
+  link = @bonds[bond].link
+  at = @lattice.segment(link).at(0.5)
+  @breaks.push(Break { bond, at, load: @load, stress: @stress(bond), grips: @grips() })
+  @bonds[bond].state = :broken
+  @solver.remove(@setting, link)
+}
+
+// Moves the load to the end of its stage. Returns false, and leaves it, if the lattice can't settle
+// there.
+fn Sheet.move_load(edit self) -> Bool {
+  end = @load.floor() + 1.0
+  var start = copy @movements
+  @rig.move_grips(end, edit start)
+  @movements = @solver.relax(@setting, @bonds, start) else return false
+  @load = end
+  true
+}
+
+// The place in the schedule, from 0 to the number of stages.
+export fn Sheet.load(self) -> F64 { @load }
+
+// Where each grip is now, and the force on it.
+export fn Sheet.grips(self) -> List<Reading> {
+  newtons = @setting.elasticity.force_unit() * @lattice.spacing * @thickness
+  @rig.readings(@load, @forces(), newtons * @lattice.spacing)
+}
+
+// Every break so far, in order.
+export fn Sheet.breaks(self) -> [Break] { @breaks }
+
+export fn Sheet.first_failure(self) -> Break? { @breaks.first() }
+
+// Where each lattice point was before anything moved.
+export fn Sheet.points(self) -> List<Point> {
+  List.filled_by(@lattice.sites.size, point => @lattice.position(point))
+}
+
+// How far each lattice point has moved. A fragment that nothing holds stays about where it parted.
+export fn Sheet.displacements(self) -> List<Point> {
+  @movements.chunks(springs.freedoms)
+    .map(movement => Point { x: movement[0] * @lattice.spacing, y: movement[1] * @lattice.spacing })
+}
+
+export fn Sheet.bonds(self) -> [Bond] { @bonds }
+
+// Each bond's stress now, in MPa.
+export fn Sheet.stresses(self) -> List<F64> { List.filled_by(@bonds.size, bond => @stress(bond)) }
