@@ -1,6 +1,9 @@
 // A sheet under test. This is the only module that can break a bond or move the load.
 
 import ./bonds { Bond, Flaw, Glass, StressZone, forces_of, make_bonds }
+import ./cracks { Crack, find_cracks }
+import ./forecast { blend, share_until_overload }
+import ./fragments { Fragments, find_fragments }
 import ./geometry { Point, Polygon }
 import ./lattice { Lattice }
 import ./problem { Problem, check_number }
@@ -127,14 +130,21 @@ fn Sheet.break_bond(edit self, bond: Size) {
   @solver.remove(@setting, link)
 }
 
-// Moves the load to the end of its stage. Returns false, and leaves it, if the lattice can't settle
-// there.
+// Moves the load on until a bond is just overloaded, or else to the end of its stage. Returns
+// false, and leaves the load, if the lattice can't settle at the end of the stage.
 fn Sheet.move_load(edit self) -> Bool {
   end = @load.floor() + 1.0
   var start = copy @movements
   @rig.move_grips(end, edit start)
-  @movements = @solver.relax(@setting, @bonds, start) else return false
-  @load = end
+  ahead = @solver.relax(@setting, @bonds, start) else return false
+  share = share_until_overload(@bonds, @setting.elasticity, @movements, ahead)
+
+  // It always moves, even if the share is too small to show in a float.
+  next = if share < 1.0 { max(blend(@load, end, share), @load.nextafter(end)) } else { end }
+  taken = (next - @load) / (end - @load)
+  for place, target in ahead { @movements[place] = blend(@movements[place], target, taken) }
+  @rig.move_grips(next, edit @movements)
+  @load = next
   true
 }
 
@@ -167,3 +177,10 @@ export fn Sheet.bonds(self) -> [Bond] { @bonds }
 
 // Each bond's stress now, in MPa.
 export fn Sheet.stresses(self) -> List<F64> { List.filled_by(@bonds.size, bond => @stress(bond)) }
+
+export fn Sheet.fragments(self) -> Fragments { find_fragments(@lattice, @bonds) }
+
+// The cracks so far, in the order that they began.
+export fn Sheet.cracks(self) -> List<Crack> {
+  find_cracks(@lattice, @bonds, @breaks.map(entry => entry.bond))
+}

@@ -81,3 +81,99 @@ test "bad limits are refused" {
   )
   expect mounted(strip(), [], limits: limits) fails Problem { part: :limits, .. }
 }
+
+fn first_break(sheet: Sheet) -> Break { sheet.first_failure() else panic("nothing broke") }
+
+// The weak bond is in the middle, since the glass beside a rigid grip is stressed unevenly.
+test "a strip first fails when the pull reaches its weakest bond's strength" {
+  first = first_break(after_running(strip([flaw(6.5, 3.8, 6.5, 4.0, 0.5)]), [Pose { x: 1.0 }]))
+  expect 50.0 < first.stress < 50.0001
+  expect first.at.x.is_near(6.5, 0.5) and first.at.y.is_near(3.9, 0.1)
+
+  // Slanted bonds carry 14.5% of a pull, and ten rows have only nine bands of them.
+  expect (first.grips[1].force_x / (height * 0.5)).is_near(50.0 * (1.0 - 0.0145), 0.5)
+  expect first.grips[1].pose.x == first.load
+}
+
+test "the cracks don't depend on how the schedule is divided, or how far past failure it goes" {
+  panel = Panel {
+    ..strip([flaw(6.5, -1, 6.5, 2.5)]),
+    glass: Glass { ..even_glass, weibull_modulus: 8.0 },
+  }
+
+  coarse = after_running(panel, [Pose { x: 20.0 }])
+  fine = after_running(
+    panel,
+    List.filled_by(20, stage => Pose { x: 0.002 * F64(stage) }) + [Pose { x: 20.0 }],
+  )
+  expect coarse.breaks().map(entry => entry.bond) == fine.breaks().map(entry => entry.bond)
+  ratio = first_break(coarse).grips[1].force_x / first_break(fine).grips[1].force_x
+  expect ratio.is_near(1.0, 1e-6)
+}
+
+test "a deeper flaw fails at a lower force" {
+  forces = [0.6, 2.5, 4.2].map(
+    depth => first_break(after_running(strip([flaw(6.5, -1, 6.5, depth)]), [
+      Pose { x: 0.02 },
+    ])).grips[1].force_x
+  )
+  expect forces[0] > forces[1] > forces[2]
+}
+
+test "bending breaks the edge that it stretches" {
+  expect first_break(after_running(strip(), [Pose { turn: 0.005 }])).at.y < 1.0
+  expect first_break(after_running(strip(), [Pose { turn: -0.005 }])).at.y > height - 1.0
+}
+
+test "built-in compression at the edge protects a flaw there, and tension exposes it" {
+  forces = [-40.0, 0.0, 40.0].map(xx => {
+    zone = StressZone { region: Polygon.rectangle(-1, -1, 20, 2.5), stress: Stress { xx } }
+    panel = Panel { ..strip([flaw(6.5, -1, 6.5, 1.5)]), built_in: [zone] }
+    first_break(after_running(panel, [Pose { x: 0.02 }])).grips[1].force_x
+  })
+
+  expect forces[0] > forces[1] > forces[2]
+}
+
+test "a bond that's too weak for the load's precision still breaks, and the run ends" {
+  sheet = after_running(strip([flaw(6.5, -1, 6.5, 0.6, 1e-30)]), [Pose {}, Pose { x: 0.001 }])
+  expect sheet.breaks().size == 1 and sheet.breaks()[0].load == 1.0.nextafter(2.0)
+}
+
+test "scaling a panel scales its failure load" {
+  large = Panel {
+    outline: Polygon.rectangle(0, 0, 26, 2.0 * height),
+    glass: even_glass,
+    spacing: 2.0,
+  }
+
+  grips = end_grips(13, height, :clamp).map(grip => Grip {
+    ..grip,
+    region: Polygon { corners: grip.region.corners.map(doubled) },
+    pivot: doubled(grip.pivot),
+  })
+
+  var sheet =
+    Sheet(large, grips, [Stage { poses: [Pose {}, Pose { x: 0.04, turn: 0.002 }] }], Limits {})
+  expect sheet.run()
+  small = first_break(after_running(strip(), [Pose { x: 0.02, turn: 0.002 }], :clamp))
+  expect first_break(sheet).at == doubled(small.at)
+  expect (first_break(sheet).grips[1].force_x / small.grips[1].force_x).is_near(2.0, 1e-9)
+  expect (first_break(sheet).grips[1].moment / small.grips[1].moment).is_near(4.0, 1e-9)
+}
+
+fn doubled(point: Point) -> Point { Point { x: 2.0 * point.x, y: 2.0 * point.y } }
+
+test "a crack that crosses the sheet leaves its halves apart" {
+  sheet = after_running(strip([flaw(6.5, -1, 6.5, 2.5)]), [Pose { x: 1.0 }], :clamp)
+  fragments = sheet.fragments()
+  expect fragments.pieces.size == 2
+  expect fragments.of_point[0] == 0 and fragments.of_point[12] == 1
+}
+
+test "a crack runs from an edge flaw's tip to the far edge" {
+  sheet = after_running(strip([flaw(6.5, -1, 6.5, 2.5)]), [Pose { x: 1.0 }], :clamp)
+  [crack] = sheet.cracks() else panic("there isn't one crack")
+  points = crack.paths[0].points
+  expect points[0].y.is_near(2.5, 0.5) and points[points.size - 1].y.is_near(height, 0.5)
+}
