@@ -1,0 +1,175 @@
+// Tests the built library as a C++ program sees it, at sizes where theory applies.
+#include <algorithm>
+#include <cstdio>
+#include <cstdlib>
+#include <future>
+
+#include "crack.hpp"
+
+using namespace crack;
+
+#define EXPECT(condition) ((condition) ? void() : fail(__LINE__, #condition))
+
+[[noreturn]] static void fail(int line, const char *condition) {
+  std::fprintf(stderr, "tests.cpp:%d: failed: %s\n", line, condition);
+  std::exit(1);
+}
+
+static bool is_near(double value, double expected, double share) {
+  bool is_near = std::abs(value / expected - 1) <= share;
+  if (!is_near) std::fprintf(stderr, "%g isn't near %g\n", value, expected);
+  return is_near;
+}
+
+static Panel plate(double width, double height, double weibull_modulus = INFINITY, int64_t seed = 0) {
+  return {.outline = rectangle(0, 0, width, height),
+          .glass = {.thickness = 0.5, .youngs_modulus = 70'000, .poissons_ratio = 0.22, .strength = 100,
+                    .weibull_modulus = weibull_modulus, .seed = seed},
+          .spacing = 1};
+}
+
+static std::vector<Grip> end_grips(double width, double height, crack_Hold hold) {
+  return {{rectangle(-1, -1, 1, height + 1), hold, {0, height / 2}},
+          {rectangle(width - 1, -1, width + 1, height + 1), hold, {width, height / 2}}};
+}
+
+static Stage pull(double distance) { return {{0, 0, 0}, {distance, 0, 0}}; }
+
+static Break first_failure(Sheet &sheet) {
+  while (!sheet.first_failure()) {
+    crack_Step step = sheet.step();
+    EXPECT(step != crack_Step_finished && step != crack_Step_unsettled);
+  }
+  return *sheet.first_failure();
+}
+
+static void a_flawed_plate_parts_in_two() {
+  Panel panel = plate(40, 20);
+  panel.flaws = {{{{20, -1}, {20, 4}}, 0}};
+  Sheet sheet(panel, end_grips(40, 20, crack_Hold_clamp), {pull(1)});
+  EXPECT(!sheet.first_failure() && sheet.fragments().pieces.size() == 1);
+  EXPECT(sheet.run() && sheet.is_settled() && sheet.load() == 1);
+
+  Break first = *sheet.first_failure();
+  EXPECT(std::hypot(first.at.x - 20, first.at.y - 4) < 1);
+  EXPECT(sheet.bonds()[first.bond].state == crack_BondState_broken);
+  EXPECT(sheet.cracks().size() == 1 && sheet.cracks()[0].paths[0].back().y > 19.5);
+
+  Fragments fragments = sheet.fragments();
+  EXPECT(fragments.pieces.size() == 2 && fragments.of_point.size() == sheet.points().size());
+  EXPECT(is_near(fragments.pieces[0].area + fragments.pieces[1].area, 800, 0.01));
+  EXPECT(is_near(sheet.displacements().back().x, 1, 1e-9) && std::abs(sheet.grips()[1].force_x) < 1e-3);
+  EXPECT(std::ranges::max(sheet.stresses()) < 1e-3);
+}
+
+// The stress intensity of an edge crack, for each MPa of pull (Tada, Paris and Irwin).
+static double intensity(double depth, double width) {
+  double x = depth / width;
+  return std::sqrt(std::numbers::pi * depth) * (1.12 + x * (-0.231 + x * (10.55 + x * (-21.72 + x * 30.39))));
+}
+
+static void flaws_of_any_depth_fail_at_one_stress_intensity() {
+  const double row = std::sqrt(3.0) / 2, height = 100 * row;
+  for (double rows : {8, 16, 32}) {
+    Panel panel = plate(200, height);
+    panel.flaws = {{{{100, -1}, {100, rows * row}}, 0}};
+
+    // A pin at each end lets the plate turn, as the formula assumes.
+    std::vector<Grip> pins;
+    for (double x : {10, 190}) pins.push_back({circle({x, height / 2}, 1), crack_Hold_x_only, {x, height / 2}});
+    Sheet sheet(panel, pins, {pull(1e-3)});
+    EXPECT(sheet.run());
+
+    // The pins would tear out first, so scale the load by the stress at the flaw's tip.
+    double tip_stress = 0;
+    auto bonds = sheet.bonds();
+    auto points = sheet.points();
+    auto stresses = sheet.stresses();
+    for (size_t bond = 0; bond < bonds.size(); bond++) {
+      if (std::abs(points[bonds[bond].link.from].x - 100) < 5) tip_stress = std::max(tip_stress, stresses[bond]);
+    }
+    double stress = sheet.grips()[1].force_x / (height * 0.5) * 100 / tip_stress;
+
+    // README.md gives this toughness, which is 1.44 times the strength and the root of the spacing.
+    EXPECT(is_near(stress * intensity(rows * row, height), 144, 0.02));
+  }
+}
+
+static void a_drilled_plate_fails_at_the_side_of_its_hole() {
+  Panel panel = plate(100, 80);
+  panel.holes = {circle({50, 40}, 12)};
+  Sheet sheet(panel, end_grips(100, 80, crack_Hold_x_only), {pull(1)});
+  Break first = first_failure(sheet);
+  EXPECT(std::abs(first.at.x - 50) < 4 && is_near(std::abs(first.at.y - 40), 12, 0.1));
+}
+
+// The hole's edge is stepped, so the lattice only matches Kirsch's solution some spacings away from it.
+static void the_strain_beside_a_hole_is_kirschs() {
+  Panel panel = plate(400, 320);
+  panel.holes = {circle({200, 160}, 24)};
+  Sheet sheet(panel, end_grips(400, 320, crack_Hold_x_only), {pull(0.01)});
+  EXPECT(sheet.run());
+  double pull_stress = sheet.grips()[1].force_x / (320 * 0.5);
+  auto points = sheet.points();
+  auto moved = sheet.displacements();
+  int compared = 0;
+  for (const crack_Bond &bond : sheet.bonds()) {
+    Point from = points[bond.link.from];
+    double radius = from.y - 160, square = 24 * 24 / (radius * radius);
+    bool is_above_hole = from.x > 199 && from.x < 200 && radius > 30 && radius < 60;
+    if (!is_above_hole || bond.link.direction != crack_Direction_east) continue;
+    double along = 1 + square / 2 + 1.5 * square * square, across = 1.5 * (square - square * square);
+    double strain = moved[bond.link.to].x - moved[bond.link.from].x;
+
+    // The solution is for an endless plate, and one of this width has about 2.5% more.
+    EXPECT(is_near(70'000 * strain / pull_stress, 1.025 * (along - 0.22 * across), 0.02));
+    compared++;
+  }
+  EXPECT(compared > 30);
+}
+
+static std::vector<int64_t> broken_bonds(int64_t seed) {
+  Panel panel = plate(30, 15, 5, seed);
+  panel.built_in = {{rectangle(0, 5, 30, 10), {20, 0, 0}}};
+  Sheet sheet(panel, end_grips(30, 15, crack_Hold_clamp), {pull(1)});
+  EXPECT(sheet.run());
+  std::vector<int64_t> bonds;
+  for (const Break &entry : sheet.breaks()) bonds.push_back(entry.bond);
+  return bonds;
+}
+
+static void a_seed_gives_the_same_cracks_on_any_thread() {
+  std::vector<std::future<std::vector<int64_t>>> runs;
+  for (int seed = 0; seed < 4; seed++) runs.push_back(std::async(std::launch::async, broken_bonds, seed));
+  for (int seed = 0; seed < 4; seed++) EXPECT(runs[seed].get() == broken_bonds(seed));
+  EXPECT(broken_bonds(0) != broken_bonds(1));
+}
+
+static void a_bad_panel_is_refused_with_its_reason() {
+  Panel panel = plate(10, 10);
+  panel.flaws = {{{{5, -1}, {5, 2}}, 0}, {{{5, -1}, {5, 2}}, NAN}};
+  try {
+    Sheet sheet(panel, {}, {});
+    EXPECT(!"it was accepted");
+  } catch (const Refused &refused) {
+    EXPECT(refused.problem.part == crack_Part_flaw && refused.problem.index == 1);
+    EXPECT(std::string(refused.what()) == "flaw 1 has a number that's out of range");
+  }
+}
+
+static void an_unsettled_sheet_says_so() {
+  crack_Limits limits = crack_Limits_standard();
+  limits.tolerance = 1e-30;
+  Sheet sheet(plate(10, 10), end_grips(10, 10, crack_Hold_clamp), {pull(1)}, limits);
+  EXPECT(!sheet.run() && sheet.load() == 0 && sheet.breaks().empty());
+}
+
+int main() {
+  a_flawed_plate_parts_in_two();
+  flaws_of_any_depth_fail_at_one_stress_intensity();
+  a_drilled_plate_fails_at_the_side_of_its_hole();
+  the_strain_beside_a_hole_is_kirschs();
+  a_seed_gives_the_same_cracks_on_any_thread();
+  a_bad_panel_is_refused_with_its_reason();
+  an_unsettled_sheet_says_so();
+}
