@@ -64,27 +64,34 @@ pub inline fn places_of(link: Link) -> [Int; 6] {
   [from, from + 1, from + 2, to, to + 1, to + 2]
 }
 
+// This and `add_forces` are the inner loops, so they spell out the products with `weights_of`.
 pub inline fn strain_of(link: Link, movements: [F64]) -> Triple {
-  weights = weights_of(link.direction)
-  places = places_of(link)
-  var strain = [0.0; 3]
-  for spring in 0..3 {
-    for k in 0..6 { strain[spring] += weights[spring][k] * movements[places[k]] }
-  }
-
-  strain
+  from = movements[link.from * freedoms..][..freedoms]
+  to = movements[link.to * freedoms..][..freedoms]
+  along = units[Int(link.direction)]
+  shift = Point { x: to[0] - from[0], y: to[1] - from[1] }
+  [along.dot(shift), along.cross(shift) - (from[2] + to[2]) / 2.0, to[2] - from[2]]
 }
 
 // Adds the forces that a strained bond puts on its points.
 pub inline fn add_forces(edit forces: [F64], link: Link, strain: Triple, stiffnesses: Triple) {
-  weights = weights_of(link.direction)
-  places = places_of(link)
-  for k in 0..6 {
-    var force = 0.0
-    for spring in 0..3 {
-      force -= weights[spring][k] * stiffnesses[spring] * strain[spring]
-    }
-
-    forces[places[k]] += force
-  }
+  along = units[Int(link.direction)]
+  pull = stiffnesses[0] * strain[0]
+  shear = stiffnesses[1] * strain[1]
+  moment = stiffnesses[2] * strain[2]
+  (x, y) = (pull * along.x - shear * along.y, pull * along.y + shear * along.x)
+  add_force(edit forces[link.from * freedoms..][..freedoms], x, y, shear / 2.0 + moment)
+  add_force(edit forces[link.to * freedoms..][..freedoms], -x, -y, shear / 2.0 - moment)
 }
+
+inline fn add_force(edit total: [F64], x: F64, y: F64, moment: F64) {
+  total[0] += x
+  total[1] += y
+  total[2] += moment
+}
+
+const units: [Point; 3] = [
+  Direction.east.unit(),
+  Direction.north_east.unit(),
+  Direction.north_west.unit(),
+]

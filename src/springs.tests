@@ -50,3 +50,21 @@ test "sliding and bending stress a bond, either way" {
   expect glass.stress([0.0, sign * 1e-3, 0.0]).is_near(19.508, 1e-3)
   expect glass.stress([0.0, 0.0, sign * 1e-3]).is_near(20.207, 1e-3)
 }
+
+test "the inner loops agree with the weights" (numbers: [i8; 6], direction: Direction) {
+  movements = numbers.map(number => F64(number))
+  weights = weights_of(direction)
+  strain = strain_of(link(direction), movements)
+  var forces = [0.0; 6], plain_forces = [0.0; 6]
+  add_forces(edit forces, link(direction), strain, glass.stiffnesses())
+  for spring in 0..3 {
+    var plain_strain = 0.0
+    for k in 0..6 { plain_strain += weights[spring][k] * movements[k] }
+    expect strain[spring].is_near(plain_strain, 1e-12)
+    for k in 0..6 {
+      plain_forces[k] -= weights[spring][k] * glass.stiffnesses()[spring] * plain_strain
+    }
+  }
+
+  expect every k in 0..6 { forces[k].is_near(plain_forces[k], 1e-12) }
+}
