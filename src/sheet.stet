@@ -52,6 +52,51 @@ pub type Sheet {
   load: F64 = 0.0,
   breaks: List<Break> = [],
 }
+  // The breaks list each broken bond once, with a stress that's beyond its own strength.
+  claim every entry in @breaks {
+    entry.bond < @bonds.size
+      and @bonds[entry.bond].state == :broken
+      and entry.stress > @bonds[entry.bond].strength
+  }
+  claim every index, bond in @bonds {
+    if bond.state == :broken {
+      any entry in @breaks { entry.bond == index }
+    }
+  }
+  claim every later in 0..@breaks.size {
+    every earlier in 0..later { @breaks[earlier].bond != @breaks[later].bond }
+  }
+  // **No healing.**
+  claim every method { has_only_broken(old @bonds, @bonds) }
+  // **The load waits,** since only `move_load` changes it.
+  claim every method except [step, move_load] { identical(@load, old @load) }
+
+// The only thing that can happen to a bond is that an intact one breaks.
+spec fn has_only_broken(before: [Bond], after: [Bond]) -> Bool {
+  after.size == before.size and every index, bond in before {
+    identical(after[index], bond)
+      or (bond.state == :intact and identical(after[index], Bond { ..bond, state: :broken }))
+  }
+}
+
+spec fn Sheet.is_overloaded(self, bond: Size) -> Bool {
+  @bonds[bond].state == :intact and @stress(bond) > @bonds[bond].strength
+}
+
+spec fn Sheet.has_overload(self) -> Bool {
+  any bond in 0..@bonds.size { @is_overloaded(bond) }
+}
+
+pub spec fn Sheet.is_finished(self) -> Bool {
+  @load >= @rig.last_load() and @is_settled() and not @has_overload()
+}
+
+spec fn Sheet.is_most_overloaded(self, bond: Size) -> Bool {
+  bond < @bonds.size and @is_overloaded(bond) and every other in 0..@bonds.size {
+    not (@is_overloaded(other)
+      and @stress(other) / @bonds[other].strength > @stress(bond) / @bonds[bond].strength)
+  }
+}
 
 // Makes a sheet that has no load on it, and hasn't yet relaxed.
 export fn Sheet.new(panel: Panel, grips: [Grip], schedule: [Stage], limits: Limits) -> Sheet
@@ -76,6 +121,34 @@ export fn Sheet.new(panel: Panel, grips: [Grip], schedule: [Stage], limits: Limi
 // Does the first of these that's due: relaxes the lattice, breaks the most overloaded bond, or
 // moves the load on.
 export fn Sheet.step(edit self) -> Step {
+  spec before = old self
+
+  // **Breaking.** One bond breaks just when the lattice has settled with an overload. It's the most
+  // overloaded, and it's added to the breaks.
+  claim (result == :broke) == (before.is_settled() and before.has_overload())
+  claim if result == :broke {
+    @breaks.size == before.breaks.size + 1
+      and identical(@breaks[..before.breaks.size], before.breaks)
+      and @breaks.last() is some(entry)
+      and before.is_most_overloaded(entry.bond)
+      and identical(entry.load, before.load)
+      and identical(entry.stress, before.stress(entry.bond))
+      and every index, bond in before.bonds {
+        index == entry.bond or identical(@bonds[index], bond)
+      }
+  } else {
+    identical(@bonds, before.bonds) and identical(@breaks, before.breaks)
+  }
+
+  // **The load waits.**
+  claim result == :loaded or identical(@load, before.load)
+  claim if result is :loaded | :finished { before.is_settled() and not before.has_overload() }
+
+  // Each answer means what it says.
+  claim if result == :relaxed { not before.is_settled() and @is_settled() }
+  claim if result == :finished { @is_finished() and identical(self, before) }
+  claim if result is :broke | :unsettled { identical(@movements, before.movements) }
+
   if not @is_settled() {
     @movements = @solver.relax(@setting, @bonds, @movements) else return :unsettled
     return :relaxed
@@ -90,18 +163,6 @@ export fn Sheet.step(edit self) -> Step {
   if @move_load() { :loaded } else { :unsettled }
 }
 
-// Steps to the end of the schedule. Returns false if it stopped short of that because the lattice
-// wouldn't settle. All that happened until then can still be read.
-export fn Sheet.run(edit self) -> Bool {
-  loop {
-    match @step() {
-      :finished => return true
-      :unsettled => return false
-      :relaxed | :broke | :loaded => {}
-    }
-  }
-}
-
 export fn Sheet.is_settled(self) -> Bool { @setting.is_balanced(@forces()) }
 
 fn Sheet.forces(self) -> List<F64> { forces_of(@bonds, @setting.elasticity, @movements) }
@@ -110,8 +171,22 @@ fn Sheet.stress(self, bond: Size) -> F64 { @bonds[bond].stress(@setting.elastici
 
 // Overload is stress over strength. Of bonds that tie, it returns the first.
 fn Sheet.most_overloaded(self) -> Size? {
+  claim if result is some(bond) { @is_most_overloaded(bond) } else { not @has_overload() }
+
   var worst: Size? = none, worst_overload = 0.0
   for index, bond in @bonds {
+    invariant if worst is some(found) {
+      found < index
+        and @is_overloaded(found)
+        and identical(worst_overload, @stress(found) / @bonds[found].strength)
+    }
+
+    invariant every other in 0..index {
+      if @is_overloaded(other) {
+        worst is not none and not (@stress(other) / @bonds[other].strength > worst_overload)
+      }
+    }
+
     stress = @stress(index)
     if bond.state is :intact and stress > bond.strength {
       overload = stress / bond.strength
@@ -123,6 +198,8 @@ fn Sheet.most_overloaded(self) -> Size? {
 }
 
 fn Sheet.break_bond(edit self, bond: Size) {
+  proved require @is_settled() and @is_most_overloaded(bond)
+
   link = @bonds[bond].link
   at = @lattice.segment(link).at(0.5)
   @breaks.push(Break { bond, at, load: @load, stress: @stress(bond), grips: @grips() })
@@ -133,6 +210,8 @@ fn Sheet.break_bond(edit self, bond: Size) {
 // Moves the load on until a bond is just overloaded, or else to the end of its stage. Returns
 // false, and leaves the load, if the lattice can't settle at the end of the stage.
 fn Sheet.move_load(edit self) -> Bool {
+  proved require @is_settled() and not @has_overload()
+
   end = @load.floor() + 1.0
   var start = copy @movements
   @rig.move_grips(end, edit start)

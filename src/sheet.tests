@@ -1,3 +1,4 @@
+import /crack { run }
 import ./rig { Hold, Pose }
 import ./samples { end_grips, even_glass, flaw }
 import ./springs { Stress }
@@ -16,7 +17,7 @@ fn mounted(panel: Panel, poses: [Pose], hold: Hold = :x_only, limits: Limits = L
 
 fn after_running(panel: Panel, poses: [Pose], hold: Hold = :x_only) -> Sheet {
   var sheet = mounted(panel, poses, hold)
-  if not sheet.run() { panic("it didn't settle") }
+  if not run(edit sheet) { panic("it didn't settle") }
   sheet
 }
 
@@ -46,14 +47,14 @@ test "built-in stress alone can break a sheet that nothing holds" {
   }
 
   var sheet = Sheet(Panel { ..strip(), built_in: [zone] }, [], [], Limits {})
-  expect sheet.run()
+  expect run(edit sheet)
   expect not sheet.breaks().is_empty() and sheet.breaks().all(entry => entry.load == 0.0)
 }
 
 test "built-in stress that relaxes away breaks nothing, however large it is" {
   zone = StressZone { region: Polygon.rectangle(-1, -1, 20, 20), stress: Stress { xx: 900.0 } }
   var sheet = Sheet(Panel { ..strip(), built_in: [zone] }, [], [], Limits {})
-  expect sheet.run() and sheet.breaks().is_empty()
+  expect run(edit sheet) and sheet.breaks().is_empty()
   expect sheet.stresses().all(stress => stress < 1e-4)
 }
 
@@ -62,14 +63,14 @@ test "a lattice that won't settle takes no load, and breaks no bond" {
   panel = each(strip(), Panel { ..strip(), built_in: [zone] })
   var sheet =
     mounted(panel, [Pose { x: 1.0 }], limits: Limits { tolerance: 1e-30, max_iterations: 3 })
-  expect not sheet.run()
+  expect not run(edit sheet)
   expect sheet.step() == :unsettled
   expect sheet.load() == 0.0 and sheet.breaks().is_empty()
 }
 
 test "a load that overflows is reported as unsettled" {
   var sheet = mounted(strip(), [Pose { x: each(1e300, F64.max_value()) }])
-  expect not sheet.run() and sheet.load() == 0.0
+  expect not run(edit sheet) and sheet.load() == 0.0
 }
 
 test "bad limits are refused" {
@@ -155,7 +156,7 @@ test "scaling a panel scales its failure load" {
 
   var sheet =
     Sheet(large, grips, [Stage { poses: [Pose {}, Pose { x: 0.04, turn: 0.002 }] }], Limits {})
-  expect sheet.run()
+  expect run(edit sheet)
   small = first_break(after_running(strip(), [Pose { x: 0.02, turn: 0.002 }], :clamp))
   expect first_break(sheet).at == doubled(small.at)
   expect (first_break(sheet).grips[1].force_x / small.grips[1].force_x).is_near(2.0, 1e-9)

@@ -158,7 +158,7 @@ class Sheet {
   crack_Step step() { return crack_Sheet_step(&sheet_); }
 
   // Returns false if the lattice wouldn't settle, so that the schedule wasn't finished.
-  [[nodiscard]] bool run() { return crack_Sheet_run(&sheet_); }
+  [[nodiscard]] bool run() { return crack_run(&sheet_); }
 
   bool is_settled() const { return crack_Sheet_is_settled(&sheet_); }
   double load() const { return crack_Sheet_load(&sheet_); }
