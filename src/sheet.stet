@@ -257,7 +257,11 @@ export fn Sheet.bonds(self) -> [Bond] { @bonds }
 // Each bond's stress now, in MPa.
 export fn Sheet.stresses(self) -> List<F64> { List.filled_by(@bonds.size, bond => @stress(bond)) }
 
-export fn Sheet.fragments(self) -> Fragments { find_fragments(@lattice, @bonds) }
+export fn Sheet.fragments(self) -> Fragments {
+  claim result.are_those_of(@lattice.sites.size, @bonds)
+
+  find_fragments(@lattice, @bonds)
+}
 
 // The cracks so far, in the order that they began.
 export fn Sheet.cracks(self) -> List<Crack> {
