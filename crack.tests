@@ -1,0 +1,197 @@
+// Checks whole runs against a plain model, which shares none of the library's mechanics: it builds
+// one dense matrix from the points' positions, and solves it afresh for each question.
+
+import random
+import ./src/bonds { Bond, Glass, StressZone }
+import ./src/geometry { Point, Polygon }
+import ./src/rig { Pose, Stage }
+import ./src/samples { end_grips, even_glass, flaw }
+import ./src/sheet { Limits, Panel }
+import ./src/springs { Stress }
+
+const width = 6.0
+const height = 3.5
+const slide_stiffness: F64 = (1.0 - 3.0 * 0.22) / 1.22
+
+// The left end is clamped still, and the right one goes through `poses`.
+type Model { points: List<Point>, bonds: List<Bond>, poses: List<Pose> }
+
+// How each of the bond's three strains depends on each movement in the sheet.
+fn Model.gauges(self, bond: Bond) -> List<List<F64>> {
+  (from, to) = (bond.link.from, bond.link.to)
+  (x, y) = (@points[to].x - @points[from].x, @points[to].y - @points[from].y)
+  var gauges = List.filled(3, List.filled(3 * @points.size, 0.0))
+  for (point, sign) in [(from, -1.0), (to, 1.0)] {
+    gauges[0][3 * point] = sign * x
+    gauges[0][3 * point + 1] = sign * y
+    gauges[1][3 * point] = -sign * y
+    gauges[1][3 * point + 1] = sign * x
+    gauges[1][3 * point + 2] = -0.5
+    gauges[2][3 * point + 2] = sign
+  }
+
+  gauges
+}
+
+fn Model.pose_at(self, load: F64) -> Pose {
+  var pose = Pose {}
+  for stage, goal in @poses {
+    share = (load - F64(stage)).clamp(0.0, 1.0)
+    pose.x += share * (goal.x - pose.x)
+    pose.y += share * (goal.y - pose.y)
+    pose.turn += share * (goal.turn - pose.turn)
+  }
+
+  pose
+}
+
+fn Model.movements_at(self, load: F64) -> List<F64> {
+  size = 3 * @points.size
+  var rows = List.filled(size, List.filled(size + 1, 0.0))
+  for bond in @bonds.filter(bond => bond.state is :intact) {
+    for spring, gauge in @gauges(bond) {
+      stiffness = [1.0, slide_stiffness, 1.0 / 36.0][spring]
+      for i, weight in gauge {
+        if weight == 0.0 { continue }
+        for j, other in gauge { rows[i][j] += stiffness * weight * other }
+        rows[i][size] -= stiffness * weight * bond.built_in[spring]
+      }
+    }
+  }
+
+  for index, point in @points {
+    if 1.0 < point.x < width - 1.0 { continue }
+    pose = if point.x < 1.0 { Pose {} } else { @pose_at(load) }
+    held = [
+      pose.x - pose.turn * (point.y - height / 2.0),
+      pose.y + pose.turn * (point.x - width),
+      pose.turn,
+    ]
+    for k, value in held {
+      rows[3 * index + k] =
+        List.filled_by(size, j => if j == 3 * index + k { 1.0 } else { 0.0 }) + [value]
+    }
+  }
+
+  solve(rows)
+}
+
+// Gauss-Jordan elimination. An unknown with no pivot belongs to a loose fragment, and is left at 0.
+fn solve(take rows: List<List<F64>>) -> List<F64> {
+  size = rows.size
+  for i in 0..size {
+    pivot = rows[i][i]
+    row = rows[i].map(entry => if pivot > 1e-9 { entry / pivot } else { 0.0 })
+    for edit other in rows {
+      multiple = other[i]
+      if multiple == 0.0 { continue }
+      for j in i..=size { other[j] -= multiple * row[j] }
+    }
+
+    rows[i] = row
+  }
+
+  rows.map(row => row[size])
+}
+
+// Each bond's stress over its strength.
+fn Model.overloads_at(self, load: F64) -> List<F64> {
+  movements = @movements_at(load)
+  @bonds.map(bond => {
+    if bond.state is not :intact { return 0.0 }
+    var strain = bond.built_in
+    for spring, gauge in @gauges(bond) {
+      for i, weight in gauge { strain[spring] += weight * movements[i] }
+    }
+
+    tension = strain[0] + strain[2].abs() / F64(12).sqrt()
+    35_000.0 * (tension + tension.hypot(2.0 * slide_stiffness * strain[1])) / bond.strength
+  })
+}
+
+fn random_panel(edit rng: random.Rng) -> Panel {
+  stress = Stress { xx: 60.0 * rng.normal(), yy: 60.0 * rng.normal(), xy: 30.0 * rng.normal() }
+  Panel {
+    outline: Polygon.rectangle(0, 0, width, height),
+    holes: if rng.chance(0.3) { [Polygon.rectangle(2.5, 1.9, 3.5, 2.4)] } else { [] },
+    flaws: [flaw(1.5 + 3.0 * rng.float(), -1, 3, 0.5 + rng.float(), F64(rng.below(3)) / 3.0)],
+    built_in: [StressZone { region: Polygon.rectangle(1, 1, 2.0 + 3.0 * rng.float(), 3), stress }],
+    glass: Glass { ..even_glass, weibull_modulus: 1.0 + 9.0 * rng.float(), seed: rng.below(1000) },
+    spacing: 1.0,
+  }
+}
+
+test "each step is the one that the plain model calls for" (seed: u32) {
+  set_time_limit(120s)
+  var rng = random.new(seed)
+  poses = List.filled_by(1 + rng.below(3), _ => Pose {
+    x: 0.01 * rng.normal(),
+    y: 0.01 * rng.normal(),
+    turn: 0.003 * rng.normal(),
+  })
+
+  schedule = poses.map(pose => Stage { poses: [Pose {}, pose] })
+  var sheet = Sheet(random_panel(edit rng), end_grips(width, height, :clamp), schedule, Limits {})
+  var model = Model { points: sheet.points(), bonds: sheet.bonds(), poses }
+  var overloads = model.overloads_at(0.0)
+  loop {
+    worst = overloads.max() else panic("there are no bonds")
+    load = sheet.load()
+    step = sheet.step()
+    expect step != :unsettled
+    if step is :loaded | :finished { expect worst < 1.0 + 1e-5 }
+    if step is :finished { break }
+    if step is :broke {
+      bond = sheet.breaks()[sheet.breaks().size - 1].bond
+      expect worst > 1.0 and (overloads[bond] / worst).is_near(1.0, 1e-5)
+      model.bonds[bond].state = :broken
+    }
+
+    if step is :broke | :loaded { overloads = model.overloads_at(sheet.load()) }
+    if step is :loaded {
+      // It skips no stage, overshoots no failure, and stops within a stage only for one.
+      expect load < sheet.load() <= load.floor() + 1.0
+      expect overloads.all(overload => overload < 1.0 + 1e-5)
+      expect sheet.load() == load.floor() + 1.0 or overloads.any(overload => overload > 1.0)
+    }
+  }
+
+  expect sheet.load() == F64(poses.size) and sheet.bonds() == model.bonds
+}
+
+type Which = Int where 0 <= it < 14
+
+test "a sheet with one wild number is refused, or runs to an end" (which: Which, wild: F64) {
+  set_time_limit(120s)
+  var rng = random.new(which)
+  var panel = random_panel(edit rng)
+  var grips = end_grips(width, height, :clamp)
+  var pose = Pose { x: 0.02 }
+  var limits = Limits { max_points: 60, max_iterations: 5 }
+  match which {
+    0 => panel.spacing = wild
+    1 => panel.outline.corners[2].x = wild
+    2 => panel.flaws[0].line.from.y = wild
+    3 => panel.flaws[0].strength_left = wild
+    4 => panel.built_in[0].stress.xy = wild
+    5 => panel.glass.youngs_modulus = wild
+    6 => panel.glass.poissons_ratio = wild
+    7 => panel.glass.strength = wild
+    8 => panel.glass.weibull_modulus = wild
+    9 => grips[1].pivot.y = wild
+    10 => grips[1].region.corners[1].x = wild
+    11 => pose.x = wild
+    12 => pose.turn = wild
+    else => limits.tolerance = wild
+  }
+
+  var sheet = Sheet(panel, grips, [Stage { poses: [Pose {}, pose] }], limits) catch problem {
+    expect not describe(problem).is_empty()
+    return
+  }
+
+  if run(edit sheet) { expect sheet.stresses().all(stress => stress.is_finite()) }
+  expect sheet.breaks().all(entry => entry.stress.is_finite())
+  expect sheet.fragments().of_point.size == sheet.points().size
+  expect sheet.cracks().sum(crack => crack.breaks.size) == sheet.breaks().size
+}
