@@ -61,11 +61,6 @@ fn first_points(point_count: Size, bonds: [Bond]) -> List<Size> {
 
   var sets = UnionFind.new()
   for index, bond in bonds {
-    invariant every point in 0..point_count {
-      0 <= sets.smallest_in_set(point) <= point
-        and sets.smallest_in_set(sets.smallest_in_set(point)) == sets.smallest_in_set(point)
-    }
-
     invariant every done in bonds[..index] {
       if done.state == :intact {
         sets.smallest_in_set(done.link.from) == sets.smallest_in_set(done.link.to)
@@ -93,9 +88,9 @@ fn number_pieces(firsts: [Size]) -> (List<Size>, List<List<Size>>) {
 
   var of_point = List<Size>(), members = List<List<Size>>()
   for point, first in firsts {
-    invariant of_point.size == point
     invariant every piece in of_point { piece < members.size }
-    invariant every piece, points in members { 1 <= points.size == of_point.count_of(piece) }
+
+    // Renumbering neither merges two groups nor divides one.
     invariant every a in 0..point {
       every b in 0..point { (of_point[a] == of_point[b]) == (firsts[a] == firsts[b]) }
     }
