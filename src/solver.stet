@@ -1,6 +1,5 @@
 // Relaxes the lattice, by conjugate gradients with the factor as their preconditioner.
 
-import arrays
 import math
 import ./bonds { Bond, forces_of }
 import ./dissection { dissect }
@@ -63,7 +62,7 @@ pub fn Solver.relax(edit self, setting: Setting, bonds: [Bond], start: [F64]) ->
   movements
 }
 
-fn Setting.springs_of(self, link: Link) -> [Spring; 3] {
+fn Setting.springs_of(self, link: Link) -> List<Spring> {
   var weights = springs.weights_of(link.direction)
   for k, place in springs.places_of(link) {
     if not @is_held[place] { continue }
@@ -71,7 +70,7 @@ fn Setting.springs_of(self, link: Link) -> [Spring; 3] {
   }
 
   stiffnesses = @elasticity.stiffnesses()
-  arrays.map([0, 1, 2], spring => Spring {
+  List.filled_by(3, spring => Spring {
     link,
     weights: weights[spring],
     stiffness: stiffnesses[spring],
