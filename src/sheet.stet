@@ -88,7 +88,7 @@ spec fn Sheet.has_overload(self) -> Bool {
 }
 
 pub spec fn Sheet.is_finished(self) -> Bool {
-  @load >= @rig.last_load() and @is_settled() and not @has_overload()
+  @load >= F64(@rig.schedule.size) and @is_settled() and not @has_overload()
 }
 
 spec fn Sheet.is_most_overloaded(self, bond: Size) -> Bool {
