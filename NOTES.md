@@ -18,3 +18,17 @@
    bonds join them.
 6. The first failure is reported at the load where it happens, however coarse the schedule is.
 7. The same panel, seed and schedule give the same cracks.
+
+## Other rules
+- "Most overloaded" goes by stress over strength. Of bonds that tie, the first in `bonds()` breaks.
+- The load stops when a bond is one part in a million beyond its strength.
+- The load only enters a stage if the lattice can settle at that stage's end. If a grip moves many
+  thousands of spacings, rounding can prevent that, and the run stops as unsettled.
+- Built-in stress can break bonds at load 0, and the schedule and the list of grips may be empty.
+- A hole, flaw, stress zone or grip that touches no part of the lattice is refused, not ignored.
+- Two grips may not hold one point in the same direction. Rollers ignore a move in their free
+  direction, but a wide band of them resists turning.
+- Bonds that an open flaw cuts are parted from the start. They divide fragments, but they aren't
+  breaks, so they're never the first failure or part of a crack's path.
+- A single loose point is a fragment too, even one that the outline or the flaws left loose.
+- A panel's seed gives each place its strength, so adding a hole or a flaw changes no other bond's.

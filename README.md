@@ -1,3 +1,98 @@
 # A Crack Crossing Glass
 
-A library for C++ that loads a sheet of glass, and follows the cracks that cross it.
+A library for C++ that stretches or bends a sheet of glass within its plane, and follows the cracks
+that cross it. You give it an outline, holes, flaws, built-in stress and a schedule of loads. It
+relaxes a lattice of springs, breaks the most overloaded bond, and relaxes again before the load
+moves on. It returns the first failure, the cracks' paths and the fragments.
+
+## Try it
+    stet release crack.stet --lib c -o dist/c
+    c++ -std=c++20 -O2 -Idist/c hosts/cpp/lab.cpp dist/c/libcrack.a -pthread -o dist/lab
+    dist/lab bend out/bend
+    dist/lab stretch out/stretch
+
+The demo breaks eight cover glasses whose edges have slightly different chips. It writes
+`panels.csv`, and an SVG of each panel with its fragments in color, its cracks in red and a ring
+around its first failure.
+
+## Call it
+Build this as the demo is built, with `-Ihosts/cpp` too. Units are millimetres, newtons and MPa.
+```cpp
+#include <cstdio>
+#include "crack.hpp"
+
+int main() {
+  using namespace crack;
+  Panel panel = {
+      .outline = rectangle(0, 0, 60, 30),
+      .holes = {circle({34, 18}, 2)},
+      .flaws = {{.line = {{30, 0}, {30, 4}}, .strength_left = 0}},
+      .built_in = {{rectangle(0, 0, 60, 2), {.xx = -3, .yy = 0, .xy = 0}}},
+      .glass = {.thickness = 0.5, .youngs_modulus = 72000, .poissons_ratio = 0.22,
+                .strength = 23, .weibull_modulus = 15, .seed = 1},
+      .spacing = 0.5};
+  Grip left = {rectangle(0, 0, 2, 30), crack_Hold_clamp, {0, 15}};
+  Grip right = {rectangle(58, 0, 60, 30), crack_Hold_clamp, {60, 15}};
+  Stage pull = {{.x = 0, .y = 0, .turn = 0}, {.x = 0.1, .y = 0, .turn = 0}};
+
+  Sheet sheet(panel, {left, right}, {pull});  // This throws Refused if a part is wrong.
+  if (!sheet.run()) return 1;                 // The lattice wouldn't settle.
+  if (auto first = sheet.first_failure()) {
+    std::printf("first failure at (%.1f, %.1f) under %.0f N\n", first->at.x, first->at.y,
+                first->grips[1].force_x);
+  }
+  std::printf("%zu fragments\n", sheet.fragments().pieces.size());
+}
+```
+- A **flaw** is a line. The bonds that it crosses keep `strength_left` of their strength, so 0 is an
+  open cut.
+- A **grip** holds the points in a region, as a clamp or as rollers (`x_only`, `y_only`). Each
+  **stage** moves every grip steadily to a new pose. Move grips apart to stretch, and turn them to bend.
+- A **load** is a place in the schedule: 1.25 is a quarter of the way through the second stage. It
+  stops by itself at each failure, so one long stage is as exact as many short ones.
+- `breaks()` lists every break with the grips' forces just before it, and `cracks()` joins them into
+  paths. For a film, or to stop early, call `step()` in place of `run()`, and read `points()`,
+  `displacements()`, `bonds()` and `stresses()` as you go.
+
+[crack.hpp](hosts/cpp/crack.hpp) wraps the generated `crack.h`, which documents each field.
+
+## Reading the results
+The lattice is triangular, and each bond resists stretching, sliding and bending. Its strength is
+drawn from a Weibull distribution, and its stress is the greatest tension on its face.
+- **Strength depends on spacing.** An open flaw that crosses the lattice's rows grows at a toughness
+  of about 1.44 × strength × √spacing. Set `strength` from your glass's toughness, as the demo does,
+  and compare panels at one spacing. For a flaw that's shallower than the spacing, draw a line
+  across the outermost bond, and give it a `strength_left`.
+- **The first failure isn't always the fatal one.** A weak bond can break and the crack stop. The
+  largest force in `breaks()` is the most that the panel bore at any break.
+- **The lattice has a grain.** Cracks favor its three directions, its rows run along x, and curved
+  edges are stepped, which can add some 15% to the stress there. Glass within two spacings of a grip
+  is stressed unevenly too, so check where a first failure is.
+- **Strains are small and slow.** There's no inertia, fatigue or buckling, and the faces of a crack
+  don't press on each other. A push of about five to ten times the strength crushes the glass.
+
+| Lattice points | Memory | To the first failure | Each break after it |
+|-|-|-|-|
+| 10,000 | 45 MB | 0.1 s | 0.01 s |
+| 100,000 | 0.5 GB | 2.5 s | 0.13 s |
+| 1,000,000 | 5.8 GB | 95 s | 1.7 s |
+
+A sheet uses one core, and each thread may run its own. Running out of memory aborts the process,
+so `Limits.max_points` refuses more than a million points unless you raise it.
+
+## What's proved
+- A bond breaks only when the lattice has settled and the bond's stress is beyond its own strength.
+  It's then the most overloaded one, and no other breaks in that step.
+- A broken bond never heals, and no bond's strength changes. `breaks()` has each broken bond once.
+- The load never changes while a bond is overloaded or the lattice hasn't settled. If `run` returns
+  true, the schedule has ended, the lattice has settled and no bond is overloaded.
+- Every lattice point is in exactly one fragment. No unbroken bond joins two fragments, and no
+  fragment can be divided without cutting one. Each has the number of points that it says.
+
+Those speak of the forces and stresses that the library works out. That the forces balance is
+**checked on every step,** and it isn't proved that they ever will, or that a run ends.
+
+**Only tested:** working out forces and stresses, moving the grips with the load, stopping the load
+at each failure, building the lattice, crack paths, fragments' areas and centers, that a seed repeats
+its cracks, and the C++ code. The tests compare whole runs with a plain dense model, and the mechanics
+with beam theory, Kirsch's hole and an edge crack's stress intensity. None compares it with real glass.

@@ -46,7 +46,7 @@ pub fn Elasticity.strain_under(self, stress: Stress, direction: Direction) -> Tr
 }
 
 // Returns the greatest tension on a bond's face, in MPa. It's scaled so that a bond that lies along
-// a plain pull has the stress of that pull. Plain compression gives 0.
+// a plain pull has the stress of that pull. A bond that is only compressed has none.
 pub fn Elasticity.stress(self, strain: Triple) -> F64 {
   half_tension = (strain[0] + strain[2].abs() * face_width / 2.0) / 2.0
   shear = @stiffnesses()[1] * strain[1]
