@@ -120,6 +120,8 @@ pub fn Bond.stress(self, elasticity: Elasticity, movements: [F64]) -> F64 {
 
 // Returns the net force of the bonds on each point.
 pub fn forces_of(bonds: [Bond], elasticity: Elasticity, movements: [F64]) -> List<F64> {
+  claim result.size == movements.size
+
   stiffnesses = elasticity.stiffnesses()
   var forces = List.filled(movements.size, 0.0)
   for bond in bonds {

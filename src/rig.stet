@@ -33,14 +33,45 @@ pub type Rig {
   pub readonly is_held: List<Bool>,
 }
 
+// Whether the grip sets this movement, which is a point's x, its y or its turn.
+spec fn Grip.holds(self, lattice: Lattice, place: Int) -> Bool {
+  0 <= place < lattice.sites.size * freedoms
+    and @region.contains(lattice.position(place / freedoms))
+    and match @hold {
+      :clamp => true
+      :x_only => place % freedoms == 0
+      :y_only => place % freedoms == 1
+    }
+}
+
+// Whether the movements that count as held are just those that these grips set.
+pub spec fn Rig.holds_just(self, lattice: Lattice, grips: [Grip]) -> Bool {
+  @is_held.size == lattice.sites.size * freedoms and every place, is_held in @is_held {
+    is_held == any grip in grips { grip.holds(lattice, place) }
+  }
+}
+
 pub fn Rig.new(lattice: Lattice, grips: [Grip], schedule: [Stage]) -> Rig fails Problem {
+  claim if succeeds { result.holds_just(lattice, grips) }
+
   var is_held = List.filled(lattice.sites.size * freedoms, false), ties_of_grip = List<List<Tie>>()
   for index, grip in grips {
+    invariant is_held.size == lattice.sites.size * freedoms
+    invariant every place, held in is_held {
+      held == any earlier in 0..index { grips[earlier].holds(lattice, place) }
+    }
+
     grip.region.check(:grip, index)
     check_number(grip.pivot.is_finite(), :grip, index)
     ties = grip.ties(lattice)
     if ties.is_empty() { fail Problem { part: :grip, index, fault: :misses_lattice } }
-    for tie in ties {
+    spec before = is_held
+    for done, tie in ties {
+      invariant is_held.size == before.size
+      invariant every place, held in is_held {
+        held == (before[place] or any earlier in 0..done { ties[earlier].place == place })
+      }
+
       if is_held[tie.place] { fail Problem { part: :grip, index, fault: :overlaps } }
       is_held[tie.place] = true
     }
@@ -66,9 +97,23 @@ pub fn Rig.new(lattice: Lattice, grips: [Grip], schedule: [Stage]) -> Rig fails 
 }
 
 fn Grip.ties(self, lattice: Lattice) -> List<Tie> {
+  claim every tie in result { @holds(lattice, tie.place) }
+  claim every place in 0..lattice.sites.size * freedoms {
+    if @holds(lattice, place) {
+      any tie in result { tie.place == place }
+    }
+  }
+
   var ties = List<Tie>()
   scale = 1.0 / lattice.spacing
   for point in 0..lattice.sites.size {
+    invariant every tie in ties { @holds(lattice, tie.place) }
+    invariant every other in 0..point * freedoms {
+      if @holds(lattice, other) {
+        any tie in ties { tie.place == other }
+      }
+    }
+
     if not @region.contains(lattice.position(point)) { continue }
     arm = lattice.position(point).minus(@pivot)
     place = point * freedoms

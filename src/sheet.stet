@@ -52,6 +52,14 @@ pub type Sheet {
   load: F64 = 0.0,
   breaks: List<Break> = [],
 }
+  // Each point has its three movements, and only what the grips hold is excused from balancing.
+  claim @movements.size == @rig.is_held.size == @lattice.sites.size * springs.freedoms
+  claim @setting.is_held == @rig.is_held
+  claim every method {
+    identical(@lattice, old @lattice)
+      and identical(@rig, old @rig)
+      and identical(@setting, old @setting)
+  }
   // The breaks list each broken bond once, with a stress that's beyond its own strength.
   claim every entry in @breaks {
     entry.bond < @bonds.size
@@ -79,6 +87,10 @@ spec fn has_only_broken(before: [Bond], after: [Bond]) -> Bool {
   }
 }
 
+spec fn Sheet.has_settled(self) -> Bool {
+  @setting.balances(forces_of(@bonds, @setting.elasticity, @movements))
+}
+
 spec fn Sheet.is_overloaded(self, bond: Size) -> Bool {
   @bonds[bond].state == :intact and @stress(bond) > @bonds[bond].strength
 }
@@ -88,7 +100,7 @@ spec fn Sheet.has_overload(self) -> Bool {
 }
 
 pub spec fn Sheet.is_finished(self) -> Bool {
-  @load >= F64(@rig.schedule.size) and @is_settled() and not @has_overload()
+  @load >= F64(@rig.schedule.size) and @has_settled() and not @has_overload()
 }
 
 spec fn Sheet.is_most_overloaded(self, bond: Size) -> Bool {
@@ -101,6 +113,17 @@ spec fn Sheet.is_most_overloaded(self, bond: Size) -> Bool {
 // Makes a sheet that has no load on it, and hasn't yet relaxed.
 export fn Sheet.new(panel: Panel, grips: [Grip], schedule: [Stage], limits: Limits) -> Sheet
     fails Problem {
+  // A force is measured by the strain that causes it, so a typical bond breaks at strength over
+  // modulus.
+  claim if succeeds {
+    identical(
+      result.setting.tolerance,
+      limits.tolerance * panel.glass.strength / panel.glass.youngs_modulus,
+    )
+  }
+
+  claim if succeeds { result.rig.holds_just(result.lattice, grips) }
+
   check_number(limits.max_points >= 1 and limits.max_iterations >= 1, :limits)
   check_number(0.0 < limits.tolerance < 1.0, :limits)
   lattice = Lattice(panel.outline, panel.holes, panel.spacing, limits.max_points)
@@ -125,7 +148,7 @@ export fn Sheet.step(edit self) -> Step {
 
   // **Breaking.** One bond breaks just when the lattice has settled with an overload. It's the most
   // overloaded, and it's added to the breaks.
-  claim (result == :broke) == (before.is_settled() and before.has_overload())
+  claim (result == :broke) == (before.has_settled() and before.has_overload())
   claim if result == :broke {
     @breaks.size == before.breaks.size + 1
       and identical(@breaks[..before.breaks.size], before.breaks)
@@ -142,10 +165,10 @@ export fn Sheet.step(edit self) -> Step {
 
   // **The load waits.**
   claim result == :loaded or identical(@load, before.load)
-  claim if result is :loaded | :finished { before.is_settled() and not before.has_overload() }
+  claim if result is :loaded | :finished { before.has_settled() and not before.has_overload() }
 
   // Each answer means what it says.
-  claim if result == :relaxed { not before.is_settled() and @is_settled() }
+  claim if result == :relaxed { not before.has_settled() and @has_settled() }
   claim if result == :finished { @is_finished() and identical(self, before) }
   claim if result is :broke | :unsettled { identical(@movements, before.movements) }
 
@@ -163,7 +186,11 @@ export fn Sheet.step(edit self) -> Step {
   if @move_load() { :loaded } else { :unsettled }
 }
 
-export fn Sheet.is_settled(self) -> Bool { @setting.is_balanced(@forces()) }
+export fn Sheet.is_settled(self) -> Bool {
+  claim result == @has_settled()
+
+  @setting.is_balanced(@forces())
+}
 
 fn Sheet.forces(self) -> List<F64> { forces_of(@bonds, @setting.elasticity, @movements) }
 
@@ -198,7 +225,7 @@ fn Sheet.most_overloaded(self) -> Size? {
 }
 
 fn Sheet.break_bond(edit self, bond: Size) {
-  proved require @is_settled() and @is_most_overloaded(bond)
+  proved require @has_settled() and @is_most_overloaded(bond)
 
   link = @bonds[bond].link
   at = @lattice.segment(link).at(0.5)
@@ -210,7 +237,7 @@ fn Sheet.break_bond(edit self, bond: Size) {
 // Moves the load on until a bond is just overloaded, or else to the end of its stage. Returns
 // false, and leaves the load, if the lattice can't settle at the end of the stage.
 fn Sheet.move_load(edit self) -> Bool {
-  proved require @is_settled() and not @has_overload()
+  proved require @has_settled() and not @has_overload()
 
   end = @load.floor() + 1.0
   var start = copy @movements

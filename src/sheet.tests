@@ -68,6 +68,19 @@ test "a lattice that won't settle takes no load, and breaks no bond" {
   expect sheet.load() == 0.0 and sheet.breaks().is_empty()
 }
 
+// The zone has one bond, whose pull nothing balances until the lattice relaxes.
+test "the tolerance is a share of the force that breaks a typical bond" {
+  (tolerance, share) = (each(1e-8, 0.25), each(0.99, 1.01))
+  zone = StressZone {
+    region: Polygon.rectangle(6.6, 3.8, 6.9, 4.0),
+    stress: Stress { xx: share * tolerance * even_glass.strength },
+  }
+
+  sheet = mounted(Panel { ..strip(), built_in: [zone] }, [], limits: Limits { tolerance })
+  expect sheet.stresses().count(stress => stress > 0.0) == 1
+  expect sheet.is_settled() == (share < 1.0)
+}
+
 test "a load that overflows is reported as unsettled" {
   var sheet = mounted(strip(), [Pose { x: each(1e300, F64.max_value()) }])
   expect not run(edit sheet) and sheet.load() == 0.0

@@ -17,9 +17,19 @@ pub data Setting {
   max_iterations: Int,
 }
 
-// Whether the forces on every free point balance. A force that has overflowed anywhere rules it
-// out.
+// What it means to balance: each net force and each turning moment that no grip takes is within the
+// tolerance, either way, and nothing has overflowed. Keep this apart from `is_balanced`, which it
+// checks.
+pub spec fn Setting.balances(self, forces: [F64]) -> Bool {
+  forces.size == @is_held.size and every place, force in forces {
+    force.is_finite() and if not @is_held[place] { -@tolerance <= force <= @tolerance }
+  }
+}
+
 pub fn Setting.is_balanced(self, forces: [F64]) -> Bool {
+  require forces.size == @is_held.size
+  claim result == @balances(forces)
+
   every place, force in forces {
     force.is_finite() and (@is_held[place] or force.abs() <= @tolerance)
   }
@@ -41,7 +51,8 @@ pub fn Solver.remove(edit self, setting: Setting, link: Link) {
 // Held points stay where `start` has them.
 pub fn Solver.relax(edit self, setting: Setting, bonds: [Bond], start: [F64]) -> List<F64>? {
   claim if result is some(movements) {
-    setting.is_balanced(forces_of(bonds, setting.elasticity, movements))
+    movements.size == start.size
+      and setting.balances(forces_of(bonds, setting.elasticity, movements))
   }
 
   // A factor that has had springs taken out has gathered rounding errors, so a new one may do

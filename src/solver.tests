@@ -115,3 +115,22 @@ test "it says so if the tolerance can't be met" {
   trial.setting.tolerance = 1e-30
   expect trial.solver.relax(trial.setting, trial.bonds, trial.movements) is none
 }
+
+test "a force or a moment balances up to the tolerance, or at any size if a grip takes it" {
+  (place, sign) = (each(0..6), each(1.0, -1.0))
+  is_held = List.filled(3, false) + List.filled(3, true)
+  setting = Setting {
+    elasticity: even_glass.elasticity(),
+    is_held,
+    tolerance: 0.5,
+    max_iterations: 1,
+  }
+
+  var forces = [0.0; 6]
+  forces[place] = sign * 0.5
+  expect setting.is_balanced(forces)
+  forces[place] = sign * 0.5.nextafter(1.0)
+  expect setting.is_balanced(forces) == (place >= 3)
+  forces[place] = each(sign * F64.infinity(), F64.nan())
+  expect not setting.is_balanced(forces)
+}
