@@ -103,10 +103,15 @@ pub spec fn Sheet.is_finished(self) -> Bool {
   @load >= F64(@rig.schedule.size) and @has_settled() and not @has_overload()
 }
 
+spec fn Sheet.overload(self, bond: Size) -> F64 { @stress(bond) / @bonds[bond].strength }
+
+// No bond is more overloaded, and no earlier one ties with it.
 spec fn Sheet.is_most_overloaded(self, bond: Size) -> Bool {
   bond < @bonds.size and @is_overloaded(bond) and every other in 0..@bonds.size {
-    not (@is_overloaded(other)
-      and @stress(other) / @bonds[other].strength > @stress(bond) / @bonds[bond].strength)
+    if @is_overloaded(other) {
+      not (@overload(other) > @overload(bond))
+        and not (other < bond and @overload(other) == @overload(bond))
+    }
   }
 }
 
@@ -147,7 +152,7 @@ export fn Sheet.step(edit self) -> Step {
   spec before = old self
 
   // **Breaking.** One bond breaks just when the lattice has settled with an overload. It's the most
-  // overloaded, and it's added to the breaks.
+  // overloaded, or the first of those that tie, and it's added to the breaks.
   claim (result == :broke) == (before.has_settled() and before.has_overload())
   claim if result == :broke {
     @breaks.size == before.breaks.size + 1
@@ -205,12 +210,15 @@ fn Sheet.most_overloaded(self) -> Size? {
     invariant if worst is some(found) {
       found < index
         and @is_overloaded(found)
-        and identical(worst_overload, @stress(found) / @bonds[found].strength)
+        and identical(worst_overload, @overload(found))
+        and every other in 0..found {
+          not (@is_overloaded(other) and @overload(other) == worst_overload)
+        }
     }
 
     invariant every other in 0..index {
       if @is_overloaded(other) {
-        worst is not none and not (@stress(other) / @bonds[other].strength > worst_overload)
+        worst is not none and not (@overload(other) > worst_overload)
       }
     }
 

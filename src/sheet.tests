@@ -58,6 +58,18 @@ test "built-in stress that relaxes away breaks nothing, however large it is" {
   expect sheet.stresses().all(stress => stress < 1e-4)
 }
 
+// Nothing can move, so the bonds along the stress tie exactly, before and after each break.
+test "of bonds that tie, the first breaks" {
+  all_over = Polygon.rectangle(-1, -1, 20, 20)
+  zone = StressZone { region: all_over, stress: Stress { xx: 110.0 } }
+  vise = Grip { region: all_over, hold: :clamp, pivot: Point { x: 0.0, y: 0.0 } }
+  var sheet = Sheet(Panel { ..strip(), built_in: [zone] }, [vise], [], Limits {})
+  expect run(edit sheet)
+  expect sheet.breaks().size == 10 * 12
+  expect sheet.breaks().all(entry => entry.stress == first_break(sheet).stress)
+  expect sheet.breaks().map(entry => entry.bond).is_sorted()
+}
+
 test "a lattice that won't settle takes no load, and breaks no bond" {
   zone = StressZone { region: Polygon.rectangle(4, 3, 9, 6), stress: Stress { xx: 900.0 } }
   panel = each(strip(), Panel { ..strip(), built_in: [zone] })
