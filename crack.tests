@@ -159,6 +159,30 @@ test "each step is the one that the plain model calls for" (seed: u32) {
   expect sheet.load() == F64(poses.size) and sheet.bonds() == model.bonds
 }
 
+// Goes one way, with a stage that ends at each of these distances. Returns the first bond to break,
+// and how far the grip had gone.
+fn first_failure_along(panel: Panel, way: Pose, distances: [F64]) -> (Size, F64) {
+  schedule = distances.map(far => Stage {
+    poses: [Pose {}, Pose { x: far * way.x, y: far * way.y, turn: far * way.turn }],
+  })
+
+  var sheet = Sheet(panel, end_grips(width, height, :clamp), schedule, Limits {})
+  loop {
+    expect sheet.step() is :relaxed | :broke | :loaded
+    if sheet.first_failure() is some(first) { return (first.bond, first.grips[1].pose.x / way.x) }
+  }
+}
+
+test "any panel first fails at the same place and pose, however coarse the schedule" (seed: u32) {
+  var rng = random.new(seed)
+  panel = random_panel(edit rng)
+  way = Pose { x: 1.0, y: rng.normal(), turn: 0.3 * rng.normal() }
+  distances = List.filled_by(20, _ => 0.01 * rng.float()).sorted() + [1.0]
+  (fine_bond, fine_distance) = first_failure_along(panel, way, distances)
+  (bond, distance) = first_failure_along(panel, way, [100.0])
+  expect bond == fine_bond and distance.is_near(fine_distance, 1e-8)
+}
+
 type Which = Int where 0 <= it < 14
 
 test "a sheet with one wild number is refused, or runs to an end" (which: Which, wild: F64) {

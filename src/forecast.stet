@@ -10,6 +10,50 @@ import ./springs { Elasticity, Triple }
 // it just short.
 const overshoot = 1e-6
 
+// Whether the bond is more than one part in a million beyond its strength, this share of the way
+// from `now` to `ahead`. Keep this apart from the code below, which it checks.
+spec fn is_beyond(
+  bond: Bond,
+  elasticity: Elasticity,
+  now: [F64],
+  ahead: [F64],
+  share: F64,
+) -> Bool {
+  (from, to) = (bond.strain(now), bond.strain(ahead))
+  bond.state == :intact
+    and elasticity.stress([
+      from[0] + share * (to[0] - from[0]),
+      from[1] + share * (to[1] - from[1]),
+      from[2] + share * (to[2] - from[2]),
+    ]) > bond.strength * (1.0 + 1e-6)
+}
+
+// Whether only rounding separates `low` from `high`, or `low` is the greater.
+spec fn reaches(low: F64, high: F64) -> Bool { high <= low * (1.0 + 1e-15) + 1e-50 }
+
+// Whether the first failure comes at this share, or none comes and it's 1.
+pub spec fn is_first_failure(
+  share: F64,
+  bonds: [Bond],
+  elasticity: Elasticity,
+  now: [F64],
+  ahead: [F64],
+) -> Bool {
+  // It isn't too soon: a bond does fail there.
+  is_needed = share == 1.0 or any bond in bonds { is_beyond(bond, elasticity, now, ahead, share) }
+
+  // It isn't too late: each bond still holds just before it, or at some share beyond it.
+  is_in_time = every bond in bonds {
+    any held: F64 {
+      held <= 1.0
+        and reaches(held, share)
+        and (held == 0.0 or not is_beyond(bond, elasticity, now, ahead, held))
+    }
+  }
+
+  0.0 < share <= 1.0 and is_needed and is_in_time
+}
+
 // Returns the share of the way from `now` to `ahead` at which a bond first becomes overloaded, or 1
 // if none does. None may be overloaded now.
 pub fn share_until_overload(
@@ -18,8 +62,12 @@ pub fn share_until_overload(
   now: [F64],
   ahead: [F64],
 ) -> F64 {
+  claim is_first_failure(result, bonds, elasticity, now, ahead)
+
   var share = 1.0
-  for bond in bonds {
+  for index, bond in bonds {
+    invariant is_first_failure(share, bonds[..index], elasticity, now, ahead)
+
     if bond.state is not :intact { continue }
     (from, to) = (bond.strain(now), bond.strain(ahead))
     limit = bond.strength * (1.0 + overshoot)
@@ -34,6 +82,30 @@ pub fn share_until_overload(
   share
 }
 
+// Whether `next` is this share of the way from `load` to `end`, or else the next float after
+// `load`.
+pub spec fn is_at_share(next: F64, load: F64, end: F64, share: F64) -> Bool {
+  wanted = if share < 1.0 { load + share * (end - load) } else { end }
+  next == min(wanted, end) or wanted < next == load.nextafter(end)
+}
+
+// Returns the load that's this share of the way to `end`. It always moves, even if the share is too
+// small to show in a float.
+pub fn load_at_share(load: F64, end: F64, share: F64) -> F64 {
+  proved require 0.0 <= load < end <= 1e15
+  claim load < result <= end
+  claim if 0.0 < share <= 1.0 { is_at_share(result, load, end, share) }
+
+  if share < 1.0 { blend(load, end, share).clamp(least_move(load, end), end) } else { end }
+}
+
+fn least_move(load: F64, end: F64) -> F64 {
+  proved require 0.0 <= load < end <= 1e15
+  claim load < result <= end by bits
+
+  load.nextafter(end)
+}
+
 pub inline fn blend(from: F64, to: F64, share: F64) -> F64 { from + share * (to - from) }
 
 inline fn blend_strains(from: Triple, to: Triple, share: F64) -> Triple {
@@ -42,8 +114,17 @@ inline fn blend_strains(from: Triple, to: Triple, share: F64) -> Triple {
 
 // Bisects down to neighboring floats. The test has to be false at 0 and true at `end`.
 fn first_where(end: F64, is_past: fn(F64) -> Bool) -> F64 {
+  proved require 0.0 < end <= 1.0
+  claim 0.0 < result <= end and (identical(result, end) or is_past(result))
+  claim any low: F64 {
+    low <= 1.0 and reaches(low, result) and (low == 0.0 or not is_past(low))
+  }
+
   var low = 0.0, high = end
   loop {
+    invariant 0.0 <= low < high <= end
+    invariant (low == 0.0 or not is_past(low)) and (identical(high, end) or is_past(high))
+
     middle = (low + high) / 2.0
     if not (low < middle < high) { return high }
     if is_past(middle) { high = middle } else { low = middle }

@@ -135,6 +135,21 @@ fn Grip.ties(self, lattice: Lattice) -> List<Tie> {
 
 pub fn Rig.last_load(self) -> F64 { F64(@schedule.size) }
 
+// Whether no stage ends strictly between these loads.
+pub spec fn Rig.skips_no_stage(self, from: F64, to: F64) -> Bool {
+  every stage_count in 1..=@schedule.size { not (from < F64(stage_count) < to) }
+}
+
+// Returns the load at which the stage that's under way ends.
+pub fn Rig.end_of_stage(self, load: F64) -> F64 {
+  proved require 0.0 <= load < F64(@schedule.size)
+  claim load < result <= F64(@schedule.size) and @skips_no_stage(load, result)
+  claim any stage_count in 1..=@schedule.size { result == F64(stage_count) }
+
+  done = load.to_int() else panic("the load is outside the schedule")
+  F64(done + 1)
+}
+
 fn Rig.pose_after(self, stage_count: Size, grip: Size) -> Pose {
   if stage_count == 0 { Pose {} } else { @schedule[stage_count - 1].poses[grip] }
 }
@@ -161,6 +176,12 @@ pub fn Rig.move_grips(self, load: F64, edit movements: [F64]) {
         tie.response[0] * pose.x + tie.response[1] * pose.y + tie.response[2] * pose.turn
     }
   }
+}
+
+pub fn Rig.with_grips_at(self, load: F64, movements: [F64]) -> List<F64> {
+  var moved = copy movements
+  @move_grips(load, edit moved)
+  moved
 }
 
 // `forces` are those of the bonds on the points, which the grips oppose. `work_unit` is the work of

@@ -2,7 +2,7 @@
 
 import ./bonds { Bond, Flaw, Glass, StressZone, forces_of, make_bonds }
 import ./cracks { Crack, find_cracks }
-import ./forecast { blend, share_until_overload }
+import ./forecast { blend, is_at_share, is_first_failure, load_at_share, share_until_overload }
 import ./fragments { Fragments, find_fragments }
 import ./geometry { Point, Polygon }
 import ./lattice { Lattice }
@@ -74,6 +74,11 @@ pub type Sheet {
   claim every later in 0..@breaks.size {
     every earlier in 0..later { @breaks[earlier].bond != @breaks[later].bond }
   }
+  // The load stays within the schedule, and no break has a load beyond that of a later one.
+  claim 0.0 <= @load <= F64(@rig.schedule.size)
+  claim every later, entry in @breaks {
+    0.0 <= entry.load <= @load and every earlier in 0..later { @breaks[earlier].load <= entry.load }
+  }
   // **No healing.**
   claim every method { has_only_broken(old @bonds, @bonds) }
   // **The load waits,** since only `move_load` changes it.
@@ -112,6 +117,20 @@ spec fn Sheet.is_most_overloaded(self, bond: Size) -> Bool {
       not (@overload(other) > @overload(bond))
         and not (other < bond and @overload(other) == @overload(bond))
     }
+  }
+}
+
+// Whether `next` is the load at which a bond first fails, or else the end of the stage, as the
+// lattice moves in a straight line to where it settles with the grips at the end of the stage.
+spec fn Sheet.must_stop_at(self, next: F64) -> Bool {
+  end = @rig.end_of_stage(@load)
+  any ahead: List<F64> {
+    @setting.keeps_held(@rig.with_grips_at(end, @movements), ahead)
+      and @setting.balances(forces_of(@bonds, @setting.elasticity, ahead))
+      and any share: F64 {
+        is_first_failure(share, @bonds, @setting.elasticity, @movements, ahead)
+          and is_at_share(next, @load, end, share)
+      }
   }
 }
 
@@ -172,8 +191,21 @@ export fn Sheet.step(edit self) -> Step {
   claim result == :loaded or identical(@load, before.load)
   claim if result is :loaded | :finished { before.has_settled() and not before.has_overload() }
 
+  // **The load only goes forward,** and no further than the end of the stage that it's in.
+  claim if result == :loaded {
+    before.load < @load and @rig.skips_no_stage(before.load, @load)
+  }
+
+  // **The load stops at each failure,** however long the stage is.
+  claim if result == :loaded { before.must_stop_at(@load) }
+
   // Each answer means what it says.
-  claim if result == :relaxed { not before.has_settled() and @has_settled() }
+  claim if result == :relaxed {
+    not before.has_settled()
+      and @has_settled()
+      and @setting.keeps_held(before.movements, @movements)
+  }
+
   claim if result == :finished { @is_finished() and identical(self, before) }
   claim if result is :broke | :unsettled { identical(@movements, before.movements) }
 
@@ -245,16 +277,15 @@ fn Sheet.break_bond(edit self, bond: Size) {
 // Moves the load on until a bond is just overloaded, or else to the end of its stage. Returns
 // false, and leaves the load, if the lattice can't settle at the end of the stage.
 fn Sheet.move_load(edit self) -> Bool {
-  proved require @has_settled() and not @has_overload()
+  proved require @has_settled() and not @has_overload() and @load < F64(@rig.schedule.size)
+  claim if result { old @load < @load and @rig.skips_no_stage(old @load, @load) }
+  claim if result { (old self).must_stop_at(@load) }
 
-  end = @load.floor() + 1.0
-  var start = copy @movements
-  @rig.move_grips(end, edit start)
+  end = @rig.end_of_stage(@load)
+  start = @rig.with_grips_at(end, @movements)
   ahead = @solver.relax(@setting, @bonds, start) else return false
   share = share_until_overload(@bonds, @setting.elasticity, @movements, ahead)
-
-  // It always moves, even if the share is too small to show in a float.
-  next = if share < 1.0 { max(blend(@load, end, share), @load.nextafter(end)) } else { end }
+  next = load_at_share(@load, end, share)
   taken = (next - @load) / (end - @load)
   for place, target in ahead { @movements[place] = blend(@movements[place], target, taken) }
   @rig.move_grips(next, edit @movements)

@@ -28,6 +28,15 @@ test "a light load breaks nothing, and the grips feel it" {
   expect sheet.displacements()[12].x == 0.012
 }
 
+test "the load stops at the end of each stage, even one that holds still or lets go" {
+  var sheet = mounted(strip(), [Pose { x: 0.012 }, Pose { x: 0.012 }, Pose {}])
+  for stage in 1..=3 {
+    expect sheet.step() == :loaded and sheet.load() == F64(stage)
+  }
+
+  expect sheet.step() == :finished and sheet.load() == 3.0
+}
+
 test "a push breaks nothing where the same pull parts the sheet" {
   expect after_running(strip(), [Pose { x: -0.024 }]).breaks().is_empty()
   pulled = after_running(strip(), [Pose { x: 0.024 }, Pose { x: 1.0 }])

@@ -35,6 +35,13 @@ pub fn Setting.is_balanced(self, forces: [F64]) -> Bool {
   }
 }
 
+// Whether all that the grips hold is in the same place in both.
+pub spec fn Setting.keeps_held(self, before: [F64], after: [F64]) -> Bool {
+  after.size == before.size == @is_held.size and every place, is_held in @is_held {
+    if is_held { identical(after[place], before[place]) }
+  }
+}
+
 // The factor is none until it's first needed, and after rounding has spoiled it.
 pub type Solver { groups: List<List<Size>>, factor: Factor? = none }
 
@@ -51,7 +58,7 @@ pub fn Solver.remove(edit self, setting: Setting, link: Link) {
 // Held points stay where `start` has them.
 pub fn Solver.relax(edit self, setting: Setting, bonds: [Bond], start: [F64]) -> List<F64>? {
   claim if result is some(movements) {
-    movements.size == start.size
+    setting.keeps_held(start, movements)
       and setting.balances(forces_of(bonds, setting.elasticity, movements))
   }
 
@@ -89,11 +96,15 @@ fn Setting.springs_of(self, link: Link) -> List<Spring> {
 }
 
 fn descend(factor: Factor, setting: Setting, bonds: [Bond], start: [F64]) -> List<F64>? {
+  require start.size == setting.is_held.size
+
   var movements = copy start
   var direction = List.filled(start.size, 0.0)
   var last_descent = F64.infinity()
   var iterations = 0
   loop {
+    invariant setting.keeps_held(start, movements)
+
     // The forces are worked out afresh each time, so rounding can't make the lattice only seem
     // settled.
     var forces = forces_of(bonds, setting.elasticity, movements)
@@ -112,7 +123,11 @@ fn descend(factor: Factor, setting: Setting, bonds: [Bond], start: [F64]) -> Lis
     last_descent = descent
 
     distance = math.dot(forces, direction) / stiffness_along(direction, bonds, setting.elasticity)
-    for place, part in direction { movements[place] += distance * part }
+    for place, part in direction {
+      invariant setting.keeps_held(start, movements)
+
+      if not setting.is_held[place] { movements[place] += distance * part }
+    }
   }
 }
 
