@@ -6,9 +6,15 @@
 import ./src/problem { Problem }
 import ./src/sheet { Sheet }
 
+// **Runs repeat.** Stet has no globals, so what reaches nothing outside depends on its arguments
+// alone. These cover every export, and `uses nothing` rules out all other ports for those that make
+// the cracks.
+claim never uses Random
+claim never uses Clock
+
 // Steps to the end of the schedule. Returns false if it stopped short of that because the lattice
 // wouldn't settle. All that happened until then can still be read.
-export fn run(edit sheet: Sheet) -> Bool {
+export fn run(edit sheet: Sheet) -> Bool uses nothing {
   claim if result { sheet.is_finished() }
 
   loop {

@@ -183,6 +183,21 @@ test "any panel first fails at the same place and pose, however coarse the sched
   expect bond == fine_bond and distance.is_near(fine_distance, 1e-8)
 }
 
+test "a run repeats exactly, even a step at a time beside another" (seed: u32) {
+  var rng = random.new(seed)
+  panel = random_panel(edit rng)
+  grips = end_grips(width, height, :clamp)
+  schedule = [Stage { poses: [Pose {}, Pose { x: 0.1, turn: 0.01 }] }]
+  var whole = Sheet(panel, grips, schedule, Limits {})
+  expect run(edit whole) and not whole.breaks().is_empty()
+
+  var other = Sheet(random_panel(edit rng), grips, schedule, Limits {})
+  var stepped = Sheet(panel, grips, schedule, Limits {})
+  while stepped.step() is :relaxed | :broke | :loaded { _ = other.step() }
+  expect stepped.breaks() == whole.breaks() and stepped.cracks() == whole.cracks()
+  expect stepped.displacements() == whole.displacements()
+}
+
 type Which = Int where 0 <= it < 14
 
 test "a sheet with one wild number is refused, or runs to an end" (which: Which, wild: F64) {

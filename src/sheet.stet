@@ -136,7 +136,7 @@ spec fn Sheet.must_stop_at(self, next: F64) -> Bool {
 
 // Makes a sheet that has no load on it, and hasn't yet relaxed.
 export fn Sheet.new(panel: Panel, grips: [Grip], schedule: [Stage], limits: Limits) -> Sheet
-    fails Problem {
+    fails Problem uses nothing {
   // A force is measured by the strain that causes it, so a typical bond breaks at strength over
   // modulus.
   claim if succeeds {
@@ -167,7 +167,7 @@ export fn Sheet.new(panel: Panel, grips: [Grip], schedule: [Stage], limits: Limi
 
 // Does the first of these that's due: relaxes the lattice, breaks the most overloaded bond, or
 // moves the load on.
-export fn Sheet.step(edit self) -> Step {
+export fn Sheet.step(edit self) -> Step uses nothing {
   spec before = old self
 
   // **Breaking.** One bond breaks just when the lattice has settled with an overload. It's the most
@@ -330,6 +330,6 @@ export fn Sheet.fragments(self) -> Fragments {
 }
 
 // The cracks so far, in the order that they began.
-export fn Sheet.cracks(self) -> List<Crack> {
+export fn Sheet.cracks(self) -> List<Crack> uses nothing {
   find_cracks(@lattice, @bonds, @breaks.map(entry => entry.bond))
 }
