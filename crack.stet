@@ -15,7 +15,7 @@ claim never uses Clock
 // Steps to the end of the schedule. Returns false if it stopped short of that because the lattice
 // wouldn't settle. All that happened until then can still be read.
 export fn run(edit sheet: Sheet) -> Bool uses nothing {
-  claim if result { sheet.is_finished() }
+  claim if result { sheet.is_finished() } else { last Sheet.step returned :unsettled }
 
   loop {
     match sheet.step() {

@@ -180,6 +180,7 @@ export fn Sheet.step(edit self) -> Step uses nothing {
       and before.is_most_overloaded(entry.bond)
       and identical(entry.load, before.load)
       and identical(entry.stress, before.stress(entry.bond))
+      and identical(entry.grips, before.grips())
       and every index, bond in before.bonds {
         index == entry.bond or identical(@bonds[index], bond)
       }
@@ -207,6 +208,7 @@ export fn Sheet.step(edit self) -> Step uses nothing {
   }
 
   claim if result == :finished { @is_finished() and identical(self, before) }
+  claim if result == :unsettled { last Solver.relax returned none }
   claim if result is :broke | :unsettled { identical(@movements, before.movements) }
 
   if not @is_settled() {
@@ -294,7 +296,11 @@ fn Sheet.move_load(edit self) -> Bool {
 }
 
 // The place in the schedule, from 0 to the number of stages.
-export fn Sheet.load(self) -> F64 { @load }
+export fn Sheet.load(self) -> F64 {
+  claim identical(result, @load)
+
+  @load
+}
 
 // Where each grip is now, and the force on it.
 export fn Sheet.grips(self) -> List<Reading> {
@@ -303,9 +309,21 @@ export fn Sheet.grips(self) -> List<Reading> {
 }
 
 // Every break so far, in order.
-export fn Sheet.breaks(self) -> [Break] { @breaks }
+export fn Sheet.breaks(self) -> [Break] {
+  claim identical(result, @breaks)
 
-export fn Sheet.first_failure(self) -> Break? { @breaks.first() }
+  @breaks
+}
+
+export fn Sheet.first_failure(self) -> Break? {
+  claim if result is some(first) {
+    @breaks.size > 0 and identical(first, @breaks[0])
+  } else {
+    @breaks.is_empty()
+  }
+
+  @breaks.first()
+}
 
 // Where each lattice point was before anything moved.
 export fn Sheet.points(self) -> List<Point> {
@@ -318,10 +336,19 @@ export fn Sheet.displacements(self) -> List<Point> {
     .map(movement => Point { x: movement[0] * @lattice.spacing, y: movement[1] * @lattice.spacing })
 }
 
-export fn Sheet.bonds(self) -> [Bond] { @bonds }
+export fn Sheet.bonds(self) -> [Bond] {
+  claim identical(result, @bonds)
+
+  @bonds
+}
 
 // Each bond's stress now, in MPa.
-export fn Sheet.stresses(self) -> List<F64> { List.filled_by(@bonds.size, bond => @stress(bond)) }
+export fn Sheet.stresses(self) -> List<F64> {
+  claim result.size == @bonds.size
+    and every bond, stress in result { identical(stress, @stress(bond)) }
+
+  List.filled_by(@bonds.size, bond => @stress(bond))
+}
 
 export fn Sheet.fragments(self) -> Fragments {
   claim result.are_those_of(@lattice.sites.size, @bonds)
