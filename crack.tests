@@ -6,12 +6,20 @@ import ./src/bonds { Bond, Glass, StressZone }
 import ./src/geometry { Point, Polygon }
 import ./src/rig { Pose, Stage }
 import ./src/samples { end_grips, even_glass, flaw }
-import ./src/sheet { Limits, Panel }
+import ./src/sheet { Break, Limits, Panel }
 import ./src/springs { Stress }
 
 const width = 6.0
 const height = 3.5
 const slide_stiffness: F64 = (1.0 - 3.0 * 0.22) / 1.22
+const stiffnesses = [1.0, slide_stiffness, 1.0 / 36.0]
+
+fn is_gripped(point: Point) -> Bool { not (1.0 < point.x < width - 1.0) }
+
+// The movements of a point in the clamp whose pivot is at this end.
+fn clamped(point: Point, end: F64, pose: Pose) -> [F64; 3] {
+  [pose.x - pose.turn * (point.y - height / 2.0), pose.y + pose.turn * (point.x - end), pose.turn]
+}
 
 // The left end is clamped still, and the right one goes through `poses`.
 type Model { points: List<Point>, bonds: List<Bond>, poses: List<Pose> }
@@ -50,7 +58,7 @@ fn Model.movements_at(self, load: F64) -> List<F64> {
   var rows = List.filled(size, List.filled(size + 1, 0.0))
   for bond in @bonds.filter(bond => bond.state is :intact) {
     for spring, gauge in @gauges(bond) {
-      stiffness = [1.0, slide_stiffness, 1.0 / 36.0][spring]
+      stiffness = stiffnesses[spring]
       for i, weight in gauge {
         if weight == 0.0 { continue }
         for j, other in gauge { rows[i][j] += stiffness * weight * other }
@@ -60,14 +68,9 @@ fn Model.movements_at(self, load: F64) -> List<F64> {
   }
 
   for index, point in @points {
-    if 1.0 < point.x < width - 1.0 { continue }
+    if not is_gripped(point) { continue }
     pose = if point.x < 1.0 { Pose {} } else { @pose_at(load) }
-    held = [
-      pose.x - pose.turn * (point.y - height / 2.0),
-      pose.y + pose.turn * (point.x - width),
-      pose.turn,
-    ]
-    for k, value in held {
+    for k, value in clamped(point, width, pose) {
       rows[3 * index + k] =
         List.filled_by(size, j => if j == 3 * index + k { 1.0 } else { 0.0 }) + [value]
     }
@@ -94,19 +97,75 @@ fn solve(take rows: List<List<F64>>) -> List<F64> {
   rows.map(row => row[size])
 }
 
+fn Model.strain(self, bond: Bond, movements: [F64]) -> [F64; 3] {
+  var strain = bond.built_in
+  for spring, gauge in @gauges(bond) {
+    for i, weight in gauge { strain[spring] += weight * movements[i] }
+  }
+
+  strain
+}
+
+fn Model.stress(self, bond: Bond, movements: [F64]) -> F64 {
+  if bond.state is not :intact { return 0.0 }
+  strain = @strain(bond, movements)
+  tension = strain[0] + strain[2].abs() / F64(12).sqrt()
+  35_000.0 * (tension + tension.hypot(2.0 * slide_stiffness * strain[1]))
+}
+
 // Each bond's stress over its strength.
 fn Model.overloads_at(self, load: F64) -> List<F64> {
   movements = @movements_at(load)
-  @bonds.map(bond => {
-    if bond.state is not :intact { return 0.0 }
-    var strain = bond.built_in
-    for spring, gauge in @gauges(bond) {
-      for i, weight in gauge { strain[spring] += weight * movements[i] }
+  @bonds.map(bond => if bond.state is :intact {
+    @stress(bond, movements) / bond.strength
+  } else {
+    0.0
+  })
+}
+
+// By virtual work: what a grip puts on the glass is the energy that a unit of this move would add.
+fn Model.effort(self, movements: [F64], grip: Size, move: Pose) -> F64 {
+  var nudge = List<F64>()
+  for point in @points {
+    is_moved = (point.x - F64(grip) * width).abs() < 1.0
+    nudge.extend(if is_moved { clamped(point, F64(grip) * width, move) } else { [0.0; 3] })
+  }
+
+  var work = 0.0
+  for bond in @bonds.filter(bond => bond.state is :intact) {
+    strain = @strain(bond, movements)
+    change = @strain(Bond { ..bond, built_in: [0.0; 3] }, nudge)
+    for spring in 0..3 {
+      work += stiffnesses[spring] * strain[spring] * change[spring]
+    }
+  }
+
+  work * 70_000.0 * 0.5 / ((1.0 - 0.22) * F64(3).sqrt())
+}
+
+// Checks all that a caller can read of a settled sheet.
+fn Model.expect_readings(self, sheet: Sheet) {
+  movements = @movements_at(sheet.load())
+  for bond, stress in sheet.stresses() {
+    expect stress.is_near(@stress(@bonds[bond], movements), 1e-3)
+  }
+
+  // A fragment that nothing holds could be anywhere.
+  pieces = sheet.fragments().of_point
+  for point, moved in sheet.displacements() {
+    if not any other, at in @points { pieces[other] == pieces[point] and is_gripped(at) } {
+      continue
     }
 
-    tension = strain[0] + strain[2].abs() / F64(12).sqrt()
-    35_000.0 * (tension + tension.hypot(2.0 * slide_stiffness * strain[1])) / bond.strength
-  })
+    expect moved.x.is_near(movements[3 * point], 1e-7)
+    expect moved.y.is_near(movements[3 * point + 1], 1e-7)
+  }
+
+  for grip, reading in sheet.grips() {
+    expect reading.force_x.is_near(@effort(movements, grip, Pose { x: 1.0 }), 1e-3)
+    expect reading.force_y.is_near(@effort(movements, grip, Pose { y: 1.0 }), 1e-3)
+    expect reading.moment.is_near(@effort(movements, grip, Pose { turn: 1.0 }), 1e-3)
+  }
 }
 
 fn random_panel(edit rng: random.Rng) -> Panel {
@@ -137,12 +196,17 @@ test "each step is the one that the plain model calls for" (seed: u32) {
   loop {
     worst = overloads.max() else panic("there are no bonds")
     load = sheet.load()
+    if sheet.is_settled() { model.expect_readings(sheet) }
     step = sheet.step()
     expect step != :unsettled
     if step is :loaded | :finished { expect worst < 1.0 + 1e-5 }
     if step is :finished { break }
     if step is :broke {
-      bond = sheet.breaks()[sheet.breaks().size - 1].bond
+      Break { bond, at, .. } = sheet.breaks()[sheet.breaks().size - 1]
+      (from, to) =
+        (model.points[model.bonds[bond].link.from], model.points[model.bonds[bond].link.to])
+      expect at.x.is_near((from.x + to.x) / 2.0, 1e-12)
+        and at.y.is_near((from.y + to.y) / 2.0, 1e-12)
       expect worst > 1.0 and (overloads[bond] / worst).is_near(1.0, 1e-5)
       model.bonds[bond].state = :broken
     }
