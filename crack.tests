@@ -2,9 +2,11 @@
 // one dense matrix from the points' positions, and solves it afresh for each question.
 
 import random
-import ./src/bonds { Bond, Glass, StressZone }
-import ./src/geometry { Point, Polygon }
-import ./src/rig { Pose, Stage }
+import ./src/bonds { Bond, Flaw, Glass, StressZone }
+import ./src/cracks { Crack, CrackPath }
+import ./src/fragments { Piece }
+import ./src/geometry { Point, Polygon, Segment }
+import ./src/rig { Grip, Hold, Pose, Reading, Stage }
 import ./src/samples { end_grips, even_glass, flaw }
 import ./src/sheet { Break, Limits, Panel }
 import ./src/springs { Stress }
@@ -260,6 +262,76 @@ test "a run repeats exactly, even a step at a time beside another" (seed: u32) {
   while stepped.step() is :relaxed | :broke | :loaded { _ = other.step() }
   expect stepped.breaks() == whole.breaks() and stepped.cracks() == whole.cracks()
   expect stepped.displacements() == whole.displacements()
+}
+
+fn Point.scaled(self, by: F64) -> Point { Point { x: by * @x, y: by * @y } }
+
+fn Polygon.scaled(self, by: F64) -> Polygon {
+  Polygon { corners: @corners.map(corner => corner.scaled(by)) }
+}
+
+fn Pose.scaled(self, by: F64) -> Pose { Pose { x: by * @x, y: by * @y, turn: @turn } }
+
+// The glass gets thicker too, so a force goes with the square.
+fn Reading.scaled(self, by: F64) -> Reading {
+  Reading {
+    pose: @pose.scaled(by),
+    force_x: by * by * @force_x,
+    force_y: by * by * @force_y,
+    moment: by * by * by * @moment,
+  }
+}
+
+// Runs a test in which every length is multiplied by `by`.
+fn run_scaled(panel: Panel, pose: Pose, hold: Hold, by: F64) -> Sheet {
+  scaled = Panel {
+    outline: panel.outline.scaled(by),
+    holes: panel.holes.map(hole => hole.scaled(by)),
+    flaws: panel.flaws.map(each_flaw => Flaw {
+      ..each_flaw,
+      line: Segment { from: each_flaw.line.from.scaled(by), to: each_flaw.line.to.scaled(by) },
+    }),
+    built_in: panel.built_in.map(zone => StressZone { ..zone, region: zone.region.scaled(by) }),
+    glass: Glass { ..panel.glass, thickness: by * panel.glass.thickness },
+    spacing: by * panel.spacing,
+  }
+
+  grips = end_grips(width, height, hold)
+    .map(grip => Grip { region: grip.region.scaled(by), hold, pivot: grip.pivot.scaled(by) })
+  var sheet = Sheet(scaled, grips, [Stage { poses: [Pose {}, pose.scaled(by)] }], Limits {})
+  expect run(edit sheet)
+  sheet
+}
+
+// The other tests say what's right at a spacing of 1. A power of two changes no rounding, so this
+// one can be exact.
+test "every result scales with the spacing as its unit says" (seed: u32, hold: Hold) {
+  var rng = random.new(seed)
+  panel = random_panel(edit rng)
+  pose = Pose { x: 0.05, y: 0.05, turn: 0.003 * rng.normal() }
+  by = if rng.chance(0.5) { 0.125 } else { 4.0 }
+  (plain, scaled) = (run_scaled(panel, pose, hold, 1.0), run_scaled(panel, pose, hold, by))
+
+  expect scaled.bonds() == plain.bonds() and scaled.stresses() == plain.stresses()
+  expect scaled.points() == plain.points().map(point => point.scaled(by))
+  expect scaled.displacements() == plain.displacements().map(moved => moved.scaled(by))
+  expect scaled.grips() == plain.grips().map(reading => reading.scaled(by))
+  expect scaled.breaks() == plain.breaks().map(entry => Break {
+    ..entry,
+    at: entry.at.scaled(by),
+    grips: entry.grips.map(reading => reading.scaled(by)),
+  })
+
+  expect scaled.fragments().pieces == plain.fragments().pieces
+    .map(piece => Piece { ..piece, area: by * by * piece.area, center: piece.center.scaled(by) })
+
+  expect scaled.cracks() == plain.cracks().map(crack => Crack {
+    ..crack,
+    paths: crack.paths.map(path => CrackPath {
+      points: path.points.map(point => point.scaled(by)),
+    }),
+    length: by * crack.length,
+  })
 }
 
 type Which = Int where 0 <= it < 14
