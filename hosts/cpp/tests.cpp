@@ -62,6 +62,134 @@ static void a_flawed_plate_parts_in_two() {
   EXPECT(std::ranges::max(sheet.stresses()) < 1e-3);
 }
 
+static double distance(Point a, Point b) { return std::hypot(a.x - b.x, a.y - b.y); }
+
+static bool are_same(const Reading &a, const Reading &b) {
+  return a.pose.x == b.pose.x && a.pose.y == b.pose.y && a.pose.turn == b.pose.turn && a.force_x == b.force_x &&
+         a.force_y == b.force_y && a.moment == b.moment;
+}
+
+static bool are_same(const Break &a, const Break &b) {
+  return a.bond == b.bond && distance(a.at, b.at) < 1e-12 && a.load == b.load && a.stress == b.stress &&
+         std::ranges::equal(a.grips, b.grips, [](const Reading &x, const Reading &y) { return are_same(x, y); });
+}
+
+static void each_zone_stresses_its_own_bonds() {
+  Panel panel = plate(10, 6);
+  panel.spacing = 0.4;
+  panel.built_in = {{rectangle(0, 0, 10, 2), {.xx = 30, .yy = 0, .xy = 0}},
+                    {rectangle(0, 4, 10, 6), {.xx = 50, .yy = 20, .xy = 10}}};
+  Sheet sheet(panel, {}, {});
+  EXPECT(!sheet.is_settled());
+
+  // A bond along x is stretched by xx - 0.22 yy, and sheared by (1 - 3 * 0.22) xy.
+  double half = (50 - 0.22 * 20) / 2, upper = half + std::hypot(half, 0.34 * 10);
+  auto bonds = sheet.bonds();
+  auto points = sheet.points();
+  auto stresses = sheet.stresses();
+  for (size_t bond = 0; bond < bonds.size(); bond++) {
+    if (bonds[bond].link.direction != crack_Direction_east) continue;
+    double y = points[bonds[bond].link.from].y;
+    EXPECT(std::abs(stresses[bond] - (y < 2 ? 30 : y < 4 ? 0 : upper)) < 1e-9);
+  }
+  EXPECT(sheet.step() == crack_Step_relaxed && sheet.is_settled());
+}
+
+static void each_grip_follows_its_own_poses() {
+  Panel panel = plate(10, 6);
+  panel.spacing = 0.4;
+  Grip roller = {rectangle(-1, -1, 1, 7), crack_Hold_y_only, {0, 0}};
+  Grip clamp = {rectangle(9, -1, 11, 7), crack_Hold_clamp, {12, 1}};
+  Sheet sheet(panel, {roller, clamp}, {pull(1e-3), {{0, 1e-4, 0}, {2e-3, 3e-4, 5e-5}}});
+  EXPECT(sheet.step() == crack_Step_loaded && sheet.load() == 1 && sheet.grips()[1].pose.x == 1e-3);
+  EXPECT(sheet.run() && sheet.load() == 2 && sheet.breaks().empty());
+
+  auto points = sheet.points();
+  auto moved = sheet.displacements();
+  for (size_t point = 0; point < points.size(); point++) {
+    auto [x, y] = points[point];
+    if (x > 9) EXPECT(distance(moved[point], {2e-3 - 5e-5 * (y - 1), 3e-4 + 5e-5 * (x - 12)}) < 1e-15);
+    if (x < 1) EXPECT(is_near(moved[point].y, 1e-4, 1e-12) && moved[point].x > 1e-3);
+  }
+}
+
+// It breaks in its second stage, from both tips of one flaw and at a scratch elsewhere.
+static Panel scarred_plate() {
+  Panel panel = plate(16, 8, 8, 3);
+  panel.spacing = 0.4;
+  panel.flaws = {{{{9, 3}, {9, 5}}, 0}, {{{3, 3.9}, {3, 4.1}}, 0.01}};
+  return panel;
+}
+
+static void each_break_records_the_sheet_as_it_was() {
+  Sheet sheet(scarred_plate(), end_grips(16, 8, crack_Hold_clamp), {pull(0), {{0, 0, 0}, {1, 0.2, 0.01}}});
+  auto bonds = sheet.bonds();
+  auto points = sheet.points();
+  std::vector<Break> expected;
+  while (true) {
+    double load = sheet.load();
+    auto stresses = sheet.stresses();
+    auto grips = sheet.grips();
+    crack_Step step = sheet.step();
+    EXPECT(step != crack_Step_unsettled);
+    if (step == crack_Step_finished) break;
+    if (step != crack_Step_broke) continue;
+
+    int64_t bond = sheet.breaks().back().bond;
+    EXPECT(1 < load && load < 2 && stresses[bond] > bonds[bond].strength);
+    EXPECT(sheet.bonds()[bond].state == crack_BondState_broken);
+    Point from = points[bonds[bond].link.from], to = points[bonds[bond].link.to];
+    Point middle = {(from.x + to.x) / 2, (from.y + to.y) / 2};
+    expected.push_back({.bond = bond, .at = middle, .load = load, .stress = stresses[bond], .grips = grips});
+  }
+
+  auto breaks = sheet.breaks();
+  EXPECT(expected.size() > 20 && breaks.size() == expected.size());
+  for (size_t index = 0; index < breaks.size(); index++) EXPECT(are_same(breaks[index], expected[index]));
+  EXPECT(are_same(*sheet.first_failure(), expected[0]));
+}
+
+static void cracks_and_fragments_measure_what_they_list() {
+  Sheet sheet(scarred_plate(), end_grips(16, 8, crack_Hold_clamp), {pull(1)});
+  EXPECT(sheet.run());
+  auto breaks = sheet.breaks();
+  auto cracks = sheet.cracks();
+  EXPECT(cracks.size() >= 2 && cracks[0].breaks[0] == 0 && cracks[1].paths.size() >= 2);
+  size_t listed = 0;
+  for (const Crack &crack : cracks) {
+    double length = 0;
+    for (const auto &path : crack.paths) {
+      for (size_t end = 1; end < path.size(); end++) {
+        length += distance(path[end - 1], path[end]);
+        Point middle = {(path[end - 1].x + path[end].x) / 2, (path[end - 1].y + path[end].y) / 2};
+        auto is_here = [&](int64_t index) { return distance(breaks[index].at, middle) < 1e-9; };
+        EXPECT(std::ranges::count_if(crack.breaks, is_here) == 1);
+      }
+    }
+    EXPECT(is_near(crack.length, length, 1e-12));
+    listed += crack.breaks.size();
+  }
+  EXPECT(listed == breaks.size());
+
+  auto points = sheet.points();
+  Fragments fragments = sheet.fragments();
+  EXPECT(fragments.pieces.size() >= 2);
+  double area = 0;
+  for (int64_t index = 0; const crack_Piece &piece : fragments.pieces) {
+    EXPECT(std::ranges::count(fragments.of_point, index) == piece.point_count);
+    Point center = {0, 0};
+    for (size_t point = 0; point < points.size(); point++) {
+      if (fragments.of_point[point] != index) continue;
+      center.x += points[point].x / piece.point_count;
+      center.y += points[point].y / piece.point_count;
+    }
+    EXPECT(distance(center, piece.center) < 1e-9);
+    area += piece.area;
+    index++;
+  }
+  EXPECT(is_near(area, 16 * 8, 0.01));
+}
+
 // The stress intensity of an edge crack, for each MPa of pull (Tada, Paris and Irwin).
 static double intensity(double depth, double width) {
   double x = depth / width;
@@ -166,6 +294,10 @@ static void an_unsettled_sheet_says_so() {
 
 int main() {
   a_flawed_plate_parts_in_two();
+  each_zone_stresses_its_own_bonds();
+  each_grip_follows_its_own_poses();
+  each_break_records_the_sheet_as_it_was();
+  cracks_and_fragments_measure_what_they_list();
   flaws_of_any_depth_fail_at_one_stress_intensity();
   a_drilled_plate_fails_at_the_side_of_its_hole();
   the_strain_beside_a_hole_is_kirschs();
