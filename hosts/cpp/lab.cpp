@@ -18,7 +18,8 @@ constexpr double length = 150, width = 60;
 // A panel with round corners, a hole for a camera, and an edge that's held in compression. Every
 // one has three chips on each long edge, but their places and depths vary.
 static Panel cover_glass(int seed, double spacing) {
-  // This keeps the glass's toughness the same at any spacing, at 0.75 MPa m^1/2.
+  // At any spacing, this has an upright flaw run at a toughness of 0.75 MPa m^1/2. Its first bond
+  // may break a third sooner, by where its tip lies, so the panels are compared by their peaks.
   double strength = 0.75 * std::sqrt(1000.0) / (1.44 * std::sqrt(spacing));
   Panel panel = {.outline = {},
                  .holes = {circle({100, 40}, 2)},

@@ -196,31 +196,98 @@ static double intensity(double depth, double width) {
   return std::sqrt(std::numbers::pi * depth) * (1.12 + x * (-0.231 + x * (10.55 + x * (-21.72 + x * 30.39))));
 }
 
-static void flaws_of_any_depth_fail_at_one_stress_intensity() {
+// The stress intensity at which a flaw of this many rows first fails, over the strength and the root
+// of the spacing. It goes `beyond` more rows, which is too little to reach the next row of points.
+static double first_toughness(double rows, double beyond) {
   const double row = std::sqrt(3.0) / 2, height = 100 * row;
-  for (double rows : {8, 16, 32}) {
-    Panel panel = plate(200, height);
-    panel.flaws = {{{{100, -1}, {100, rows * row}}, 0}};
+  Panel panel = plate(200, height);
+  panel.flaws = {{{{100, -1}, {100, (rows + beyond) * row}}, 0}};
 
-    // A pin at each end lets the plate turn, as the formula assumes.
-    std::vector<Grip> pins;
-    for (double x : {10, 190}) pins.push_back({circle({x, height / 2}, 1), crack_Hold_x_only, {x, height / 2}});
-    Sheet sheet(panel, pins, {pull(1e-3)});
-    EXPECT(sheet.run());
+  // A pin at each end lets the plate turn, as the formula assumes.
+  std::vector<Grip> pins;
+  for (double x : {10, 190}) pins.push_back({circle({x, height / 2}, 1), crack_Hold_x_only, {x, height / 2}});
+  Sheet sheet(panel, pins, {pull(1e-3)});
+  EXPECT(sheet.run());
 
-    // The pins would tear out first, so scale the load by the stress at the flaw's tip.
-    double tip_stress = 0;
-    auto bonds = sheet.bonds();
-    auto points = sheet.points();
-    auto stresses = sheet.stresses();
-    for (size_t bond = 0; bond < bonds.size(); bond++) {
-      if (std::abs(points[bonds[bond].link.from].x - 100) < 5) tip_stress = std::max(tip_stress, stresses[bond]);
-    }
-    double stress = sheet.grips()[1].force_x / (height * 0.5) * 100 / tip_stress;
-
-    // README.md gives this toughness, which is 1.44 times the strength and the root of the spacing.
-    EXPECT(is_near(stress * intensity(rows * row, height), 144, 0.02));
+  // The pins would tear out first, so scale the load by the stress at the flaw's tip.
+  double tip_stress = 0;
+  auto bonds = sheet.bonds();
+  auto points = sheet.points();
+  auto stresses = sheet.stresses();
+  for (size_t bond = 0; bond < bonds.size(); bond++) {
+    if (std::abs(points[bonds[bond].link.from].x - 100) < 5) tip_stress = std::max(tip_stress, stresses[bond]);
   }
+  return sheet.grips()[1].force_x / (height * 0.5) / tip_stress * intensity(rows * row, height);
+}
+
+// README.md gives the numbers in this test and the next three. The second flaw also cuts the slanted
+// bond that shares the load at the first one's tip.
+static void each_kind_of_tip_first_fails_at_its_own_stress_intensity() {
+  for (double rows : {8, 16, 32}) {
+    EXPECT(is_near(first_toughness(rows, 0), 1.44, 0.02));
+    EXPECT(is_near(first_toughness(rows, 0.3), 0.97, 0.02));
+  }
+}
+
+struct Forces {
+  double first, peak;
+};
+
+// Pulls apart a strip with an open flaw in its lower edge. The whole test is turned against the
+// lattice by `degrees`.
+static Forces break_strip(double x, double depth, double degrees = 0) {
+  double cos = std::cos(degrees * std::numbers::pi / 180), sin = std::sin(degrees * std::numbers::pi / 180);
+  auto turned = [&](Polygon points) {
+    for (Point &point : points) point = {point.x * cos - point.y * sin, point.x * sin + point.y * cos};
+    return points;
+  };
+  Polygon line = turned({{x, -1}, {x, depth}});
+  Panel panel = {.outline = turned(rectangle(0, 0, 40, 20)),
+                 .flaws = {{{line[0], line[1]}, 0}},
+                 .glass = {.thickness = 0.5, .youngs_modulus = 72'000, .poissons_ratio = 0.22, .strength = 23.29,
+                           .weibull_modulus = INFINITY, .seed = 0},
+                 .spacing = 0.5};
+  std::vector<Grip> grips = end_grips(40, 20, crack_Hold_clamp);
+  for (Grip &grip : grips) grip.region = turned(grip.region);
+  Sheet sheet(panel, grips, {{{0, 0, 0}, {0.2 * cos, 0.2 * sin, 0}}});
+  EXPECT(sheet.run() && distance(sheet.first_failure().value().at, line[1]) < 0.75);
+
+  std::vector<double> forces;
+  for (const Break &entry : sheet.breaks()) forces.push_back(entry.grips[1].force_x * cos + entry.grips[1].force_y * sin);
+  return {forces[0], std::ranges::max(forces)};
+}
+
+static void moving_a_flaw_a_little_can_take_a_third_off_its_first_failure() {
+  Forces middle = break_strip(20.0, 3), moved = break_strip(20.1, 3);
+  EXPECT(is_near(middle.first, 66.8, 0.002) && middle.peak == middle.first);
+  EXPECT(is_near(moved.first, 44.7, 0.002) && is_near(moved.peak, 62.5, 0.002));
+}
+
+// The tips cover one repeat of the lattice, in x and in depth.
+static void the_peak_depends_little_on_where_a_tip_lies() {
+  double reference = break_strip(20.0, 3).peak * intensity(3, 20);
+  int held = 0, ran = 0;
+  for (double x : {20.0, 20.1, 20.2, 20.3, 20.4}) {
+    for (double depth : {2.7, 2.9, 3.1, 3.3, 3.5}) {
+      Forces forces = break_strip(x, depth);
+      EXPECT(is_near(forces.peak * intensity(depth, 20), reference, 0.1));
+      EXPECT(forces.first == forces.peak || is_near(forces.first / forces.peak, 0.715, 0.02));
+      (forces.first == forces.peak ? ran : held)++;
+    }
+  }
+  EXPECT(held >= 8 && ran >= 8);
+}
+
+// At 30 and 90 degrees the flaw runs along bonds, and at 60 it crosses them squarely again.
+static void a_flaw_that_runs_along_bonds_bears_a_quarter_less() {
+  auto mean_peak = [](double degrees) {
+    double total = 0;
+    for (double depth : {5.8, 6.0, 6.2}) total += break_strip(14 + depth, depth, degrees).peak;
+    return total / 3;
+  };
+  double across = mean_peak(0);
+  EXPECT(is_near(mean_peak(15) / across, 0.86, 0.02) && is_near(mean_peak(60) / across, 1, 0.001));
+  for (double degrees : {30, 90}) EXPECT(is_near(mean_peak(degrees) / across, 0.74, 0.02));
 }
 
 static void a_drilled_plate_fails_at_the_side_of_its_hole() {
@@ -298,7 +365,10 @@ int main() {
   each_grip_follows_its_own_poses();
   each_break_records_the_sheet_as_it_was();
   cracks_and_fragments_measure_what_they_list();
-  flaws_of_any_depth_fail_at_one_stress_intensity();
+  each_kind_of_tip_first_fails_at_its_own_stress_intensity();
+  moving_a_flaw_a_little_can_take_a_third_off_its_first_failure();
+  the_peak_depends_little_on_where_a_tip_lies();
+  a_flaw_that_runs_along_bonds_bears_a_quarter_less();
   a_drilled_plate_fails_at_the_side_of_its_hole();
   the_strain_beside_a_hole_is_kirschs();
   a_seed_gives_the_same_cracks_on_any_thread();
