@@ -7,14 +7,12 @@ import ./src/cracks { Crack, CrackPath }
 import ./src/fragments { Piece }
 import ./src/geometry { Point, Polygon, Segment }
 import ./src/rig { Grip, Hold, Pose, Reading, Stage }
-import ./src/samples { end_grips, even_glass, flaw }
+import ./src/samples { end_grips, flaw }
 import ./src/sheet { Break, Limits, Panel }
 import ./src/springs { Stress }
 
 const width = 6.0
 const height = 3.5
-const slide_stiffness: F64 = (1.0 - 3.0 * 0.22) / 1.22
-const stiffnesses = [1.0, slide_stiffness, 1.0 / 36.0]
 
 fn is_gripped(point: Point) -> Bool { not (1.0 < point.x < width - 1.0) }
 
@@ -24,7 +22,11 @@ fn clamped(point: Point, end: F64, pose: Pose) -> [F64; 3] {
 }
 
 // The left end is clamped still, and the right one goes through `poses`.
-type Model { points: List<Point>, bonds: List<Bond>, poses: List<Pose> }
+type Model { glass: Glass, points: List<Point>, bonds: List<Bond>, poses: List<Pose> }
+
+fn Model.stiffness(self, spring: Size) -> F64 {
+  [1.0, (1.0 - 3.0 * @glass.poissons_ratio) / (1.0 + @glass.poissons_ratio), 1.0 / 36.0][spring]
+}
 
 // How each of the bond's three strains depends on each movement in the sheet.
 fn Model.gauges(self, bond: Bond) -> List<List<F64>> {
@@ -60,7 +62,7 @@ fn Model.movements_at(self, load: F64) -> List<F64> {
   var rows = List.filled(size, List.filled(size + 1, 0.0))
   for bond in @bonds.filter(bond => bond.state is :intact) {
     for spring, gauge in @gauges(bond) {
-      stiffness = stiffnesses[spring]
+      stiffness = @stiffness(spring)
       for i, weight in gauge {
         if weight == 0.0 { continue }
         for j, other in gauge { rows[i][j] += stiffness * weight * other }
@@ -112,7 +114,7 @@ fn Model.stress(self, bond: Bond, movements: [F64]) -> F64 {
   if bond.state is not :intact { return 0.0 }
   strain = @strain(bond, movements)
   tension = strain[0] + strain[2].abs() / F64(12).sqrt()
-  35_000.0 * (tension + tension.hypot(2.0 * slide_stiffness * strain[1]))
+  @glass.youngs_modulus / 2.0 * (tension + tension.hypot(2.0 * @stiffness(1) * strain[1]))
 }
 
 // Each bond's stress over its strength.
@@ -137,12 +139,10 @@ fn Model.effort(self, movements: [F64], grip: Size, move: Pose) -> F64 {
   for bond in @bonds.filter(bond => bond.state is :intact) {
     strain = @strain(bond, movements)
     change = @strain(Bond { ..bond, built_in: [0.0; 3] }, nudge)
-    for spring in 0..3 {
-      work += stiffnesses[spring] * strain[spring] * change[spring]
-    }
+    for spring in 0..3 { work += @stiffness(spring) * strain[spring] * change[spring] }
   }
 
-  work * 70_000.0 * 0.5 / ((1.0 - 0.22) * F64(3).sqrt())
+  work * @glass.youngs_modulus * @glass.thickness / ((1.0 - @glass.poissons_ratio) * F64(3).sqrt())
 }
 
 // Checks all that a caller can read of a settled sheet.
@@ -177,7 +177,14 @@ fn random_panel(edit rng: random.Rng) -> Panel {
     holes: if rng.chance(0.3) { [Polygon.rectangle(2.5, 1.9, 3.5, 2.4)] } else { [] },
     flaws: [flaw(1.5 + 3.0 * rng.float(), -1, 3, 0.5 + rng.float(), F64(rng.below(3)) / 3.0)],
     built_in: [StressZone { region: Polygon.rectangle(1, 1, 2.0 + 3.0 * rng.float(), 3), stress }],
-    glass: Glass { ..even_glass, weibull_modulus: 1.0 + 9.0 * rng.float(), seed: rng.below(1000) },
+    glass: Glass {
+      thickness: 0.1 + rng.float(),
+      youngs_modulus: 50_000.0 + 40_000.0 * rng.float(),
+      poissons_ratio: 0.33 * rng.float(),
+      strength: 80.0 + 40.0 * rng.float(),
+      weibull_modulus: 1.0 + 9.0 * rng.float(),
+      seed: rng.below(1000),
+    },
     spacing: 1.0,
   }
 }
@@ -192,8 +199,9 @@ test "each step is the one that the plain model calls for" (seed: u32) {
   })
 
   schedule = poses.map(pose => Stage { poses: [Pose {}, pose] })
-  var sheet = Sheet(random_panel(edit rng), end_grips(width, height, :clamp), schedule, Limits {})
-  var model = Model { points: sheet.points(), bonds: sheet.bonds(), poses }
+  panel = random_panel(edit rng)
+  var sheet = Sheet(panel, end_grips(width, height, :clamp), schedule, Limits {})
+  var model = Model { glass: panel.glass, points: sheet.points(), bonds: sheet.bonds(), poses }
   var overloads = model.overloads_at(0.0)
   loop {
     worst = overloads.max() else panic("there are no bonds")
