@@ -38,11 +38,25 @@ pub fn Glass.elasticity(self) -> Elasticity {
   Elasticity { youngs_modulus: @youngs_modulus, poissons_ratio: @poissons_ratio }
 }
 
+spec fn Flaw.parts(self, lattice: Lattice, link: Link) -> Bool {
+  @strength_left == 0.0 and @line.cuts(lattice.segment(link))
+}
+
+// Whether each link has a bond, which is cut just if an open flaw crosses it, whatever else does.
+pub spec fn are_as_flawed(bonds: [Bond], lattice: Lattice, flaws: [Flaw]) -> Bool {
+  bonds.size == lattice.links.size and every index, bond in bonds {
+    bond.link == lattice.links[index]
+      and (bond.state == :cut) == any flaw in flaws { flaw.parts(lattice, bond.link) }
+  }
+}
+
 pub fn make_bonds(lattice: Lattice, glass: Glass, flaws: [Flaw], zones: [StressZone]) -> List<Bond>
     fails Problem {
   claim if succeeds {
     every bond in result { bond.state != :broken }
   }
+
+  claim if succeeds { are_as_flawed(result, lattice, flaws) }
 
   check_number([glass.thickness, glass.youngs_modulus, glass.strength].all(is_positive), :glass)
   check_number(0.0 <= glass.poissons_ratio <= 0.33 and glass.weibull_modulus >= 1.0, :glass)
@@ -53,8 +67,15 @@ pub fn make_bonds(lattice: Lattice, glass: Glass, flaws: [Flaw], zones: [StressZ
     state: :intact,
   })
 
-  for index, flaw in flaws { add_flaw(edit bonds, lattice, flaw, index) }
+  for index, flaw in flaws {
+    invariant are_as_flawed(bonds, lattice, flaws[..index])
+
+    add_flaw(edit bonds, lattice, flaw, index)
+  }
+
   for index, zone in zones {
+    invariant are_as_flawed(bonds, lattice, flaws)
+
     add_zone(edit bonds, lattice, glass.elasticity(), zone, index)
   }
 
@@ -74,6 +95,13 @@ fn draw_strength(lattice: Lattice, glass: Glass, link: Link) -> F64 {
 }
 
 fn add_flaw(edit bonds: [Bond], lattice: Lattice, flaw: Flaw, index: Size) fails Problem {
+  claim if succeeds {
+    every at, before in old bonds {
+      bonds[at].link == before.link
+        and bonds[at].state == if flaw.parts(lattice, before.link) { :cut } else { before.state }
+    }
+  }
+
   check_number(flaw.line.from.is_finite() and flaw.line.to.is_finite(), :flaw, index)
   check_number(0.0 <= flaw.strength_left <= 1.0, :flaw, index)
   var has_hit = false
@@ -94,6 +122,10 @@ fn add_zone(
   zone: StressZone,
   index: Size,
 ) fails Problem {
+  claim every at, before in old bonds {
+    bonds[at].link == before.link and bonds[at].state == before.state
+  }
+
   zone.region.check(:zone, index)
   stress = zone.stress
   check_number([stress.xx, stress.yy, stress.xy].all(part => part.is_finite()), :zone, index)

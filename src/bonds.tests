@@ -18,6 +18,29 @@ test "the seed changes a bond's strength, and a hole elsewhere doesn't" {
   expect other.last()?.strength != whole.last()?.strength
 }
 
+test "no two bonds share a draw" {
+  strengths = make_bonds(plate(12, 9), uneven_glass, [], []).map(bond => bond.strength.bits())
+  expect Set.of(strengths).size == strengths.size
+}
+
+test "a hole and a flaw leave every other bond's strength alone" {
+  (whole, drilled) = (plate(10, 7), plate(10, 7, [Polygon.rectangle(2, 2, 5, 4)]))
+  before = make_bonds(whole, uneven_glass, [], [])
+  scratch = flaw(7, -1, 7, 2.3, 0.25)
+  for bond in make_bonds(drilled, uneven_glass, [scratch], []) {
+    place = drilled.segment(bond.link)
+    same = before.first_where(other => whole.segment(other.link) == place) else panic("no bond")
+    expect bond.strength == same.strength * if scratch.line.cuts(place) { 0.25 } else { 1.0 }
+  }
+}
+
+test "scratches that overlap multiply, and one over a cut doesn't close it" {
+  flaws = [flaw(3, -1, 3, 2.3), flaw(3, -1, 3, 8, 0.5), flaw(3, -1, 3, 8, 0.25)]
+  bonds = make_bonds(plate(10, 7), even_glass, each(flaws, flaws.reversed()), [])
+  expect bonds.count(bond => bond.state is :cut) == 5
+  expect bonds.count(bond => bond.state is :intact and bond.strength == 12.5) == 10
+}
+
 test "a cut parts the bonds that it crosses, and a scratch weakens them" {
   bonds = make_bonds(plate(10, 7), even_glass, [flaw(3, -1, 3, 2.3), flaw(7, -1, 7, 2.3, 0.25)], [])
 

@@ -32,6 +32,26 @@ test "no link crosses a slit, even one that's narrow or that runs through points
   }
 }
 
+test "no link crosses a slit in the outline either" {
+  corners = [
+    (0.0, 0.0),
+    (4.9, 0.0),
+    (4.9, 2.3),
+    (4.91, 2.3),
+    (4.91, 0.0),
+    (10.0, 0.0),
+    (10.0, 7.0),
+    (0.0, 7.0),
+  ]
+  notched = Lattice(Polygon { corners: corners.map(((x, y)) => Point { x, y }) }, [], 1.0, 1000)
+  expect notched.sites.size == 80 and notched.links.size == plate([]).links.size - 5
+}
+
+test "each of several holes takes its points" {
+  holes = [Polygon.rectangle(1, 2, 4, 5), Polygon.rectangle(6, 2, 8, 5)]
+  expect plate(holes).sites.size == 80 - 3 * 4 - 2 * 4
+}
+
 test "a hole may lie in another" {
   outer = Polygon.rectangle(2, 1, 8, 6)
   expect plate([outer, Polygon.rectangle(3, 2, 6, 5)]) == plate([outer])

@@ -1,6 +1,6 @@
 // A sheet under test. This is the only module that can break a bond or move the load.
 
-import ./bonds { Bond, Flaw, Glass, StressZone, forces_of, make_bonds }
+import ./bonds { Bond, Flaw, Glass, StressZone, are_as_flawed, forces_of, make_bonds }
 import ./cracks { Crack, find_cracks }
 import ./forecast { blend, is_at_share, is_first_failure, load_at_share, share_until_overload }
 import ./fragments { Fragments, find_fragments }
@@ -147,6 +147,7 @@ export fn Sheet.new(panel: Panel, grips: [Grip], schedule: [Stage], limits: Limi
   }
 
   claim if succeeds { result.rig.holds_just(result.lattice, grips) }
+  claim if succeeds { are_as_flawed(result.bonds, result.lattice, panel.flaws) }
 
   check_number(limits.max_points >= 1 and limits.max_iterations >= 1, :limits)
   check_number(0.0 < limits.tolerance < 1.0, :limits)

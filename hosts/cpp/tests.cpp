@@ -74,6 +74,12 @@ static bool are_same(const Break &a, const Break &b) {
          std::ranges::equal(a.grips, b.grips, [](const Reading &x, const Reading &y) { return are_same(x, y); });
 }
 
+static void each_hole_takes_its_own_points() {
+  Panel panel = plate(10, 7);
+  panel.holes = {rectangle(1, 2, 4, 5), rectangle(6, 2, 8, 5)};
+  EXPECT(Sheet(panel, {}, {}).points().size() == 10 * 8 - 3 * 4 - 2 * 4);
+}
+
 static void each_zone_stresses_its_own_bonds() {
   Panel panel = plate(10, 6);
   panel.spacing = 0.4;
@@ -361,6 +367,7 @@ static void an_unsettled_sheet_says_so() {
 
 int main() {
   a_flawed_plate_parts_in_two();
+  each_hole_takes_its_own_points();
   each_zone_stresses_its_own_bonds();
   each_grip_follows_its_own_poses();
   each_break_records_the_sheet_as_it_was();
