@@ -91,14 +91,23 @@ test "numbers out of range are refused" {
 }
 
 test "a flaw or a zone with a bad number is refused" {
-  bad = each(flaw(2, -1, 2, 2, -0.1), flaw(2, -1, 2, 2, 1.1), flaw(2, -1, 2, F64.infinity()))
+  bad = each(
+    flaw(2, -1, 2, 2, -0.1),
+    flaw(2, -1, 2, 2, 1.1),
+    flaw(2, -1, 2, F64.infinity()),
+    flaw(F64.nan(), -1, 2, 2),
+  )
   expect make_bonds(plate(4, 4), even_glass, [bad], []) fails Problem {
     part: :flaw,
     index: 0,
     fault: :out_of_range,
   }
 
-  zone = StressZone { region: Polygon.rectangle(0, 0, 4, 4), stress: Stress { xy: F64.nan() } }
+  zone = each(
+    StressZone { region: Polygon.rectangle(0, 0, 4, 4), stress: Stress { xy: F64.nan() } },
+    StressZone { region: Polygon.rectangle(0, 0, 4, F64.infinity()), stress: Stress {} },
+  )
+
   expect make_bonds(plate(4, 4), even_glass, [], [zone]) fails Problem {
     part: :zone,
     index: 0,

@@ -74,3 +74,24 @@ test "a grip that holds nothing and a bad stage are refused" {
     fault: :out_of_range,
   }
 }
+
+test "a grip with a bad pivot or region is refused" {
+  good = end_grips(10, 7, :clamp)[0]
+  bad = each(
+    Grip { ..good, pivot: Point { x: F64.nan(), y: 0.0 } },
+    Grip { ..good, pivot: Point { x: 0.0, y: F64.infinity() } },
+    Grip { ..good, region: Polygon.rectangle(-1, -1, 1, F64.infinity()) },
+  )
+
+  expect Rig(plate(10, 7), [bad], []) fails Problem { part: :grip, index: 0, fault: :out_of_range }
+}
+
+test "a stage with a bad move or a pose too many is refused" {
+  grips = end_grips(10, 7, :clamp)
+  bad = stage(each(Pose { x: F64.nan() }, Pose { y: F64.infinity() }))
+  expect Rig(plate(10, 7), grips, [bad]) fails Problem { part: :stage, fault: :out_of_range, .. }
+  expect Rig(plate(10, 7), grips[..1], [stage(Pose {})]) fails Problem {
+    fault: :wrong_pose_count,
+    ..,
+  }
+}

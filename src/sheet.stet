@@ -146,6 +146,7 @@ export fn Sheet.new(panel: Panel, grips: [Grip], schedule: [Stage], limits: Limi
     )
   }
 
+  claim if succeeds { result.setting.max_iterations == limits.max_iterations }
   claim if succeeds { result.rig.holds_just(result.lattice, grips) }
   claim if succeeds { are_as_flawed(result.bonds, result.lattice, panel.flaws) }
 
@@ -269,6 +270,9 @@ fn Sheet.most_overloaded(self) -> Size? {
 
 fn Sheet.break_bond(edit self, bond: Size) {
   proved require @has_settled() and @is_most_overloaded(bond)
+
+  // Without this the results would be the same, but far slower, so no test would notice.
+  claim Solver.remove called
 
   link = @bonds[bond].link
   at = @lattice.segment(link).at(0.5)

@@ -107,6 +107,8 @@ test "a load that overflows is reported as unsettled" {
   expect not run(edit sheet) and sheet.load() == 0.0
 }
 
+expect Limits.standard() == Limits { max_points: 1_000_000, max_iterations: 50, tolerance: 1e-8 }
+
 test "bad limits are refused" {
   limits = each(
     Limits { max_points: 0 },
