@@ -17,8 +17,15 @@ compile lab
 results=$(mktemp -d)
 trap 'rm -rf "$results"' EXIT
 for test in stretch bend; do
-  dist/lab $test "$results/$test" 2 2
+  dist/lab $test "$results/$test" 2 2 > "$results/printed"
   test "$(wc -l < "$results/$test/panels.csv")" -eq 3
+
+  # Each row has what was printed for its panel, and no peak is below its first failure.
+  awk -F, 'NR == 1 { unit = substr($3, 6) } NR > 1 && $2 <= $3 {
+    printf "panel %d: first failure at (%.1f, %.1f) under %.0f %s, peak %.0f %s, fragments: %d\n",
+      $1, $4, $5, $2, unit, $3, unit, $8
+  }' "$results/$test/panels.csv" > "$results/rows"
+  grep '^panel' "$results/printed" | diff - "$results/rows"
   grep -q "polyline stroke='#c1121f'" "$results/$test/panel-2.svg"
 done
 
