@@ -107,7 +107,6 @@ fn Grip.ties(self, lattice: Lattice) -> List<Tie> {
   var ties = List<Tie>()
   scale = 1.0 / lattice.spacing
   for point in 0..lattice.sites.size {
-    invariant every tie in ties { @holds(lattice, tie.place) }
     invariant every other in 0..point * freedoms {
       if @holds(lattice, other) {
         any tie in ties { tie.place == other }

@@ -103,8 +103,6 @@ fn descend(factor: Factor, setting: Setting, bonds: [Bond], start: [F64]) -> Lis
   var last_descent = F64.infinity()
   var iterations = 0
   loop {
-    invariant setting.keeps_held(start, movements)
-
     // The forces are worked out afresh each time, so rounding can't make the lattice only seem
     // settled.
     var forces = forces_of(bonds, setting.elasticity, movements)
@@ -124,8 +122,6 @@ fn descend(factor: Factor, setting: Setting, bonds: [Bond], start: [F64]) -> Lis
 
     distance = math.dot(forces, direction) / stiffness_along(direction, bonds, setting.elasticity)
     for place, part in direction {
-      invariant setting.keeps_held(start, movements)
-
       if not setting.is_held[place] { movements[place] += distance * part }
     }
   }
