@@ -1,6 +1,9 @@
 # Notes
 
 ## Open questions about the spec
+- **Should "the first failure" count a single bond that breaks and stops?** Taken as yes: it's the first
+  bond to break. At an open flaw that can come a third sooner, just by where the tip lies among the
+  bonds, which could be mistaken for a difference between panels. README.md says to compare peaks.
 - **Is a load a movement or a force?** Taken as a movement of grips, as in a testing machine, since a
   sheet that has parted under a dead weight could never settle. The forces on the grips are reported.
 - **What does "bends" mean for a flat lattice?** Taken as bending within the sheet's plane, as of a
@@ -18,8 +21,11 @@
    bonds join them.
 6. The first failure is reported at the load where it happens, however coarse the schedule is.
 7. The same panel, seed and schedule give the same cracks.
+8. The load only goes forward through the schedule, and never passes the end of a stage in one step.
 
 ## Other rules
+- "Settled" means that no net force that a grip doesn't take is more than `Limits.tolerance` (1e-8
+  unless it's set) of the force that breaks a typical bond. A moment may be that times the spacing.
 - "Most overloaded" goes by stress over strength. Of bonds that tie, the first in `bonds()` breaks.
 - The load stops when a bond is one part in a million beyond its strength.
 - The load only enters a stage if the lattice can settle at that stage's end. If a grip moves many
@@ -30,5 +36,6 @@
   direction, but a wide band of them resists turning.
 - Bonds that an open flaw cuts are parted from the start. They divide fragments, but they aren't
   breaks, so they're never the first failure or part of a crack's path.
+- Where flaws cross the same bond, their shares of strength multiply, and a cut stays a cut.
 - A single loose point is a fragment too, even one that the outline or the flaws left loose.
 - A panel's seed gives each place its strength, so adding a hole or a flaw changes no other bond's.

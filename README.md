@@ -90,18 +90,37 @@ A sheet uses one core, and each thread may run its own. Running out of memory ab
 so `Limits.max_points` refuses more than a million points unless you raise it.
 
 ## What's proved
+- The lattice counts as settled just when every point's net force and turning moment are finite,
+  and are within the tolerance that you set unless a grip holds the point that way.
 - A bond breaks only when the lattice has settled and the bond's stress is beyond its own strength.
-  It's then the most overloaded one, and no other breaks in that step.
-- A broken bond never heals, and no bond's strength changes. `breaks()` has each broken bond once.
-- The load never changes while a bond is overloaded or the lattice hasn't settled. If `run` returns
-  true, the schedule has ended, the lattice has settled and no bond is overloaded.
+  It's then the most overloaded one, or the first of those that tie, and no other breaks in that step.
+- A bond starts cut just when an open flaw crosses it. A parted bond never heals, and no bond's
+  strength changes.
+- `breaks()` has each broken bond once, in order, with the load, its stress and the grips' readings
+  from just before it broke. `first_failure()` is the first of them.
+- The load never changes while a bond is overloaded or the lattice hasn't settled. It only goes
+  forward, stays within the schedule, and never passes the end of a stage in one step.
+- The load stops at each failure, as forecast along a straight line to where the lattice settles at
+  the stage's end. It stops early only where a bond is one part in a million beyond its strength, and
+  every bond is short of that just before the stop or further along the line. Both hold to within
+  the load's rounding. That a bond which holds at two loads also holds between them is only tested,
+  as is that the lattice then follows the forecast.
+- If `run` returns true, the schedule has ended, the lattice has settled and no bond is overloaded.
+  It returns false only when an attempt to relax has failed.
 - Every lattice point is in exactly one fragment. No unbroken bond joins two fragments, and no
   fragment can be divided without cutting one. Each has the number of points that it says.
 
-Those speak of the forces and stresses that the library works out. That the forces balance is
-**checked on every step,** and it isn't proved that they ever will, or that a run ends.
+Those speak of the forces and stresses that the library works out, and of its own answers to whether
+a point is in a grip or a flaw crosses a bond. They cover calls that return. That the forces balance
+is **checked on every step,** and it isn't proved that they ever will, or that a run ends.
 
-**Only tested:** working out forces and stresses, moving the grips with the load, stopping the load
-at each failure, building the lattice, crack paths, fragments' areas and centers, that a seed repeats
-its cracks, and the C++ code. The tests compare whole runs with a plain dense model, and the mechanics
-with beam theory, Kirsch's hole and an edge crack's stress intensity. None compares it with real glass.
+**Checked by the compiler:** making a sheet, running it and tracing its cracks use no clock, outside
+randomness or anything else beyond their arguments. So the same panel, grips, schedule and limits
+give the same cracks.
+
+**Only tested:** working out forces and stresses, moving the grips with the load, geometry and
+building the lattice, bonds' strengths and built-in stress, refusing bad input, displacements, crack
+paths, fragments' areas and centers, and the C++ code. The tests compare whole runs of varied glasses
+with a plain dense model, and check that every result scales with the spacing. They compare the
+mechanics with beam theory, Kirsch's hole and an edge crack's stress intensity, and measure what
+"Reading the results" says of open flaws' tips and directions. None compares it with real glass.
