@@ -52,7 +52,9 @@ pub spec fn Rig.holds_just(self, lattice: Lattice, grips: [Grip]) -> Bool {
 }
 
 pub fn Rig.new(lattice: Lattice, grips: [Grip], schedule: [Stage]) -> Rig fails Problem {
-  claim if succeeds { result.holds_just(lattice, grips) }
+  claim if succeeds {
+    result.holds_just(lattice, grips) and identical(result.schedule, schedule)
+  }
 
   var is_held = List.filled(lattice.sites.size * freedoms, false), ties_of_grip = List<List<Tie>>()
   for index, grip in grips {

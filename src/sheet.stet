@@ -146,6 +146,10 @@ export fn Sheet.new(panel: Panel, grips: [Grip], schedule: [Stage], limits: Limi
     )
   }
 
+  claim if succeeds {
+    result.load == 0.0 and identical(result.rig.schedule, schedule)
+  }
+
   claim if succeeds { result.setting.max_iterations == limits.max_iterations }
   claim if succeeds { result.rig.holds_just(result.lattice, grips) }
   claim if succeeds { are_as_flawed(result.bonds, result.lattice, panel.flaws) }
