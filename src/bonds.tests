@@ -114,3 +114,13 @@ test "a flaw or a zone with a bad number is refused" {
     fault: :out_of_range,
   }
 }
+
+// The plate's middle is on a line of bonds, and the flaw runs along that line.
+test "a flaw that runs along bonds cuts none beyond its tips" {
+  lattice = plate(20, 19)
+  (x, y) = (2.0 * 120.0.to_radians().cos(), 2.0 * 120.0.to_radians().sin())
+  bonds = make_bonds(lattice, even_glass, [flaw(10.0 - x, 9.5 - y, 10.0 + x, 9.5 + y)], [])
+  for bond in bonds.filter(bond => bond.state is :cut) {
+    expect lattice.position(bond.link.from).y.is_near(9.5, 3.0)
+  }
+}
