@@ -44,3 +44,15 @@ test "a point's fragment is what unbroken bonds lead to from it" (seed: u32) {
     }
   }
 }
+
+test "a bent cut right across parts the sheet, however near a point it bends" (seed: u32) {
+  var rng = random.new(seed)
+  lattice = plate(5, 4)
+  near = lattice.position(each(0, 1, 5, 6))
+  (x, y) = (near.x + 1e-16 * rng.normal(), near.y + 1e-16 * rng.normal())
+  flaws = [flaw(9, 2.0 + rng.float(), x, y), flaw(x, y, 2.0 + rng.float(), 9)]
+  pieces = find_fragments(lattice, make_bonds(lattice, even_glass, flaws, [])).of_point
+
+  // The cut passes between the right edge's lowest and highest points.
+  expect pieces[4] != pieces[pieces.size - 1]
+}

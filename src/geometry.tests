@@ -1,3 +1,5 @@
+import random
+
 fn at(x: F64, y: F64) -> Point { Point { x, y } }
 
 fn segment(x: F64, y: F64, to_x: F64, to_y: F64) -> Segment {
@@ -46,4 +48,25 @@ test "a segment cuts what it reaches" {
 test "a cut through a point parts it from one side only" {
   cut = segment(0, -1, 0, 1)
   expect cut.cuts(segment(-1, 0, 0, 0)) != cut.cuts(segment(0, 0, 1, 0))
+}
+
+// These coordinates are whole numbers, so an i128 has the exact answer.
+fn exact_side(line: Segment, point: Point) -> i128 {
+  [ax, ay, bx, by, x, y] = [line.from.x, line.from.y, line.to.x, line.to.y, point.x, point.y].map(
+    number => i128(number.to_int() else panic("too large"))
+  ) else panic("there are six")
+  (bx - ax) * (y - ay) - (by - ay) * (x - ax)
+}
+
+test "segments that are all but in line cut each other just if they really cross" (seed: u32) {
+  var rng = random.new(seed)
+  slope = 2.0 * rng.float() - 1.0
+  ends = List.filled_by(4, _ => {
+    x = F64(rng.below(1 << 54) - (1 << 53))
+    at(x, (slope * x).round())
+  })
+
+  (a, b) = (Segment { from: ends[0], to: ends[1] }, Segment { from: ends[2], to: ends[3] })
+  sides = [exact_side(a, b.from), exact_side(a, b.to), exact_side(b, a.from), exact_side(b, a.to)]
+  expect a.cuts(b) == ((sides[0] > 0) != (sides[1] > 0) and (sides[2] > 0) != (sides[3] > 0))
 }
