@@ -1,5 +1,6 @@
 // Points, segments and polygons in the sheet's plane.
 
+import math
 import ./problem { Part, Problem, check_number }
 
 // A place or a movement, in millimetres.
@@ -24,18 +25,28 @@ pub fn Segment.at(self, share: F64) -> Point {
   Point { x: @from.x + share * along.x, y: @from.y + share * along.y }
 }
 
+// Returns a number that's positive if the point is left of the line, negative if it's right of it,
+// and 0 if it's on it. The sign is exact, since answers that rounding decides contradict each
+// other.
+fn Segment.side_of(self, point: Point) -> F64 {
+  (along, offset) = (@to.minus(@from), point.minus(@from))
+  side = along.cross(offset)
+  rounding = 4.0 * F64.epsilon() * ((along.x * offset.y).abs() + (along.y * offset.x).abs())
+  if not (side.abs() < rounding) { return side }
+  math.exact_dot(
+    [@from.x, -@from.y, @to.x, -@to.y, point.x, -point.y],
+    [@to.y, @to.x, point.y, point.x, @from.y, @from.x],
+  )
+}
+
 // A point on the line counts as being on its right. So a cut that passes exactly through a lattice
 // point leaves it on one side, and neither frees it nor leaves it as a bridge.
-fn Segment.has_on_left(self, point: Point) -> Bool {
-  @to.minus(@from).cross(point.minus(@from)) > 0.0
-}
+fn Segment.has_on_left(self, point: Point) -> Bool { @side_of(point) > 0.0 }
 
 // Whether this segment separates the ends of the other. It's enough to touch it with a tip.
 pub fn Segment.cuts(self, other: Segment) -> Bool {
   if @has_on_left(other.from) == @has_on_left(other.to) { return false }
-  along = other.to.minus(other.from)
-  first = along.cross(@from.minus(other.from))
-  second = along.cross(@to.minus(other.from))
+  (first, second) = (other.side_of(@from), other.side_of(@to))
   min(first, second) <= 0.0 <= max(first, second)
 }
 
