@@ -124,3 +124,12 @@ test "a flaw that runs along bonds cuts none beyond its tips" {
     expect lattice.position(bond.link.from).y.is_near(9.5, 3.0)
   }
 }
+
+// The seam runs through the middles of slanted bonds.
+test "two zones that meet stress the glass as one does" {
+  stress = Stress { xx: 10.0 }
+  whole = StressZone { region: Polygon.rectangle(0, 0, 10, 7), stress }
+  halves = [0.0, 5.0].map(x => StressZone { region: Polygon.rectangle(x, 0, x + 5.0, 7), stress })
+  expect make_bonds(plate(10, 7), even_glass, [], halves)
+    == make_bonds(plate(10, 7), even_glass, [], [whole])
+}

@@ -56,3 +56,15 @@ test "a bent cut right across parts the sheet, however near a point it bends" (s
   // The cut passes between the right edge's lowest and highest points.
   expect pieces[4] != pieces[pieces.size - 1]
 }
+
+test "cuts from opposite edges along a column of points leave two pieces" {
+  lattice = plate(10, 7)
+  middle = lattice.position(43)
+  overlap = each(0.0, 2.0)
+  flaws = [
+    flaw(middle.x, -1, middle.x, middle.y + overlap),
+    flaw(middle.x, 8, middle.x, middle.y - overlap),
+  ]
+
+  expect find_fragments(lattice, make_bonds(lattice, even_glass, flaws, [])).pieces.size == 2
+}
