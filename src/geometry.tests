@@ -70,3 +70,31 @@ test "segments that are all but in line cut each other just if they really cross
   sides = [exact_side(a, b.from), exact_side(a, b.to), exact_side(b, a.from), exact_side(b, a.to)]
   expect a.cuts(b) == ((sides[0] > 0) != (sides[1] > 0) and (sides[2] > 0) != (sides[3] > 0))
 }
+
+// The grid is so small that many of these are in line, or in the same place.
+fn crowded_points(seed: u32) -> List<Point> {
+  var rng = random.new(seed)
+  List.filled_by(4, _ => at(F64(rng.below(5)), F64(rng.below(5))))
+}
+
+test "a polygon's halves share out its points, whichever way each goes round" (seed: u32) {
+  corners = crowded_points(seed)
+  rest = corners[2..] + corners[..1]
+  first = Polygon { corners: corners[..3] }
+  second = Polygon { corners: each(rest, rest.reversed()) }
+  for place in 0..81 {
+    point = at(F64(place % 9) / 2.0, F64(place / 9) / 2.0)
+    expect Polygon { corners }.contains(point) == (first.contains(point) != second.contains(point))
+  }
+}
+
+test "a segment cuts the same bonds from whichever end it's drawn" (seed: u32) {
+  ends = crowded_points(seed)
+  (forward, backward) =
+    (Segment { from: ends[0], to: ends[1] }, Segment { from: ends[1], to: ends[0] })
+  for place in 0..25 {
+    bond = Segment { from: ends[2], to: at(F64(place % 5), F64(place / 5)) }
+    expect backward.cuts(bond) == forward.cuts(bond)
+    expect forward.cuts(Segment { from: bond.to, to: bond.from }) == forward.cuts(bond)
+  }
+}
