@@ -32,6 +32,8 @@
   thousands of spacings, rounding can prevent that, and the run stops as unsettled.
 - Built-in stress can break bonds at load 0, and the schedule and the list of grips may be empty.
 - A hole, flaw, stress zone or grip that touches no part of the lattice is refused, not ignored.
+- A zone stresses the bonds whose middles it holds. A middle or a point that's exactly on a flaw, or
+  on the edge of a zone or a grip, counts as just east of it, or just north if it's level.
 - Two grips may not hold one point in the same direction. Rollers ignore a move in their free
   direction, but a wide band of them resists turning.
 - Bonds that an open flaw cuts are parted from the start. They divide fragments, but they aren't

@@ -39,14 +39,28 @@ fn Segment.side_of(self, point: Point) -> F64 {
   )
 }
 
-// A point on the line counts as being on its right. So a cut that passes exactly through a lattice
-// point leaves it on one side, and neither frees it nor leaves it as a bridge.
-fn Segment.has_on_left(self, point: Point) -> Bool { @side_of(point) > 0.0 }
+// A place in the lattice that's exactly on a line counts as a hair to the east of it, or to the
+// north if the line is level. So it's on the same side whichever way the line is drawn: of two
+// zones that meet there just one has it, and cuts that pass through it neither free it nor leave it
+// as a bridge.
+fn Segment.side_of_ties(self) -> F64 {
+  if @from.y == @to.y { @to.x - @from.x } else { @from.y - @to.y }
+}
 
-// Whether this segment separates the ends of the other. It's enough to touch it with a tip.
-pub fn Segment.cuts(self, other: Segment) -> Bool {
-  if @has_on_left(other.from) == @has_on_left(other.to) { return false }
-  (first, second) = (other.side_of(@from), other.side_of(@to))
+fn Segment.has_on_left(self, point: Point) -> Bool {
+  side = @side_of(point)
+  side > 0.0 or (side == 0.0 and @side_of_ties() > 0.0)
+}
+
+// A bond's ends count as a hair aside, so a tip that's at one of them is on its other side.
+fn Segment.side_of_tip(self, tip: Point) -> F64 {
+  if tip == @from or tip == @to { -@side_of_ties() } else { @side_of(tip) }
+}
+
+// Whether this segment separates a bond's ends. It's enough for a tip to touch it between them.
+pub fn Segment.cuts(self, bond: Segment) -> Bool {
+  if @has_on_left(bond.from) == @has_on_left(bond.to) { return false }
+  (first, second) = (bond.side_of_tip(@from), bond.side_of_tip(@to))
   min(first, second) <= 0.0 <= max(first, second)
 }
 
