@@ -214,3 +214,10 @@ test "a crack runs from an edge flaw's tip to the far edge" {
   points = crack.paths[0].points
   expect points[0].y.is_near(2.5, 0.5) and points[points.size - 1].y.is_near(height, 0.5)
 }
+
+test "a run ends, even with a scratch that leaves next to no strength" {
+  scratch = flaw(6.5, -1, 6.5, 2.5, each(1e-158, 1e-300, F64.smallest_normal(), 5e-324))
+  var sheet = mounted(strip([scratch]), [Pose { x: each(-0.001, 0.001) }])
+  for _ in 0..50 { _ = sheet.step() }
+  expect sheet.step() == :finished
+}
