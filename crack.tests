@@ -378,3 +378,24 @@ test "a sheet with one wild number is refused, or runs to an end" (which: Which,
   expect sheet.fragments().of_point.size == sheet.points().size
   expect sheet.cracks().sum(crack => crack.breaks.size) == sheet.breaks().size
 }
+
+// So a run has no more stops than stages and breaks. The grips first carry the sheet some way,
+// which makes the rounding in its movements coarser.
+test "the load only stops within a stage for an overloaded bond, however weak" (seed: u32) {
+  var rng = random.new(seed)
+  var panel = random_panel(edit rng)
+  panel.flaws[0].strength_left = 10.0.pow(-each(20.0, 323.0) * rng.float())
+  if rng.chance(0.5) { panel.built_in = [] }
+  carried = Pose { x: each(0.0, 100.0) * rng.float() }
+  pose = Pose { x: carried.x + 0.01 * rng.normal(), y: 0.01 * rng.normal() }
+  schedule = [Stage { poses: [carried, carried] }, Stage { poses: [carried, pose] }]
+  var sheet = Sheet(panel, end_grips(width, height, :clamp), schedule, Limits {})
+  loop {
+    step = sheet.step()
+    expect step != :unsettled
+    if step is :finished { break }
+    if step is :loaded and sheet.load() != sheet.load().floor() {
+      expect any bond, stress in sheet.stresses() { stress > sheet.bonds()[bond].strength }
+    }
+  }
+}
