@@ -101,10 +101,10 @@ so `Limits.max_points` refuses more than a million points unless you raise it.
 - The load never changes while a bond is overloaded or the lattice hasn't settled. It only goes
   forward, stays within the schedule, and never passes the end of a stage in one step.
 - The load stops at each failure, as forecast along a straight line to where the lattice settles at
-  the stage's end. It stops early only where a bond is one part in a million beyond its strength, and
-  every bond is short of that just before the stop or further along the line. Both hold to within
-  the load's rounding. That a bond which holds at two loads also holds between them is only tested,
-  as is that the lattice then follows the forecast.
+  the stage's end. It stops early only where a bond is one part in a million beyond its strength (or
+  a strain of 1e-12, if that's more), and every bond is short of that just before the stop or further
+  along the line. Both hold to within the load's rounding. That a bond which holds at two loads also
+  holds between them is only tested, as is that the lattice then follows the forecast.
 - If `run` returns true, the schedule has ended, the lattice has settled and no bond is overloaded.
   It returns false only when an attempt to relax has failed.
 - Every lattice point is in exactly one fragment. No unbroken bond joins two fragments, and no

@@ -10,8 +10,12 @@ import ./springs { Elasticity, Triple }
 // it just short.
 const overshoot = 1e-6
 
-// Whether the bond is more than one part in a million beyond its strength, this share of the way
-// from `now` to `ahead`. Keep this apart from the code below, which it checks.
+// It also goes beyond by at least this strain. A share of next to no strength would be lost in the
+// movements' rounding, and the load would stop again and again for a bond that never broke.
+const least_overstrain = 1e-12
+
+// Whether the bond is beyond its strength by one part in a million and by a strain of 1e-12, this
+// share of the way from `now` to `ahead`. Keep this apart from the code below, which it checks.
 spec fn is_beyond(
   bond: Bond,
   elasticity: Elasticity,
@@ -25,7 +29,7 @@ spec fn is_beyond(
       from[0] + share * (to[0] - from[0]),
       from[1] + share * (to[1] - from[1]),
       from[2] + share * (to[2] - from[2]),
-    ]) > bond.strength * (1.0 + 1e-6)
+    ]) > max(bond.strength * (1.0 + 1e-6), bond.strength + elasticity.youngs_modulus * 1e-12)
 }
 
 // Whether only rounding separates `low` from `high`, or `low` is the greater.
@@ -64,13 +68,14 @@ pub fn share_until_overload(
 ) -> F64 {
   claim is_first_failure(result, bonds, elasticity, now, ahead)
 
+  least_overstress = elasticity.youngs_modulus * least_overstrain
   var share = 1.0
   for index, bond in bonds {
     invariant is_first_failure(share, bonds[..index], elasticity, now, ahead)
 
     if bond.state is not :intact { continue }
     (from, to) = (bond.strain(now), bond.strain(ahead))
-    limit = bond.strength * (1.0 + overshoot)
+    limit = max(bond.strength * (1.0 + overshoot), bond.strength + least_overstress)
 
     // Stress is convex in strain, so a bond that's under its limit at two loads is under it
     // between.

@@ -173,8 +173,13 @@ test "built-in compression at the edge protects a flaw there, and tension expose
 }
 
 test "a bond that's too weak for the load's precision still breaks, and the run ends" {
-  sheet = after_running(strip([flaw(6.5, -1, 6.5, 0.6, 1e-30)]), [Pose {}, Pose { x: 0.001 }])
-  expect sheet.breaks().size == 1 and sheet.breaks()[0].load == 1.0.nextafter(2.0)
+  panel = strip([flaw(6.5, -1, 6.5, 0.6, 1e-30)])
+  sheet = after_running(panel, [Pose {}, Pose { x: 0.001 }])
+  expect sheet.breaks().size == 1 and first_break(sheet).stress.is_near(70_000.0 * 1e-12, 1e-14)
+
+  // This late in a schedule, the load's least move is enough.
+  late = after_running(panel, List.filled(4096, Pose {}) + [Pose { x: 100.0 }])
+  expect first_break(late).load == 4096.0.nextafter(4097.0)
 }
 
 test "scaling a panel scales its failure load" {
