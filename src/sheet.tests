@@ -226,3 +226,9 @@ test "a run ends, even with a scratch that leaves next to no strength" {
   for _ in 0..50 { _ = sheet.step() }
   expect sheet.step() == :finished
 }
+
+test "glass that's made unbreakable still relaxes" {
+  unbreakable = Glass { ..even_glass, strength: each(1e12, 1e30, F64.max_value()) }
+  sheet = after_running(Panel { ..strip(), glass: unbreakable }, [Pose { x: 0.012 }])
+  expect (sheet.grips()[1].force_x / (height * 0.5)).is_near(70.0, 1.0)
+}
