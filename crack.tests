@@ -399,3 +399,16 @@ test "the load only stops within a stage for an overloaded bond, however weak" (
     }
   }
 }
+
+test "a sheet that doesn't break reads as the plain model does, however strong it is" (seed: u32) {
+  var rng = random.new(seed)
+  var panel = random_panel(edit rng)
+  panel.glass.strength = 10.0.pow(5.0 + each(10.0, 300.0) * rng.float())
+  panel.glass.weibull_modulus += 10.0
+  pose = Pose { x: 0.01 * rng.normal(), y: 0.01 * rng.normal(), turn: 0.003 * rng.normal() }
+  schedule = [Stage { poses: [Pose {}, pose] }]
+  var sheet = Sheet(panel, end_grips(width, height, :clamp), schedule, Limits {})
+  expect run(edit sheet) and sheet.breaks().is_empty()
+  model = Model { glass: panel.glass, points: sheet.points(), bonds: sheet.bonds(), poses: [pose] }
+  model.expect_readings(sheet)
+}
