@@ -26,6 +26,7 @@
 ## Other rules
 - "Settled" means that no net force that a grip doesn't take is more than `Limits.tolerance` (1e-8
   unless it's set) of the force that breaks a typical bond. A moment may be that times the spacing.
+  For this, a strength beyond Young's modulus counts as the modulus.
 - "Most overloaded" goes by stress over strength. Of bonds that tie, the first in `bonds()` breaks.
 - The load stops when a bond is one part in a million beyond its strength, or a strain of 1e-12
   beyond it if that's more, as it is for a bond of under 0.07 MPa in ordinary glass.

@@ -138,11 +138,11 @@ spec fn Sheet.must_stop_at(self, next: F64) -> Bool {
 export fn Sheet.new(panel: Panel, grips: [Grip], schedule: [Stage], limits: Limits) -> Sheet
     fails Problem uses nothing {
   // A force is measured by the strain that causes it, so a typical bond breaks at strength over
-  // modulus.
+  // modulus. That counts as at most 1, or glass that's made unbreakable would never relax.
   claim if succeeds {
     identical(
       result.setting.tolerance,
-      limits.tolerance * panel.glass.strength / panel.glass.youngs_modulus,
+      limits.tolerance * min(panel.glass.strength / panel.glass.youngs_modulus, 1.0),
     )
   }
 
@@ -162,7 +162,7 @@ export fn Sheet.new(panel: Panel, grips: [Grip], schedule: [Stage], limits: Limi
   setting = Setting {
     elasticity: panel.glass.elasticity(),
     is_held: rig.is_held,
-    tolerance: limits.tolerance * panel.glass.strength / panel.glass.youngs_modulus,
+    tolerance: limits.tolerance * min(panel.glass.strength / panel.glass.youngs_modulus, 1.0),
     max_iterations: limits.max_iterations,
   }
 
