@@ -109,8 +109,9 @@ pub fn Polygon.cuts(self, segment: Segment) -> Bool {
   any index in 0..@corners.size { @edge(index).cuts(segment) }
 }
 
-// Returns the diagonal of the smallest upright rectangle around it, from the lower left.
-pub fn Polygon.bounds(self) -> Segment {
+// Returns the diagonal of the smallest upright rectangle with this margin around it, from the lower
+// left.
+pub fn Polygon.bounds(self, margin: F64 = 0.0) -> Segment {
   require not @corners.is_empty()
 
   var low = @corners[0], high = @corners[0]
@@ -119,7 +120,15 @@ pub fn Polygon.bounds(self) -> Segment {
     high = Point { x: max(high.x, corner.x), y: max(high.y, corner.y) }
   }
 
-  Segment { from: low, to: high }
+  Segment {
+    from: Point { x: low.x - margin, y: low.y - margin },
+    to: Point { x: high.x + margin, y: high.y + margin },
+  }
+}
+
+// Whether the point is in the upright rectangle that has this diagonal, from the lower left.
+pub fn Segment.spans(self, point: Point) -> Bool {
+  @from.x <= point.x <= @to.x and @from.y <= point.y <= @to.y
 }
 
 pub fn Polygon.check(self, part: Part, index: Size = 0) fails Problem {

@@ -99,11 +99,19 @@ fn grid_over(bounds: Segment, spacing: F64, max_points: Int) -> Lattice fails Pr
 // Keeps one side of a polygon. A link that crosses an edge goes even if both of its ends stay, so
 // that a slit parts the glass however narrow it is.
 fn Lattice.trimmed(self, polygon: Polygon, keeps_inside: Bool) -> Lattice {
+  // Most points are too far from a hole for it to touch them or their links, so they skip its
+  // edges.
+  bounds = polygon.bounds(margin: 2.0 * @spacing)
   var sites = List<Site>(), numbers = List<Size?>()
   for point, site in @sites {
     position = @position(point)
-    is_kept = polygon.contains(position) == keeps_inside
-      and not polygon.has_edge_within(edge_clearance * @spacing, position)
+    is_kept = if bounds.spans(position) {
+      polygon.contains(position) == keeps_inside
+        and not polygon.has_edge_within(edge_clearance * @spacing, position)
+    } else {
+      not keeps_inside
+    }
+
     numbers.push(if is_kept { sites.size } else { none })
     if is_kept { sites.push(site) }
   }
@@ -112,7 +120,8 @@ fn Lattice.trimmed(self, polygon: Polygon, keeps_inside: Bool) -> Lattice {
   for link in @links {
     from = numbers[link.from] else continue
     to = numbers[link.to] else continue
-    if not polygon.cuts(@segment(link)) { links.push(Link { ..link, from, to }) }
+    is_cut = bounds.spans(@position(link.from)) and polygon.cuts(@segment(link))
+    if not is_cut { links.push(Link { ..link, from, to }) }
   }
 
   Lattice { spacing: @spacing, origin: @origin, sites, links }

@@ -1,3 +1,5 @@
+import random
+
 fn plate(holes: [Polygon]) -> Lattice { Lattice(Polygon.rectangle(0, 0, 10, 7), holes, 1.0, 1000) }
 
 test "a rectangle is filled with triangles" {
@@ -50,6 +52,20 @@ test "no link crosses a slit in the outline either" {
 test "each of several holes takes its points" {
   holes = [Polygon.rectangle(1, 2, 4, 5), Polygon.rectangle(6, 2, 8, 5)]
   expect plate(holes).sites.size == 80 - 3 * 4 - 2 * 4
+}
+
+test "any hole takes just the points that it holds and the links that it touches" (seed: u32) {
+  var rng = random.new(seed)
+  corners =
+    List.filled_by(3, _ => Point { x: 12.0 * rng.float() - 1.0, y: 9.0 * rng.float() - 1.0 })
+  (whole, hole) = (plate([]), Polygon { corners })
+  drilled = whole.trimmed(hole, keeps_inside: false)
+  expect List.filled_by(drilled.sites.size, point => drilled.position(point))
+    == List.filled_by(80, point => whole.position(point)).filter(at => not hole.contains(at))
+  expect drilled.links.map(link => drilled.segment(link))
+    == whole.links
+      .map(link => whole.segment(link))
+      .filter(line => not hole.contains(line.from) and not hole.cuts(line))
 }
 
 test "a hole may lie in another" {
