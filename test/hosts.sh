@@ -40,3 +40,9 @@ expect_exit() {
 expect_exit 2 dist/lab twist "$results"
 expect_exit 1 dist/lab bend "$results" 1 0.001
 grep -q "the spacing needs more lattice points than max_points allows" "$results/errors"
+
+# The peaks' summary is only printed, so losing it is a failure too.
+if [ -w /dev/full ]; then
+  expect_exit 1 dist/lab bend "$results" 1 2 > /dev/full
+  grep -q "can't write the summary" "$results/errors"
+fi
