@@ -90,6 +90,7 @@ static void test_batch(const Test &test, const std::filesystem::path &folder, in
   std::ranges::sort(peaks);
   double median = (peaks[(count - 1) / 2] + peaks[count / 2]) / 2;
   std::printf("peaks: least %.0f, median %.0f, most %.0f %s\n", peaks.front(), median, peaks.back(), test.unit);
+  if (std::fflush(stdout) != 0 || std::ferror(stdout)) throw std::runtime_error("can't write the summary");
 }
 
 template <class Number>
