@@ -49,6 +49,13 @@ test "no link crosses a slit in the outline either" {
   expect notched.sites.size == 80 and notched.links.size == plate([]).links.size - 5
 }
 
+test "the clearance from an edge is a millionth of the spacing" {
+  (spacing, gap) = (each(0.001, 1.0, 1000.0), each(0.9e-6, 1.1e-6))
+  outline = Polygon.rectangle(0, 0, 10.0 * spacing, 7.0 * spacing)
+  slit = Polygon.rectangle((4.75 + gap) * spacing, -spacing, 4.8 * spacing, 8.0 * spacing)
+  expect Lattice(outline, [slit], spacing, 1000).sites.size == if gap < 1e-6 { 76 } else { 80 }
+}
+
 test "each of several holes takes its points" {
   holes = [Polygon.rectangle(1, 2, 4, 5), Polygon.rectangle(6, 2, 8, 5)]
   expect plate(holes).sites.size == 80 - 3 * 4 - 2 * 4

@@ -37,6 +37,16 @@ test "the load stops at the end of each stage, even one that holds still or lets
   expect sheet.step() == :finished and sheet.load() == 3.0
 }
 
+test "a gripped point is exactly where its grip says, at every stop" {
+  panel = Panel { ..strip(), glass: Glass { ..even_glass, weibull_modulus: 3.0 } }
+  var sheet = mounted(panel, [Pose { x: -0.007 }, Pose { x: 0.03 }])
+  while sheet.step() is :relaxed | :broke | :loaded {
+    expect sheet.displacements()[12].x == sheet.grips()[1].pose.x
+  }
+
+  expect sheet.load() == 2.0 and sheet.breaks().size > 10
+}
+
 test "a push breaks nothing where the same pull parts the sheet" {
   expect after_running(strip(), [Pose { x: -0.024 }]).breaks().is_empty()
   pulled = after_running(strip(), [Pose { x: 0.024 }, Pose { x: 1.0 }])
