@@ -61,8 +61,8 @@ The lattice is triangular, and each bond resists stretching, sliding and bending
 drawn from a Weibull distribution, and its stress is the greatest tension on its face.
 - **Strength depends on spacing.** With no scatter, an open flaw that crosses the lattice's rows
   squarely runs at a toughness of about 1.44 × strength × √spacing. Set `strength` from your glass's
-  toughness, as the demo does, and compare panels at one spacing. For a flaw that's shallower than
-  the spacing, draw a line across the outermost bond, and give it a `strength_left`.
+  toughness, as the demo does, and compare panels at one spacing. That's for a Poisson's ratio of
+  0.2 to 0.3. The toughness is 5% lower at 0.17, and 15% lower at 0.1.
 - **An open flaw's first failure depends on where its tip lies.** If the last bond that it cuts lies
   in a row, it first fails at that 1.44, and runs. If it also cuts the slanted bond beyond, one bond
   breaks at about 0.97, and the crack then holds until the force is 40% higher. In a 40 × 20 × 0.5 mm
@@ -72,8 +72,11 @@ drawn from a Weibull distribution, and its stress is the greatest tension on its
   62.5 N. A flaw's depth still rounds to a whole row, which moves the peak by up to 10% at that depth
   of six spacings. With scatter, too, a weak bond can break first and the crack stop.
 - **The peak depends on the flaw's direction.** It's 14% lower for a flaw that's 15° from upright
-  and pulled square on, and a quarter lower for one that runs along bonds, at 30° or 90°. So flaws
-  in a panel's left and right edges are weaker than the same ones in its top and bottom.
+  and pulled square on, and a quarter lower for one that runs along bonds, at 30° or 90°. So open
+  flaws in a panel's left and right edges are weaker than the same ones in its top and bottom.
+- **A scratch goes the other way.** For a flaw that's shallower than the spacing, draw a line across
+  the outermost bond, and give it a `strength_left`. No bond lies along y, so one in the left edge
+  first fails under 48% more pull than the same one in the bottom edge.
 - **The lattice has a grain.** Cracks favor its three directions, its rows run along x, and curved
   edges are stepped, which can add some 15% to the stress there. Glass within two spacings of a grip
   is stressed unevenly too, so check where a first failure is.

@@ -226,7 +226,7 @@ static double first_toughness(double rows, double beyond) {
   return sheet.grips()[1].force_x / (height * 0.5) / tip_stress * intensity(rows * row, height);
 }
 
-// README.md gives the numbers in this test and the next three. The second flaw also cuts the slanted
+// README.md gives the numbers in this test and the next five. The second flaw also cuts the slanted
 // bond that shares the load at the first one's tip.
 static void each_kind_of_tip_first_fails_at_its_own_stress_intensity() {
   for (double rows : {8, 16, 32}) {
@@ -241,7 +241,7 @@ struct Forces {
 
 // Pulls apart a strip with an open flaw in its lower edge. The whole test is turned against the
 // lattice by `degrees`.
-static Forces break_strip(double x, double depth, double degrees = 0) {
+static Forces break_strip(double x, double depth, double degrees = 0, double ratio = 0.22) {
   double cos = std::cos(degrees * std::numbers::pi / 180), sin = std::sin(degrees * std::numbers::pi / 180);
   auto turned = [&](Polygon points) {
     for (Point &point : points) point = {point.x * cos - point.y * sin, point.x * sin + point.y * cos};
@@ -250,7 +250,7 @@ static Forces break_strip(double x, double depth, double degrees = 0) {
   Polygon line = turned({{x, -1}, {x, depth}});
   Panel panel = {.outline = turned(rectangle(0, 0, 40, 20)),
                  .flaws = {{{line[0], line[1]}, 0}},
-                 .glass = {.thickness = 0.5, .youngs_modulus = 72'000, .poissons_ratio = 0.22, .strength = 23.29,
+                 .glass = {.thickness = 0.5, .youngs_modulus = 72'000, .poissons_ratio = ratio, .strength = 23.29,
                            .weibull_modulus = INFINITY, .seed = 0},
                  .spacing = 0.5};
   std::vector<Grip> grips = end_grips(40, 20, crack_Hold_clamp);
@@ -294,6 +294,25 @@ static void a_flaw_that_runs_along_bonds_bears_a_quarter_less() {
   double across = mean_peak(0);
   EXPECT(is_near(mean_peak(15) / across, 0.86, 0.02) && is_near(mean_peak(60) / across, 1, 0.001));
   for (double degrees : {30, 90}) EXPECT(is_near(mean_peak(degrees) / across, 0.74, 0.02));
+}
+
+static void the_toughness_only_holds_for_the_usual_poissons_ratios() {
+  auto peak = [](double ratio) { return break_strip(20.0, 3, 0, ratio).peak; };
+  for (double ratio : {0.2, 0.25, 0.3}) EXPECT(is_near(peak(ratio), 66.8, 0.025));
+  EXPECT(is_near(peak(0.17), 0.95 * 66.8, 0.01) && is_near(peak(0.1), 0.85 * 66.8, 0.01));
+}
+
+static void a_scratch_in_the_left_edge_bears_half_as_much_again() {
+  Panel level = plate(80, 40), upright = plate(40, 80);
+  level.flaws = {{{{40, -1}, {40, 0.6}}, 0.5}};
+  upright.flaws = {{{{-1, 40.2}, {0.8, 40.2}}, 0.5}};
+  std::vector<Grip> grips = {{rectangle(-1, -1, 41, 1), crack_Hold_y_only, {20, 0}},
+                             {rectangle(-1, 79, 41, 81), crack_Hold_y_only, {20, 80}}};
+  Sheet along_x(level, end_grips(80, 40, crack_Hold_x_only), {pull(1)});
+  Sheet along_y(upright, grips, {{{0, 0, 0}, {0, 1, 0}}});
+  Break bottom = first_failure(along_x), left = first_failure(along_y);
+  EXPECT(distance(bottom.at, {40, 0}) < 1 && distance(left.at, {0, 40}) < 1);
+  EXPECT(is_near(left.grips[1].force_y / bottom.grips[1].force_x, 1.48, 0.01));
 }
 
 static void a_drilled_plate_fails_at_the_side_of_its_hole() {
@@ -376,6 +395,8 @@ int main() {
   moving_a_flaw_a_little_can_take_a_third_off_its_first_failure();
   the_peak_depends_little_on_where_a_tip_lies();
   a_flaw_that_runs_along_bonds_bears_a_quarter_less();
+  the_toughness_only_holds_for_the_usual_poissons_ratios();
+  a_scratch_in_the_left_edge_bears_half_as_much_again();
   a_drilled_plate_fails_at_the_side_of_its_hole();
   the_strain_beside_a_hole_is_kirschs();
   a_seed_gives_the_same_cracks_on_any_thread();
