@@ -4,6 +4,17 @@
 - **Should "the first failure" count a single bond that breaks and stops?** Taken as yes: it's the first
   bond to break. At an open flaw that can come a third sooner, just by where the tip lies among the
   bonds, which could be mistaken for a difference between panels. README.md says to compare peaks.
+- **Does built-in stress relax before the grips close?** Taken as no. So 30 MPa over a whole sheet,
+  which would leave none in a free one, parts a clamped sheet of strength 23 at load 0. A real panel
+  relaxes first. To do that here, the grips' poses would count from the relaxed shape.
+- **Should an edge's strength depend on the way that it faces?** It does, since a bond breaks by its
+  own strain. Beside the bottom edge, the left one is a quarter weaker at an open flaw and 48%
+  stronger at a scratch. The alternative is to break bonds by the stress in the glass around them.
+- **Is a loose point a fragment?** Taken as yes, even if the outline or the flaws left it loose. So
+  about 1 triangular panel in 100 has two fragments before it's loaded. Such points could be dropped.
+- **Should the load enter a stage whose end can't settle?** Taken as no: the run stops as unsettled,
+  without that stage's failures. It takes a move of some 10,000 spacings at the standard tolerance,
+  but only 2 at a tolerance of 1e-12. The alternative is to go on as far as the lattice can settle.
 - **Is a load a movement or a force?** Taken as a movement of grips, as in a testing machine, since a
   sheet that has parted under a dead weight could never settle. The forces on the grips are reported.
 - **What does "bends" mean for a flat lattice?** Taken as bending within the sheet's plane, as of a
@@ -19,7 +30,8 @@
 4. The load never moves on while a bond is overloaded, or while the lattice hasn't settled.
 5. Every lattice point is in exactly one fragment. Two points share a fragment just when unbroken
    bonds join them.
-6. The first failure is reported at the load where it happens, however coarse the schedule is.
+6. The first failure is reported at the load where it happens, however coarse the schedule is, unless
+   the run stops as unsettled before it.
 7. The same panel, seed and schedule give the same cracks.
 8. The load only goes forward through the schedule, and never passes the end of a stage in one step.
 
@@ -30,8 +42,6 @@
 - "Most overloaded" goes by stress over strength. Of bonds that tie, the first in `bonds()` breaks.
 - The load stops when a bond is one part in a million beyond its strength, or a strain of 1e-12
   beyond it if that's more, as it is for a bond of under 0.07 MPa in ordinary glass.
-- The load only enters a stage if the lattice can settle at that stage's end. If a grip moves many
-  thousands of spacings, rounding can prevent that, and the run stops as unsettled.
 - Built-in stress can break bonds at load 0, and the schedule and the list of grips may be empty.
 - A hole, flaw, stress zone or grip that touches no part of the lattice is refused, not ignored.
 - A zone stresses the bonds whose middles it holds. A middle or a point that's exactly on a flaw, or
@@ -41,5 +51,4 @@
 - Bonds that an open flaw cuts are parted from the start. They divide fragments, but they aren't
   breaks, so they're never the first failure or part of a crack's path.
 - Where flaws cross the same bond, their shares of strength multiply, and a cut stays a cut.
-- A single loose point is a fragment too, even one that the outline or the flaws left loose.
 - A panel's seed gives each place its strength, so adding a hole or a flaw changes no other bond's.

@@ -49,7 +49,9 @@ int main() {
 - A **grip** holds the points in a region, as a clamp or as rollers (`x_only`, `y_only`). Each
   **stage** moves every grip steadily to a new pose. Move grips apart to stretch, and turn them to bend.
 - A **load** is a place in the schedule: 1.25 is a quarter of the way through the second stage. It
-  stops by itself at each failure, so one long stage is as exact as many short ones.
+  stops by itself at each failure, so one long stage is as exact as many short ones. But a move of
+  many thousands of spacings, or less with a tighter tolerance, can't settle, and `run()` is false.
+- **Built-in stress** relaxes with the grips already closed, so they may bear a force at load 0.
 - `breaks()` lists every break with the grips' forces just before it, and `cracks()` joins them into
   paths. For a film, or to stop early, call `step()` in place of `run()`, and read `points()`,
   `displacements()`, `bonds()` and `stresses()` as you go.
@@ -70,7 +72,8 @@ drawn from a Weibull distribution, and its stress is the greatest tension on its
   x = 20.0, and at 44.7 N at x = 20.1. That difference comes from the lattice, and not from glass.
 - **So compare panels by their peaks,** the largest force in `breaks()`. Those two are 66.8 and
   62.5 N. A flaw's depth still rounds to a whole row, which moves the peak by up to 10% at that depth
-  of six spacings. With scatter, too, a weak bond can break first and the crack stop.
+  of six spacings. With scatter, too, a weak bond can break first and the crack stop. The schedule
+  has to go far enough for a crack to run, or the peak is still to come.
 - **The peak depends on the flaw's direction.** It's 14% lower for a flaw that's 15° from upright
   and pulled square on, and a quarter lower for one that runs along bonds, at 30° or 90°. So open
   flaws in a panel's left and right edges are weaker than the same ones in its top and bottom.
@@ -121,9 +124,10 @@ is **checked on every step,** and it isn't proved that they ever will, or that a
 randomness or anything else beyond their arguments. So the same panel, grips, schedule and limits
 give the same cracks.
 
-**Only tested:** working out forces and stresses, moving the grips with the load, geometry and
-building the lattice, bonds' strengths and built-in stress, refusing bad input, displacements, crack
-paths, fragments' areas and centers, and the C++ code. The tests compare whole runs of varied glasses
-with a plain dense model, and check that every result scales with the spacing. They compare the
-mechanics with beam theory, Kirsch's hole and an edge crack's stress intensity, and measure what
-"Reading the results" says of open flaws' tips and directions. None compares it with real glass.
+**Only tested:** that a bond really is overloaded wherever the load stops early, working out forces
+and stresses, moving the grips with the load, geometry and building the lattice, bonds' strengths
+and built-in stress, refusing bad input, displacements, crack paths, fragments' areas and centers,
+and the C++ code. The tests compare whole runs of varied glasses with a plain dense model, and check
+that every result scales with the spacing. They compare the mechanics with beam theory, Kirsch's
+hole and an edge crack's stress intensity, and measure what "Reading the results" says of open
+flaws' tips and directions. None compares it with real glass.

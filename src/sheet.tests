@@ -77,6 +77,14 @@ test "built-in stress that relaxes away breaks nothing, however large it is" {
   expect sheet.stresses().all(stress => stress < 1e-4)
 }
 
+test "grips close before the sheet relaxes, so they hold its built-in stress in" {
+  zone = StressZone { region: Polygon.rectangle(-1, -1, 20, 20), stress: Stress { xx: 70.0 } }
+  sheet = after_running(Panel { ..strip(), built_in: [zone] }, [])
+
+  // Slanted bonds carry 14.5% of it, and ten rows have only nine bands of them.
+  expect (sheet.grips()[1].force_x / (height * 0.5)).is_near(70.0 * (1.0 - 0.0145), 0.1)
+}
+
 // Nothing can move, so the bonds along the stress tie exactly, before and after each break.
 test "of bonds that tie, the first breaks" {
   all_over = Polygon.rectangle(-1, -1, 20, 20)
@@ -110,6 +118,14 @@ test "the tolerance is a share of the force that breaks a typical bond" {
   sheet = mounted(Panel { ..strip(), built_in: [zone] }, [], limits: Limits { tolerance })
   expect sheet.stresses().count(stress => stress > 0.0) == 1
   expect sheet.is_settled() == (share < 1.0)
+}
+
+test "a stage whose end is too far to settle isn't entered, so its failures need a nearer one" {
+  var sheet = mounted(strip(), [Pose { x: 1e7 }])
+  expect not run(edit sheet) and sheet.load() == 0.0 and sheet.breaks().is_empty()
+  var staged = mounted(strip(), [Pose { x: 1.0 }, Pose { x: 1e7 }])
+  _ = run(edit staged)
+  expect first_break(staged).load < 1.0
 }
 
 test "a load that overflows is reported as unsettled" {
