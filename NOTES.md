@@ -1,27 +1,14 @@
 # Notes
 
 ## Open questions about the spec
-- **Should "the first failure" count a single bond that breaks and stops?** Taken as yes: it's the first
-  bond to break. At an open flaw that can come a third sooner, just by where the tip lies among the
-  bonds, which could be mistaken for a difference between panels. README.md says to compare peaks.
 - **Does built-in stress relax before the grips close?** Taken as no. So 30 MPa over a whole sheet,
   which would leave none in a free one, parts a clamped sheet of strength 23 at load 0. A real panel
   relaxes first. To do that here, the grips' poses would count from the relaxed shape.
-- **Should an edge's strength depend on the way that it faces?** It does, since a bond breaks by its
-  own strain. Beside the bottom edge, the left one is a quarter weaker at an open flaw and 48%
-  stronger at a scratch. The alternative is to break bonds by the stress in the glass around them.
 - **Is a loose point a fragment?** Taken as yes, even if the outline or the flaws left it loose. So
   about 1 triangular panel in 100 has two fragments before it's loaded. Such points could be dropped.
 - **Should the load enter a stage whose end can't settle?** Taken as no: the run stops as unsettled,
   without that stage's failures. It takes a move of some 10,000 spacings at the standard tolerance,
   but only 2 at a tolerance of 1e-12. The alternative is to go on as far as the lattice can settle.
-- **Is a load a movement or a force?** Taken as a movement of grips, as in a testing machine, since a
-  sheet that has parted under a dead weight could never settle. The forces on the grips are reported.
-- **What does "bends" mean for a flat lattice?** Taken as bending within the sheet's plane, as of a
-  beam on its edge. Nothing moves out of the plane, and nothing buckles.
-- **Is built-in stress given before or after the sheet relaxes?** Taken as before. The part of it that
-  balances stays, and the rest relaxes away, so one stress over a whole free sheet leaves none.
-- **May a schedule also lower the load?** Taken as yes. Lowering it waits, just as raising it does.
 
 ## Rules that must always hold
 1. A bond breaks only when it's stressed beyond its own strength, in a lattice that has settled.
@@ -36,6 +23,14 @@
 8. The load only goes forward through the schedule, and never passes the end of a stage in one step.
 
 ## Other rules
+- The first failure is the first bond to break, even if the crack then stops.
+- A load is a movement of grips, never a force. A schedule may lower it too, and lowering waits just
+  as raising does.
+- A bond breaks by its own strain, not by the stress in the glass around it. So an edge's strength
+  depends on the way that it faces, by the amounts in README.md.
+- Bending is within the sheet's plane, as of a beam on its edge. Nothing moves out of the plane.
+- Built-in stress is given as it is before the sheet relaxes. The part of it that balances stays, and
+  the rest relaxes away, so one stress over a whole free sheet leaves none.
 - "Settled" means that no net force that a grip doesn't take is more than `Limits.tolerance` (1e-8
   unless it's set) of the force that breaks a typical bond. A moment may be that times the spacing.
   For this, a strength beyond Young's modulus counts as the modulus.
