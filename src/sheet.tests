@@ -77,12 +77,10 @@ test "built-in stress that relaxes away breaks nothing, however large it is" {
   expect sheet.stresses().all(stress => stress < 1e-4)
 }
 
-test "grips close before the sheet relaxes, so they hold its built-in stress in" {
-  zone = StressZone { region: Polygon.rectangle(-1, -1, 20, 20), stress: Stress { xx: 70.0 } }
-  sheet = after_running(Panel { ..strip(), built_in: [zone] }, [])
-
-  // Slanted bonds carry 14.5% of it, and ten rows have only nine bands of them.
-  expect (sheet.grips()[1].force_x / (height * 0.5)).is_near(70.0 * (1.0 - 0.0145), 0.1)
+test "grips close after the sheet relaxes, so they hold none of its built-in stress in" {
+  zone = StressZone { region: Polygon.rectangle(-1, -1, 20, 20), stress: Stress { xx: 170.0 } }
+  sheet = after_running(Panel { ..strip(), built_in: [zone] }, [Pose {}])
+  expect sheet.breaks().is_empty() and sheet.grips()[1].force_x.abs() < 1e-4
 }
 
 // Nothing can move, so the bonds along the stress tie exactly, before and after each break.

@@ -315,6 +315,55 @@ static void a_scratch_in_the_left_edge_bears_half_as_much_again() {
   EXPECT(is_near(left.grips[1].force_y / bottom.grips[1].force_x, 1.48, 0.01));
 }
 
+// README.md's strip, with an open flaw in its lower edge and tension along x below `top`.
+static Panel strip(double tension = 0, double top = 21) {
+  return {.outline = rectangle(0, 0, 40, 20),
+          .flaws = {{{{20, -1}, {20, 3}}, 0}},
+          .built_in = {{rectangle(-1, -1, 41, top), {tension, 0, 0}}},
+          .glass = {.thickness = 0.5, .youngs_modulus = 72'000, .poissons_ratio = 0.22, .strength = 23.29,
+                    .weibull_modulus = INFINITY, .seed = 0},
+          .spacing = 0.5};
+}
+
+static const std::vector<Grip> strip_clamps = end_grips(40, 20, crack_Hold_clamp);
+
+// The load counts from `start`, so that it's compared to five figures in any stage.
+static bool first_fails_at_tip(const Sheet &sheet, double load, double force, double start = 0) {
+  std::optional<Break> first = sheet.first_failure();
+  return first && distance(first->at, {20.125, 3.288}) < 1e-3 && is_near(first->load - start, load, 5e-5) &&
+         is_near(first->grips[1].force_x, force, 0.05 / force);
+}
+
+static void a_strip_comes_to_rest_before_it_is_gripped() {
+  struct Case {
+    double tension, top, load, force;
+  };
+  for (auto [tension, top, load, force] : {Case{0, 21, 0.018636, 66.8}, Case{30, 21, 0.018636, 66.8},
+                                           Case{8, 5, 0.010860, 38.9}, Case{-8, 5, 0.026413, 94.6}}) {
+    Sheet sheet(strip(tension, top), strip_clamps, {pull(0.2)});
+    EXPECT(sheet.run() && first_fails_at_tip(sheet, load, force));
+  }
+}
+
+static void built_in_stress_breaks_the_same_bonds_with_clamps_as_without() {
+  Sheet clamped(strip(20, 5), strip_clamps, {}), loose(strip(20, 5), {}, {});
+  EXPECT(clamped.run() && loose.run());
+  EXPECT(clamped.breaks().size() == 13 && clamped.fragments().pieces.size() == 1);
+  EXPECT(std::ranges::equal(clamped.breaks(), loose.breaks(), {}, &Break::bond, &Break::bond));
+  for (const Break &entry : clamped.breaks()) {
+    EXPECT(entry.load == 0 && are_same(entry.grips[0], {}) && are_same(entry.grips[1], {}));
+  }
+}
+
+static void clamps_that_stay_where_they_closed_bear_no_force() {
+  Sheet sheet(strip(8, 5), strip_clamps, {pull(0), pull(0.2)});
+  EXPECT(sheet.step() == crack_Step_relaxed && sheet.step() == crack_Step_loaded && sheet.load() == 1);
+  for (const Reading &grip : sheet.grips()) {
+    EXPECT(std::hypot(grip.force_x, grip.force_y) < 1e-6 && std::abs(grip.moment) < 1e-5);
+  }
+  EXPECT(sheet.run() && first_fails_at_tip(sheet, 0.010860, 38.9, 1));
+}
+
 static void a_drilled_plate_fails_at_the_side_of_its_hole() {
   Panel panel = plate(100, 80);
   panel.holes = {circle({50, 40}, 12)};
@@ -397,6 +446,9 @@ int main() {
   a_flaw_that_runs_along_bonds_bears_a_quarter_less();
   the_toughness_only_holds_for_the_usual_poissons_ratios();
   a_scratch_in_the_left_edge_bears_half_as_much_again();
+  a_strip_comes_to_rest_before_it_is_gripped();
+  built_in_stress_breaks_the_same_bonds_with_clamps_as_without();
+  clamps_that_stay_where_they_closed_bear_no_force();
   a_drilled_plate_fails_at_the_side_of_its_hole();
   the_strain_beside_a_hole_is_kirschs();
   a_seed_gives_the_same_cracks_on_any_thread();
