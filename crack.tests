@@ -21,8 +21,16 @@ fn clamped(point: Point, end: F64, pose: Pose) -> [F64; 3] {
   [pose.x - pose.turn * (point.y - height / 2.0), pose.y + pose.turn * (point.x - end), pose.turn]
 }
 
-// The left end is clamped still, and the right one goes through `poses`.
-type Model { glass: Glass, points: List<Point>, bonds: List<Bond>, poses: List<Pose> }
+// Nothing holds it at load 0. Then the left end is clamped still, and the right one goes through
+// `poses`.
+type Model {
+  glass: Glass,
+  points: List<Point>,
+  bonds: List<Bond>,
+  poses: List<Pose>,
+  // The movements at load 0, which the clamps close on.
+  rest: List<F64> = [],
+}
 
 fn Model.stiffness(self, spring: Size) -> F64 {
   [1.0, (1.0 - 3.0 * @glass.poissons_ratio) / (1.0 + @glass.poissons_ratio), 1.0 / 36.0][spring]
@@ -72,11 +80,11 @@ fn Model.movements_at(self, load: F64) -> List<F64> {
   }
 
   for index, point in @points {
-    if not is_gripped(point) { continue }
+    if load == 0.0 or not is_gripped(point) { continue }
     pose = if point.x < 1.0 { Pose {} } else { @pose_at(load) }
     for k, value in clamped(point, width, pose) {
-      rows[3 * index + k] =
-        List.filled_by(size, j => if j == 3 * index + k { 1.0 } else { 0.0 }) + [value]
+      rows[3 * index + k] = List.filled_by(size, j => if j == 3 * index + k { 1.0 } else { 0.0 })
+        + [@rest[3 * index + k] + value]
     }
   }
 
@@ -145,9 +153,45 @@ fn Model.effort(self, movements: [F64], grip: Size, move: Pose) -> F64 {
   work * @glass.youngs_modulus * @glass.thickness / ((1.0 - @glass.poissons_ratio) * F64(3).sqrt())
 }
 
+// A free sheet could rest anywhere, so this slides and turns each of the model's fragments to where
+// the sheet has it. That strains no bond, so it can't hide a wrong shape.
+fn Model.rest_like(edit self, sheet: Sheet) {
+  (alone, moved) = (@movements_at(0.0), sheet.displacements())
+  gaps = List.filled_by(moved.size, point => moved[point].minus(shift_of(alone, point)))
+  fragments = sheet.fragments()
+  @rest = alone
+  for piece in 0..fragments.pieces.size {
+    members = List<Size>
+      .filled_by(moved.size, point => point)
+      .filter(point => fragments.of_point[point] == piece)
+    (first, last) = (members[0], members[members.size - 1])
+    span = @points[last].minus(@points[first])
+    turn = if first == last {
+      0.0
+    } else {
+      span.cross(gaps[last].minus(gaps[first])) / span.dot(span)
+    }
+
+    for point in members {
+      arm = @points[point].minus(@points[first])
+      @rest[3 * point] += gaps[first].x - turn * arm.y
+      @rest[3 * point + 1] += gaps[first].y + turn * arm.x
+      @rest[3 * point + 2] += turn
+    }
+  }
+
+  // Its own stress can't carry a sheet off.
+  expect moved.sum(shift => shift.x).hypot(moved.sum(shift => shift.y)) < 1e-5
+}
+
+fn shift_of(movements: [F64], point: Size) -> Point {
+  Point { x: movements[3 * point], y: movements[3 * point + 1] }
+}
+
 // Checks all that a caller can read of a settled sheet.
-fn Model.expect_readings(self, sheet: Sheet) {
-  movements = @movements_at(sheet.load())
+fn Model.expect_readings(edit self, sheet: Sheet) {
+  if sheet.load() == 0.0 { @rest_like(sheet) }
+  movements = if sheet.load() == 0.0 { @rest } else { @movements_at(sheet.load()) }
   for bond, stress in sheet.stresses() {
     expect stress.is_near(@stress(@bonds[bond], movements), 1e-3)
   }
@@ -408,7 +452,40 @@ test "a sheet that doesn't break reads as the plain model does, however strong i
   pose = Pose { x: 0.01 * rng.normal(), y: 0.01 * rng.normal(), turn: 0.003 * rng.normal() }
   schedule = [Stage { poses: [Pose {}, pose] }]
   var sheet = Sheet(panel, end_grips(width, height, :clamp), schedule, Limits {})
-  expect run(edit sheet) and sheet.breaks().is_empty()
-  model = Model { glass: panel.glass, points: sheet.points(), bonds: sheet.bonds(), poses: [pose] }
+  var model = Model {
+    glass: panel.glass,
+    points: sheet.points(),
+    bonds: sheet.bonds(),
+    poses: [pose],
+  }
+
+  expect sheet.step() == :relaxed
   model.expect_readings(sheet)
+  expect run(edit sheet) and sheet.breaks().is_empty()
+  model.expect_readings(sheet)
+}
+
+test "grips that haven't moved do nothing to a panel" (seed: u32, hold: Hold) {
+  var rng = random.new(seed)
+  var panel = random_panel(edit rng)
+  panel.glass.strength *= 0.1 + rng.float()
+  var free = Sheet(panel, [], [], Limits {})
+  expect run(edit free)
+
+  seam = 1.0 + 4.0 * rng.float()
+  grips = [(-1.0, seam), (seam + 0.5 * rng.float(), 7.0)].map(((left, right)) => Grip {
+    region: Polygon.rectangle(left, -1, right, 1.5 + 3.0 * rng.float()),
+    hold,
+    pivot: Point { x: rng.normal(), y: rng.normal() },
+  })
+
+  still = List.filled(rng.below(3), Stage { poses: [Pose {}, Pose {}] })
+  var held = Sheet(panel, grips, still, Limits {})
+  expect run(edit held)
+  idle = Reading { pose: Pose {}, force_x: 0.0, force_y: 0.0, moment: 0.0 }
+  expect held.breaks() == free.breaks().map(entry => Break { ..entry, grips: [idle, idle] })
+  expect held.displacements() == free.displacements() and held.stresses() == free.stresses()
+  for reading in held.grips() {
+    expect reading.force_x.hypot(reading.force_y) < 1e-5 and reading.moment.abs() < 1e-4
+  }
 }
