@@ -1,9 +1,6 @@
 # Notes
 
 ## Open questions about the spec
-- **Does built-in stress relax before the grips close?** Taken as no. So 30 MPa over a whole sheet,
-  which would leave none in a free one, parts a clamped sheet of strength 23 at load 0. A real panel
-  relaxes first. To do that here, the grips' poses would count from the relaxed shape.
 - **Is a loose point a fragment?** Taken as yes, even if the outline or the flaws left it loose. So
   about 1 triangular panel in 100 has two fragments before it's loaded. Such points could be dropped.
 - **Should the load enter a stage whose end can't settle?** Taken as no: the run stops as unsettled,
@@ -21,6 +18,8 @@
    the run stops as unsettled before it.
 7. The same panel, seed and schedule give the same cracks.
 8. The load only goes forward through the schedule, and never passes the end of a stage in one step.
+9. Grips that haven't moved do nothing to a panel: the same bonds break at load 0 with any grips or
+   none, and the grips bear no force there, beyond the tolerance.
 
 ## Other rules
 - The first failure is the first bond to break, even if the crack then stops.
@@ -37,7 +36,9 @@
 - "Most overloaded" goes by stress over strength. Of bonds that tie, the first in `bonds()` breaks.
 - The load stops when a bond is one part in a million beyond its strength, or a strain of 1e-12
   beyond it if that's more, as it is for a bond of under 0.07 MPa in ordinary glass.
-- Built-in stress can break bonds at load 0, and the schedule and the list of grips may be empty.
+- The schedule and the list of grips may be empty.
+- Which points a grip holds, their arms about its pivot and what displacements count from all go by
+  the panel as it's drawn, not as it comes to rest.
 - A hole, flaw, stress zone or grip that touches no part of the lattice is refused, not ignored.
 - A zone stresses the bonds whose middles it holds. A middle or a point that's exactly on a flaw, or
   on the edge of a zone or a grip, counts as just east of it, or just north if it's level.

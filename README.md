@@ -51,7 +51,9 @@ int main() {
 - A **load** is a place in the schedule: 1.25 is a quarter of the way through the second stage. It
   stops by itself at each failure, so one long stage is as exact as many short ones. But a move of
   many thousands of spacings, or less with a tighter tolerance, can't settle, and `run()` is false.
-- **Built-in stress** relaxes with the grips already closed, so they may bear a force at load 0.
+- **Built-in stress** relaxes first, with nothing holding the sheet. Any bonds that it breaks are at
+  load 0, with no force on any grip. Then the grips close on their points where those lie, and poses
+  count from there.
 - `breaks()` lists every break with the grips' forces just before it, and `cracks()` joins them into
   paths. For a film, or to stop early, call `step()` in place of `run()`, and read `points()`,
   `displacements()`, `bonds()` and `stresses()` as you go.
@@ -97,7 +99,8 @@ so `Limits.max_points` refuses more than a million points unless you raise it.
 
 ## What's proved
 - The lattice counts as settled just when every point's net force and turning moment are finite,
-  and are within the tolerance that you set unless a grip holds the point that way.
+  and are within the tolerance that you set unless a grip holds the point that way. At load 0, no
+  point counts as held.
 - A bond breaks only when the lattice has settled and the bond's stress is beyond its own strength.
   It's then the most overloaded one, or the first of those that tie, and no other breaks in that step.
 - A bond starts cut just when an open flaw crosses it. A parted bond never heals, and no bond's

@@ -1,7 +1,7 @@
 // The grips that hold the sheet, and the schedule that moves them.
 //
 // A load is a place in the schedule: 0 is the start, 1 is the end of the first stage, and 1.25 is a
-// quarter of the way through the second.
+// quarter of the way through the second. The grips are open at load 0, and close as it's left.
 
 import ./geometry { Point, Polygon }
 import ./lattice { Lattice }
@@ -14,7 +14,7 @@ pub type Hold = clamp | x_only | y_only
 // Holds the lattice points in `region`. It turns about `pivot`, and its moment is taken about that.
 pub data Grip { region: Polygon, hold: Hold, pivot: Point }
 
-// How far a grip is from where it began, in millimetres and counterclockwise radians.
+// How far a grip is from where it closed, in millimetres and counterclockwise radians.
 pub data Pose { x: F64 = 0.0, y: F64 = 0.0, turn: F64 = 0.0 }
 
 // Moves the grips steadily from where the last stage left them to these poses, one for each grip.
@@ -23,8 +23,11 @@ pub data Stage { poses: List<Pose> }
 // Where a grip is, and what it puts on the glass, in newtons and newton-millimetres.
 pub data Reading { pose: Pose, force_x: F64, force_y: F64, moment: F64 }
 
-// One movement that a grip sets, and how it depends on the pose's three numbers.
-data Tie { place: Size, response: Triple }
+const open_reading = Reading { pose: Pose {}, force_x: 0.0, force_y: 0.0, moment: 0.0 }
+
+// One movement that a grip sets: what it was when the grip closed, and how it depends on the pose's
+// three numbers.
+data Tie { place: Size, at_rest: F64 = 0.0, response: Triple }
 
 pub type Rig {
   ties_of_grip: List<List<Tie>>,
@@ -168,13 +171,20 @@ fn Rig.pose_at(self, load: F64, grip: Size) -> Pose {
   }
 }
 
+// Takes hold of the points where they lie, so that poses count from there.
+pub fn Rig.close_on(edit self, movements: [F64]) {
+  for edit ties in @ties_of_grip {
+    for edit tie in ties { tie.at_rest = movements[tie.place] }
+  }
+}
+
 // Puts the held points where the schedule has them at this load.
 pub fn Rig.move_grips(self, load: F64, edit movements: [F64]) {
   for grip, ties in @ties_of_grip {
     pose = @pose_at(load, grip)
     for tie in ties {
-      movements[tie.place] =
-        tie.response[0] * pose.x + tie.response[1] * pose.y + tie.response[2] * pose.turn
+      move = tie.response[0] * pose.x + tie.response[1] * pose.y + tie.response[2] * pose.turn
+      movements[tie.place] = tie.at_rest + move
     }
   }
 }
@@ -188,6 +198,7 @@ pub fn Rig.with_grips_at(self, load: F64, movements: [F64]) -> List<F64> {
 // `forces` are those of the bonds on the points, which the grips oppose. `work_unit` is the work of
 // a unit of force over one spacing, in newton-millimetres.
 pub fn Rig.readings(self, load: F64, forces: [F64], work_unit: F64) -> List<Reading> {
+  if load == 0.0 { return List.filled(@ties_of_grip.size, open_reading) }
   List.filled_by(@ties_of_grip.size, grip => {
     var total = [0.0; 3]
     for tie in @ties_of_grip[grip] {

@@ -34,14 +34,24 @@ test "a roller sets one direction only" {
   expect movements_at(across, 1.0)[79 * 3..] == [9.0, 2.0, 9.0]
 }
 
-test "a grip's reading opposes the forces on its points" {
+test "poses count from where the points lay when the grips closed" {
+  var rig = Rig(plate(10, 7), end_grips(10, 7, :clamp), [stage(Pose { x: 1.0, y: 2.0 })])
+  rest = List.filled_by(80 * 3, place => F64(place))
+  rig.close_on(rest)
+  expect rig.with_grips_at(0.0, rest) == rest
+  expect movements_at(rig, 1.0)[79 * 3..] == [238.0, 240.0, 239.0]
+}
+
+test "a closed grip's reading opposes the forces on its points" {
   lattice = plate(10, 7)
-  rig = Rig(lattice, end_grips(10, 7, :clamp), [])
+  rig = Rig(lattice, end_grips(10, 7, :clamp), [stage(Pose {})])
   var forces = List.filled(80 * 3, 0.0)
   forces[79 * 3] = -1.0
   moment = -2.0 * (lattice.position(79).y - 3.5)
-  expect rig.readings(0.0, forces, 2.0)[1]
+  expect rig.readings(1.0, forces, 2.0)[1]
     == Reading { pose: Pose {}, force_x: 2.0, force_y: 0.0, moment }
+  expect rig.readings(0.0, forces, 2.0)[1]
+    == Reading { pose: Pose {}, force_x: 0.0, force_y: 0.0, moment: 0.0 }
 }
 
 test "grips may share a point only if they hold it in different directions" {

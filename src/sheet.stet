@@ -52,13 +52,19 @@ pub type Sheet {
   load: F64 = 0.0,
   breaks: List<Break> = [],
 }
-  // Each point has its three movements, and only what the grips hold is excused from balancing.
+  // Each point has its three movements. **Nothing holds the sheet at load 0,** and after that only
+  // what the grips hold is excused from balancing.
   claim @movements.size == @rig.is_held.size == @lattice.sites.size * springs.freedoms
-  claim @setting.is_held == @rig.is_held
+  claim @setting.is_held.size == @rig.is_held.size and every place, is_held in @setting.is_held {
+    is_held == (@load > 0.0 and @rig.is_held[place])
+  }
+  // The grips close as the load leaves 0, and nothing else about the test ever changes.
   claim every method {
     identical(@lattice, old @lattice)
-      and identical(@rig, old @rig)
-      and identical(@setting, old @setting)
+      and identical(@rig.schedule, old @rig.schedule)
+      and identical(@rig.is_held, old @rig.is_held)
+      and identical(@setting, Setting { ..old @setting, is_held: @setting.is_held })
+      and (old @load == 0.0 or identical(@rig, old @rig))
   }
   // The breaks list each broken bond once, with a stress that's beyond its own strength.
   claim every entry in @breaks {
@@ -120,21 +126,22 @@ spec fn Sheet.is_most_overloaded(self, bond: Size) -> Bool {
   }
 }
 
-// Whether `next` is the load at which a bond first fails, or else the end of the stage, as the
-// lattice moves in a straight line to where it settles with the grips at the end of the stage.
-spec fn Sheet.must_stop_at(self, next: F64) -> Bool {
-  end = @rig.end_of_stage(@load)
+// Whether the load is where a bond first fails, or else at the end of the stage, as the lattice
+// moves in a straight line from `before` to where it settles with the grips at the end of the
+// stage.
+spec fn Sheet.is_next_stop(self, before: Sheet) -> Bool {
+  end = @rig.end_of_stage(before.load)
   any ahead: List<F64> {
-    @setting.keeps_held(@rig.with_grips_at(end, @movements), ahead)
+    @setting.keeps_held(@rig.with_grips_at(end, before.movements), ahead)
       and @setting.balances(forces_of(@bonds, @setting.elasticity, ahead))
       and any share: F64 {
-        is_first_failure(share, @bonds, @setting.elasticity, @movements, ahead)
-          and is_at_share(next, @load, end, share)
+        is_first_failure(share, @bonds, @setting.elasticity, before.movements, ahead)
+          and is_at_share(@load, before.load, end, share)
       }
   }
 }
 
-// Makes a sheet that has no load on it, and hasn't yet relaxed.
+// Makes a sheet that nothing holds, and that hasn't yet relaxed.
 export fn Sheet.new(panel: Panel, grips: [Grip], schedule: [Stage], limits: Limits) -> Sheet
     fails Problem uses nothing {
   // A force is measured by the strain that causes it, so a typical bond breaks at strength over
@@ -161,7 +168,7 @@ export fn Sheet.new(panel: Panel, grips: [Grip], schedule: [Stage], limits: Limi
   rig = Rig(lattice, grips, schedule)
   setting = Setting {
     elasticity: panel.glass.elasticity(),
-    is_held: rig.is_held,
+    is_held: List.filled(rig.is_held.size, false),
     tolerance: limits.tolerance * min(panel.glass.strength / panel.glass.youngs_modulus, 1.0),
     max_iterations: limits.max_iterations,
   }
@@ -172,7 +179,8 @@ export fn Sheet.new(panel: Panel, grips: [Grip], schedule: [Stage], limits: Limi
 }
 
 // Does the first of these that's due: relaxes the lattice, breaks the most overloaded bond, or
-// moves the load on.
+// moves the load on. The grips close when the load first moves, on the sheet as it has come to
+// rest.
 export fn Sheet.step(edit self) -> Step uses nothing {
   spec before = old self
 
@@ -204,7 +212,7 @@ export fn Sheet.step(edit self) -> Step uses nothing {
   }
 
   // **The load stops at each failure,** however long the stage is.
-  claim if result == :loaded { before.must_stop_at(@load) }
+  claim if result == :loaded { @is_next_stop(before) }
 
   // Each answer means what it says.
   claim if result == :relaxed {
@@ -290,17 +298,23 @@ fn Sheet.break_bond(edit self, bond: Size) {
 fn Sheet.move_load(edit self) -> Bool {
   proved require @has_settled() and not @has_overload() and @load < F64(@rig.schedule.size)
   claim if result { old @load < @load and @rig.skips_no_stage(old @load, @load) }
-  claim if result { (old self).must_stop_at(@load) }
+  claim if result { @is_next_stop(old self) }
 
+  if @load == 0.0 {
+    @rig.close_on(@movements)
+    @solver.reset()
+  }
+
+  gripped = Setting { ..@setting, is_held: @rig.is_held }
   end = @rig.end_of_stage(@load)
   start = @rig.with_grips_at(end, @movements)
-  ahead = @solver.relax(@setting, @bonds, start) else return false
+  ahead = @solver.relax(gripped, @bonds, start) else return false
   share = share_until_overload(@bonds, @setting.elasticity, @movements, ahead)
   next = load_at_share(@load, end, share)
   taken = (next - @load) / (end - @load)
   for place, target in ahead { @movements[place] = blend(@movements[place], target, taken) }
   @rig.move_grips(next, edit @movements)
-  @load = next
+  (@setting, @load) = (gripped, next)
   true
 }
 
@@ -311,7 +325,7 @@ export fn Sheet.load(self) -> F64 {
   @load
 }
 
-// Where each grip is now, and the force on it.
+// Where each grip is now, and the force on it, which is none at load 0.
 export fn Sheet.grips(self) -> List<Reading> {
   newtons = @setting.elasticity.force_unit() * @lattice.spacing * @thickness
   @rig.readings(@load, @forces(), newtons * @lattice.spacing)
@@ -339,7 +353,8 @@ export fn Sheet.points(self) -> List<Point> {
   List.filled_by(@lattice.sites.size, point => @lattice.position(point))
 }
 
-// How far each lattice point has moved. A fragment that nothing holds stays about where it parted.
+// How far each lattice point has moved from its place in `points`, including as it came to rest. A
+// fragment that nothing holds stays about where it parted.
 export fn Sheet.displacements(self) -> List<Point> {
   @movements.chunks(springs.freedoms)
     .map(movement => Point { x: movement[0] * @lattice.spacing, y: movement[1] * @lattice.spacing })

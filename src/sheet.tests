@@ -83,14 +83,17 @@ test "grips close after the sheet relaxes, so they hold none of its built-in str
   expect sheet.breaks().is_empty() and sheet.grips()[1].force_x.abs() < 1e-4
 }
 
-// Nothing can move, so the bonds along the stress tie exactly, before and after each break.
+// Each half is in a vise, so the bonds along the pull tie exactly, before and after each break.
 test "of bonds that tie, the first breaks" {
-  all_over = Polygon.rectangle(-1, -1, 20, 20)
-  zone = StressZone { region: all_over, stress: Stress { xx: 110.0 } }
-  vise = Grip { region: all_over, hold: :clamp, pivot: Point { x: 0.0, y: 0.0 } }
-  var sheet = Sheet(Panel { ..strip(), built_in: [zone] }, [vise], [], Limits {})
+  vises = [-1.0, 6.5].map(x => Grip {
+    region: Polygon.rectangle(x, -1, x + 7.5, 20),
+    hold: :clamp,
+    pivot: Point { x: 0.0, y: 0.0 },
+  })
+
+  var sheet = Sheet(strip(), vises, [Stage { poses: [Pose {}, Pose { x: 0.0016 }] }], Limits {})
   expect run(edit sheet)
-  expect sheet.breaks().size == 10 * 12
+  expect sheet.breaks().size == 10
   expect sheet.breaks().all(entry => entry.stress == first_break(sheet).stress)
   expect sheet.breaks().map(entry => entry.bond).is_sorted()
 }

@@ -47,6 +47,9 @@ pub type Solver { groups: List<List<Size>>, factor: Factor? = none }
 
 pub fn Solver.new(sites: [Site]) -> Solver { Solver { groups: dissect(sites) } }
 
+// Call this when the setting changes.
+pub fn Solver.reset(edit self) { @factor = none }
+
 // Call this when a bond breaks.
 pub fn Solver.remove(edit self, setting: Setting, link: Link) {
   for spring in setting.springs_of(link) {
