@@ -121,17 +121,19 @@ test "the tolerance is a share of the force that breaks a typical bond" {
   expect sheet.is_settled() == (share < 1.0)
 }
 
-test "a stage whose end is too far to settle isn't entered, so its failures need a nearer one" {
-  var sheet = mounted(strip(), [Pose { x: 1e7 }])
-  expect not run(edit sheet) and sheet.load() == 0.0 and sheet.breaks().is_empty()
-  var staged = mounted(strip(), [Pose { x: 1.0 }, Pose { x: 1e7 }])
-  _ = run(edit staged)
-  expect first_break(staged).load < 1.0
+test "a stage whose end is too far to settle still has its failures" {
+  panel = strip([flaw(6.5, -1, 6.5, 2.5)])
+  near = after_running(panel, [Pose { x: 1.0 }])
+  var far = mounted(panel, [Pose { x: each(1e7, 1e300, F64.max_value()) }])
+  _ = run(edit far)
+  expect far.breaks().map(entry => entry.bond) == near.breaks().map(entry => entry.bond)
+  expect first_break(far).grips[1].pose.x.is_near(first_break(near).grips[1].pose.x, 1e-9)
 }
 
-test "a load that overflows is reported as unsettled" {
+test "a load that overflows is reported as unsettled, with the sheet as it last settled" {
   var sheet = mounted(strip(), [Pose { x: each(1e300, F64.max_value()) }])
-  expect not run(edit sheet) and sheet.load() == 0.0
+  expect not run(edit sheet) and sheet.is_settled()
+  expect sheet.breaks().last()?.load == sheet.load()
 }
 
 expect Limits.standard() == Limits { max_points: 1_000_000, max_iterations: 50, tolerance: 1e-8 }

@@ -364,6 +364,25 @@ static void clamps_that_stay_where_they_closed_bear_no_force() {
   EXPECT(sheet.run() && first_fails_at_tip(sheet, 0.010860, 38.9, 1));
 }
 
+static void a_long_pull_fails_the_same_at_a_tight_tolerance() {
+  crack_Limits limits = crack_Limits_standard();
+  limits.tolerance = 1e-12;
+  Sheet sheet(strip(), strip_clamps, {pull(1)}, limits);
+  EXPECT(sheet.run() && first_fails_at_tip(sheet, 0.0037273, 66.8) && sheet.breaks().size() == 78);
+  auto pieces = sheet.fragments().pieces;
+  EXPECT(pieces.size() == 2 && pieces[0].point_count == 1840 && pieces[1].point_count == 1840);
+}
+
+// Once the strip has parted, it may or may not settle at the stage's end.
+static void a_pull_of_any_length_fails_the_same() {
+  for (double far : {1e5, 1e20, 1e300}) {
+    Sheet sheet(strip(), strip_clamps, {pull(far)});
+    EXPECT(sheet.run() == (sheet.load() == 1));
+    EXPECT(first_fails_at_tip(sheet, 0.0037273 / far, 66.8) && sheet.breaks().size() == 78);
+    EXPECT(sheet.fragments().pieces.size() == 2);
+  }
+}
+
 static void a_drilled_plate_fails_at_the_side_of_its_hole() {
   Panel panel = plate(100, 80);
   panel.holes = {circle({50, 40}, 12)};
@@ -449,6 +468,8 @@ int main() {
   a_strip_comes_to_rest_before_it_is_gripped();
   built_in_stress_breaks_the_same_bonds_with_clamps_as_without();
   clamps_that_stay_where_they_closed_bear_no_force();
+  a_long_pull_fails_the_same_at_a_tight_tolerance();
+  a_pull_of_any_length_fails_the_same();
   a_drilled_plate_fails_at_the_side_of_its_hole();
   the_strain_beside_a_hole_is_kirschs();
   a_seed_gives_the_same_cracks_on_any_thread();
