@@ -3,9 +3,6 @@
 ## Open questions about the spec
 - **Is a loose point a fragment?** Taken as yes, even if the outline or the flaws left it loose. So
   about 1 triangular panel in 100 has two fragments before it's loaded. Such points could be dropped.
-- **Should the load enter a stage whose end can't settle?** Taken as no: the run stops as unsettled,
-  without that stage's failures. It takes a move of some 10,000 spacings at the standard tolerance,
-  but only 2 at a tolerance of 1e-12. The alternative is to go on as far as the lattice can settle.
 
 ## Rules that must always hold
 1. A bond breaks only when it's stressed beyond its own strength, in a lattice that has settled.
@@ -14,8 +11,7 @@
 4. The load never moves on while a bond is overloaded, or while the lattice hasn't settled.
 5. Every lattice point is in exactly one fragment. Two points share a fragment just when unbroken
    bonds join them.
-6. The first failure is reported at the load where it happens, however coarse the schedule is, unless
-   the run stops as unsettled before it.
+6. The first failure is reported at the load where it happens, however coarse the schedule is.
 7. The same panel, seed and schedule give the same cracks.
 8. The load only goes forward through the schedule, and never passes the end of a stage in one step.
 9. Grips that haven't moved do nothing to a panel: the same bonds break at load 0 with any grips or
@@ -36,6 +32,8 @@
 - "Most overloaded" goes by stress over strength. Of bonds that tie, the first in `bonds()` breaks.
 - The load stops when a bond is one part in a million beyond its strength, or a strain of 1e-12
   beyond it if that's more, as it is for a bond of under 0.07 MPa in ordinary glass.
+- A run that can't settle at the load's next stop leaves the load where it last settled, and stays
+  stopped.
 - The schedule and the list of grips may be empty.
 - Which points a grip holds, their arms about its pivot and what displacements count from all go by
   the panel as it's drawn, not as it comes to rest.

@@ -49,8 +49,15 @@ int main() {
 - A **grip** holds the points in a region, as a clamp or as rollers (`x_only`, `y_only`). Each
   **stage** moves every grip steadily to a new pose. Move grips apart to stretch, and turn them to bend.
 - A **load** is a place in the schedule: 1.25 is a quarter of the way through the second stage. It
-  stops by itself at each failure, so one long stage is as exact as many short ones. But a move of
-  many thousands of spacings, or less with a tighter tolerance, can't settle, and `run()` is false.
+  stops by itself at each failure, so one long stage is as exact as many short ones.
+- `run()` is **false** only if the lattice can't settle after a break, or at the next place where the
+  load has to stop: the next failure, or else the stage's end. All that happened can still be read.
+  Rounding may keep it from settling once a grip has moved some 10,000 spacings, or 1 at a tolerance
+  of 1e-12. So a very long stage has all of its failures up to there, and may then end that way.
+- **A load is rounded** to about 2e-16 of itself, so the grips move in steps of up to 2e-16 × the load
+  × the stage's move, and a failure can be one step late. That never matters in the first stage. In the
+  second, a move of 10,000 km places a failure to 2e-6 mm. If two steps are too far for the lattice to
+  settle, the run stops there.
 - **Built-in stress** relaxes first, with nothing holding the sheet. Any bonds that it breaks are at
   load 0, with no force on any grip. Then the grips close on their points where those lie, and poses
   count from there.
@@ -110,7 +117,7 @@ so `Limits.max_points` refuses more than a million points unless you raise it.
 - The load never changes while a bond is overloaded or the lattice hasn't settled. It only goes
   forward, stays within the schedule, and never passes the end of a stage in one step.
 - The load stops at each failure, as forecast along a straight line to where the lattice settles at
-  the stage's end. It stops early only where a bond is one part in a million beyond its strength (or
+  the stage's end, or at a nearer load that's beyond a failure. It stops early only where a bond is one part in a million beyond its strength (or
   a strain of 1e-12, if that's more), and every bond is short of that just before the stop or further
   along the line. Both hold to within the load's rounding. That a bond which holds at two loads also
   holds between them is only tested, as is that the lattice then follows the forecast.

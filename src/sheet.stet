@@ -6,6 +6,7 @@ import ./forecast { blend, is_at_share, is_first_failure, load_at_share, share_u
 import ./fragments { Fragments, find_fragments }
 import ./geometry { Point, Polygon }
 import ./lattice { Lattice }
+import ./outlook { look_ahead }
 import ./problem { Problem, check_number }
 import ./rig { Grip, Reading, Rig, Stage }
 import ./solver { Setting, Solver }
@@ -51,6 +52,8 @@ pub type Sheet {
   movements: List<F64>,
   load: F64 = 0.0,
   breaks: List<Break> = [],
+  // Whether the load has failed to move on. It isn't tried again, since rounding could let it.
+  is_stuck: Bool = false,
 }
   // Each point has its three movements. **Nothing holds the sheet at load 0,** and after that only
   // what the grips hold is excused from balancing.
@@ -127,16 +130,17 @@ spec fn Sheet.is_most_overloaded(self, bond: Size) -> Bool {
 }
 
 // Whether the load is where a bond first fails, or else at the end of the stage, as the lattice
-// moves in a straight line from `before` to where it settles with the grips at the end of the
-// stage.
-spec fn Sheet.is_next_stop(self, before: Sheet) -> Bool {
+// moves in a straight line from `before` to where it settles with the grips at `goal`. That's the
+// end of the stage, or a load within it that's beyond a failure.
+spec fn Sheet.is_next_stop(self, before: Sheet, goal: F64) -> Bool {
   end = @rig.end_of_stage(before.load)
-  any ahead: List<F64> {
-    @setting.keeps_held(@rig.with_grips_at(end, before.movements), ahead)
+  before.load < goal <= end and any ahead: List<F64> {
+    @setting.keeps_held(@rig.with_grips_at(goal, before.movements), ahead)
       and @setting.balances(forces_of(@bonds, @setting.elasticity, ahead))
       and any share: F64 {
         is_first_failure(share, @bonds, @setting.elasticity, before.movements, ahead)
-          and is_at_share(@load, before.load, end, share)
+          and (goal == end or share < 1.0)
+          and is_at_share(@load, before.load, goal, share)
       }
   }
 }
@@ -154,7 +158,7 @@ export fn Sheet.new(panel: Panel, grips: [Grip], schedule: [Stage], limits: Limi
   }
 
   claim if succeeds {
-    result.load == 0.0 and identical(result.rig.schedule, schedule)
+    result.load == 0.0 and not result.is_stuck and identical(result.rig.schedule, schedule)
   }
 
   claim if succeeds { result.setting.max_iterations == limits.max_iterations }
@@ -212,7 +216,9 @@ export fn Sheet.step(edit self) -> Step uses nothing {
   }
 
   // **The load stops at each failure,** however long the stage is.
-  claim if result == :loaded { @is_next_stop(before) }
+  claim if result == :loaded {
+    any goal: F64 { @is_next_stop(before, goal) }
+  }
 
   // Each answer means what it says.
   claim if result == :relaxed {
@@ -222,7 +228,8 @@ export fn Sheet.step(edit self) -> Step uses nothing {
   }
 
   claim if result == :finished { @is_finished() and identical(self, before) }
-  claim if result == :unsettled { last Solver.relax returned none }
+  claim if result == :unsettled { before.is_stuck or last Solver.relax returned none }
+  claim result == :unsettled or @is_stuck == before.is_stuck
   claim if result is :broke | :unsettled { identical(@movements, before.movements) }
 
   if not @is_settled() {
@@ -236,7 +243,9 @@ export fn Sheet.step(edit self) -> Step uses nothing {
   }
 
   if @load >= @rig.last_load() { return :finished }
-  if @move_load() { :loaded } else { :unsettled }
+  if not @is_stuck and @move_load() { return :loaded }
+  @is_stuck = true
+  :unsettled
 }
 
 export fn Sheet.is_settled(self) -> Bool {
@@ -294,11 +303,13 @@ fn Sheet.break_bond(edit self, bond: Size) {
 }
 
 // Moves the load on until a bond is just overloaded, or else to the end of its stage. Returns
-// false, and leaves the load, if the lattice can't settle at the end of the stage.
+// false, and leaves the load, if the lattice can't settle there.
 fn Sheet.move_load(edit self) -> Bool {
   proved require @has_settled() and not @has_overload() and @load < F64(@rig.schedule.size)
   claim if result { old @load < @load and @rig.skips_no_stage(old @load, @load) }
-  claim if result { @is_next_stop(old self) }
+  claim if result {
+    any goal: F64 { @is_next_stop(old self, goal) }
+  }
 
   if @load == 0.0 {
     @rig.close_on(@movements)
@@ -306,13 +317,14 @@ fn Sheet.move_load(edit self) -> Bool {
   }
 
   gripped = Setting { ..@setting, is_held: @rig.is_held }
-  end = @rig.end_of_stage(@load)
-  start = @rig.with_grips_at(end, @movements)
-  ahead = @solver.relax(gripped, @bonds, start) else return false
-  share = share_until_overload(@bonds, @setting.elasticity, @movements, ahead)
-  next = load_at_share(@load, end, share)
-  taken = (next - @load) / (end - @load)
-  for place, target in ahead { @movements[place] = blend(@movements[place], target, taken) }
+  ahead = look_ahead(edit @solver, @rig, gripped, @bonds, @load, @movements) else return false
+  share = share_until_overload(@bonds, @setting.elasticity, @movements, ahead.movements)
+  next = load_at_share(@load, ahead.load, share)
+  taken = (next - @load) / (ahead.load - @load)
+  for place, target in ahead.movements {
+    @movements[place] = blend(@movements[place], target, taken)
+  }
+
   @rig.move_grips(next, edit @movements)
   (@setting, @load) = (gripped, next)
   true

@@ -136,6 +136,22 @@ test "a load that overflows is reported as unsettled, with the sheet as it last 
   expect sheet.breaks().last()?.load == sheet.load()
 }
 
+// README.md gives this limit. Just beyond 1, loads are an epsilon apart.
+test "after the first stage, a failure is placed to within the load's rounding" {
+  panel = strip([flaw(6.5, -1, 6.5, 2.5)])
+  exact = first_break(after_running(panel, [Pose { x: 1.0 }])).grips[1].pose.x
+  far = each(1e3, 1e7, 1e10, 1e13, 1e16)
+  var sheet = mounted(panel, [Pose {}, Pose { x: far }])
+  _ = run(edit sheet)
+  late = first_break(sheet).grips[1].pose.x - exact
+  expect -1e-6 * exact <= late <= far * F64.epsilon()
+}
+
+test "a stage whose least move is too far to settle isn't entered" {
+  var sheet = mounted(strip(), [Pose {}, Pose { x: each(1e25, 1e300) }])
+  expect not run(edit sheet) and sheet.load() == 1.0 and sheet.breaks().is_empty()
+}
+
 expect Limits.standard() == Limits { max_points: 1_000_000, max_iterations: 50, tolerance: 1e-8 }
 
 test "bad limits are refused" {

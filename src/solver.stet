@@ -42,6 +42,22 @@ pub spec fn Setting.keeps_held(self, before: [F64], after: [F64]) -> Bool {
   }
 }
 
+// Rounding alone can leave net forces of up to about a quarter of this, times the largest movement.
+const rounding: F64 = 16.0 * F64.epsilon()
+
+pub type Outcome = settled | within_rounding | out_of_iterations
+
+// How far an attempt to relax got.
+pub data Attempt { movements: List<F64>, outcome: Outcome }
+
+// Whether it kept the held points where `start` has them, and has settled if it says so.
+pub spec fn Attempt.is_honest(self, setting: Setting, bonds: [Bond], start: [F64]) -> Bool {
+  setting.keeps_held(start, @movements)
+    and if @outcome == :settled {
+      setting.balances(forces_of(bonds, setting.elasticity, @movements))
+    }
+}
+
 // The factor is none until it's first needed, and after rounding has spoiled it.
 pub type Solver { groups: List<List<Size>>, factor: Factor? = none }
 
@@ -65,10 +81,30 @@ pub fn Solver.relax(edit self, setting: Setting, bonds: [Bond], start: [F64]) ->
       and setting.balances(forces_of(bonds, setting.elasticity, movements))
   }
 
+  attempt = @attempt(setting, bonds, start, stops_at_rounding: false)
+  if attempt.outcome is :settled { attempt.movements } else { none }
+}
+
+// Like `relax`, but it returns what it has even if that hasn't settled, and spends no iterations on
+// forces that may be only rounding.
+pub fn Solver.estimate(edit self, setting: Setting, bonds: [Bond], start: [F64]) -> Attempt {
+  claim result.is_honest(setting, bonds, start)
+
+  @attempt(setting, bonds, start, stops_at_rounding: true)
+}
+
+fn Solver.attempt(
+  edit self,
+  setting: Setting,
+  bonds: [Bond],
+  start: [F64],
+  stops_at_rounding: Bool,
+) -> Attempt {
   // A factor that has had springs taken out has gathered rounding errors, so a new one may do
   // better.
-  if @factor is some(factor) and descend(factor, setting, bonds, start) is some(movements) {
-    return movements
+  if @factor is some(factor) {
+    attempt = descend(factor, setting, bonds, start, stops_at_rounding)
+    if attempt.outcome is not :out_of_iterations { return attempt }
   }
 
   @factor = none
@@ -78,9 +114,9 @@ pub fn Solver.relax(edit self, setting: Setting, bonds: [Bond], start: [F64]) ->
   }
 
   factor = Factor(@groups, all_springs)
-  movements = descend(factor, setting, bonds, start)
+  attempt = descend(factor, setting, bonds, start, stops_at_rounding)
   @factor = factor
-  movements
+  attempt
 }
 
 fn Setting.springs_of(self, link: Link) -> List<Spring> {
@@ -98,7 +134,13 @@ fn Setting.springs_of(self, link: Link) -> List<Spring> {
   })
 }
 
-fn descend(factor: Factor, setting: Setting, bonds: [Bond], start: [F64]) -> List<F64>? {
+fn descend(
+  factor: Factor,
+  setting: Setting,
+  bonds: [Bond],
+  start: [F64],
+  stops_at_rounding: Bool,
+) -> Attempt {
   require start.size == setting.is_held.size
 
   var movements = copy start
@@ -109,13 +151,20 @@ fn descend(factor: Factor, setting: Setting, bonds: [Bond], start: [F64]) -> Lis
     // The forces are worked out afresh each time, so rounding can't make the lattice only seem
     // settled.
     var forces = forces_of(bonds, setting.elasticity, movements)
-    if setting.is_balanced(forces) { return movements }
-    if iterations >= setting.max_iterations { return none }
-    iterations += 1
-
+    if setting.is_balanced(forces) { return Attempt { movements, outcome: :settled } }
     for place, is_held in setting.is_held {
       if is_held { forces[place] = 0.0 }
     }
+
+    if stops_at_rounding and largest(forces) <= rounding * largest(movements) {
+      return Attempt { movements, outcome: :within_rounding }
+    }
+
+    if iterations >= setting.max_iterations {
+      return Attempt { movements, outcome: :out_of_iterations }
+    }
+
+    iterations += 1
 
     guess = factor.solve(forces)
     descent = math.dot(forces, guess)
@@ -128,6 +177,12 @@ fn descend(factor: Factor, setting: Setting, bonds: [Bond], start: [F64]) -> Lis
       if not setting.is_held[place] { movements[place] += distance * part }
     }
   }
+}
+
+fn largest(values: [F64]) -> F64 {
+  var size = 0.0
+  for value in values { size = max(size, value.abs()) }
+  size
 }
 
 fn stiffness_along(direction: [F64], bonds: [Bond], elasticity: Elasticity) -> F64 {

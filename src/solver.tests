@@ -96,8 +96,9 @@ test "it settles after each break, down to loose points, with one factor" (seed:
     trial.bonds[bond].state = :broken
     trial.solver.remove(trial.setting, trial.bonds[bond].link)
     factor = trial.solver.factor else panic("the factor was spoiled")
-    trial.movements =
-      descend(factor, trial.setting, trial.bonds, trial.movements) else panic("it didn't settle")
+    attempt = descend(factor, trial.setting, trial.bonds, trial.movements, stops_at_rounding: false)
+    expect attempt.outcome == :settled
+    trial.movements = attempt.movements
     expect trial.movements.all(movement => movement.abs() < 0.1)
   }
 }
