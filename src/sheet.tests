@@ -152,6 +152,13 @@ test "a stage whose least move is too far to settle isn't entered" {
   expect not run(edit sheet) and sheet.load() == 1.0 and sheet.breaks().is_empty()
 }
 
+test "a sheet that's free to slide on its rollers settles at a tight tolerance" {
+  panel = strip([flaw(6.5, -1, 6.5, 3.5)])
+  var sheet = mounted(panel, [Pose { x: 0.009 }], limits: Limits { tolerance: 1e-14 })
+  expect run(edit sheet)
+  expect sheet.bonds() == after_running(panel, [Pose { x: 0.009 }]).bonds()
+}
+
 expect Limits.standard() == Limits { max_points: 1_000_000, max_iterations: 50, tolerance: 1e-8 }
 
 test "bad limits are refused" {
