@@ -302,24 +302,37 @@ test "any panel first fails at the same place and pose, however coarse the sched
 }
 
 // Each break's bond, and how far the grip had gone, up to a distance that's easy to settle at.
-fn breaks_along(panel: Panel, way: Pose, far: F64, limits: Limits) -> List<(Size, F64)> {
+fn breaks_along(
+  panel: Panel,
+  hold: Hold,
+  way: Pose,
+  far: F64,
+  limits: Limits,
+) -> List<(Size, F64)> {
   pose = Pose { x: far * way.x, y: far * way.y, turn: far * way.turn }
   var sheet =
-    Sheet(panel, end_grips(width, height, :clamp), [Stage { poses: [Pose {}, pose] }], limits)
+    Sheet(panel, end_grips(width, height, hold), [Stage { poses: [Pose {}, pose] }], limits)
   _ = run(edit sheet)
   sheet.breaks().map(entry => (entry.bond, far * entry.load)).filter(((_, gone)) => gone < 0.02)
 }
 
-test "how far a stage goes makes no difference to the failures on the way" (seed: u32) {
+test "how far a stage goes makes no difference to the failures on the way" (seed: u32, hold: Hold) {
   var rng = random.new(seed)
   var panel = random_panel(edit rng)
   panel.glass.weibull_modulus += 2.0
   way = Pose { x: 1.0, y: rng.normal(), turn: 0.3 * rng.normal() }
   limits = each(Limits {}, Limits { tolerance: 1e-12 }, Limits { max_iterations: 1 })
-  near = breaks_along(panel, way, 0.02, limits)
-  far = breaks_along(panel, way, 10.0.pow(each(12.0, 300.0) * rng.float()), limits)
+  near = breaks_along(panel, hold, way, 0.02, limits)
+  far = breaks_along(panel, hold, way, 10.0.pow(each(12.0, 300.0) * rng.float()), limits)
   expect far.map(((bond, _)) => bond) == near.map(((bond, _)) => bond)
   for index, (_, gone) in far { expect gone.is_near(near[index].1, 1e-8) }
+}
+
+// These panels move less than 0.01 spacings, so rounding leaves a fifth of this tolerance at most.
+test "a sheet that nothing holds comes to rest as nearly as rounding allows" (seed: u32) {
+  var rng = random.new(seed)
+  var sheet = Sheet(random_panel(edit rng), [], [], Limits { tolerance: 3e-14 })
+  expect run(edit sheet)
 }
 
 // Near the limit of rounding, whether the lattice settles is down to luck.

@@ -117,6 +117,16 @@ test "it says so if the tolerance can't be met" {
   expect trial.solver.relax(trial.setting, trial.bonds, trial.movements) is none
 }
 
+// Otherwise each stop in a long stage would use up its iterations, and factor the lattice again.
+test "an estimate stops once only rounding is left" (seed: u32, hold: Hold) {
+  var rng = random.new(seed)
+  far = 10.0.pow(100.0 * rng.float())
+  var trial = Trial(12, 8, hold, Pose { x: far, y: far * rng.normal(), turn: far * rng.normal() })
+  trial.setting.tolerance = 1e-30
+  expect trial.solver.estimate(trial.setting, trial.bonds, trial.movements).outcome
+    == :within_rounding
+}
+
 test "a force or a moment balances up to the tolerance, or at any size if a grip takes it" {
   (place, sign) = (each(0..6), each(1.0, -1.0))
   is_held = List.filled(3, false) + List.filled(3, true)
