@@ -3,7 +3,7 @@
 import math
 import ./bonds { Bond, forces_of }
 import ./dissection { dissect }
-import ./factor { Factor, Spring }
+import ./factor { Factor, Spring, tether }
 import ./lattice { Link, Site }
 import ./springs { Elasticity }
 
@@ -172,7 +172,17 @@ fn descend(
     for place, part in guess { direction[place] = part + carry * direction[place] }
     last_descent = descent
 
-    distance = math.dot(forces, direction) / stiffness_along(direction, bonds, setting.elasticity)
+    var distance =
+      math.dot(forces, direction) / stiffness_along(direction, bonds, setting.elasticity)
+
+    // Only the tether resists a piece that's free to slide, so it magnifies the rounding in the net
+    // force on it. Where that could be all of the descent, a step that follows it would overshoot
+    // without bound. The factor's own answer never does.
+    if not distance.is_near(1.0, 1e-3)
+        and descent <= (rounding * largest(movements)).powi(2) / tether {
+      (direction, distance, last_descent) = (guess, 1.0, F64.infinity())
+    }
+
     for place, part in direction {
       if not setting.is_held[place] { movements[place] += distance * part }
     }
