@@ -472,6 +472,15 @@ test "a sheet with one wild number is refused, or runs to an end" (which: Which,
   expect sheet.cracks().sum(crack => crack.breaks.size) == sheet.breaks().size
 }
 
+test "a clamp that's turned absurdly far breaks no bond by an overflow" {
+  var rng = random.new(12)
+  schedule = [Stage { poses: [Pose {}, Pose { x: 0.02, turn: 3.1292641365163426e230 }] }]
+  limits = Limits { max_iterations: 5 }
+  var sheet = Sheet(random_panel(edit rng), end_grips(width, height, :clamp), schedule, limits)
+  _ = run(edit sheet)
+  expect sheet.breaks().all(entry => entry.stress.is_finite())
+}
+
 // So a run has no more stops than stages and breaks. The grips first carry the sheet some way,
 // which makes the rounding in its movements coarser.
 test "the load only stops within a stage for an overloaded bond, however weak" (seed: u32) {

@@ -45,6 +45,11 @@ test "a bond along a pull has its stress, and one along a push has none" {
   expect glass.stress(glass.strain_under(Stress { xx: -50.0 }, :east)) == 0.0
 }
 
+test "a strain whose square overflows still has its stress" {
+  expect glass.stress([-1e200, 0.0, 0.0]) == 0.0
+  expect glass.stress([1e200, 0.0, 0.0]) == 70_000.0 * 1e200
+}
+
 test "sliding and bending stress a bond, either way" {
   sign = each(1.0, -1.0)
   expect glass.stress([0.0, sign * 1e-3, 0.0]).is_near(19.508, 1e-3)
