@@ -50,7 +50,11 @@ pub fn Elasticity.strain_under(self, stress: Stress, direction: Direction) -> Tr
 pub fn Elasticity.stress(self, strain: Triple) -> F64 {
   half_tension = (strain[0] + strain[2].abs() * face_width / 2.0) / 2.0
   shear = @stiffnesses()[1] * strain[1]
-  @youngs_modulus * (half_tension + (half_tension * half_tension + shear * shear).sqrt())
+
+  // `hypot` is slower, so it's kept for squares that overflow.
+  square = half_tension * half_tension + shear * shear
+  radius = if square.is_finite() { square.sqrt() } else { half_tension.hypot(shear) }
+  @youngs_modulus * (half_tension + radius)
 }
 
 pub inline fn weights_of(direction: Direction) -> [Weights; 3] {
