@@ -61,18 +61,30 @@ test "each of several holes takes its points" {
   expect plate(holes).sites.size == 80 - 3 * 4 - 2 * 4
 }
 
-test "any hole takes just the points that it holds and the links that it touches" (seed: u32) {
+fn expect_exact_hole(seed: u32) {
   var rng = random.new(seed)
   corners =
     List.filled_by(3, _ => Point { x: 12.0 * rng.float() - 1.0, y: 9.0 * rng.float() - 1.0 })
   (whole, hole) = (plate([]), Polygon { corners })
   drilled = whole.trimmed(hole, keeps_inside: false)
   expect List.filled_by(drilled.sites.size, point => drilled.position(point))
-    == List.filled_by(80, point => whole.position(point)).filter(at => not hole.contains(at))
+    == List.filled_by(80, point => whole.position(point)).filter(at => not takes(hole, at))
   expect drilled.links.map(link => drilled.segment(link))
     == whole.links
       .map(link => whole.segment(link))
-      .filter(line => not hole.contains(line.from) and not hole.cuts(line))
+      .filter(
+        line => not takes(hole, line.from) and not takes(hole, line.to) and not hole.cuts(line)
+      )
+}
+
+fn takes(hole: Polygon, at: Point) -> Bool { hole.contains(at) or hole.has_edge_within(1e-6, at) }
+
+test "any hole takes just the points that it holds and the links that it touches" (seed: u32) {
+  expect_exact_hole(seed)
+}
+
+test "a hole also takes a point that's within the clearance of its edge" {
+  expect_exact_hole(3_763_079_186)
 }
 
 test "a hole may lie in another" {
