@@ -383,6 +383,23 @@ static void a_pull_of_any_length_fails_the_same() {
   }
 }
 
+static void an_untouched_triangle_is_one_piece() {
+  Panel panel = {.outline = {{9, 8}, {40, 3}, {20, 18}}, .glass = strip().glass, .spacing = 0.5};
+  Sheet sheet(panel, {}, {});
+  EXPECT(sheet.run() && sheet.points().size() == 842 && sheet.fragments().pieces.size() == 1);
+}
+
+static void a_point_that_flaws_cut_loose_is_a_fragment() {
+  Panel panel = strip();
+  Polygon square = rectangle(19.9, 9.9, 20.4, 10.4);
+  panel.flaws.clear();
+  for (int side = 0; side < 4; side++) panel.flaws.push_back({{square[side], square[(side + 1) % 4]}, 0});
+  Sheet sheet(panel, strip_clamps, {});
+  EXPECT(sheet.run());
+  auto pieces = sheet.fragments().pieces;
+  EXPECT(pieces.size() == 2 && pieces[0].point_count == 3679 && pieces[1].point_count == 1);
+}
+
 static void a_drilled_plate_fails_at_the_side_of_its_hole() {
   Panel panel = plate(100, 80);
   panel.holes = {circle({50, 40}, 12)};
@@ -470,6 +487,8 @@ int main() {
   clamps_that_stay_where_they_closed_bear_no_force();
   a_long_pull_fails_the_same_at_a_tight_tolerance();
   a_pull_of_any_length_fails_the_same();
+  an_untouched_triangle_is_one_piece();
+  a_point_that_flaws_cut_loose_is_a_fragment();
   a_drilled_plate_fails_at_the_side_of_its_hole();
   the_strain_beside_a_hole_is_kirschs();
   a_seed_gives_the_same_cracks_on_any_thread();
