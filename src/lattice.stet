@@ -28,9 +28,17 @@ pub data Lattice { spacing: F64, origin: Point, sites: List<Site>, links: List<L
 // A point this close to an edge, in spacings, is left out, since rounding would decide its side.
 const edge_clearance = 1e-6
 
+pub spec fn Lattice.links_every_point(self) -> Bool {
+  every point in 0..@sites.size {
+    any link in @links { link.from == point or link.to == point }
+  }
+}
+
 // `max_points` limits the points in the rectangle around the outline.
 pub fn Lattice.new(outline: Polygon, holes: [Polygon], spacing: F64, max_points: Int) -> Lattice
     fails Problem {
+  claim if succeeds { result.links_every_point() }
+
   check_number(is_positive(spacing), :spacing)
   outline.check(:outline)
   var lattice = grid_over(outline.bounds(), spacing, max_points)

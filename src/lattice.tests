@@ -87,6 +87,31 @@ test "a hole also takes a point that's within the clearance of its edge" {
   expect_exact_hole(3_763_079_186)
 }
 
+test "any outline and holes leave just the links that they don't touch, and their ends" (
+  seed: u32,
+) {
+  var rng = random.new(seed)
+  [outline, first, second] = List.filled_by(3, _ => Polygon {
+    corners: List.filled_by(4, _ => Point { x: 12.0 * rng.float(), y: 9.0 * rng.float() }),
+  }) else panic("there are three")
+
+  lattice = Lattice(outline, [first, second], 0.5, 1000) catch problem {
+    expect problem.fault == :misses_lattice
+    return
+  }
+
+  glass = grid_over(outline.bounds(), 0.5, 1000)
+    .trimmed(outline, keeps_inside: true)
+    .trimmed(first, keeps_inside: false)
+    .trimmed(second, keeps_inside: false)
+  expect lattice.links.map(link => (lattice.segment(link), link.direction))
+    == glass.links.map(link => (glass.segment(link), link.direction))
+
+  // A bond's strength goes by its site, so these mustn't shift.
+  ends = Set.of(glass.links.flat_map(link => [glass.sites[link.from], glass.sites[link.to]]))
+  expect lattice.sites == glass.sites.filter(site => ends.has(site))
+}
+
 test "a hole may lie in another" {
   outer = Polygon.rectangle(2, 1, 8, 6)
   expect plate([outer, Polygon.rectangle(3, 2, 6, 5)]) == plate([outer])

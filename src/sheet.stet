@@ -69,6 +69,10 @@ pub type Sheet {
       and identical(@setting, Setting { ..old @setting, is_held: @setting.is_held })
       and (old @load == 0.0 or identical(@rig, old @rig))
   }
+  // **Every point has a bond,** intact or parted.
+  claim every point in 0..@lattice.sites.size {
+    any bond in @bonds { bond.link.from == point or bond.link.to == point }
+  }
   // The breaks list each broken bond once, with a stress that's beyond its own strength.
   claim every entry in @breaks {
     entry.bond < @bonds.size
