@@ -1,16 +1,15 @@
 # Notes
 
 ## Open questions about the spec
-- **Is a loose point a fragment?** Taken as yes, even if the outline or the flaws left it loose. So
-  about 1 triangular panel in 100 has two fragments before it's loaded. Such points could be dropped.
+None.
 
 ## Rules that must always hold
 1. A bond breaks only when it's stressed beyond its own strength, in a lattice that has settled.
 2. The most overloaded bond breaks first, and the lattice relaxes before the next one does.
 3. A broken bond never heals.
 4. The load never moves on while a bond is overloaded, or while the lattice hasn't settled.
-5. Every lattice point is in exactly one fragment. Two points share a fragment just when unbroken
-   bonds join them.
+5. Every lattice point has at least one bond, intact or parted, and is in exactly one fragment. Two
+   points share a fragment just when unbroken bonds join them.
 6. The first failure is reported at the load where it happens, however coarse the schedule is.
 7. The same panel, seed and schedule give the same cracks.
 8. The load only goes forward through the schedule, and never passes the end of a stage in one step.

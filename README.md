@@ -92,6 +92,9 @@ drawn from a Weibull distribution, and its stress is the greatest tension on its
 - **The lattice has a grain.** Cracks favor its three directions, its rows run along x, and curved
   edges are stepped, which can add some 15% to the stress there. Glass within two spacings of a grip
   is stressed unevenly too, so check where a first failure is.
+- **Narrow glass may not hold together.** A place that the outline and the holes leave with no bond
+  isn't a lattice point. But glass that's narrower than a spacing can leave a few joined points apart
+  from the rest, and they count as a fragment. So does a point that flaws or breaks leave loose.
 - **Strains are small and slow.** There's no inertia, fatigue or buckling, and the faces of a crack
   don't press on each other. A push of about five to ten times the strength crushes the glass.
 
@@ -123,8 +126,9 @@ so `Limits.max_points` refuses more than a million points unless you raise it.
   holds between them is only tested, as is that the lattice then follows the forecast.
 - If `run` returns true, the schedule has ended, the lattice has settled and no bond is overloaded.
   It returns false only when an attempt to relax has failed.
-- Every lattice point is in exactly one fragment. No unbroken bond joins two fragments, and no
-  fragment can be divided without cutting one. Each has the number of points that it says.
+- Every lattice point has a bond, intact or parted, and is in exactly one fragment. No unbroken bond
+  joins two fragments, and no fragment can be divided without cutting one. Each has the number of
+  points that it says.
 
 Those speak of the forces and stresses that the library works out, and of its own answers to whether
 a point is in a grip or a flaw crosses a bond. They cover calls that return. That the forces balance

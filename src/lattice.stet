@@ -54,7 +54,7 @@ pub fn Lattice.new(outline: Polygon, holes: [Polygon], spacing: F64, max_points:
 
   for hole in holes { lattice = lattice.trimmed(hole, keeps_inside: false) }
   if lattice.links.is_empty() { fail Problem { part: :outline, fault: :misses_lattice } }
-  lattice
+  lattice.without_lone_sites()
 }
 
 // Returns the place at a column and a row, which needn't be whole numbers.
@@ -132,5 +132,35 @@ fn Lattice.trimmed(self, polygon: Polygon, keeps_inside: Bool) -> Lattice {
     if not is_cut { links.push(Link { ..link, from, to }) }
   }
 
+  Lattice { spacing: @spacing, origin: @origin, sites, links }
+}
+
+// A sharp corner, or a gap between holes, can hold a site that has no link.
+fn Lattice.without_lone_sites(self) -> Lattice {
+  claim result.links_every_point()
+
+  var is_linked = List.filled(@sites.size, false)
+  for done, link in @links {
+    invariant every point, is_end in is_linked {
+      if is_end {
+        any other in @links[..done] { other.from == point or other.to == point }
+      }
+    }
+
+    is_linked[link.from] = true
+    is_linked[link.to] = true
+  }
+
+  var sites = List<Site>(), numbers = List<Size>()
+  for point, site in @sites {
+    invariant every kept in 0..sites.size {
+      any earlier in 0..point { is_linked[earlier] and numbers[earlier] == kept }
+    }
+
+    numbers.push(sites.size)
+    if is_linked[point] { sites.push(site) }
+  }
+
+  links = @links.map(link => Link { ..link, from: numbers[link.from], to: numbers[link.to] })
   Lattice { spacing: @spacing, origin: @origin, sites, links }
 }
