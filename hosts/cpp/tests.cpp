@@ -4,6 +4,7 @@
 #include <cstdlib>
 #include <future>
 
+#include "cover_glass.hpp"
 #include "crack.hpp"
 
 using namespace crack;
@@ -469,6 +470,18 @@ static void an_unsettled_sheet_says_so() {
   EXPECT(!sheet.run() && sheet.load() == 0 && sheet.breaks().empty());
 }
 
+static void the_demos_straight_edges_are_level_and_upright() {
+  Polygon outline = cover_glass(1, 1).outline;
+  auto has_edge = [&](Point from, Point to) {
+    for (size_t corner = 0; corner < outline.size(); corner++) {
+      if (distance(outline[corner], from) == 0) return distance(outline[(corner + 1) % outline.size()], to) == 0;
+    }
+    return false;
+  };
+  EXPECT(has_edge({6, 0}, {144, 0}) && has_edge({150, 6}, {150, 54}));
+  EXPECT(has_edge({144, 60}, {6, 60}) && has_edge({0, 54}, {0, 6}));
+}
+
 int main() {
   a_flawed_plate_parts_in_two();
   each_hole_takes_its_own_points();
@@ -494,4 +507,5 @@ int main() {
   a_seed_gives_the_same_cracks_on_any_thread();
   a_bad_panel_is_refused_with_its_reason();
   an_unsettled_sheet_says_so();
+  the_demos_straight_edges_are_level_and_upright();
 }

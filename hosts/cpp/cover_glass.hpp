@@ -1,0 +1,36 @@
+// The panel that the demo breaks.
+#pragma once
+
+#include <random>
+
+#include "crack.hpp"
+
+constexpr double length = 150, width = 60;
+
+// A panel with round corners, a hole for a camera, and an edge that's held in compression. Every
+// one has three chips on each long edge, but their places and depths vary.
+inline crack::Panel cover_glass(int seed, double spacing) {
+  using namespace crack;
+
+  // At any spacing, this has an upright flaw run at a toughness of 0.75 MPa m^1/2. Its first bond
+  // may break a third sooner, by where its tip lies, so the panels are compared by their peaks.
+  double strength = 0.75 * std::sqrt(1000.0) / (1.44 * std::sqrt(spacing));
+  Panel panel = {.outline = {},
+                 .holes = {circle({100, 40}, 2)},
+                 .glass = {.thickness = 0.5, .youngs_modulus = 72'000, .poissons_ratio = 0.22,
+                           .strength = strength, .weibull_modulus = 15, .seed = seed},
+                 .spacing = spacing};
+  for (Point point : circle({0, 0}, 6)) {
+    panel.outline.push_back({point.x + (point.x > 0 ? length - 6 : 6), point.y + (point.y > 0 ? width - 6 : 6)});
+  }
+  panel.built_in = {{rectangle(0, 0, length, 3), {-2, 0, 0}}, {rectangle(0, width - 3, length, width), {-2, 0, 0}}};
+
+  std::mt19937 random(seed);
+  auto between = [&](double low, double high) { return low + (high - low) * random() / random.max(); };
+  for (int chip = 0; chip < 6; chip++) {
+    double x = between(45, length - 45), depth = between(2, 4), lean = between(-1, 1);
+    bool is_on_top = chip % 2;
+    panel.flaws.push_back({{{x, is_on_top ? width : 0}, {x + lean, is_on_top ? width - depth : depth}}, 0});
+  }
+  return panel;
+}
