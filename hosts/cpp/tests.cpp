@@ -482,6 +482,19 @@ static void the_demos_straight_edges_are_level_and_upright() {
   EXPECT(has_edge({144, 60}, {6, 60}) && has_edge({0, 54}, {0, 6}));
 }
 
+// Each corner of the outline is on one of the four arcs, and no part of an arc is missing.
+static void the_demos_corners_are_whole_quarter_circles() {
+  Polygon outline = cover_glass(1, 1).outline;
+  auto center_of = [](Point at) { return Point{at.x < 75 ? 6.0 : 144.0, at.y < 30 ? 6.0 : 54.0}; };
+  double curved = 0;
+  for (size_t corner = 0; corner < outline.size(); corner++) {
+    Point at = outline[corner], next = outline[(corner + 1) % outline.size()];
+    EXPECT(is_near(distance(at, center_of(at)), 6, 1e-12) && std::abs(at.x - 75) >= 69 && std::abs(at.y - 30) >= 24);
+    if (distance(center_of(at), center_of(next)) == 0) curved += distance(at, next);
+  }
+  EXPECT(is_near(curved, 2 * std::numbers::pi * 6, 1e-3));
+}
+
 int main() {
   a_flawed_plate_parts_in_two();
   each_hole_takes_its_own_points();
@@ -507,5 +520,6 @@ int main() {
   a_seed_gives_the_same_cracks_on_any_thread();
   a_bad_panel_is_refused_with_its_reason();
   an_unsettled_sheet_says_so();
+  the_demos_corners_are_whole_quarter_circles();
   the_demos_straight_edges_are_level_and_upright();
 }
