@@ -7,6 +7,24 @@
 
 constexpr double length = 150, width = 60;
 
+// Each arc has both of its ends. They use only sines, which are exactly 0 and 1 there, so that the
+// edges between them are exactly level and upright.
+inline crack::Polygon rounded_outline(double radius) {
+  constexpr int steps = 16;
+  auto rise = [&](int step) { return radius * std::sin(std::numbers::pi / 2 * step / steps); };
+  crack::Point centers[] = {
+      {length - radius, width - radius}, {radius, width - radius}, {radius, radius}, {length - radius, radius}};
+  crack::Polygon outline;
+  for (int quarter = 0; quarter < 4; quarter++) {
+    for (int step = 0; step <= steps; step++) {
+      crack::Point arm = {rise(steps - step), rise(step)};
+      for (int turn = 0; turn < quarter; turn++) arm = {-arm.y, arm.x};
+      outline.push_back({centers[quarter].x + arm.x, centers[quarter].y + arm.y});
+    }
+  }
+  return outline;
+}
+
 // A panel with round corners, a hole for a camera, and an edge that's held in compression. Every
 // one has three chips on each long edge, but their places and depths vary.
 inline crack::Panel cover_glass(int seed, double spacing) {
@@ -15,14 +33,11 @@ inline crack::Panel cover_glass(int seed, double spacing) {
   // At any spacing, this has an upright flaw run at a toughness of 0.75 MPa m^1/2. Its first bond
   // may break a third sooner, by where its tip lies, so the panels are compared by their peaks.
   double strength = 0.75 * std::sqrt(1000.0) / (1.44 * std::sqrt(spacing));
-  Panel panel = {.outline = {},
+  Panel panel = {.outline = rounded_outline(6),
                  .holes = {circle({100, 40}, 2)},
                  .glass = {.thickness = 0.5, .youngs_modulus = 72'000, .poissons_ratio = 0.22,
                            .strength = strength, .weibull_modulus = 15, .seed = seed},
                  .spacing = spacing};
-  for (Point point : circle({0, 0}, 6)) {
-    panel.outline.push_back({point.x + (point.x > 0 ? length - 6 : 6), point.y + (point.y > 0 ? width - 6 : 6)});
-  }
   panel.built_in = {{rectangle(0, 0, length, 3), {-2, 0, 0}}, {rectangle(0, width - 3, length, width), {-2, 0, 0}}};
 
   std::mt19937 random(seed);
