@@ -59,7 +59,12 @@ pub spec fn Attempt.is_honest(self, setting: Setting, bonds: [Bond], start: [F64
 }
 
 // The factor is none until it's first needed, and after rounding has spoiled it.
-pub type Solver { groups: List<List<Size>>, factor: Factor? = none }
+pub type Solver {
+  groups: List<List<Size>>,
+  factor: Factor? = none,
+  // Whether springs have been taken out of the factor since it was made.
+  is_worn: Bool = false,
+}
 
 pub fn Solver.new(sites: [Site]) -> Solver { Solver { groups: dissect(sites) } }
 
@@ -68,6 +73,7 @@ pub fn Solver.reset(edit self) { @factor = none }
 
 // Call this when a bond breaks.
 pub fn Solver.remove(edit self, setting: Setting, link: Link) {
+  @is_worn = true
   for spring in setting.springs_of(link) {
     if edit @factor is some(factor) and not factor.remove(spring) { @factor = none }
   }
@@ -100,11 +106,10 @@ fn Solver.attempt(
   start: [F64],
   stops_at_rounding: Bool,
 ) -> Attempt {
-  // A factor that has had springs taken out has gathered rounding errors, so a new one may do
-  // better.
+  // A worn factor has gathered rounding errors, so a new one may do better.
   if @factor is some(factor) {
     attempt = descend(factor, setting, bonds, start, stops_at_rounding)
-    if attempt.outcome is not :out_of_iterations { return attempt }
+    if attempt.outcome is not :out_of_iterations or not @is_worn { return attempt }
   }
 
   @factor = none
@@ -115,7 +120,7 @@ fn Solver.attempt(
 
   factor = Factor(@groups, all_springs)
   attempt = descend(factor, setting, bonds, start, stops_at_rounding)
-  @factor = factor
+  (@factor, @is_worn) = (factor, false)
   attempt
 }
 

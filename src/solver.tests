@@ -108,6 +108,7 @@ test "a factor that's no longer right is replaced" {
   trial.setting.max_iterations = 2
   trial.relax()
   for bond in 5..25 { trial.bonds[bond].state = :broken }
+  trial.solver.remove(trial.setting, trial.bonds[5].link)  // It misses the other nineteen.
   expect trial.solver.relax(trial.setting, trial.bonds, trial.movements) is not none
 }
 
