@@ -6,7 +6,7 @@ import ./forecast { blend, is_at_share, is_first_failure, load_at_share, share_u
 import ./fragments { Fragments, find_fragments }
 import ./geometry { Point, Polygon }
 import ./lattice { Lattice }
-import ./outlook { look_ahead }
+import ./outlook { Outlook, look_ahead }
 import ./problem { Problem, check_number }
 import ./rig { Grip, Reading, Rig, Stage }
 import ./solver { Setting, Solver }
@@ -134,17 +134,18 @@ spec fn Sheet.is_most_overloaded(self, bond: Size) -> Bool {
 }
 
 // Whether the load is where a bond first fails, or else at the end of the stage, as the lattice
-// moves in a straight line from `before` to where it settles with the grips at `goal`. That's the
-// end of the stage, or a load within it that's beyond a failure.
-spec fn Sheet.is_next_stop(self, before: Sheet, goal: F64) -> Bool {
-  end = @rig.end_of_stage(before.load)
-  before.load < goal <= end and any ahead: List<F64> {
-    @setting.keeps_held(@rig.with_grips_at(goal, before.movements), ahead)
-      and @setting.balances(forces_of(@bonds, @setting.elasticity, ahead))
+// moves in a straight line from `load` and `now` to where it settles with the grips at some goal.
+// That's the end of the stage, or a load within it that's beyond a failure.
+spec fn Sheet.is_next_stop(self, load: F64, now: [F64]) -> Bool {
+  end = @rig.end_of_stage(load)
+  any ahead: Outlook {
+    load < ahead.load <= end
+      and @setting.keeps_held(@rig.with_grips_at(ahead.load, now), ahead.movements)
+      and @setting.balances(forces_of(@bonds, @setting.elasticity, ahead.movements))
       and any share: F64 {
-        is_first_failure(share, @bonds, @setting.elasticity, before.movements, ahead)
-          and (goal == end or share < 1.0)
-          and is_at_share(@load, before.load, goal, share)
+        is_first_failure(share, @bonds, @setting.elasticity, now, ahead.movements)
+          and (ahead.load == end or share < 1.0)
+          and is_at_share(@load, load, ahead.load, share)
       }
   }
 }
@@ -220,9 +221,7 @@ export fn Sheet.step(edit self) -> Step uses nothing {
   }
 
   // **The load stops at each failure,** however long the stage is.
-  claim if result == :loaded {
-    any goal: F64 { @is_next_stop(before, goal) }
-  }
+  claim if result == :loaded { @is_next_stop(before.load, before.movements) }
 
   // Each answer means what it says.
   claim if result == :relaxed {
@@ -311,9 +310,7 @@ fn Sheet.break_bond(edit self, bond: Size) {
 fn Sheet.move_load(edit self) -> Bool {
   proved require @has_settled() and not @has_overload() and @load < F64(@rig.schedule.size)
   claim if result { old @load < @load and @rig.skips_no_stage(old @load, @load) }
-  claim if result {
-    any goal: F64 { @is_next_stop(old self, goal) }
-  }
+  claim if result { @is_next_stop(old @load, old @movements) }
 
   if @load == 0.0 {
     @rig.close_on(@movements)
