@@ -31,8 +31,8 @@ None.
 - "Most overloaded" goes by stress over strength. Of bonds that tie, the first in `bonds()` breaks.
 - The load stops when a bond is one part in a million beyond its strength, or a strain of 1e-12
   beyond it if that's more, as it is for a bond of under 0.07 MPa in ordinary glass.
-- A run that can't settle at the load's next stop leaves the load where it last settled, and stays
-  stopped.
+- The load only moves to a stop once the lattice has been found to settle there or beyond it. If it
+  can't, the load stays where it was, and further steps change nothing.
 - The schedule and the list of grips may be empty.
 - Which points a grip holds, their arms about its pivot and what displacements count from all go by
   the panel as it's drawn, not as it comes to rest.

@@ -50,14 +50,14 @@ int main() {
   **stage** moves every grip steadily to a new pose. Move grips apart to stretch, and turn them to bend.
 - A **load** is a place in the schedule: 1.25 is a quarter of the way through the second stage. It
   stops by itself at each failure, so one long stage is as exact as many short ones.
-- `run()` is **false** only if the lattice can't settle after a break, or at the next place where the
-  load has to stop: the next failure, or else the stage's end. All that happened can still be read.
+- `run()` is **false** only if the lattice can't settle where the load is, or at the next place where
+  it has to stop: the next failure, or else the stage's end. All that happened can still be read.
   Rounding may keep it from settling once a grip has moved some 10,000 spacings, or 1 at a tolerance
   of 1e-12. So a very long stage has all of its failures up to there, and may then end that way.
-- **A load is rounded** to about 2e-16 of itself, so the grips move in steps of up to 2e-16 × the load
-  × the stage's move, and a failure can be one step late. That never matters in the first stage. In the
-  second, a move of 10,000 km places a failure to 2e-6 mm. If two steps are too far for the lattice to
-  settle, the run stops there.
+- **A load is rounded,** so the grips move in steps of up to 2.2e-16 × the load × the stage's move,
+  and a failure can be one step late. That never matters in the first stage. In the second, a move
+  of 1e10 mm places a failure to about 2e-6 mm. If two steps are too far for the lattice to settle,
+  the run stops as unsettled without that failure.
 - **Built-in stress** relaxes first, with nothing holding the sheet. Any bonds that it breaks are at
   load 0, with no force on any grip. Then the grips close on their points where those lie, and poses
   count from there.
@@ -104,8 +104,9 @@ drawn from a Weibull distribution, and its stress is the greatest tension on its
 | 100,000 | 0.5 GB | 2.5 s | 0.13 s |
 | 1,000,000 | 5.8 GB | 95 s | 1.7 s |
 
-A sheet uses one core, and each thread may run its own. Running out of memory aborts the process,
-so `Limits.max_points` refuses more than a million points unless you raise it.
+Built-in stress about doubles the time to the first failure, since the sheet is solved free and then
+gripped. A sheet uses one core, and each thread may run its own. Running out of memory aborts the
+process, so `Limits.max_points` refuses more than a million points unless you raise it.
 
 ## What's proved
 - The lattice counts as settled just when every point's net force and turning moment are finite,
@@ -120,12 +121,14 @@ so `Limits.max_points` refuses more than a million points unless you raise it.
 - The load never changes while a bond is overloaded or the lattice hasn't settled. It only goes
   forward, stays within the schedule, and never passes the end of a stage in one step.
 - The load stops at each failure, as forecast along a straight line to where the lattice settles at
-  the stage's end, or at a nearer load that's beyond a failure. It stops early only where a bond is one part in a million beyond its strength (or
-  a strain of 1e-12, if that's more), and every bond is short of that just before the stop or further
-  along the line. Both hold to within the load's rounding. That a bond which holds at two loads also
-  holds between them is only tested, as is that the lattice then follows the forecast.
+  the stage's end, or at a nearer load that's beyond a failure. It stops early only where a bond is
+  one part in a million beyond its strength (or a strain of 1e-12, if that's more), and every bond is
+  short of that just before the stop or further along the line. Both hold to within the load's
+  rounding. That a bond which holds at two loads also holds between them is only tested, as is that
+  the lattice then follows the forecast.
 - If `run` returns true, the schedule has ended, the lattice has settled and no bond is overloaded.
-  It returns false only when an attempt to relax has failed.
+  It returns false only when an attempt to relax has failed. That it first finds every failure where
+  the lattice can settle is only tested.
 - Every lattice point has a bond, intact or parted, and is in exactly one fragment. No unbroken bond
   joins two fragments, and no fragment can be divided without cutting one. Each has the number of
   points that it says.
@@ -139,7 +142,8 @@ randomness or anything else beyond their arguments. So the same panel, grips, sc
 give the same cracks.
 
 **Only tested:** that a bond really is overloaded wherever the load stops early, working out forces
-and stresses, moving the grips with the load, geometry and building the lattice, bonds' strengths
+and stresses, closing the grips on the sheet at rest, that unmoved grips change nothing and bear no
+force, moving the grips with the load, geometry and the rest of building the lattice, bonds' strengths
 and built-in stress, refusing bad input, displacements, crack paths, fragments' areas and centers,
 and the C++ code. The tests compare whole runs of varied glasses with a plain dense model, and check
 that every result scales with the spacing. They compare the mechanics with beam theory, Kirsch's

@@ -7,7 +7,7 @@ import ./factor { Factor, Spring, tether }
 import ./lattice { Link, Site }
 import ./springs { Elasticity }
 
-// What stays the same while bonds break.
+// What stays the same while bonds break. The held movements change once, as the grips close.
 pub data Setting {
   elasticity: Elasticity,
   // For each movement, whether a grip sets it.
