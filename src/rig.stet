@@ -61,7 +61,7 @@ pub fn Rig.new(lattice: Lattice, grips: [Grip], schedule: [Stage]) -> Rig fails 
 
   var is_held = List.filled(lattice.sites.size * freedoms, false), ties_of_grip = List<List<Tie>>()
   for index, grip in grips {
-    invariant is_held.size == lattice.sites.size * freedoms
+    // What's held so far is just what the earlier grips hold.
     invariant every place, held in is_held {
       held == any earlier in 0..index { grips[earlier].holds(lattice, place) }
     }
@@ -72,7 +72,6 @@ pub fn Rig.new(lattice: Lattice, grips: [Grip], schedule: [Stage]) -> Rig fails 
     if ties.is_empty() { fail Problem { part: :grip, index, fault: :misses_lattice } }
     spec before = is_held
     for done, tie in ties {
-      invariant is_held.size == before.size
       invariant every place, held in is_held {
         held == (before[place] or any earlier in 0..done { ties[earlier].place == place })
       }
