@@ -4,7 +4,8 @@
 None.
 
 ## Rules that must always hold
-1. A bond breaks only when it's stressed beyond its own strength, in a lattice that has settled.
+1. A bond breaks only when it's stressed beyond its present strength, in a lattice that has settled.
+   That strength never rises, and falls only when a crack comes within reach.
 2. The most overloaded bond breaks first, and the lattice relaxes before the next one does.
 3. A broken bond never heals.
 4. The load never moves on while a bond is overloaded, or while the lattice hasn't settled.
@@ -15,6 +16,9 @@ None.
 8. The load only goes forward through the schedule, and never passes the end of a stage in one step.
 9. Grips that haven't moved do nothing to a panel: the same bonds break at load 0 with any grips or
    none, and the grips bear no force there, beyond the tolerance.
+10. A seed's fine flaws are the same at any spacing, with any grips or schedule. Adding a hole or a
+    later finish changes none on the edge that remains.
+11. A break names a fine flaw just when that flaw set its strength.
 
 ## Other rules
 - The first failure is the first bond to break, even if the crack then stops.
@@ -27,7 +31,7 @@ None.
   the rest relaxes away, so one stress over a whole free sheet leaves none.
 - "Settled" means that no net force that a grip doesn't take is more than `Limits.tolerance` (1e-8
   unless it's set) of the force that breaks a typical bond. A moment may be that times the spacing.
-  For this, a strength beyond Young's modulus counts as the modulus.
+  For this, a typical bond has the least of the strength, the tip strength and Young's modulus.
 - "Most overloaded" goes by stress over strength. Of bonds that tie, the first in `bonds()` breaks.
 - The load stops when a bond is one part in a million beyond its strength, or a strain of 1e-12
   beyond it if that's more, as it is for a bond of under 0.07 MPa in ordinary glass.
@@ -44,4 +48,17 @@ None.
 - Bonds that an open flaw cuts are parted from the start. They divide fragments, but they aren't
   breaks, so they're never the first failure or part of a crack's path.
 - Where flaws cross the same bond, their shares of strength multiply, and a cut stays a cut.
-- A panel's seed gives each place its strength, so adding a hole or a flaw changes no other bond's.
+- A panel's seed gives each place its scatter, so adding a hole or a flaw changes no other bond's.
+- A toughness of 0 means that the glass has none.
+- A crack is within reach of an intact bond when a broken or cut bond's middle is within 1.25 spacings
+  of its own, even across a slit. A parted bond keeps the strength that it had.
+- A fine flaw or a crack only sets a bond's strength by lowering it, so in a tie the earlier one stays.
+- The glass's edge is wherever the outline or a hole has glass beside it. An open flaw's faces aren't
+  part of it. A given flaw that's equally near two sides lies on the first, the outline's before a
+  hole's.
+- A bond is in a fine flaw's reach if it's intact, its middle is within two spacings and on the glass's
+  side of the edge, and it bears at least a quarter of a tension along that edge.
+- An edge that runs along the border of a finish's region is in it, so the outline or a hole can be its
+  own finish's region.
+- A finish is refused for a depth only if that flaw lies on the edge in its region. Of finishes that
+  together expect too many flaws, the one that passes the limit is named.
