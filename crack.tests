@@ -125,6 +125,24 @@ fn Model.stress(self, bond: Bond, movements: [F64]) -> F64 {
   @glass.youngs_modulus / 2.0 * (tension + tension.hypot(2.0 * @stiffness(1) * strain[1]))
 }
 
+fn Model.middle(self, bond: Bond) -> Point {
+  (from, to) = (@points[bond.link.from], @points[bond.link.to])
+  Point { x: (from.x + to.x) / 2.0, y: (from.y + to.y) / 2.0 }
+}
+
+fn Model.weaken_tips(edit self) {
+  parted = @bonds.filter(bond => bond.state is not :intact).map(bond => @middle(bond))
+  @bonds = @bonds.map(bond => {
+    middle = @middle(bond)
+    is_at_tip = parted.any(other => (other.x - middle.x).hypot(other.y - middle.y) <= 1.25)
+    if bond.state is :intact and is_at_tip and bond.tip_strength < bond.strength {
+      Bond { ..bond, strength: bond.tip_strength }
+    } else {
+      bond
+    }
+  })
+}
+
 // Each bond's stress over its strength.
 fn Model.overloads_at(self, load: F64) -> List<F64> {
   movements = @movements_at(load)
@@ -233,6 +251,13 @@ fn random_panel(edit rng: random.Rng) -> Panel {
   }
 }
 
+// Its tip strength may be above or below its strength.
+fn tough_panel(edit rng: random.Rng) -> Panel {
+  var panel = random_panel(edit rng)
+  panel.glass.toughness = 1.0 + 5.0 * rng.float()
+  panel
+}
+
 test "each step is the one that the plain model calls for" (seed: u32) {
   set_time_limit(120s)
   var rng = random.new(seed)
@@ -243,13 +268,15 @@ test "each step is the one that the plain model calls for" (seed: u32) {
   })
 
   schedule = poses.map(pose => Stage { poses: [Pose {}, pose] })
-  panel = random_panel(edit rng)
+  panel = if each(false, true) { tough_panel(edit rng) } else { random_panel(edit rng) }
   var sheet = Sheet(panel, end_grips(width, height, :clamp), schedule, Limits {})
   var model = Model { glass: panel.glass, points: sheet.points(), bonds: sheet.bonds(), poses }
+  model.weaken_tips()
   var overloads = model.overloads_at(0.0)
   loop {
     worst = overloads.max() else panic("there are no bonds")
     load = sheet.load()
+    expect sheet.bonds() == model.bonds
     if sheet.is_settled() { model.expect_readings(sheet) }
     step = sheet.step()
     expect step != :unsettled
@@ -263,6 +290,7 @@ test "each step is the one that the plain model calls for" (seed: u32) {
         and at.y.is_near((from.y + to.y) / 2.0, 1e-12)
       expect worst > 1.0 and (overloads[bond] / worst).is_near(1.0, 1e-5)
       model.bonds[bond].state = :broken
+      model.weaken_tips()
     }
 
     if step is :broke | :loaded { overloads = model.overloads_at(sheet.load()) }

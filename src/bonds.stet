@@ -3,7 +3,7 @@
 import random
 import ./geometry { Polygon, Segment }
 import ./lattice { Lattice, Link }
-import ./problem { Problem, check_number, is_positive }
+import ./problem { Problem, check_number, is_positive, is_zero_or_more }
 import ./springs { Elasticity, Stress, Triple }
 
 pub data Glass {
@@ -19,6 +19,9 @@ pub data Glass {
   weibull_modulus: F64,
   // Chooses each bond's strength. Panels that differ only in holes, flaws or stress get the same.
   seed: Int,
+  // In MPa √m, or 0 for none. With one, `strength` is that of sound glass, and a bond beside a
+  // crack has its tip strength if that's lower.
+  toughness: F64 = 0.0,
 }
 
 // A scratch or a crack. The bonds that it crosses keep a share of their strength, from 0 to 1. With
@@ -31,11 +34,36 @@ pub data StressZone { region: Polygon, stress: Stress }
 // A bond that's `cut` was parted by a flaw from the start.
 pub type BondState = intact | cut | broken
 
-// `strength` is in MPa, and `built_in` is its strain before anything has moved.
-pub data Bond { link: Link, strength: F64, built_in: Triple, state: BondState }
+pub data Bond {
+  link: Link,
+  // Its present strength in MPa, or the one that it had when it parted.
+  strength: F64,
+  // The most strength that it keeps once a crack is within reach.
+  tip_strength: F64,
+  // Its strain before anything has moved.
+  built_in: Triple,
+  state: BondState,
+}
+
+// A crack reaches the bonds whose middles are within this many spacings of a parted bond's.
+const tip_reach = 1.25
+
+// A crack's stress intensity, over the stress of the bond at its tip and the root of the spacing.
+const tip_intensity = 1.44
 
 pub fn Glass.elasticity(self) -> Elasticity {
   Elasticity { youngs_modulus: @youngs_modulus, poissons_ratio: @poissons_ratio }
+}
+
+// Returns the stress at which a crack runs, if its stress intensity is `shape` times that stress
+// and the root of this length in millimetres.
+pub fn Glass.critical_stress(self, shape: F64, length: F64) -> F64 {
+  @toughness * F64(1000).sqrt() / (shape * length.sqrt())
+}
+
+// Before scatter. With no toughness, a bond is as strong at a tip as anywhere.
+pub fn Glass.tip_strength(self, spacing: F64) -> F64 {
+  if @toughness == 0.0 { @strength } else { @critical_stress(tip_intensity, spacing) }
 }
 
 spec fn Flaw.parts(self, lattice: Lattice, link: Link) -> Bool {
@@ -60,11 +88,17 @@ pub fn make_bonds(lattice: Lattice, glass: Glass, flaws: [Flaw], zones: [StressZ
 
   check_number([glass.thickness, glass.youngs_modulus, glass.strength].all(is_positive), :glass)
   check_number(0.0 <= glass.poissons_ratio <= 0.33 and glass.weibull_modulus >= 1.0, :glass)
-  var bonds = lattice.links.map(link => Bond {
-    link,
-    strength: draw_strength(lattice, glass, link),
-    built_in: [0.0; 3],
-    state: :intact,
+  check_number(is_zero_or_more(glass.toughness), :glass)
+  tip_strength = glass.tip_strength(lattice.spacing)
+  var bonds = lattice.links.map(link => {
+    scatter = draw_scatter(lattice, glass, link)
+    Bond {
+      link,
+      strength: glass.strength * scatter,
+      tip_strength: tip_strength * scatter,
+      built_in: [0.0; 3],
+      state: :intact,
+    }
   })
 
   for index, flaw in flaws {
@@ -79,11 +113,41 @@ pub fn make_bonds(lattice: Lattice, glass: Glass, flaws: [Flaw], zones: [StressZ
     add_zone(edit bonds, lattice, glass.elasticity(), zone, index)
   }
 
+  for index, link in lattice.links {
+    invariant are_as_flawed(bonds, lattice, flaws)
+
+    if bonds[index].state is :cut { weaken_around(edit bonds, lattice, link) }
+  }
+
   bonds
 }
 
+// Whether an intact bond's strength has fallen to its tip strength, and that's all.
+pub spec fn has_fallen_to_tip(before: Bond, after: Bond) -> Bool {
+  before.state == :intact
+    and before.tip_strength < before.strength
+    and identical(after, Bond { ..before, strength: before.tip_strength })
+}
+
+// Call this when the bond at `parted` is cut or breaks.
+pub fn weaken_around(edit bonds: [Bond], lattice: Lattice, parted: Link) {
+  claim every index, before in old bonds {
+    identical(bonds[index], before)
+      or (has_fallen_to_tip(before, bonds[index])
+        and index < lattice.links.size
+        and lattice.distance(lattice.links[index], lattice.middle(parted)) <= 1.25)
+  }
+
+  for index in lattice.links_within(tip_reach, lattice.middle(parted)) {
+    edit bond = bonds[index]
+    if bond.state is :intact and bond.tip_strength < bond.strength {
+      bond.strength = bond.tip_strength
+    }
+  }
+}
+
 // The draw goes by the bond's place and not by its number, which a hole would change.
-fn draw_strength(lattice: Lattice, glass: Glass, link: Link) -> F64 {
+fn draw_scatter(lattice: Lattice, glass: Glass, link: Link) -> F64 {
   site = lattice.sites[link.from]
   diagonal = site.column + site.row
   place = diagonal * (diagonal + 1) / 2 + site.row
@@ -91,7 +155,7 @@ fn draw_strength(lattice: Lattice, glass: Glass, link: Link) -> F64 {
 
   // This is never 0 or 1, so no strength is 0 or infinite.
   chance = (F64(rng.below(1 << 52)) + 0.5) / F64(1 << 52)
-  glass.strength * (-chance.ln()).pow(1.0 / glass.weibull_modulus)
+  (-chance.ln()).pow(1.0 / glass.weibull_modulus)
 }
 
 fn add_flaw(edit bonds: [Bond], lattice: Lattice, flaw: Flaw, index: Size) fails Problem {
@@ -109,6 +173,7 @@ fn add_flaw(edit bonds: [Bond], lattice: Lattice, flaw: Flaw, index: Size) fails
     if not flaw.line.cuts(lattice.segment(bond.link)) { continue }
     has_hit = true
     bond.strength *= flaw.strength_left
+    bond.tip_strength *= flaw.strength_left
     if flaw.strength_left == 0.0 { bond.state = :cut }
   }
 
@@ -131,7 +196,7 @@ fn add_zone(
   check_number([stress.xx, stress.yy, stress.xy].all(part => part.is_finite()), :zone, index)
   var has_hit = false
   for edit bond in bonds {
-    if not zone.region.contains(lattice.segment(bond.link).at(0.5)) { continue }
+    if not zone.region.contains(lattice.middle(bond.link)) { continue }
     has_hit = true
     strain = elasticity.strain_under(stress, bond.link.direction)
     for spring in 0..3 { bond.built_in[spring] += strain[spring] }

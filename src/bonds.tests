@@ -85,6 +85,9 @@ test "numbers out of range are refused" {
     Glass { ..even_glass, poissons_ratio: 0.34 },
     Glass { ..even_glass, poissons_ratio: -0.1 },
     Glass { ..even_glass, weibull_modulus: 0.0 },
+    Glass { ..even_glass, toughness: -1.0 },
+    Glass { ..even_glass, toughness: F64.infinity() },
+    Glass { ..even_glass, toughness: F64.nan() },
   )
 
   expect make_bonds(plate(4, 4), glass, [], []) fails Problem { part: :glass, .. }
@@ -132,4 +135,20 @@ test "two zones that meet stress the glass as one does" {
   halves = [0.0, 5.0].map(x => StressZone { region: Polygon.rectangle(x, 0, x + 5.0, 7), stress })
   expect make_bonds(plate(10, 7), even_glass, [], halves)
     == make_bonds(plate(10, 7), even_glass, [], [whole])
+}
+
+test "a tip strength has its bond's own scatter and scratches" {
+  glass = Glass { ..uneven_glass, toughness: 0.75 }
+  for bond in make_bonds(plate(10, 7), glass, [flaw(7, -1, 7, 2.3, 0.25)], []) {
+    expect (bond.tip_strength / bond.strength).is_near(0.164_702, 1e-6)
+  }
+}
+
+test "a cut bond leaves the fourteen around it their tip strength, if that's lower" {
+  (toughness, weakened) = each((0.75, 14), (5.0, 0), (0.0, 0))
+  glass = Glass { ..even_glass, toughness }
+  bonds = make_bonds(plate(10, 7), glass, [flaw(5.2, 3, 5.2, 3.1)], [])
+  expect bonds.count(bond => bond.state is :cut) == 1
+  expect bonds.count(bond => bond.strength.is_near(16.47, 0.01)) == weakened
+  expect bonds.count(bond => bond.strength == 100.0) == bonds.size - 1 - weakened
 }

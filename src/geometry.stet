@@ -20,6 +20,8 @@ pub fn Point.dot(self, other: Point) -> F64 { @x * other.x + @y * other.y }
 
 pub fn Point.cross(self, other: Point) -> F64 { @x * other.y - @y * other.x }
 
+pub fn Point.distance_to(self, other: Point) -> F64 { (@x - other.x).hypot(@y - other.y) }
+
 pub fn Segment.at(self, share: F64) -> Point {
   along = @to.minus(@from)
   Point { x: @from.x + share * along.x, y: @from.y + share * along.y }

@@ -22,7 +22,7 @@ pub fn Direction.unit(self) -> Point {
 // Two neighboring points, by their numbers.
 pub data Link { from: Size, to: Size, direction: Direction }
 
-// Points are numbered a row at a time, from the lower left.
+// Points are numbered a row at a time, from the lower left, and links in the order of their starts.
 pub data Lattice { spacing: F64, origin: Point, sites: List<Site>, links: List<Link> }
 
 // A point this close to an edge, in spacings, is left out, since rounding would decide its side.
@@ -68,6 +68,43 @@ pub fn Lattice.position(self, point: Size) -> Point {
 
 pub fn Lattice.segment(self, link: Link) -> Segment {
   Segment { from: @position(link.from), to: @position(link.to) }
+}
+
+pub fn Lattice.middle(self, link: Link) -> Point { @segment(link).at(0.5) }
+
+// How far a link's middle is from a place, in spacings.
+pub fn Lattice.distance(self, link: Link, place: Point) -> F64 {
+  @middle(link).distance_to(place) / @spacing
+}
+
+// Returns the links whose middles are within `reach` spacings of a place, in order.
+pub fn Lattice.links_within(self, reach: F64, place: Point) -> List<Size> {
+  claim every index in result {
+    index < @links.size and @distance(@links[index], place) <= reach
+  }
+
+  // A link starts half a spacing from its middle, and the rest is for rounding.
+  margin = reach + 0.6
+  (x, y) = ((place.x - @origin.x) / @spacing, (place.y - @origin.y) / @spacing)
+  last_row = @sites[@sites.size - 1].row
+  bottom = ((y - margin) / row_height).ceil().to_int_clamped(0, last_row)
+  top = ((y + margin) / row_height).floor().to_int_clamped(0, last_row)
+  var found = List<Size>()
+  for row in bottom..=top {
+    for index in @links_before(row, 2.0 * (x - margin))..@links_before(row, 2.0 * (x + margin)) {
+      if @distance(@links[index], place) <= reach { found.push(index) }
+    }
+  }
+
+  found
+}
+
+// Counts the links that start in an earlier row, or before this column in this one.
+fn Lattice.links_before(self, row: Int, column: F64) -> Size {
+  @links.partition_point(link => {
+    start = @sites[link.from]
+    start.row < row or (start.row == row and F64(start.column) < column)
+  })
 }
 
 // The grid is centered, so that the cells of its points cover the rectangle as nearly as they can.

@@ -163,3 +163,20 @@ test "bad numbers and shapes are refused" {
 
 expect Problem { part: :hole, index: 2, fault: :too_few_corners }.text()
   == "hole 2 has fewer than three corners"
+
+test "the links near a place are those that a search of them all finds" (seed: u32) {
+  var rng = random.new(seed)
+  lattice = Lattice(
+    Polygon.rectangle(-3, 2, 7, 9),
+    [Polygon.rectangle(0, 4, 3, 6)],
+    0.5 + rng.float(),
+    1000,
+  )
+  place = Point { x: 2.0 + 5.0 * rng.normal(), y: 5.0 + 5.0 * rng.normal() }
+  reach = 4.0 * rng.float()
+  expect lattice.links_within(reach, place)
+    == List<Size>.filled_by(lattice.links.size, index => index).filter(index => {
+      gap = lattice.segment(lattice.links[index]).at(0.5).minus(place)
+      gap.dot(gap).sqrt() <= reach * lattice.spacing
+    })
+}

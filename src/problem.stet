@@ -37,3 +37,5 @@ pub fn check_number(is_in_range: Bool, part: Part, index: Size = 0) fails Proble
 }
 
 pub fn is_positive(number: F64) -> Bool { number > 0.0 and number.is_finite() }
+
+pub fn is_zero_or_more(number: F64) -> Bool { number >= 0.0 and number.is_finite() }

@@ -1,6 +1,9 @@
 // A sheet under test. This is the only module that can break a bond or move the load.
 
-import ./bonds { Bond, Flaw, Glass, StressZone, are_as_flawed, forces_of, make_bonds }
+import ./bonds {
+  Bond, Flaw, Glass, StressZone, are_as_flawed, forces_of, has_fallen_to_tip, make_bonds,
+  weaken_around,
+}
 import ./cracks { Crack, find_cracks }
 import ./forecast { blend, is_at_share, is_first_failure, load_at_share, share_until_overload }
 import ./fragments { Fragments, find_fragments }
@@ -69,7 +72,9 @@ pub type Sheet {
       and identical(@setting, Setting { ..old @setting, is_held: @setting.is_held })
       and (old @load == 0.0 or identical(@rig, old @rig))
   }
-  // **Every point has a bond,** intact or parted.
+  // Each link has its bond, and **every point has a bond,** intact or parted.
+  claim @bonds.size == @lattice.links.size
+    and every index, bond in @bonds { bond.link == @lattice.links[index] }
   claim every point in 0..@lattice.sites.size {
     any bond in @bonds { bond.link.from == point or bond.link.to == point }
   }
@@ -92,16 +97,22 @@ pub type Sheet {
   claim every later, entry in @breaks {
     0.0 <= entry.load <= @load and every earlier in 0..later { @breaks[earlier].load <= entry.load }
   }
-  // **No healing.**
-  claim every method { has_only_broken(old @bonds, @bonds) }
+  // **No healing.** A strength never rises, and falls only as a bond breaks within reach.
+  claim every method { has_only_cracked(@lattice, old @bonds, @bonds) }
   // **The load waits,** since only `move_load` changes it.
   claim every method except [step, move_load] { identical(@load, old @load) }
 
-// The only thing that can happen to a bond is that an intact one breaks.
-spec fn has_only_broken(before: [Bond], after: [Bond]) -> Bool {
+// All that can happen to a bond is that an intact one breaks, or falls to its tip strength as one
+// breaks within 1.25 spacings.
+spec fn has_only_cracked(lattice: Lattice, before: [Bond], after: [Bond]) -> Bool {
   after.size == before.size and every index, bond in before {
     identical(after[index], bond)
       or (bond.state == :intact and identical(after[index], Bond { ..bond, state: :broken }))
+      or (has_fallen_to_tip(bond, after[index]) and any other, near in before {
+        near.state == :intact
+          and after[other].state == :broken
+          and lattice.distance(bond.link, lattice.middle(near.link)) <= 1.25
+      })
   }
 }
 
@@ -153,12 +164,14 @@ spec fn Sheet.is_next_stop(self, load: F64, now: [F64]) -> Bool {
 // Makes a sheet that nothing holds, and that hasn't yet relaxed.
 export fn Sheet.new(panel: Panel, grips: [Grip], schedule: [Stage], limits: Limits) -> Sheet
     fails Problem uses nothing {
-  // A force is measured by the strain that causes it, so a typical bond breaks at strength over
-  // modulus. That counts as at most 1, or glass that's made unbreakable would never relax.
+  // A force is measured by the strain that causes it, so a typical bond breaks at the lower of its
+  // two strengths over the modulus. That counts as at most 1, or glass that's made unbreakable
+  // would never relax.
   claim if succeeds {
+    lower = min(panel.glass.strength, panel.glass.tip_strength(panel.spacing))
     identical(
       result.setting.tolerance,
-      limits.tolerance * min(panel.glass.strength / panel.glass.youngs_modulus, 1.0),
+      limits.tolerance * min(lower / panel.glass.youngs_modulus, 1.0),
     )
   }
 
@@ -175,10 +188,11 @@ export fn Sheet.new(panel: Panel, grips: [Grip], schedule: [Stage], limits: Limi
   lattice = Lattice(panel.outline, panel.holes, panel.spacing, limits.max_points)
   bonds = make_bonds(lattice, panel.glass, panel.flaws, panel.built_in)
   rig = Rig(lattice, grips, schedule)
+  typical_strength = min(panel.glass.strength, panel.glass.tip_strength(panel.spacing))
   setting = Setting {
     elasticity: panel.glass.elasticity(),
     is_held: List.filled(rig.is_held.size, false),
-    tolerance: limits.tolerance * min(panel.glass.strength / panel.glass.youngs_modulus, 1.0),
+    tolerance: limits.tolerance * min(typical_strength / panel.glass.youngs_modulus, 1.0),
     max_iterations: limits.max_iterations,
   }
 
@@ -205,7 +219,10 @@ export fn Sheet.step(edit self) -> Step uses nothing {
       and identical(entry.stress, before.stress(entry.bond))
       and identical(entry.grips, before.grips())
       and every index, bond in before.bonds {
-        index == entry.bond or identical(@bonds[index], bond)
+        index == entry.bond
+          or identical(@bonds[index], bond)
+          or (has_fallen_to_tip(bond, @bonds[index])
+            and @lattice.distance(bond.link, entry.at) <= 1.25)
       }
   } else {
     identical(@bonds, before.bonds) and identical(@breaks, before.breaks)
@@ -299,9 +316,10 @@ fn Sheet.break_bond(edit self, bond: Size) {
   claim Solver.remove called
 
   link = @bonds[bond].link
-  at = @lattice.segment(link).at(0.5)
+  at = @lattice.middle(link)
   @breaks.push(Break { bond, at, load: @load, stress: @stress(bond), grips: @grips() })
   @bonds[bond].state = :broken
+  weaken_around(edit @bonds, @lattice, link)
   @solver.remove(@setting, link)
 }
 

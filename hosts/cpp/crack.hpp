@@ -19,11 +19,26 @@ namespace crack {
 
 using Point = crack_Point;
 using Flaw = crack_Flaw;
-using Glass = crack_Glass;
 using Pose = crack_Pose;
 using Reading = crack_Reading;
 using Polygon = std::vector<Point>;
 using Stage = std::vector<Pose>;  // One pose for each grip.
+
+// Unlike crack_Glass, this lets a caller leave the toughness out with no warning.
+struct Glass {
+  double thickness;
+  double youngs_modulus;
+  double poissons_ratio;
+  double strength;
+  double weibull_modulus;
+  int64_t seed;
+  double toughness = 0;
+
+  operator crack_Glass() const {
+    return {.thickness = thickness, .youngs_modulus = youngs_modulus, .poissons_ratio = poissons_ratio,
+            .strength = strength, .weibull_modulus = weibull_modulus, .seed = seed, .toughness = toughness};
+  }
+};
 
 struct StressZone {
   Polygon region;

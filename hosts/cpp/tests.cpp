@@ -495,6 +495,36 @@ static void the_demos_corners_are_whole_quarter_circles() {
   EXPECT(is_near(curved, 2 * std::numbers::pi * 6, 1e-3));
 }
 
+// The strip in sound glass, whose tip strength is 23.29.
+static Panel tough_strip(double spacing = 0.5) {
+  Panel panel = {.outline = rectangle(0, 0, 40, 20), .glass = strip().glass, .spacing = spacing};
+  panel.glass.strength = 1000;
+  panel.glass.toughness = 0.75;
+  return panel;
+}
+
+static void a_flawless_tough_strip_holds() {
+  Sheet sheet(tough_strip(), strip_clamps, {pull(0.2)});
+  EXPECT(sheet.run() && sheet.breaks().empty() && std::abs(sheet.grips()[1].force_x - 3750) <= 1);
+  for (const crack_Bond &bond : sheet.bonds()) EXPECT(bond.strength == 1000 && is_near(bond.tip_strength, 23.29, 2e-4));
+}
+
+static void an_open_flaw_runs_at_the_toughness() {
+  Panel panel = tough_strip();
+  panel.flaws = {{{{20, -1}, {20, 3}}, 0}};
+  Sheet sheet(panel, strip_clamps, {pull(0.2)});
+  EXPECT(sheet.run() && first_fails_at_tip(sheet, 0.018638, 66.8) && sheet.breaks().size() == 78);
+  auto pieces = sheet.fragments().pieces;
+  EXPECT(pieces.size() == 2 && pieces[0].point_count == 1840 && pieces[1].point_count == 1840);
+
+  panel.flaws = {{{{20.1, -1}, {20.1, 3}}, 0}};
+  Sheet moved(panel, strip_clamps, {pull(0.2)});
+  EXPECT(moved.run());
+  std::vector<double> forces;
+  for (const Break &entry : moved.breaks()) forces.push_back(entry.grips[1].force_x);
+  EXPECT(is_near(forces.at(0), 44.7, 0.001) && is_near(std::ranges::max(forces), 62.5, 0.001));
+}
+
 int main() {
   a_flawed_plate_parts_in_two();
   each_hole_takes_its_own_points();
@@ -522,4 +552,6 @@ int main() {
   an_unsettled_sheet_says_so();
   the_demos_corners_are_whole_quarter_circles();
   the_demos_straight_edges_are_level_and_upright();
+  a_flawless_tough_strip_holds();
+  an_open_flaw_runs_at_the_toughness();
 }
