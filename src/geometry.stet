@@ -66,7 +66,7 @@ pub fn Segment.cuts(self, bond: Segment) -> Bool {
   min(first, second) <= 0.0 <= max(first, second)
 }
 
-fn Segment.is_within(self, distance: F64, point: Point) -> Bool {
+pub fn Segment.is_within(self, distance: F64, point: Point) -> Bool {
   along = @to.minus(@from)
   reach = along.dot(point.minus(@from))
   share = if reach <= 0.0 { 0.0 } else { min(reach / along.dot(along), 1.0) }
@@ -89,6 +89,8 @@ fn Polygon.edge(self, index: Size) -> Segment {
   next = if index + 1 == @corners.size { 0 } else { index + 1 }
   Segment { from: @corners[index], to: @corners[next] }
 }
+
+pub fn Polygon.sides(self) -> List<Segment> { List.filled_by(@corners.size, index => @edge(index)) }
 
 pub fn Polygon.contains(self, point: Point) -> Bool {
   var is_inside = false
@@ -131,6 +133,14 @@ pub fn Polygon.bounds(self, margin: F64 = 0.0) -> Segment {
 // Whether the point is in the upright rectangle that has this diagonal, from the lower left.
 pub fn Segment.spans(self, point: Point) -> Bool {
   @from.x <= point.x <= @to.x and @from.y <= point.y <= @to.y
+}
+
+// Whether the upright rectangles that have these diagonals meet.
+pub fn Segment.overlaps(self, other: Segment) -> Bool {
+  @from.x <= other.to.x
+    and other.from.x <= @to.x
+    and @from.y <= other.to.y
+    and other.from.y <= @to.y
 }
 
 pub fn Polygon.check(self, part: Part, index: Size = 0) fails Problem {

@@ -31,3 +31,14 @@ pub fn end_grips(width: F64, height: F64, hold: Hold) -> List<Grip> {
     pivot: Point { x, y: height / 2.0 },
   })
 }
+
+// About the origin, counterclockwise.
+pub fn turned(polygon: Polygon, degrees: F64) -> Polygon {
+  (cos, sin) = (degrees.to_radians().cos(), degrees.to_radians().sin())
+  Polygon {
+    corners: polygon.corners.map(at => Point {
+      x: at.x * cos - at.y * sin,
+      y: at.x * sin + at.y * cos,
+    }),
+  }
+}

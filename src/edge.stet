@@ -1,0 +1,115 @@
+// Finds the glass's edge: the parts of the outline and of the holes that have glass beside them.
+// It goes by the panel as it's drawn, so it's the same at any spacing.
+
+import ./geometry { Point, Polygon, Segment }
+
+// A straight part of the edge, with the glass on its left. Its line is `offset` to the left of the
+// origin, and positions on it count from the place that's nearest to the origin. So a place has the
+// same position however the line is divided.
+pub data Stretch {
+  // Its length is 1.
+  along: Point,
+  offset: F64,
+  from: F64,
+  to: F64,
+  // Places that are no further apart than this count as one.
+  hair: F64,
+}
+
+// A hair is this share of the coordinates, which is well beyond their rounding.
+const hair_share = 1e-12
+
+pub fn Stretch.position_of(self, place: Point) -> F64 { @along.dot(place) }
+
+// How far a place is from the line, on the side of the glass.
+pub fn Stretch.depth_of(self, place: Point) -> F64 { @along.cross(place) - @offset }
+
+pub fn Stretch.at(self, position: F64, depth: F64 = 0.0) -> Point {
+  left = @offset + depth
+  Point { x: position * @along.x - left * @along.y, y: position * @along.y + left * @along.x }
+}
+
+pub fn Stretch.nearest_to(self, place: Point) -> Point {
+  @at(min(max(@position_of(place), @from), @to))
+}
+
+// Where sides lie on each other, only the first is listed.
+pub fn edge_of(outline: Polygon, holes: [Polygon]) -> List<Stretch> {
+  Segment { from: low, to: high } = outline.bounds()
+  size = max(max(-low.x, high.x), max(-low.y, high.y))
+  polygons = [outline] + holes
+  bounds = polygons.map(polygon => polygon.bounds(margin: 2.0 * hair_share * size))
+  var edge = List<Stretch>()
+  for index, polygon in polygons {
+    earlier = sides_near(bounds[index], polygons[..index], bounds[..index])
+    sides = earlier + sides_near(bounds[index], polygons[index..], bounds[index..])
+    for number, side in polygon.sides() {
+      for piece in faces_of(side, size).flat_map(face => face.divided_by(sides)) {
+        (middle, beside) = (piece.beside_middle(0.0), piece.beside_middle(1.0))
+        has_glass = outline.contains(beside)
+          and not any at, hole in holes { bounds[at + 1].spans(beside) and hole.contains(beside) }
+        if has_glass
+            and not sides[..earlier.size + number].any(
+              other => other.is_within(piece.hair, middle)
+            ) {
+          edge.push(piece)
+        }
+      }
+    }
+  }
+
+  edge
+}
+
+// Most holes are too far apart for their sides to meet.
+fn sides_near(area: Segment, polygons: [Polygon], bounds: [Segment]) -> List<Segment> {
+  var sides = List<Segment>()
+  for index, polygon in polygons {
+    if bounds[index].overlaps(area) { sides.append(polygon.sides()) }
+  }
+
+  sides
+}
+
+// Glass may be on either side of a polygon's side, or on both if it's a slit with no width.
+fn faces_of(side: Segment, size: F64) -> List<Stretch> {
+  length = side.from.distance_to(side.to)
+  if length == 0.0 { return [] }
+  [(side.from, side.to), (side.to, side.from)].map(((from, to)) => {
+    along = Point { x: (to.x - from.x) / length, y: (to.y - from.y) / length }
+    Stretch {
+      along,
+      offset: along.cross(from),
+      from: along.dot(from),
+      to: along.dot(to),
+      hair: hair_share * max(size, (along.x * from.y).abs()),
+    }
+  })
+}
+
+fn Stretch.beside_middle(self, hairs: F64) -> Point { @at((@from + @to) / 2.0, hairs * @hair) }
+
+// Returns the pieces between the places where these sides cross it or touch it.
+fn Stretch.divided_by(self, sides: [Segment]) -> List<Stretch> {
+  var ends: List<F64> = [@from, @to]
+  for side in sides {
+    (first, second) = (@depth_of(side.from), @depth_of(side.to))
+    if first.abs() <= @hair {
+      ends.push(@position_of(side.from))
+    } else if second.abs() > @hair and (first < 0.0) != (second < 0.0) {
+      way = side.to.minus(side.from)
+      ends.push(way.cross(side.from.minus(@at(0.0))) / way.cross(@along))
+    }
+  }
+
+  ends = ends.filter(end => @from <= end <= @to).sorted()
+  List
+    .filled_by(ends.size - 1, index => Stretch { ..self, from: ends[index], to: ends[index + 1] })
+    .filter(piece => piece.to - piece.from > @hair)
+}
+
+// Returns its parts that are in the region, or that run along the region's border.
+pub fn Stretch.parts_in(self, region: Polygon) -> List<Stretch> {
+  @divided_by(region.sides())
+    .filter(piece => [1.0, -1.0].any(hairs => region.contains(piece.beside_middle(hairs))))
+}
