@@ -26,7 +26,7 @@ pub data Link { from: Size, to: Size, direction: Direction }
 pub data Lattice { spacing: F64, origin: Point, sites: List<Site>, links: List<Link> }
 
 // A point this close to an edge, in spacings, is left out, since rounding would decide its side.
-const edge_clearance = 1e-6
+pub const edge_clearance = 1e-6
 
 pub spec fn Lattice.links_every_point(self) -> Bool {
   every point in 0..@sites.size {
