@@ -4,6 +4,7 @@
 import random
 import ./src/bonds { Bond, Flaw, Glass, StressZone }
 import ./src/cracks { Crack, CrackPath }
+import ./src/fine_flaws { FineFlaw }
 import ./src/fragments { Piece }
 import ./src/geometry { Point, Polygon, Segment }
 import ./src/rig { Grip, Hold, Pose, Reading, Stage }
@@ -136,7 +137,7 @@ fn Model.weaken_tips(edit self) {
     middle = @middle(bond)
     is_at_tip = parted.any(other => (other.x - middle.x).hypot(other.y - middle.y) <= 1.25)
     if bond.state is :intact and is_at_tip and bond.tip_strength < bond.strength {
-      Bond { ..bond, strength: bond.tip_strength }
+      Bond { ..bond, strength: bond.tip_strength, fine_flaw: none }
     } else {
       bond
     }
@@ -251,10 +252,15 @@ fn random_panel(edit rng: random.Rng) -> Panel {
   }
 }
 
-// Its tip strength may be above or below its strength.
+// A bond's own strength, its tip strength or a fine flaw's may be the lowest.
 fn tough_panel(edit rng: random.Rng) -> Panel {
   var panel = random_panel(edit rng)
   panel.glass.toughness = 1.0 + 5.0 * rng.float()
+  panel.fine_flaws = List.filled_by(rng.below(6), _ => FineFlaw {
+    at: Point { x: width * rng.float(), y: height * F64(rng.below(2)) },
+    depth: 1.0 - rng.float(),
+  })
+
   panel
 }
 
@@ -283,12 +289,13 @@ test "each step is the one that the plain model calls for" (seed: u32) {
     if step is :loaded | :finished { expect worst < 1.0 + 1e-5 }
     if step is :finished { break }
     if step is :broke {
-      Break { bond, at, .. } = sheet.breaks()[sheet.breaks().size - 1]
+      Break { bond, at, fine_flaw, .. } = sheet.breaks()[sheet.breaks().size - 1]
       (from, to) =
         (model.points[model.bonds[bond].link.from], model.points[model.bonds[bond].link.to])
       expect at.x.is_near((from.x + to.x) / 2.0, 1e-12)
         and at.y.is_near((from.y + to.y) / 2.0, 1e-12)
       expect worst > 1.0 and (overloads[bond] / worst).is_near(1.0, 1e-5)
+      expect fine_flaw == model.bonds[bond].fine_flaw
       model.bonds[bond].state = :broken
       model.weaken_tips()
     }

@@ -29,8 +29,16 @@ pub fn Stretch.at(self, position: F64, depth: F64 = 0.0) -> Point {
   Point { x: position * @along.x - left * @along.y, y: position * @along.y + left * @along.x }
 }
 
-pub fn Stretch.nearest_to(self, place: Point) -> Point {
+fn Stretch.nearest_to(self, place: Point) -> Point {
   @at(min(max(@position_of(place), @from), @to))
+}
+
+// Returns the nearest place on the edge, and its stretch, unless that's beyond `limit`.
+pub fn nearest_place(edge: [Stretch], place: Point, limit: F64) -> (Stretch, Point)? {
+  near = edge.filter(stretch => stretch.depth_of(place).abs() <= limit + stretch.hair)
+  stretch = try near.min_by(other => other.nearest_to(place).distance_to(place))
+  nearest = stretch.nearest_to(place)
+  if nearest.distance_to(place) <= limit + stretch.hair { (stretch, nearest) } else { none }
 }
 
 // Where sides lie on each other, only the first is listed.

@@ -1,6 +1,6 @@
 import random
 import ./bonds { Flaw, make_bonds }
-import ./edge { edge_of }
+import ./edge { edge_of, nearest_place }
 import ./geometry { Polygon }
 import ./samples { even_glass, flaw }
 
@@ -14,9 +14,7 @@ fn gauge_at(
   ratio: F64 = 0.22,
 ) -> (Point, F64)? {
   lattice = Lattice(outline, holes, 1.0, 10_000)
-  place = Point { x, y }
-  stretch =
-    try edge_of(outline, holes).min_by(stretch => stretch.nearest_to(place).distance_to(place))
+  (stretch, place) = try nearest_place(edge_of(outline, holes), Point { x, y }, 10.0)
   var gauges = Gauges(ratio)
   gauge = try gauges.find(lattice, make_bonds(lattice, even_glass, flaws, []), stretch, place)
   (lattice.middle(lattice.links[gauge.bond]), gauge.share)

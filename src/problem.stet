@@ -11,6 +11,7 @@ pub table Part | title: Str          | is_listed: Bool {
   grip         | "grip"              | true
   stage        | "stage"             | true
   limits       | "the set of limits" | false
+  fine_flaw    | "fine flaw"         | true
 }
 
 pub table Fault    | phrase: Str {
@@ -20,6 +21,8 @@ pub table Fault    | phrase: Str {
   misses_lattice   | "misses the lattice: it's off the glass, or too small for the spacing"
   overlaps         | "holds a point in a direction that an earlier grip already does"
   wrong_pose_count | "doesn't have one pose for each grip"
+  needs_toughness  | "needs the glass to have a toughness"
+  misses_edge      | "misses the glass's edge"
 }
 
 // `index` counts from 0 in the part's list, and is 0 for a part that isn't in a list.

@@ -4,6 +4,7 @@ import ./bonds { Flaw, Glass }
 import ./geometry { Point, Polygon, Segment }
 import ./lattice { Lattice }
 import ./rig { Grip, Hold }
+import ./sheet { Panel }
 
 // Every bond of it has the same strength.
 pub const even_glass = Glass {
@@ -13,6 +14,12 @@ pub const even_glass = Glass {
   strength: 100.0,
   weibull_modulus: F64.infinity(),
   seed: 0,
+}
+
+pub const tough_plate = Panel {
+  outline: Polygon.rectangle(0, 0, 20, 10),
+  glass: Glass { ..even_glass, strength: 1000.0, toughness: 0.75 },
+  spacing: 1.0,
 }
 
 pub fn plate(width: F64, height: F64, holes: [Polygon] = []) -> Lattice {

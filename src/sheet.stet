@@ -5,6 +5,8 @@ import ./bonds {
   weaken_around,
 }
 import ./cracks { Crack, find_cracks }
+import ./edge { edge_of }
+import ./fine_flaws { FineFlaw, PlacedFlaw, name_their_flaws, place_flaws, weaken_by_flaws }
 import ./forecast { blend, is_at_share, is_first_failure, load_at_share, share_until_overload }
 import ./fragments { Fragments, find_fragments }
 import ./geometry { Point, Polygon }
@@ -24,6 +26,7 @@ pub data Panel {
   glass: Glass,
   // The length of a bond.
   spacing: F64,
+  fine_flaws: List<FineFlaw> = [],
 }
 
 pub data Limits {
@@ -39,8 +42,16 @@ pub data Limits {
 export fn Limits.standard() -> Limits { Limits {} }
 
 // A bond's failure. `load` is the place in the schedule: 1.25 is a quarter of the way through the
-// second stage. `stress`, in MPa, and `grips` are from just before it broke.
-pub data Break { bond: Size, at: Point, load: F64, stress: F64, grips: List<Reading> }
+// second stage. `stress`, in MPa, and `grips` are from just before it broke. `fine_flaw` is the one
+// that set the strength at which it broke, if one did.
+pub data Break {
+  bond: Size,
+  at: Point,
+  load: F64,
+  stress: F64,
+  grips: List<Reading>,
+  fine_flaw: Size?,
+}
 
 // What one step did. After `finished` or `unsettled`, another step changes nothing.
 pub type Step = relaxed | broke | loaded | finished | unsettled
@@ -52,6 +63,7 @@ pub type Sheet {
   solver: Solver,
   thickness: F64,
   bonds: List<Bond>,
+  fine_flaws: List<PlacedFlaw>,
   movements: List<F64>,
   load: F64 = 0.0,
   breaks: List<Break> = [],
@@ -67,6 +79,7 @@ pub type Sheet {
   // The grips close as the load leaves 0, and nothing else about the test ever changes.
   claim every method {
     identical(@lattice, old @lattice)
+      and identical(@fine_flaws, old @fine_flaws)
       and identical(@rig.schedule, old @rig.schedule)
       and identical(@rig.is_held, old @rig.is_held)
       and identical(@setting, Setting { ..old @setting, is_held: @setting.is_held })
@@ -92,6 +105,9 @@ pub type Sheet {
   claim every later in 0..@breaks.size {
     every earlier in 0..later { @breaks[earlier].bond != @breaks[later].bond }
   }
+  // **A break names the fine flaw that set its strength.**
+  claim name_their_flaws(@bonds, @fine_flaws)
+  claim every entry in @breaks { entry.fine_flaw == @bonds[entry.bond].fine_flaw }
   // The load stays within the schedule, and no break has a load beyond that of a later one.
   claim 0.0 <= @load <= F64(@rig.schedule.size)
   claim every later, entry in @breaks {
@@ -186,7 +202,9 @@ export fn Sheet.new(panel: Panel, grips: [Grip], schedule: [Stage], limits: Limi
   check_number(limits.max_points >= 1 and limits.max_iterations >= 1, :limits)
   check_number(0.0 < limits.tolerance < 1.0, :limits)
   lattice = Lattice(panel.outline, panel.holes, panel.spacing, limits.max_points)
-  bonds = make_bonds(lattice, panel.glass, panel.flaws, panel.built_in)
+  var bonds = make_bonds(lattice, panel.glass, panel.flaws, panel.built_in)
+  fine_flaws = panel.placed_flaws(lattice, bonds)
+  weaken_by_flaws(edit bonds, fine_flaws)
   rig = Rig(lattice, grips, schedule)
   typical_strength = min(panel.glass.strength, panel.glass.tip_strength(panel.spacing))
   setting = Setting {
@@ -198,7 +216,21 @@ export fn Sheet.new(panel: Panel, grips: [Grip], schedule: [Stage], limits: Limi
 
   movements = List.filled(rig.is_held.size, 0.0)
   solver = Solver(lattice.sites)
-  Sheet { lattice, rig, setting, solver, thickness: panel.glass.thickness, bonds, movements }
+  Sheet {
+    lattice,
+    rig,
+    setting,
+    solver,
+    thickness: panel.glass.thickness,
+    bonds,
+    fine_flaws,
+    movements,
+  }
+}
+
+fn Panel.placed_flaws(self, lattice: Lattice, bonds: [Bond]) -> List<PlacedFlaw> fails Problem {
+  if @fine_flaws.is_empty() { return [] }
+  place_flaws(lattice, bonds, @glass, edge_of(@outline, @holes), @fine_flaws)
 }
 
 // Does the first of these that's due: relaxes the lattice, breaks the most overloaded bond, or
@@ -315,9 +347,9 @@ fn Sheet.break_bond(edit self, bond: Size) {
   // Without this the results would be the same, but far slower, so no test would notice.
   claim Solver.remove called
 
-  link = @bonds[bond].link
+  Bond { link, fine_flaw, .. } = @bonds[bond]
   at = @lattice.middle(link)
-  @breaks.push(Break { bond, at, load: @load, stress: @stress(bond), grips: @grips() })
+  @breaks.push(Break { bond, at, load: @load, stress: @stress(bond), grips: @grips(), fine_flaw })
   @bonds[bond].state = :broken
   weaken_around(edit @bonds, @lattice, link)
   @solver.remove(@setting, link)
@@ -395,6 +427,13 @@ export fn Sheet.bonds(self) -> [Bond] {
   claim identical(result, @bonds)
 
   @bonds
+}
+
+// Every fine flaw. Breaks and bonds name them by their places in this list.
+export fn Sheet.fine_flaws(self) -> [PlacedFlaw] {
+  claim identical(result, @fine_flaws)
+
+  @fine_flaws
 }
 
 // Each bond's stress now, in MPa.

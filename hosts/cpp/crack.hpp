@@ -19,6 +19,7 @@ namespace crack {
 
 using Point = crack_Point;
 using Flaw = crack_Flaw;
+using FineFlaw = crack_FineFlaw;
 using Pose = crack_Pose;
 using Reading = crack_Reading;
 using Polygon = std::vector<Point>;
@@ -52,6 +53,7 @@ struct Panel {
   std::vector<StressZone> built_in = {};
   Glass glass;
   double spacing;
+  std::vector<FineFlaw> fine_flaws = {};
 };
 
 struct Grip {
@@ -66,6 +68,15 @@ struct Break {
   double load;
   double stress;
   std::vector<Reading> grips;
+  std::optional<int64_t> fine_flaw = {};
+};
+
+struct PlacedFlaw {
+  Point at;
+  double depth;
+  double opening_tension;
+  std::optional<int64_t> bond;
+  double bond_strength;
 };
 
 struct Crack {
@@ -122,8 +133,12 @@ struct Owned {
   ~Owned() { drop(&value); }
 };
 
+inline std::optional<int64_t> copy_index(crack_IntOrNone index) {
+  return index.is_some ? std::optional(index.value) : std::nullopt;
+}
+
 inline Break copy_break(const crack_Break &entry) {
-  return {entry.bond, entry.at, entry.load, entry.stress, copy(entry.grips)};
+  return {entry.bond, entry.at, entry.load, entry.stress, copy(entry.grips), copy_index(entry.fine_flaw)};
 }
 
 inline std::string describe(const crack_Problem &problem) {
@@ -159,7 +174,8 @@ class Sheet {
                               .flaws = lend<crack_FlawList>(panel.flaws),
                               .built_in = lend<crack_StressZoneList>(zones),
                               .glass = panel.glass,
-                              .spacing = panel.spacing};
+                              .spacing = panel.spacing,
+                              .fine_flaws = lend<crack_FineFlawList>(panel.fine_flaws)};
     crack_SheetOrProblem made = crack_Sheet_new(&lent_panel, {lent_grips.data(), lent_grips.size()},
                                                 {stages.data(), stages.size()}, &limits);
     if (made.kind == crack_SheetOrProblem_failed) throw Refused(made.failed);
@@ -195,6 +211,14 @@ class Sheet {
       breaks.push_back(detail::copy_break(entry));
     }
     return breaks;
+  }
+
+  std::vector<PlacedFlaw> fine_flaws() const {
+    std::vector<PlacedFlaw> flaws;
+    for (const crack_PlacedFlaw &flaw : detail::view(crack_Sheet_fine_flaws(&sheet_))) {
+      flaws.push_back({flaw.at, flaw.depth, flaw.opening_tension, detail::copy_index(flaw.bond), flaw.bond_strength});
+    }
+    return flaws;
   }
 
   std::vector<Crack> cracks() const {

@@ -1,0 +1,81 @@
+import ./bonds { Flaw }
+import ./geometry { Polygon }
+import ./samples { flaw, tough_plate }
+import ./sheet { Limits, Panel, Sheet }
+
+fn fine(x: F64, y: F64, depth: F64 = 0.01) -> FineFlaw { FineFlaw { at: Point { x, y }, depth } }
+
+fn sheet_of(fine_flaws: [FineFlaw], panel: Panel = tough_plate) -> Sheet {
+  Sheet(Panel { ..panel, fine_flaws }, [], [], Limits {})
+}
+
+// The bond of the first fine flaw.
+fn weakened(fine_flaws: [FineFlaw], flaws: [Flaw] = []) -> Bond {
+  sheet = sheet_of(fine_flaws, Panel { ..tough_plate, flaws })
+  sheet.bonds()[sheet.fine_flaws()[0].bond else panic("it has no bond")]
+}
+
+test "a fine flaw lies at the nearest place on the edge that's left" {
+  holes: List<Polygon> = [Polygon.rectangle(4, 4, 7, 7), Polygon.rectangle(12, -1, 16, 3)]
+  given = [fine(9, -0.3), fine(19, 5), fine(5, 6.5), fine(12.75, 0.25), fine(-0.5, 10.5)]
+  expect sheet_of(given, Panel { ..tough_plate, holes })
+      .fine_flaws()
+      .map(placed => (placed.at.x, placed.at.y))
+    == [(9.0, 0.0), (20.0, 5.0), (5.0, 7.0), (12.0, 0.25), (0.0, 10.0)]
+}
+
+test "a fine flaw weakens one bond, to the same strength whatever the scatter" {
+  panel = Panel { ..tough_plate, glass: Glass { ..tough_plate.glass, weibull_modulus: 15.0 } }
+  (sound, flawed) = (sheet_of([], panel), sheet_of([fine(9, 0)], panel))
+  [changed] = flawed.bonds().filter(bond => not sound.bonds().has(bond)) else panic("not one")
+  expect changed.strength == weakened([fine(9, 0)]).strength and changed.fine_flaw == 0
+  expect changed.strength.is_near(119.5, 0.1)
+}
+
+test "of flaws in one bond the deepest counts, and the first of those that tie" {
+  bond = weakened([0.01, 0.04, 0.04, 0.02].map(depth => fine(9, 0, depth)))
+  expect bond.fine_flaw == 1 and bond.strength.is_near(59.7, 0.1)
+}
+
+test "a scratch or a tip that's weaker than a fine flaw counts in its place" {
+  expect weakened([fine(8.8, 0)], [flaw(8.8, -1, 8.8, 0.4, 0.5)]).strength.is_near(119.5, 0.1)
+  scratched = weakened([fine(8.8, 0)], [flaw(8.8, -1, 8.8, 0.4, 0.1)])
+  expect scratched.strength == 100.0 and scratched.fine_flaw is none
+
+  cut = flaw(9.8, -1, 9.8, 0.4)
+  at_tip = weakened([fine(8.8, 0)], [cut])
+  expect at_tip.strength == at_tip.tip_strength and at_tip.fine_flaw is none
+  deep = weakened([fine(8.8, 0, 1.0)], [cut])
+  expect deep.strength.is_near(11.95, 0.01) and deep.fine_flaw == 0
+}
+
+test "a fine flaw with a bad number is refused" {
+  bad = each(
+    fine(9, 0, 0.0),
+    fine(9, 0, -0.01),
+    fine(9, 0, 1.01),
+    fine(9, 0, F64.nan()),
+    fine(F64.infinity(), 0),
+  )
+  expect sheet_of([fine(9, 0), bad]) fails Problem {
+    part: :fine_flaw,
+    index: 1,
+    fault: :out_of_range,
+  }
+}
+
+test "a fine flaw is refused if it's far from the edge, or from any bond" {
+  notched = Panel { ..tough_plate, holes: [Polygon.rectangle(4, -1, 16, 5)] }
+  expect sheet_of([each(fine(9, 0), fine(9, 11.01), fine(1e308, -1e308))], notched) fails Problem {
+    part: :fine_flaw,
+    index: 0,
+    fault: :misses_edge,
+  }
+
+  slivered = Panel { ..tough_plate, holes: [Polygon.rectangle(4, 0.1, 16, 5)] }
+  expect sheet_of([fine(9, 0)], slivered) fails Problem {
+    part: :fine_flaw,
+    index: 0,
+    fault: :misses_lattice,
+  }
+}
