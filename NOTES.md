@@ -52,7 +52,7 @@ None.
 - A toughness of 0 means that the glass has none.
 - A crack is within reach of an intact bond when a broken or cut bond's middle is within 1.25 spacings
   of its own, even across a slit. A parted bond keeps the strength that it had.
-- A fine flaw or a crack only sets a bond's strength by lowering it, so in a tie the earlier one stays.
+- A fine flaw that ties with its bond's own strength or tip strength counts as having set it.
 - The glass's edge is wherever the outline or a hole has glass beside it. An open flaw's faces aren't
   part of it. A given flaw that's equally near two sides lies on the first, the outline's before a
   hole's.

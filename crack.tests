@@ -4,7 +4,7 @@
 import random
 import ./src/bonds { Bond, Flaw, Glass, StressZone }
 import ./src/cracks { Crack, CrackPath }
-import ./src/fine_flaws { FineFlaw }
+import ./src/fine_flaws { FineFlaw, PlacedFlaw }
 import ./src/fragments { Piece }
 import ./src/geometry { Point, Polygon, Segment }
 import ./src/rig { Grip, Hold, Pose, Reading, Stage }
@@ -31,6 +31,8 @@ type Model {
   poses: List<Pose>,
   // The movements at load 0, which the clamps close on.
   rest: List<F64> = [],
+  // The fine flaw that each bond has its strength from.
+  origins: Map<Size, Size> = Map(),
 }
 
 fn Model.stiffness(self, spring: Size) -> F64 {
@@ -133,15 +135,23 @@ fn Model.middle(self, bond: Bond) -> Point {
 
 fn Model.weaken_tips(edit self) {
   parted = @bonds.filter(bond => bond.state is not :intact).map(bond => @middle(bond))
-  @bonds = @bonds.map(bond => {
+  for index, bond in copy @bonds {
     middle = @middle(bond)
     is_at_tip = parted.any(other => (other.x - middle.x).hypot(other.y - middle.y) <= 1.25)
     if bond.state is :intact and is_at_tip and bond.tip_strength < bond.strength {
-      Bond { ..bond, strength: bond.tip_strength, fine_flaw: none }
-    } else {
-      bond
+      @bonds[index].strength = bond.tip_strength
+      _ = @origins.swap_remove(index)
     }
-  })
+  }
+}
+
+fn Model.weaken_by(edit self, flaws: [PlacedFlaw]) {
+  for number, placed in flaws {
+    if placed.bond is some(bond) and placed.bond_strength < @bonds[bond].strength {
+      @bonds[bond].strength = placed.bond_strength
+      @origins[bond] = number
+    }
+  }
 }
 
 // Each bond's stress over its strength.
@@ -276,7 +286,9 @@ test "each step is the one that the plain model calls for" (seed: u32) {
   schedule = poses.map(pose => Stage { poses: [Pose {}, pose] })
   panel = if each(false, true) { tough_panel(edit rng) } else { random_panel(edit rng) }
   var sheet = Sheet(panel, end_grips(width, height, :clamp), schedule, Limits {})
-  var model = Model { glass: panel.glass, points: sheet.points(), bonds: sheet.bonds(), poses }
+  sound = Sheet(Panel { ..panel, fine_flaws: [] }, [], [], Limits {})
+  var model = Model { glass: panel.glass, points: sheet.points(), bonds: sound.bonds(), poses }
+  model.weaken_by(sheet.fine_flaws())
   model.weaken_tips()
   var overloads = model.overloads_at(0.0)
   loop {
@@ -295,7 +307,7 @@ test "each step is the one that the plain model calls for" (seed: u32) {
       expect at.x.is_near((from.x + to.x) / 2.0, 1e-12)
         and at.y.is_near((from.y + to.y) / 2.0, 1e-12)
       expect worst > 1.0 and (overloads[bond] / worst).is_near(1.0, 1e-5)
-      expect fine_flaw == model.bonds[bond].fine_flaw
+      expect fine_flaw == model.origins.get(bond)
       model.bonds[bond].state = :broken
       model.weaken_tips()
     }

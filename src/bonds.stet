@@ -43,8 +43,6 @@ pub data Bond {
   // Its strain before anything has moved.
   built_in: Triple,
   state: BondState,
-  // The fine flaw that set its present strength, if one did.
-  fine_flaw: Size? = none,
 }
 
 // A crack reaches the bonds whose middles are within this many spacings of a parted bond's.
@@ -83,7 +81,7 @@ pub spec fn are_as_flawed(bonds: [Bond], lattice: Lattice, flaws: [Flaw]) -> Boo
 pub fn make_bonds(lattice: Lattice, glass: Glass, flaws: [Flaw], zones: [StressZone]) -> List<Bond>
     fails Problem {
   claim if succeeds {
-    every bond in result { bond.state != :broken and bond.fine_flaw is none }
+    every bond in result { bond.state != :broken }
   }
 
   claim if succeeds { are_as_flawed(result, lattice, flaws) }
@@ -124,11 +122,11 @@ pub fn make_bonds(lattice: Lattice, glass: Glass, flaws: [Flaw], zones: [StressZ
   bonds
 }
 
-// Whether an intact bond's strength has fallen to its tip strength, so that no flaw now sets it.
+// Whether an intact bond's strength has fallen to its tip strength, and that's all.
 pub spec fn has_fallen_to_tip(before: Bond, after: Bond) -> Bool {
   before.state == :intact
     and before.tip_strength < before.strength
-    and identical(after, Bond { ..before, strength: before.tip_strength, fine_flaw: none })
+    and identical(after, Bond { ..before, strength: before.tip_strength })
 }
 
 // Call this when the bond at `parted` is cut or breaks.
@@ -143,7 +141,7 @@ pub fn weaken_around(edit bonds: [Bond], lattice: Lattice, parted: Link) {
   for index in lattice.links_within(tip_reach, lattice.middle(parted)) {
     edit bond = bonds[index]
     if bond.state is :intact and bond.tip_strength < bond.strength {
-      (bond.strength, bond.fine_flaw) = (bond.tip_strength, none)
+      bond.strength = bond.tip_strength
     }
   }
 }

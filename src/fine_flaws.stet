@@ -74,50 +74,52 @@ fn place(
   }
 }
 
-// Whether no bond is stronger than a flaw in it allows, and one that names a flaw has that flaw's
-// strength, which no earlier flaw in it ties with.
-pub spec fn name_their_flaws(bonds: [Bond], flaws: [PlacedFlaw]) -> Bool {
-  every index, bond in bonds {
-    (if bond.fine_flaw is some(named) {
-      named < flaws.size
-        and flaws[named].bond == index
-        and identical(bond.strength, flaws[named].bond_strength)
-    })
-      and every number, flaw in flaws {
-        if flaw.bond == index {
-          not (flaw.bond_strength < bond.strength)
-            and not (bond.fine_flaw is some(named)
-              and number < named
-              and flaw.bond_strength == bond.strength)
-        }
-      }
+// Whether no bond is stronger than a flaw in it allows.
+pub spec fn are_weakened_by(bonds: [Bond], flaws: [PlacedFlaw]) -> Bool {
+  every flaw in flaws {
+    if flaw.bond is some(bond) {
+      bond < bonds.size and not (flaw.bond_strength < bonds[bond].strength)
+    }
   }
 }
 
 pub fn weaken_by_flaws(edit bonds: [Bond], flaws: [PlacedFlaw]) {
-  proved require every bond in bonds { bond.fine_flaw is none }
-  claim name_their_flaws(bonds, flaws)
+  claim are_weakened_by(bonds, flaws)
 
-  // A bond names a flaw just if that has lowered its strength.
+  // A bond only changes by falling to the strength of a flaw that's in it.
   claim every index, before in old bonds {
-    after = bonds[index]
-    if after.fine_flaw is none {
-      identical(after, before)
-    } else {
-      after.strength < before.strength and identical(after, Bond {
-        ..before,
-        strength: after.strength,
-        fine_flaw: after.fine_flaw,
-      })
+    identical(bonds[index], before) or any flaw in flaws {
+      flaw.bond == index
+        and flaw.bond_strength < before.strength
+        and identical(bonds[index], Bond { ..before, strength: flaw.bond_strength })
     }
   }
 
-  for number, flaw in flaws {
-    invariant name_their_flaws(bonds, flaws[..number])
-
+  for flaw in flaws {
     edit bond = bonds[flaw.bond else continue]
-    if flaw.bond_strength < bond.strength {
-      (bond.strength, bond.fine_flaw) = (flaw.bond_strength, number)
-    }
+    if flaw.bond_strength < bond.strength { bond.strength = flaw.bond_strength }
   }
+}
+
+// Whether `origin` is the first flaw that gives this bond this strength, or is none and no flaw
+// does.
+pub spec fn is_origin(origin: Size?, flaws: [PlacedFlaw], bond: Size, strength: F64) -> Bool {
+  if origin is some(named) {
+    named < flaws.size
+      and flaws[named].gives(bond, strength)
+      and every earlier in 0..named { not flaws[earlier].gives(bond, strength) }
+  } else {
+    every flaw in flaws { not flaw.gives(bond, strength) }
+  }
+}
+
+spec fn PlacedFlaw.gives(self, bond: Size, strength: F64) -> Bool {
+  @bond == bond and @bond_strength == strength
+}
+
+// Returns the flaw that set a bond's strength, if one did.
+pub fn find_origin(flaws: [PlacedFlaw], bond: Size, strength: F64) -> Size? {
+  claim is_origin(result, flaws, bond, strength)
+
+  flaws.find_where(flaw => flaw.bond == bond and flaw.bond_strength == strength)
 }

@@ -9,10 +9,14 @@ fn sheet_of(fine_flaws: [FineFlaw], panel: Panel = tough_plate) -> Sheet {
   Sheet(Panel { ..panel, fine_flaws }, [], [], Limits {})
 }
 
-// The bond of the first fine flaw.
-fn weakened(fine_flaws: [FineFlaw], flaws: [Flaw] = []) -> Bond {
+data Weakened { strength: F64, fine_flaw: Size? }
+
+// The strength of the first fine flaw's bond, and the flaw that set it.
+fn weakened(fine_flaws: [FineFlaw], flaws: [Flaw] = []) -> Weakened {
   sheet = sheet_of(fine_flaws, Panel { ..tough_plate, flaws })
-  sheet.bonds()[sheet.fine_flaws()[0].bond else panic("it has no bond")]
+  bond = sheet.fine_flaws()[0].bond else panic("it has no bond")
+  strength = sheet.bonds()[bond].strength
+  Weakened { strength, fine_flaw: find_origin(sheet.fine_flaws(), bond, strength) }
 }
 
 test "a fine flaw lies at the nearest place on the edge that's left" {
@@ -28,7 +32,7 @@ test "a fine flaw weakens one bond, to the same strength whatever the scatter" {
   panel = Panel { ..tough_plate, glass: Glass { ..tough_plate.glass, weibull_modulus: 15.0 } }
   (sound, flawed) = (sheet_of([], panel), sheet_of([fine(9, 0)], panel))
   [changed] = flawed.bonds().filter(bond => not sound.bonds().has(bond)) else panic("not one")
-  expect changed.strength == weakened([fine(9, 0)]).strength and changed.fine_flaw == 0
+  expect changed.strength == weakened([fine(9, 0)]).strength
   expect changed.strength.is_near(119.5, 0.1)
 }
 
@@ -44,7 +48,7 @@ test "a scratch or a tip that's weaker than a fine flaw counts in its place" {
 
   cut = flaw(9.8, -1, 9.8, 0.4)
   at_tip = weakened([fine(8.8, 0)], [cut])
-  expect at_tip.strength == at_tip.tip_strength and at_tip.fine_flaw is none
+  expect at_tip.strength.is_near(16.47, 0.01) and at_tip.fine_flaw is none
   deep = weakened([fine(8.8, 0, 1.0)], [cut])
   expect deep.strength.is_near(11.95, 0.01) and deep.fine_flaw == 0
 }

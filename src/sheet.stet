@@ -6,7 +6,9 @@ import ./bonds {
 }
 import ./cracks { Crack, find_cracks }
 import ./edge { edge_of }
-import ./fine_flaws { FineFlaw, PlacedFlaw, name_their_flaws, place_flaws, weaken_by_flaws }
+import ./fine_flaws {
+  FineFlaw, PlacedFlaw, are_weakened_by, find_origin, is_origin, place_flaws, weaken_by_flaws,
+}
 import ./forecast { blend, is_at_share, is_first_failure, load_at_share, share_until_overload }
 import ./fragments { Fragments, find_fragments }
 import ./geometry { Point, Polygon }
@@ -105,9 +107,11 @@ pub type Sheet {
   claim every later in 0..@breaks.size {
     every earlier in 0..later { @breaks[earlier].bond != @breaks[later].bond }
   }
-  // **A break names the fine flaw that set its strength.**
-  claim name_their_flaws(@bonds, @fine_flaws)
-  claim every entry in @breaks { entry.fine_flaw == @bonds[entry.bond].fine_flaw }
+  // The lowest strength counts, and **a break names the fine flaw that set its strength.**
+  claim are_weakened_by(@bonds, @fine_flaws)
+  claim every entry in @breaks {
+    is_origin(entry.fine_flaw, @fine_flaws, entry.bond, @bonds[entry.bond].strength)
+  }
   // The load stays within the schedule, and no break has a load beyond that of a later one.
   claim 0.0 <= @load <= F64(@rig.schedule.size)
   claim every later, entry in @breaks {
@@ -347,8 +351,9 @@ fn Sheet.break_bond(edit self, bond: Size) {
   // Without this the results would be the same, but far slower, so no test would notice.
   claim Solver.remove called
 
-  Bond { link, fine_flaw, .. } = @bonds[bond]
+  link = @bonds[bond].link
   at = @lattice.middle(link)
+  fine_flaw = find_origin(@fine_flaws, bond, @bonds[bond].strength)
   @breaks.push(Break { bond, at, load: @load, stress: @stress(bond), grips: @grips(), fine_flaw })
   @bonds[bond].state = :broken
   weaken_around(edit @bonds, @lattice, link)
@@ -429,7 +434,7 @@ export fn Sheet.bonds(self) -> [Bond] {
   @bonds
 }
 
-// Every fine flaw. Breaks and bonds name them by their places in this list.
+// Every fine flaw. A break names one by its place in this list.
 export fn Sheet.fine_flaws(self) -> [PlacedFlaw] {
   claim identical(result, @fine_flaws)
 
