@@ -1,47 +1,15 @@
 // Tests the built library as a C++ program sees it, at sizes where theory applies.
 #include <algorithm>
-#include <cstdio>
-#include <cstdlib>
 #include <future>
 
 #include "cover_glass.hpp"
-#include "crack.hpp"
-
-using namespace crack;
-
-#define EXPECT(condition) ((condition) ? void() : fail(__LINE__, #condition))
-
-[[noreturn]] static void fail(int line, const char *condition) {
-  std::fprintf(stderr, "tests.cpp:%d: failed: %s\n", line, condition);
-  std::exit(1);
-}
-
-static bool is_near(double value, double expected, double share) {
-  bool is_near = std::abs(value / expected - 1) <= share;
-  if (!is_near) std::fprintf(stderr, "%g isn't near %g\n", value, expected);
-  return is_near;
-}
+#include "testing.hpp"
 
 static Panel plate(double width, double height, double weibull_modulus = INFINITY, int64_t seed = 0) {
   return {.outline = rectangle(0, 0, width, height),
           .glass = {.thickness = 0.5, .youngs_modulus = 70'000, .poissons_ratio = 0.22, .strength = 100,
                     .weibull_modulus = weibull_modulus, .seed = seed},
           .spacing = 1};
-}
-
-static std::vector<Grip> end_grips(double width, double height, crack_Hold hold) {
-  return {{rectangle(-1, -1, 1, height + 1), hold, {0, height / 2}},
-          {rectangle(width - 1, -1, width + 1, height + 1), hold, {width, height / 2}}};
-}
-
-static Stage pull(double distance) { return {{0, 0, 0}, {distance, 0, 0}}; }
-
-static Break first_failure(Sheet &sheet) {
-  while (!sheet.first_failure()) {
-    crack_Step step = sheet.step();
-    EXPECT(step != crack_Step_finished && step != crack_Step_unsettled);
-  }
-  return *sheet.first_failure();
 }
 
 static void a_flawed_plate_parts_in_two() {
@@ -61,18 +29,6 @@ static void a_flawed_plate_parts_in_two() {
   EXPECT(is_near(fragments.pieces[0].area + fragments.pieces[1].area, 800, 0.01));
   EXPECT(is_near(sheet.displacements().back().x, 1, 1e-9) && std::abs(sheet.grips()[1].force_x) < 1e-3);
   EXPECT(std::ranges::max(sheet.stresses()) < 1e-3);
-}
-
-static double distance(Point a, Point b) { return std::hypot(a.x - b.x, a.y - b.y); }
-
-static bool are_same(const Reading &a, const Reading &b) {
-  return a.pose.x == b.pose.x && a.pose.y == b.pose.y && a.pose.turn == b.pose.turn && a.force_x == b.force_x &&
-         a.force_y == b.force_y && a.moment == b.moment;
-}
-
-static bool are_same(const Break &a, const Break &b) {
-  return a.bond == b.bond && distance(a.at, b.at) < 1e-12 && a.load == b.load && a.stress == b.stress &&
-         std::ranges::equal(a.grips, b.grips, [](const Reading &x, const Reading &y) { return are_same(x, y); });
 }
 
 static void each_hole_takes_its_own_points() {
@@ -316,25 +272,6 @@ static void a_scratch_in_the_left_edge_bears_half_as_much_again() {
   EXPECT(is_near(left.grips[1].force_y / bottom.grips[1].force_x, 1.48, 0.01));
 }
 
-// README.md's strip, with an open flaw in its lower edge and tension along x below `top`.
-static Panel strip(double tension = 0, double top = 21) {
-  return {.outline = rectangle(0, 0, 40, 20),
-          .flaws = {{{{20, -1}, {20, 3}}, 0}},
-          .built_in = {{rectangle(-1, -1, 41, top), {tension, 0, 0}}},
-          .glass = {.thickness = 0.5, .youngs_modulus = 72'000, .poissons_ratio = 0.22, .strength = 23.29,
-                    .weibull_modulus = INFINITY, .seed = 0},
-          .spacing = 0.5};
-}
-
-static const std::vector<Grip> strip_clamps = end_grips(40, 20, crack_Hold_clamp);
-
-// The load counts from `start`, so that it's compared to five figures in any stage.
-static bool first_fails_at_tip(const Sheet &sheet, double load, double force, double start = 0) {
-  std::optional<Break> first = sheet.first_failure();
-  return first && distance(first->at, {20.125, 3.288}) < 1e-3 && is_near(first->load - start, load, 5e-5) &&
-         is_near(first->grips[1].force_x, force, 0.05 / force);
-}
-
 static void a_strip_comes_to_rest_before_it_is_gripped() {
   struct Case {
     double tension, top, load, force;
@@ -495,151 +432,6 @@ static void the_demos_corners_are_whole_quarter_circles() {
   EXPECT(is_near(curved, 2 * std::numbers::pi * 6, 1e-3));
 }
 
-// The strip in sound glass, whose tip strength is 23.29.
-static Panel tough_strip(double spacing = 0.5) {
-  Panel panel = {.outline = rectangle(0, 0, 40, 20), .glass = strip().glass, .spacing = spacing};
-  panel.glass.strength = 1000;
-  panel.glass.toughness = 0.75;
-  return panel;
-}
-
-static int64_t breaks_naming_flaws(const Sheet &sheet) {
-  return std::ranges::count_if(sheet.breaks(), [](const Break &entry) { return entry.fine_flaw.has_value(); });
-}
-
-static void a_flawless_tough_strip_holds() {
-  Sheet sheet(tough_strip(), strip_clamps, {pull(0.2)});
-  EXPECT(sheet.run() && sheet.breaks().empty() && std::abs(sheet.grips()[1].force_x - 3750) <= 1);
-  for (const crack_Bond &bond : sheet.bonds()) EXPECT(bond.strength == 1000 && is_near(bond.tip_strength, 23.29, 2e-4));
-}
-
-static void an_open_flaw_runs_at_the_toughness() {
-  Panel panel = tough_strip();
-  panel.flaws = {{{{20, -1}, {20, 3}}, 0}};
-  Sheet sheet(panel, strip_clamps, {pull(0.2)});
-  EXPECT(sheet.run() && first_fails_at_tip(sheet, 0.018638, 66.8) && sheet.breaks().size() == 78);
-  auto pieces = sheet.fragments().pieces;
-  EXPECT(pieces.size() == 2 && pieces[0].point_count == 1840 && pieces[1].point_count == 1840);
-
-  panel.flaws = {{{{20.1, -1}, {20.1, 3}}, 0}};
-  Sheet moved(panel, strip_clamps, {pull(0.2)});
-  EXPECT(moved.run());
-  std::vector<double> forces;
-  for (const Break &entry : moved.breaks()) forces.push_back(entry.grips[1].force_x);
-  EXPECT(is_near(forces.at(0), 44.7, 0.001) && is_near(std::ranges::max(forces), 62.5, 0.001));
-  EXPECT(breaks_naming_flaws(sheet) == 0 && breaks_naming_flaws(moved) == 0);
-}
-
-static Panel finely_flawed_strip(double spacing = 0.5, double depth = 0.01) {
-  Panel panel = tough_strip(spacing);
-  panel.fine_flaws = {{{20, 0}, depth}};
-  return panel;
-}
-
-static Break first_failure_of_strip(const Panel &panel) {
-  Sheet sheet(panel, strip_clamps, {pull(0.2)});
-  return first_failure(sheet);
-}
-
-static void a_fine_flaw_opens_at_its_tension_at_any_spacing() {
-  for (double spacing : {1.0, 0.5, 0.25}) {
-    Panel panel = finely_flawed_strip(spacing);
-    Sheet sheet(panel, strip_clamps, {pull(0.2)});
-    EXPECT(sheet.run() && sheet.fine_flaws().size() == 1 && is_near(sheet.fine_flaws()[0].opening_tension, 119.5, 4e-4));
-    Break first = sheet.first_failure().value();
-    EXPECT(is_near(first.grips[1].force_x, 1195, 0.03) && first.fine_flaw == 0 && first.bond == sheet.fine_flaws()[0].bond);
-    EXPECT(breaks_naming_flaws(sheet) == 1 && sheet.fragments().pieces.size() == 2);
-
-    panel.glass.weibull_modulus = 15;
-    EXPECT(are_same(first_failure_of_strip(panel), first));
-    EXPECT(is_near(first_failure_of_strip(finely_flawed_strip(spacing, 0.04)).grips[1].force_x, 597, 0.03));
-  }
-}
-
-static Point turned(Point point, double degrees) {
-  double cos = std::cos(degrees * std::numbers::pi / 180), sin = std::sin(degrees * std::numbers::pi / 180);
-  return {point.x * cos - point.y * sin, point.x * sin + point.y * cos};
-}
-
-// Turns a whole test against the lattice, and returns the pull at which its one fine flaw opens.
-static double opening_force(Panel panel, double degrees, std::vector<Grip> grips = strip_clamps) {
-  auto turn = [&](Polygon &polygon) {
-    for (Point &corner : polygon) corner = turned(corner, degrees);
-  };
-  turn(panel.outline);
-  for (Polygon &hole : panel.holes) turn(hole);
-  for (StressZone &zone : panel.built_in) {
-    turn(zone.region);
-    auto [x, y] = turned({1, 0}, degrees);
-    zone.stress = {zone.stress.xx * x * x, zone.stress.xx * y * y, zone.stress.xx * x * y};
-  }
-  for (Grip &grip : grips) turn(grip.region);
-  panel.fine_flaws[0].at = turned(panel.fine_flaws[0].at, degrees);
-  Point move = turned({0.2, 0}, degrees);
-  Sheet sheet(panel, grips, {{{0, 0, 0}, {move.x, move.y, 0}}});
-  Break first = first_failure(sheet);
-  EXPECT(first.fine_flaw == 0 && first.load > 0);
-  return turned({first.grips[1].force_x, first.grips[1].force_y}, -degrees).x;
-}
-
-static void a_fine_flaw_opens_at_its_tension_in_a_turned_strip() {
-  for (double spacing : {1.0, 0.5}) {
-    EXPECT(is_near(opening_force(finely_flawed_strip(spacing), 90), 1195, 0.03));
-    for (double degrees : {3, 15, 45}) EXPECT(is_near(opening_force(finely_flawed_strip(spacing), degrees), 1195, 0.15));
-  }
-}
-
-// The lattice repeats every 60 degrees, and is its own mirror image.
-static void a_fine_flaw_opens_at_its_tension_at_any_slope_in_any_glass() {
-  Panel panel = finely_flawed_strip(1);
-  for (double ratio : {0.0, 0.22, 0.33}) {
-    panel.glass.poissons_ratio = ratio;
-    for (double x = 17; x < 23; x += 0.9) {
-      panel.fine_flaws[0].at.x = x;
-      for (double degrees : {0, 90, 180, 270}) EXPECT(is_near(opening_force(panel, degrees), 1195, 0.03));
-      for (double degrees = 0.5; degrees < 30; degrees += 2) EXPECT(is_near(opening_force(panel, degrees), 1195, 0.15));
-    }
-  }
-}
-
-static void the_deepest_fine_flaw_is_the_origin() {
-  Panel panel = tough_strip();
-  panel.fine_flaws = {{{15, 0}, 0.01}, {{25, 20}, 0.015}, {{25, 20}, 0.02}, {{25, 20}, 0.02}};
-  Sheet sheet(panel, strip_clamps, {pull(0.2)});
-  EXPECT(sheet.run() && sheet.fine_flaws().size() == 4 && breaks_naming_flaws(sheet) == 1);
-  EXPECT(is_near(sheet.first_failure()->grips[1].force_x, 845, 0.03) && sheet.first_failure()->fine_flaw == 2);
-}
-
-static void built_in_compression_holds_a_fine_flaw_shut() {
-  Panel panel = finely_flawed_strip();
-  panel.built_in = {{rectangle(-1, -1, 41, 4), {-100, 0, 0}}, {rectangle(-1, 16, 41, 21), {-100, 0, 0}}};
-  EXPECT(is_near(opening_force(panel, 0), 1800, 0.03));
-}
-
-static bool is_refused(const Panel &panel, const std::string &reason) {
-  try {
-    Sheet sheet(panel, strip_clamps, {pull(0.2)});
-    return false;
-  } catch (const Refused &refused) {
-    return refused.what() == reason;
-  }
-}
-
-static void a_bad_fine_flaw_is_refused() {
-  Panel panel = finely_flawed_strip();
-  panel.glass.toughness = 0;
-  EXPECT(is_refused(panel, "fine flaw 0 needs the glass to have a toughness"));
-  panel.glass.toughness = -1;
-  EXPECT(is_refused(panel, "the glass has a number that's out of range"));
-  EXPECT(is_refused(finely_flawed_strip(0.5, 0.6), "fine flaw 0 has a number that's out of range"));
-
-  panel = finely_flawed_strip();
-  panel.fine_flaws[0].at = {20, 10};
-  EXPECT(is_refused(panel, "fine flaw 0 misses the glass's edge"));
-  panel.fine_flaws[0].at = {20, -0.3};
-  EXPECT(distance(Sheet(panel, {}, {}).fine_flaws().at(0).at, {20, 0}) == 0);
-}
-
 int main() {
   a_flawed_plate_parts_in_two();
   each_hole_takes_its_own_points();
@@ -667,12 +459,4 @@ int main() {
   an_unsettled_sheet_says_so();
   the_demos_corners_are_whole_quarter_circles();
   the_demos_straight_edges_are_level_and_upright();
-  a_flawless_tough_strip_holds();
-  an_open_flaw_runs_at_the_toughness();
-  a_fine_flaw_opens_at_its_tension_at_any_spacing();
-  a_fine_flaw_opens_at_its_tension_in_a_turned_strip();
-  a_fine_flaw_opens_at_its_tension_at_any_slope_in_any_glass();
-  the_deepest_fine_flaw_is_the_origin();
-  built_in_compression_holds_a_fine_flaw_shut();
-  a_bad_fine_flaw_is_refused();
 }

@@ -1,0 +1,158 @@
+// Tests toughness and fine flaws in the built library.
+#include "testing.hpp"
+
+// The strip in sound glass, whose tip strength is 23.29.
+static Panel tough_strip(double spacing = 0.5) {
+  Panel panel = {.outline = rectangle(0, 0, 40, 20), .glass = strip().glass, .spacing = spacing};
+  panel.glass.strength = 1000;
+  panel.glass.toughness = 0.75;
+  return panel;
+}
+
+static int64_t breaks_naming_flaws(const Sheet &sheet) {
+  return std::ranges::count_if(sheet.breaks(), [](const Break &entry) { return entry.fine_flaw.has_value(); });
+}
+
+static void a_flawless_tough_strip_holds() {
+  Sheet sheet(tough_strip(), strip_clamps, {pull(0.2)});
+  EXPECT(sheet.run() && sheet.breaks().empty() && std::abs(sheet.grips()[1].force_x - 3750) <= 1);
+  for (const crack_Bond &bond : sheet.bonds()) EXPECT(bond.strength == 1000 && is_near(bond.tip_strength, 23.29, 2e-4));
+}
+
+static void an_open_flaw_runs_at_the_toughness() {
+  Panel panel = tough_strip();
+  panel.flaws = {{{{20, -1}, {20, 3}}, 0}};
+  Sheet sheet(panel, strip_clamps, {pull(0.2)});
+  EXPECT(sheet.run() && first_fails_at_tip(sheet, 0.018638, 66.8) && sheet.breaks().size() == 78);
+  auto pieces = sheet.fragments().pieces;
+  EXPECT(pieces.size() == 2 && pieces[0].point_count == 1840 && pieces[1].point_count == 1840);
+
+  panel.flaws = {{{{20.1, -1}, {20.1, 3}}, 0}};
+  Sheet moved(panel, strip_clamps, {pull(0.2)});
+  EXPECT(moved.run());
+  std::vector<double> forces;
+  for (const Break &entry : moved.breaks()) forces.push_back(entry.grips[1].force_x);
+  EXPECT(is_near(forces.at(0), 44.7, 0.001) && is_near(std::ranges::max(forces), 62.5, 0.001));
+  EXPECT(breaks_naming_flaws(sheet) == 0 && breaks_naming_flaws(moved) == 0);
+}
+
+static Panel finely_flawed_strip(double spacing = 0.5, double depth = 0.01) {
+  Panel panel = tough_strip(spacing);
+  panel.fine_flaws = {{{20, 0}, depth}};
+  return panel;
+}
+
+static Break first_failure_of_strip(const Panel &panel) {
+  Sheet sheet(panel, strip_clamps, {pull(0.2)});
+  return first_failure(sheet);
+}
+
+static void a_fine_flaw_opens_at_its_tension_at_any_spacing() {
+  for (double spacing : {1.0, 0.5, 0.25}) {
+    Panel panel = finely_flawed_strip(spacing);
+    Sheet sheet(panel, strip_clamps, {pull(0.2)});
+    EXPECT(sheet.run() && sheet.fine_flaws().size() == 1 && is_near(sheet.fine_flaws()[0].opening_tension, 119.5, 4e-4));
+    Break first = sheet.first_failure().value();
+    EXPECT(is_near(first.grips[1].force_x, 1195, 0.03) && first.fine_flaw == 0 && first.bond == sheet.fine_flaws()[0].bond);
+    EXPECT(breaks_naming_flaws(sheet) == 1 && sheet.fragments().pieces.size() == 2);
+
+    panel.glass.weibull_modulus = 15;
+    EXPECT(are_same(first_failure_of_strip(panel), first));
+    EXPECT(is_near(first_failure_of_strip(finely_flawed_strip(spacing, 0.04)).grips[1].force_x, 597, 0.03));
+  }
+}
+
+static Point turned(Point point, double degrees) {
+  double cos = std::cos(degrees * std::numbers::pi / 180), sin = std::sin(degrees * std::numbers::pi / 180);
+  return {point.x * cos - point.y * sin, point.x * sin + point.y * cos};
+}
+
+// Turns a whole test against the lattice, and returns the pull at which its one fine flaw opens.
+static double opening_force(Panel panel, double degrees, std::vector<Grip> grips = strip_clamps) {
+  auto turn = [&](Polygon &polygon) {
+    for (Point &corner : polygon) corner = turned(corner, degrees);
+  };
+  turn(panel.outline);
+  for (Polygon &hole : panel.holes) turn(hole);
+  for (StressZone &zone : panel.built_in) {
+    turn(zone.region);
+    auto [x, y] = turned({1, 0}, degrees);
+    zone.stress = {zone.stress.xx * x * x, zone.stress.xx * y * y, zone.stress.xx * x * y};
+  }
+  for (Grip &grip : grips) turn(grip.region);
+  panel.fine_flaws[0].at = turned(panel.fine_flaws[0].at, degrees);
+  Point move = turned({0.2, 0}, degrees);
+  Sheet sheet(panel, grips, {{{0, 0, 0}, {move.x, move.y, 0}}});
+  Break first = first_failure(sheet);
+  EXPECT(first.fine_flaw == 0 && first.load > 0);
+  return turned({first.grips[1].force_x, first.grips[1].force_y}, -degrees).x;
+}
+
+static void a_fine_flaw_opens_at_its_tension_in_a_turned_strip() {
+  for (double spacing : {1.0, 0.5}) {
+    EXPECT(is_near(opening_force(finely_flawed_strip(spacing), 90), 1195, 0.03));
+    for (double degrees : {3, 15, 45}) EXPECT(is_near(opening_force(finely_flawed_strip(spacing), degrees), 1195, 0.15));
+  }
+}
+
+// The lattice repeats every 60 degrees, and is its own mirror image.
+static void a_fine_flaw_opens_at_its_tension_at_any_slope_in_any_glass() {
+  Panel panel = finely_flawed_strip(1);
+  for (double ratio : {0.0, 0.22, 0.33}) {
+    panel.glass.poissons_ratio = ratio;
+    for (double x = 17; x < 23; x += 0.9) {
+      panel.fine_flaws[0].at.x = x;
+      for (double degrees : {0, 90, 180, 270}) EXPECT(is_near(opening_force(panel, degrees), 1195, 0.03));
+      for (double degrees = 0.5; degrees < 30; degrees += 2) EXPECT(is_near(opening_force(panel, degrees), 1195, 0.15));
+    }
+  }
+}
+
+static void the_deepest_fine_flaw_is_the_origin() {
+  Panel panel = tough_strip();
+  panel.fine_flaws = {{{15, 0}, 0.01}, {{25, 20}, 0.015}, {{25, 20}, 0.02}, {{25, 20}, 0.02}};
+  Sheet sheet(panel, strip_clamps, {pull(0.2)});
+  EXPECT(sheet.run() && sheet.fine_flaws().size() == 4 && breaks_naming_flaws(sheet) == 1);
+  EXPECT(is_near(sheet.first_failure()->grips[1].force_x, 845, 0.03) && sheet.first_failure()->fine_flaw == 2);
+}
+
+static void built_in_compression_holds_a_fine_flaw_shut() {
+  Panel panel = finely_flawed_strip();
+  panel.built_in = {{rectangle(-1, -1, 41, 4), {-100, 0, 0}}, {rectangle(-1, 16, 41, 21), {-100, 0, 0}}};
+  EXPECT(is_near(opening_force(panel, 0), 1800, 0.03));
+}
+
+static bool is_refused(const Panel &panel, const std::string &reason) {
+  try {
+    Sheet sheet(panel, strip_clamps, {pull(0.2)});
+    return false;
+  } catch (const Refused &refused) {
+    return refused.what() == reason;
+  }
+}
+
+static void a_bad_fine_flaw_is_refused() {
+  Panel panel = finely_flawed_strip();
+  panel.glass.toughness = 0;
+  EXPECT(is_refused(panel, "fine flaw 0 needs the glass to have a toughness"));
+  panel.glass.toughness = -1;
+  EXPECT(is_refused(panel, "the glass has a number that's out of range"));
+  EXPECT(is_refused(finely_flawed_strip(0.5, 0.6), "fine flaw 0 has a number that's out of range"));
+
+  panel = finely_flawed_strip();
+  panel.fine_flaws[0].at = {20, 10};
+  EXPECT(is_refused(panel, "fine flaw 0 misses the glass's edge"));
+  panel.fine_flaws[0].at = {20, -0.3};
+  EXPECT(distance(Sheet(panel, {}, {}).fine_flaws().at(0).at, {20, 0}) == 0);
+}
+
+int main() {
+  a_flawless_tough_strip_holds();
+  an_open_flaw_runs_at_the_toughness();
+  a_fine_flaw_opens_at_its_tension_at_any_spacing();
+  a_fine_flaw_opens_at_its_tension_in_a_turned_strip();
+  a_fine_flaw_opens_at_its_tension_at_any_slope_in_any_glass();
+  the_deepest_fine_flaw_is_the_origin();
+  built_in_compression_holds_a_fine_flaw_shut();
+  a_bad_fine_flaw_is_refused();
+}
