@@ -17,7 +17,8 @@ pub data Glass {
   strength: F64,
   // At least 1. A larger one gives less scatter, and infinity gives none.
   weibull_modulus: F64,
-  // Chooses each bond's strength. Panels that differ only in holes, flaws or stress get the same.
+  // Chooses each bond's scatter and each finish's flaws. Panels that differ only in holes, flaws or
+  // stress get the same.
   seed: Int,
   // In MPa √m, or 0 for none. With one, `strength` is that of sound glass, and a bond beside a
   // crack has its tip strength if that's lower.

@@ -3,6 +3,7 @@
 import math { pi }
 import ./bonds { Bond, Glass }
 import ./edge { Stretch, nearest_place }
+import ./finish { DrawnFlaw }
 import ./gauge { Gauges }
 import ./geometry { Point }
 import ./lattice { Lattice }
@@ -18,34 +19,39 @@ pub data PlacedFlaw {
   depth: F64,
   // The tension along the edge at which it opens, in MPa.
   opening_tension: F64,
+  // A drawn flaw may have none in reach, and then it never opens.
   bond: Size?,
   // The bond's stress under that tension, or infinity if it has no bond.
   bond_strength: F64,
+  // The finish that drew it, unless it was given.
+  finish: Size? = none,
 }
 
-// Returns the flaws in order, each with the bond that it's to weaken.
+// Returns the given flaws and then the drawn ones, each with the bond that it's to weaken.
 pub fn place_flaws(
   lattice: Lattice,
   bonds: [Bond],
   glass: Glass,
   edge: [Stretch],
   given: [FineFlaw],
+  drawn: [DrawnFlaw],
 ) -> List<PlacedFlaw> fails Problem {
   var placed = List<PlacedFlaw>(), gauges = Gauges(glass.poissons_ratio)
   for index, flaw in given {
-    if glass.toughness == 0.0 {
-      fail Problem { part: :fine_flaw, index, fault: :needs_toughness }
-    }
-
     check_number(flaw.at.is_finite() and 0.0 < flaw.depth <= lattice.spacing, :fine_flaw, index)
     (stretch, at) = nearest_place(edge, flaw.at, lattice.spacing)
       else fail Problem { part: :fine_flaw, index, fault: :misses_edge }
-    entry = place(edit gauges, lattice, bonds, glass, stretch, FineFlaw { ..flaw, at })
+    entry = place(edit gauges, lattice, bonds, glass, stretch, at, flaw.depth)
     if entry.bond is none {
       fail Problem { part: :fine_flaw, index, fault: :misses_lattice }
     }
 
     placed.push(entry)
+  }
+
+  for flaw in drawn {
+    entry = place(edit gauges, lattice, bonds, glass, flaw.stretch, flaw.at, flaw.depth)
+    placed.push(PlacedFlaw { ..entry, finish: flaw.finish })
   }
 
   placed
@@ -57,13 +63,14 @@ fn place(
   bonds: [Bond],
   glass: Glass,
   stretch: Stretch,
-  flaw: FineFlaw,
+  at: Point,
+  depth: F64,
 ) -> PlacedFlaw {
-  opening_tension = glass.critical_stress(1.12, pi * flaw.depth)
-  gauge = gauges.find(lattice, bonds, stretch, flaw.at)
+  opening_tension = glass.critical_stress(1.12, pi * depth)
+  gauge = gauges.find(lattice, bonds, stretch, at)
   PlacedFlaw {
-    at: flaw.at,
-    depth: flaw.depth,
+    at,
+    depth,
     opening_tension,
     bond: gauge?.bond,
     bond_strength: if gauge is some(found) {

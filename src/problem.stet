@@ -12,6 +12,7 @@ pub table Part | title: Str          | is_listed: Bool {
   stage        | "stage"             | true
   limits       | "the set of limits" | false
   fine_flaw    | "fine flaw"         | true
+  finish       | "finish"            | true
 }
 
 pub table Fault    | phrase: Str {
@@ -23,6 +24,8 @@ pub table Fault    | phrase: Str {
   wrong_pose_count | "doesn't have one pose for each grip"
   needs_toughness  | "needs the glass to have a toughness"
   misses_edge      | "misses the glass's edge"
+  too_many_flaws   | "brings the expected number of flaws beyond max_points"
+  draws_bad_depth  | "draws a flaw whose depth is zero or beyond the spacing"
 }
 
 // `index` counts from 0 in the part's list, and is 0 for a part that isn't in a list.

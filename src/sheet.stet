@@ -9,6 +9,7 @@ import ./edge { edge_of }
 import ./fine_flaws {
   FineFlaw, PlacedFlaw, are_weakened_by, find_origin, is_origin, place_flaws, weaken_by_flaws,
 }
+import ./finish { Finish, draw_flaws }
 import ./forecast { blend, is_at_share, is_first_failure, load_at_share, share_until_overload }
 import ./fragments { Fragments, find_fragments }
 import ./geometry { Point, Polygon }
@@ -29,10 +30,12 @@ pub data Panel {
   // The length of a bond.
   spacing: F64,
   fine_flaws: List<FineFlaw> = [],
+  finishes: List<Finish> = [],
 }
 
 pub data Limits {
-  // The most lattice points that the rectangle around the outline may need.
+  // The most lattice points that the rectangle around the outline may need, and the most fine flaws
+  // that the finishes may expect.
   max_points: Int = 1_000_000,
   // How many iterations one attempt to relax may take. It usually needs one or two.
   max_iterations: Int = 50,
@@ -207,7 +210,7 @@ export fn Sheet.new(panel: Panel, grips: [Grip], schedule: [Stage], limits: Limi
   check_number(0.0 < limits.tolerance < 1.0, :limits)
   lattice = Lattice(panel.outline, panel.holes, panel.spacing, limits.max_points)
   var bonds = make_bonds(lattice, panel.glass, panel.flaws, panel.built_in)
-  fine_flaws = panel.placed_flaws(lattice, bonds)
+  fine_flaws = panel.placed_flaws(lattice, bonds, limits)
   weaken_by_flaws(edit bonds, fine_flaws)
   rig = Rig(lattice, grips, schedule)
   typical_strength = min(panel.glass.strength, panel.glass.tip_strength(panel.spacing))
@@ -232,9 +235,19 @@ export fn Sheet.new(panel: Panel, grips: [Grip], schedule: [Stage], limits: Limi
   }
 }
 
-fn Panel.placed_flaws(self, lattice: Lattice, bonds: [Bond]) -> List<PlacedFlaw> fails Problem {
-  if @fine_flaws.is_empty() { return [] }
-  place_flaws(lattice, bonds, @glass, edge_of(@outline, @holes), @fine_flaws)
+fn Panel.placed_flaws(self, lattice: Lattice, bonds: [Bond], limits: Limits) -> List<PlacedFlaw>
+    fails Problem {
+  if @fine_flaws.is_empty() and @finishes.is_empty() { return [] }
+  if @glass.toughness == 0.0 {
+    fail Problem {
+      part: if @fine_flaws.is_empty() { :finish } else { :fine_flaw },
+      fault: :needs_toughness,
+    }
+  }
+
+  edge = edge_of(@outline, @holes)
+  drawn = draw_flaws(edge, @finishes, @glass.seed, @spacing, limits.max_points)
+  place_flaws(lattice, bonds, @glass, edge, @fine_flaws, drawn)
 }
 
 // Does the first of these that's due: relaxes the lattice, breaks the most overloaded bond, or
@@ -434,7 +447,7 @@ export fn Sheet.bonds(self) -> [Bond] {
   @bonds
 }
 
-// Every fine flaw. A break names one by its place in this list.
+// Every fine flaw, the given ones first. A break names one by its place in this list.
 export fn Sheet.fine_flaws(self) -> [PlacedFlaw] {
   claim identical(result, @fine_flaws)
 

@@ -46,6 +46,13 @@ struct StressZone {
   crack_Stress stress;
 };
 
+struct Finish {
+  Polygon region;
+  double flaws_per_mm;
+  double median_depth;
+  double spread;
+};
+
 struct Panel {
   Polygon outline;
   std::vector<Polygon> holes = {};
@@ -54,6 +61,7 @@ struct Panel {
   Glass glass;
   double spacing;
   std::vector<FineFlaw> fine_flaws = {};
+  std::vector<Finish> finishes = {};
 };
 
 struct Grip {
@@ -77,6 +85,7 @@ struct PlacedFlaw {
   double opening_tension;
   std::optional<int64_t> bond;
   double bond_strength;
+  std::optional<int64_t> finish;
 };
 
 struct Crack {
@@ -164,6 +173,10 @@ class Sheet {
     for (const Polygon &hole : panel.holes) holes.push_back(lend(hole));
     std::vector<crack_StressZone> zones;
     for (const StressZone &zone : panel.built_in) zones.push_back({lend(zone.region), zone.stress});
+    std::vector<crack_Finish> finishes;
+    for (const Finish &finish : panel.finishes) {
+      finishes.push_back({lend(finish.region), finish.flaws_per_mm, finish.median_depth, finish.spread});
+    }
     std::vector<crack_Grip> lent_grips;
     for (const Grip &grip : grips) lent_grips.push_back({lend(grip.region), grip.hold, grip.pivot});
     std::vector<crack_Stage> stages;
@@ -175,7 +188,8 @@ class Sheet {
                               .built_in = lend<crack_StressZoneList>(zones),
                               .glass = panel.glass,
                               .spacing = panel.spacing,
-                              .fine_flaws = lend<crack_FineFlawList>(panel.fine_flaws)};
+                              .fine_flaws = lend<crack_FineFlawList>(panel.fine_flaws),
+                              .finishes = lend<crack_FinishList>(finishes)};
     crack_SheetOrProblem made = crack_Sheet_new(&lent_panel, {lent_grips.data(), lent_grips.size()},
                                                 {stages.data(), stages.size()}, &limits);
     if (made.kind == crack_SheetOrProblem_failed) throw Refused(made.failed);
@@ -216,7 +230,8 @@ class Sheet {
   std::vector<PlacedFlaw> fine_flaws() const {
     std::vector<PlacedFlaw> flaws;
     for (const crack_PlacedFlaw &flaw : detail::view(crack_Sheet_fine_flaws(&sheet_))) {
-      flaws.push_back({flaw.at, flaw.depth, flaw.opening_tension, detail::copy_index(flaw.bond), flaw.bond_strength});
+      flaws.push_back({flaw.at, flaw.depth, flaw.opening_tension, detail::copy_index(flaw.bond), flaw.bond_strength,
+                       detail::copy_index(flaw.finish)});
     }
     return flaws;
   }

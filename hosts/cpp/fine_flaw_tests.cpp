@@ -146,6 +146,76 @@ static void a_bad_fine_flaw_is_refused() {
   EXPECT(distance(Sheet(panel, {}, {}).fine_flaws().at(0).at, {20, 0}) == 0);
 }
 
+static Panel finished_strip(int64_t seed, double spacing = 0.5) {
+  Panel panel = tough_strip(spacing);
+  panel.glass.seed = seed;
+  panel.finishes = {{.region = rectangle(15, -1, 25, 1), .flaws_per_mm = 10, .median_depth = 0.01, .spread = 0.4}};
+  return panel;
+}
+
+static double median(std::vector<double> values) {
+  std::ranges::sort(values);
+  return (values[(values.size() - 1) / 2] + values[values.size() / 2]) / 2;
+}
+
+static void strips_with_one_finish_fail_at_their_deepest_flaws() {
+  std::vector<double> counts, depths, forces;
+  for (int seed = 1; seed <= 200; seed++) {
+    Sheet sheet(finished_strip(seed), strip_clamps, {pull(0.2)});
+    double least = INFINITY;
+    for (const PlacedFlaw &flaw : sheet.fine_flaws()) {
+      EXPECT(flaw.at.y == 0 && 15 <= flaw.at.x && flaw.at.x <= 25 && flaw.finish == 0);
+      depths.push_back(flaw.depth);
+      least = std::min(least, flaw.opening_tension);
+    }
+    counts.push_back(sheet.fine_flaws().size());
+    Break first = first_failure(sheet);
+    EXPECT(first.fine_flaw && is_near(first.grips[1].force_x, 10 * least, 0.03));
+    forces.push_back(first.grips[1].force_x);
+  }
+
+  double mean = 0, variance = 0;
+  for (double depth : depths) mean += std::log(depth) / depths.size();
+  for (double depth : depths) variance += std::pow(std::log(depth) - mean, 2) / depths.size();
+  EXPECT(std::ranges::min(counts) < std::ranges::max(counts) && is_near(depths.size() / 200.0, 100, 0.03));
+  EXPECT(is_near(median(depths), 0.01, 0.02) && is_near(std::sqrt(variance), 0.4, 0.025));
+  EXPECT(is_near(median(forces), 730, 0.05));
+}
+
+static bool are_same(const std::vector<PlacedFlaw> &a, const std::vector<PlacedFlaw> &b) {
+  return std::ranges::equal(a, b, [](auto &x, auto &y) { return distance(x.at, y.at) == 0 && x.depth == y.depth; });
+}
+
+static void a_seeds_flaws_outlast_the_spacing_the_grips_and_a_notch() {
+  auto flaws = Sheet(finished_strip(1), strip_clamps, {pull(0.2)}).fine_flaws();
+  for (double spacing : {1.0, 0.5, 0.25}) {
+    EXPECT(are_same(Sheet(finished_strip(1, spacing), {}, {}).fine_flaws(), flaws));
+  }
+
+  Panel panel = finished_strip(1);
+  panel.holes = {circle({20, 0}, 2)};
+  auto notched = Sheet(panel, {}, {}).fine_flaws();
+  auto is_at_notch = [](const PlacedFlaw &flaw) { return 18 <= flaw.at.x && flaw.at.x <= 22; };
+  for (const PlacedFlaw &flaw : notched) {
+    if (is_at_notch(flaw)) EXPECT(is_near(distance(flaw.at, {20, 0}), 2, 0.002) && 0 < flaw.at.y && flaw.at.y < 1);
+  }
+  EXPECT(std::erase_if(flaws, is_at_notch) > 0 && std::erase_if(notched, is_at_notch) > 0);
+  EXPECT(!flaws.empty() && are_same(notched, flaws));
+
+  panel.finishes[0].spread = 0;
+  for (const PlacedFlaw &flaw : Sheet(panel, {}, {}).fine_flaws()) EXPECT(flaw.depth == 0.01);
+}
+
+static void a_bad_finish_is_refused() {
+  Panel inland = finished_strip(1), dense = inland, deep = inland;
+  inland.finishes[0].region = rectangle(15, 5, 25, 15);
+  dense.finishes[0].flaws_per_mm = 200'000;
+  deep.finishes[0].median_depth = 0.5;
+  EXPECT(is_refused(inland, "finish 0 misses the glass's edge"));
+  EXPECT(is_refused(dense, "finish 0 brings the expected number of flaws beyond max_points"));
+  EXPECT(is_refused(deep, "finish 0 draws a flaw whose depth is zero or beyond the spacing"));
+}
+
 int main() {
   a_flawless_tough_strip_holds();
   an_open_flaw_runs_at_the_toughness();
@@ -155,4 +225,7 @@ int main() {
   the_deepest_fine_flaw_is_the_origin();
   built_in_compression_holds_a_fine_flaw_shut();
   a_bad_fine_flaw_is_refused();
+  strips_with_one_finish_fail_at_their_deepest_flaws();
+  a_seeds_flaws_outlast_the_spacing_the_grips_and_a_notch();
+  a_bad_finish_is_refused();
 }
