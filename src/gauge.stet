@@ -68,7 +68,10 @@ fn measure(
   stretch: Stretch,
   center: Point,
 ) -> List<Gauge> {
-  members = lattice.links_within(patch_radius + 1.0, center)
+  // A bond matters only if one of its ends is free, and its middle is half a spacing from each.
+  members = lattice.links_within(patch_radius + 0.5, center).filter(
+    member => stretch.depth_of(lattice.middle(lattice.links[member])) > -0.5 * lattice.spacing
+  )
   patch = patch_of(lattice, members)
   Point { x, y } = stretch.along
   tension = Stress { xx: x * x, yy: y * y, xy: x * y }
