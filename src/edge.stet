@@ -81,19 +81,21 @@ fn sides_near(area: Segment, polygons: [Polygon], bounds: [Segment]) -> List<Seg
 
 // Glass may be on either side of a polygon's side, or on both if it's a slit with no width.
 fn faces_of(side: Segment, size: F64) -> List<Stretch> {
-  length = side.from.distance_to(side.to)
-  if length == 0.0 { return [] }
-  [(side.from, side.to), (side.to, side.from)].map(((from, to)) => {
-    along = Point { x: (to.x - from.x) / length, y: (to.y - from.y) / length }
-    Stretch {
-      along,
-      offset: along.cross(from),
-      from: along.dot(from),
-      to: along.dot(to),
-      hair: hair_share * max(size, (along.x * from.y).abs()),
-    }
-  })
+  [(side.from, side.to), (side.to, side.from)]
+    .map(((from, to)) => {
+      along = Segment { from, to }.direction()
+      Stretch {
+        along,
+        offset: along.cross(from),
+        from: along.dot(from),
+        to: along.dot(to),
+        hair: hair_share * max(size, (along.x * from.y).abs()),
+      }
+    })
+    .filter(face => face.has_length())
 }
+
+fn Stretch.has_length(self) -> Bool { @to - @from > @hair }
 
 fn Stretch.beside_middle(self, hairs: F64) -> Point { @at((@from + @to) / 2.0, hairs * @hair) }
 
@@ -105,7 +107,7 @@ fn Stretch.divided_by(self, sides: [Segment]) -> List<Stretch> {
     if first.abs() <= @hair {
       ends.push(@position_of(side.from))
     } else if second.abs() > @hair and (first < 0.0) != (second < 0.0) {
-      way = side.to.minus(side.from)
+      way = side.direction()
       ends.push(way.cross(side.from.minus(@at(0.0))) / way.cross(@along))
     }
   }
@@ -113,7 +115,7 @@ fn Stretch.divided_by(self, sides: [Segment]) -> List<Stretch> {
   ends = ends.filter(end => @from <= end <= @to).sorted()
   List
     .filled_by(ends.size - 1, index => Stretch { ..self, from: ends[index], to: ends[index + 1] })
-    .filter(piece => piece.to - piece.from > @hair)
+    .filter(piece => piece.has_length())
 }
 
 // Returns its parts that are in the region, or that run along the region's border.

@@ -81,3 +81,21 @@ test "a path enters and leaves the glass just where it crosses the edge" (seed: 
     expect entries == if is_glass { 1 } else { 0 }
   }
 }
+
+test "a side that's only rounding is no part of the edge" (seed: u32) {
+  var rng = random.new(seed)
+  outline = turned(strip, 360.0 * rng.float())
+  corners = outline.corners.flat_map(at => [
+    at,
+    Point { x: at.x + 1e-14 * rng.normal(), y: at.y + 1e-14 * rng.normal() },
+  ])
+  edge = edge_of(Polygon { corners }, [])
+  expect edge.size == 4 and length_of(edge).is_near(120.0, 1e-8)
+}
+
+test "a hole or a region may reach as far as numbers go" {
+  far = each(1e20, 1e300, F64.max_value())
+  band = Polygon.rectangle(15, -far, 25, far)
+  expect length_of(edge_of(strip, [band])) == 140.0
+  expect length_of(edge_of(strip, []).flat_map(stretch => stretch.parts_in(band))) == 20.0
+}

@@ -27,6 +27,13 @@ pub fn Segment.at(self, share: F64) -> Point {
   Point { x: @from.x + share * along.x, y: @from.y + share * along.y }
 }
 
+// Its length is 1, or it's NaN if the segment has none. Taking quarters keeps it from overflowing.
+pub fn Segment.direction(self) -> Point {
+  (x, y) = (@to.x / 4.0 - @from.x / 4.0, @to.y / 4.0 - @from.y / 4.0)
+  length = x.hypot(y)
+  Point { x: x / length, y: y / length }
+}
+
 // Returns a number that's positive if the point is left of the line, negative if it's right of it,
 // and 0 if it's on it. The sign is exact, since answers that rounding decides contradict each
 // other.
