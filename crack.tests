@@ -5,6 +5,7 @@ import random
 import ./src/bonds { Bond, Flaw, Glass, StressZone }
 import ./src/cracks { Crack, CrackPath }
 import ./src/fine_flaws { FineFlaw, PlacedFlaw }
+import ./src/finish { Finish }
 import ./src/fragments { Piece }
 import ./src/geometry { Point, Polygon, Segment }
 import ./src/rig { Grip, Hold, Pose, Reading, Stage }
@@ -517,6 +518,44 @@ test "a sheet with one wild number is refused, or runs to an end" (which: Which,
   expect sheet.breaks().all(entry => entry.stress.is_finite())
   expect sheet.fragments().of_point.size == sheet.points().size
   expect sheet.cracks().sum(crack => crack.breaks.size) == sheet.breaks().size
+}
+
+type WhichFine = Int where 0 <= it < 9
+
+test "a finished sheet with one wild number is refused, or runs to an end" (
+  which: WhichFine,
+  wild: F64,
+) {
+  set_time_limit(120s)
+  var rng = random.new(which)
+  var panel = tough_panel(edit rng)
+  var given = FineFlaw { at: Point { x: 3.0, y: 0.0 }, depth: 0.1 }
+  var finish = Finish { region: panel.outline, flaws_per_mm: 1.0, median_depth: 0.1, spread: 0.3 }
+  match which {
+    0 => panel.glass.toughness = wild
+    1 => given.at.x = wild
+    2 => given.depth = wild
+    3 => finish.region.corners[2].x = wild
+    4 => finish.flaws_per_mm = wild
+    5 => finish.median_depth = wild
+    6 => finish.spread = wild
+    7 => panel.outline.corners[2].x = wild
+    else => panel.holes.push(Polygon {
+      corners: [Point { x: 4, y: 2.5 }, Point { x: wild, y: 5 }, Point { x: 2, y: 5 }],
+    })
+  }
+
+  panel.fine_flaws.push(given)
+  panel.finishes.push(finish)
+  schedule = [Stage { poses: [Pose {}, Pose { x: 0.02 }] }]
+  limits = Limits { max_points: 60, max_iterations: 5 }
+  var sheet = Sheet(panel, end_grips(width, height, :clamp), schedule, limits) catch problem {
+    expect not describe(problem).is_empty()
+    return
+  }
+
+  if run(edit sheet) { expect sheet.stresses().all(stress => stress.is_finite()) }
+  expect sheet.fine_flaws().all(placed => placed.at.is_finite() and placed.bond_strength >= 0.0)
 }
 
 test "a clamp that's turned absurdly far breaks no bond by an overflow" {

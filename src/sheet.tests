@@ -1,6 +1,6 @@
 import /crack { run }
 import ./rig { Hold, Pose }
-import ./samples { end_grips, even_glass, flaw }
+import ./samples { end_grips, even_glass, flaw, tough_plate }
 import ./springs { Stress }
 
 const height: F64 = 10.0 * lattice.row_height
@@ -119,6 +119,31 @@ test "the tolerance is a share of the force that breaks a typical bond" {
   sheet = mounted(Panel { ..strip(), built_in: [zone] }, [], limits: Limits { tolerance })
   expect sheet.stresses().count(stress => stress > 0.0) == 1
   expect sheet.is_settled() == (share < 1.0)
+}
+
+test "with a toughness, a typical bond has the lower of its two strengths" {
+  (toughness, typical) = each((0.75, 16.47), (75.0, 100.0))
+  share = each(0.99, 1.01)
+  zone = StressZone {
+    region: Polygon.rectangle(6.6, 3.8, 6.9, 4.0),
+    stress: Stress { xx: share * 1e-8 * typical },
+  }
+
+  panel = Panel { ..strip(), built_in: [zone], glass: Glass { ..even_glass, toughness } }
+  expect mounted(panel, []).is_settled() == (share < 1.0)
+}
+
+test "built-in tension alone can open a fine flaw" {
+  panel = Panel {
+    ..tough_plate,
+    built_in: [
+      StressZone { region: Polygon.rectangle(-1, -1, 21, 1), stress: Stress { xx: 300.0 } },
+    ],
+    fine_flaws: [FineFlaw { at: Point { x: 10, y: 0 }, depth: 0.01 }],
+  }
+
+  var sheet = Sheet(panel, [], [], Limits {})
+  expect run(edit sheet) and first_break(sheet).fine_flaw == 0
 }
 
 test "a stage whose end is too far to settle still has its failures" {

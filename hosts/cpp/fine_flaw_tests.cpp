@@ -68,7 +68,7 @@ static Point turned(Point point, double degrees) {
 }
 
 // Turns a whole test against the lattice, and returns the pull at which its one fine flaw opens.
-static double opening_force(Panel panel, double degrees, std::vector<Grip> grips = strip_clamps) {
+static double opening_force(Panel panel, double degrees, std::vector<Grip> grips = strip_clamps, double far = 0.2) {
   auto turn = [&](Polygon &polygon) {
     for (Point &corner : polygon) corner = turned(corner, degrees);
   };
@@ -81,7 +81,7 @@ static double opening_force(Panel panel, double degrees, std::vector<Grip> grips
   }
   for (Grip &grip : grips) turn(grip.region);
   panel.fine_flaws[0].at = turned(panel.fine_flaws[0].at, degrees);
-  Point move = turned({0.2, 0}, degrees);
+  Point move = turned({far, 0}, degrees);
   Sheet sheet(panel, grips, {{{0, 0, 0}, {move.x, move.y, 0}}});
   Break first = first_failure(sheet);
   EXPECT(first.fine_flaw == 0 && first.load > 0);
@@ -216,6 +216,43 @@ static void a_bad_finish_is_refused() {
   EXPECT(is_refused(deep, "finish 0 draws a flaw whose depth is zero or beyond the spacing"));
 }
 
+// A tenth of the compression relaxes away.
+static void compression_that_is_two_spacings_deep_counts_at_any_slope() {
+  Panel panel = finely_flawed_strip();
+  panel.built_in = {{rectangle(-1, -1, 41, 1), {-100, 0, 0}}, {rectangle(-1, 19, 41, 21), {-100, 0, 0}}};
+  for (double degrees : {0, 3, 15, 27, 90}) EXPECT(is_near(opening_force(panel, degrees), 1195 + 900, 0.03));
+}
+
+// README.md gives these errors. The tension at the side of a hole in a wide plate is three times the pull.
+static void a_fine_flaw_in_a_round_hole_opens_late() {
+  struct Case {
+    double radius, least, mean, most;
+  };
+  for (auto [radius, least, mean, most] : {Case{2, -0.11, 0.51, 0.95}, Case{4, -0.11, 0.34, 0.62}, Case{8, -0.20, 0.21, 0.43}}) {
+    double height = 16 * radius + 20, width = 1.5 * height, total = 0;
+    for (int degrees = 0; degrees <= 30; degrees += 6) {
+      Panel panel = tough_strip(1);
+      Point center = {width / 2 + 0.037 * degrees, height / 2 + 0.071 * degrees};
+      panel.outline = rectangle(0, 0, width, height);
+      panel.holes = {circle(center, radius)};
+      panel.fine_flaws = {{{center.x, center.y + radius}, 0.01}};
+      double force = opening_force(panel, degrees, end_grips(width, height, crack_Hold_clamp), 1);
+      double error = 3 * force / (0.5 * height) / 119.5 - 1;
+      EXPECT(least <= error && error <= most);
+      total += error;
+    }
+    EXPECT(is_near(1 + total / 6, 1 + mean, 0.1));
+  }
+}
+
+static void a_large_panel_places_ten_thousand_flaws() {
+  Panel panel = tough_strip(0.096);
+  panel.finishes = {{.region = panel.outline, .flaws_per_mm = 90, .median_depth = 0.005, .spread = 0.3}};
+  Sheet sheet(panel, {}, {});
+  EXPECT(sheet.points().size() > 100'000 && sheet.fine_flaws().size() > 10'000);
+  for (const PlacedFlaw &flaw : sheet.fine_flaws()) EXPECT(flaw.bond.has_value());
+}
+
 int main() {
   a_flawless_tough_strip_holds();
   an_open_flaw_runs_at_the_toughness();
@@ -228,4 +265,7 @@ int main() {
   strips_with_one_finish_fail_at_their_deepest_flaws();
   a_seeds_flaws_outlast_the_spacing_the_grips_and_a_notch();
   a_bad_finish_is_refused();
+  compression_that_is_two_spacings_deep_counts_at_any_slope();
+  a_fine_flaw_in_a_round_hole_opens_late();
+  a_large_panel_places_ten_thousand_flaws();
 }
