@@ -29,6 +29,19 @@ for test in stretch bend; do
   grep -q "polyline stroke='#c1121f'" "$results/$test/panel-2.svg"
 done
 
+# Each origin is on a long edge, and its depth gives the load on the panel's 30 square millimetres,
+# once the 1.8 MPa that's left of the edge's compression is overcome.
+dist/lab finish "$results/finish" 2 2 > "$results/printed"
+test "$(cut -d, -f1 "$results/finish/panels.csv" | tr '\n' ' ')" = "finish ground ground polished polished "
+awk -F, 'NR > 1 && ($5 == 0 || $5 == 60) {
+  share = ($3 / 30 - 1.8) / (0.75 / (1.12 * sqrt(3.14159 * $6 / 1000)))
+  if (share < 0.95 || share > 1.05) next
+  printf "panel %d, %s: failed under %.0f N, from a flaw %.1f microns deep at (%.1f, %.1f)\n",
+    $2, $1, $3, 1000 * $6, $4, $5
+}' "$results/finish/panels.csv" > "$results/rows"
+grep '^panel' "$results/printed" | diff - "$results/rows"
+grep -q "polyline stroke='#c1121f'" "$results/finish/panel-4.svg"
+
 expect_exit() {
   expected=$1
   shift

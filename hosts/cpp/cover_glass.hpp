@@ -49,3 +49,24 @@ inline crack::Panel cover_glass(int seed, double spacing) {
   }
   return panel;
 }
+
+struct EdgeFinish {
+  const char *name;
+  double flaws_per_mm, median_depth, spread;
+};
+
+constexpr EdgeFinish edge_finishes[] = {{"ground", 5, 0.025, 0.35}, {"polished", 5, 0.006, 0.25}};
+
+// The same panel in sound glass, with a finish in place of the chips. That's on the long edges, and
+// stops short of the clamps, which stress the glass unevenly.
+inline crack::Panel finished_glass(int seed, double spacing, const EdgeFinish &finish) {
+  crack::Panel panel = cover_glass(seed, spacing);
+  panel.flaws.clear();
+  panel.glass.strength = 3000;
+  panel.glass.toughness = 0.75;
+  for (double y : {0.0, width}) {
+    panel.finishes.push_back(
+        {crack::rectangle(20, y - 1, length - 20, y + 1), finish.flaws_per_mm, finish.median_depth, finish.spread});
+  }
+  return panel;
+}
