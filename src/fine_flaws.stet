@@ -27,6 +27,31 @@ pub data PlacedFlaw {
   finish: Size? = none,
 }
 
+// How much more intense an edge crack is than one of twice its depth within the glass.
+const edge_intensity = 1.12
+
+// Whether the given flaws come first, each with its depth and a bond, and only the rest have a
+// finish.
+pub spec fn lists_given_first(placed: [PlacedFlaw], given: [FineFlaw]) -> Bool {
+  placed.size >= given.size and every index, flaw in placed {
+    if index < given.size {
+      flaw.depth == given[index].depth and flaw.bond is not none and flaw.finish is none
+    } else {
+      flaw.finish is not none
+    }
+  }
+}
+
+// Whether no flaw is deeper than the spacing, or has a bond that's over two spacings away.
+pub spec fn suit_lattice(placed: [PlacedFlaw], lattice: Lattice, bonds: [Bond]) -> Bool {
+  every flaw in placed {
+    0.0 < flaw.depth <= lattice.spacing
+      and if flaw.bond is some(bond) {
+        bond < bonds.size and lattice.distance(bonds[bond].link, flaw.at) <= 2.0
+      }
+  }
+}
+
 // Returns the given flaws and then the drawn ones, each with the bond that it's to weaken.
 pub fn place_flaws(
   lattice: Lattice,
@@ -36,6 +61,11 @@ pub fn place_flaws(
   given: [FineFlaw],
   drawn: [DrawnFlaw],
 ) -> List<PlacedFlaw> fails Problem {
+  proved require every flaw in drawn { 0.0 < flaw.depth <= lattice.spacing }
+  claim if succeeds {
+    lists_given_first(result, given) and suit_lattice(result, lattice, bonds)
+  }
+
   var placed = List<PlacedFlaw>(), gauges = Gauges(glass.poissons_ratio)
   for index, flaw in given {
     check_number(flaw.at.is_finite() and 0.0 < flaw.depth <= lattice.spacing, :fine_flaw, index)
@@ -66,7 +96,7 @@ fn place(
   at: Point,
   depth: F64,
 ) -> PlacedFlaw {
-  opening_tension = glass.critical_stress(1.12, pi * depth)
+  opening_tension = glass.critical_stress(edge_intensity, pi * depth)
   gauge = gauges.find(lattice, bonds, stretch, at)
   PlacedFlaw {
     at,

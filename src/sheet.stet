@@ -7,7 +7,8 @@ import ./bonds {
 import ./cracks { Crack, find_cracks }
 import ./edge { edge_of }
 import ./fine_flaws {
-  FineFlaw, PlacedFlaw, are_weakened_by, find_origin, is_origin, place_flaws, weaken_by_flaws,
+  FineFlaw, PlacedFlaw, are_weakened_by, find_origin, is_origin, lists_given_first, place_flaws,
+  suit_lattice, weaken_by_flaws,
 }
 import ./finish { Finish, draw_flaws }
 import ./forecast { blend, is_at_share, is_first_failure, load_at_share, share_until_overload }
@@ -205,6 +206,10 @@ export fn Sheet.new(panel: Panel, grips: [Grip], schedule: [Stage], limits: Limi
   claim if succeeds { result.setting.max_iterations == limits.max_iterations }
   claim if succeeds { result.rig.holds_just(result.lattice, grips) }
   claim if succeeds { are_as_flawed(result.bonds, result.lattice, panel.flaws) }
+  claim if succeeds { lists_given_first(result.fine_flaws, panel.fine_flaws) }
+  claim if succeeds {
+    suit_lattice(result.fine_flaws, result.lattice, result.bonds)
+  }
 
   check_number(limits.max_points >= 1 and limits.max_iterations >= 1, :limits)
   check_number(0.0 < limits.tolerance < 1.0, :limits)
@@ -237,6 +242,10 @@ export fn Sheet.new(panel: Panel, grips: [Grip], schedule: [Stage], limits: Limi
 
 fn Panel.placed_flaws(self, lattice: Lattice, bonds: [Bond], limits: Limits) -> List<PlacedFlaw>
     fails Problem {
+  claim if succeeds {
+    lists_given_first(result, @fine_flaws) and suit_lattice(result, lattice, bonds)
+  }
+
   if @fine_flaws.is_empty() and @finishes.is_empty() { return [] }
   if @glass.toughness == 0.0 {
     fail Problem {
@@ -246,7 +255,7 @@ fn Panel.placed_flaws(self, lattice: Lattice, bonds: [Bond], limits: Limits) -> 
   }
 
   edge = edge_of(@outline, @holes)
-  drawn = draw_flaws(edge, @finishes, @glass.seed, @spacing, limits.max_points)
+  drawn = draw_flaws(edge, @finishes, @glass.seed, lattice.spacing, limits.max_points)
   place_flaws(lattice, bonds, @glass, edge, @fine_flaws, drawn)
 }
 
