@@ -1,7 +1,11 @@
 # Notes
 
 ## Open questions about the spec
-None.
+- Should compression ever open a fine flaw? A flaw's bond "breaks by the usual rules", and those count
+  shear. So on an edge that isn't level, a compression of some 12 times the opening tension or more
+  breaks it, and the break names the flaw. That could matter for deep flaws in strengthened glass.
+- Is a flaw's 3% measured against the tension in the lattice, or the force over the drawn section?
+  It's taken as the first. The two differ by over 3% in some glass that's under 30 spacings wide.
 
 ## Rules that must always hold
 1. A bond breaks only when it's stressed beyond its present strength, in a lattice that has settled.

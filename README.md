@@ -1,19 +1,21 @@
 # A Crack Crossing Glass
 
 A library for C++ that stretches or bends a sheet of glass within its plane, and follows the cracks
-that cross it. You give it an outline, holes, flaws, built-in stress and a schedule of loads. It
-relaxes a lattice of springs, breaks the most overloaded bond, and relaxes again before the load
-moves on. It returns the first failure, the cracks' paths and the fragments.
+that cross it. You give it an outline, holes, flaws, edge finishes, built-in stress and a schedule of
+loads. It relaxes a lattice of springs, breaks the most overloaded bond, and relaxes again before the
+load moves on. It returns the first failure and its origin, the cracks' paths and the fragments.
 
 ## Try it
     stet release crack.stet --lib c -o dist/c
     c++ -std=c++20 -O2 -Idist/c hosts/cpp/lab.cpp dist/c/libcrack.a -pthread -o dist/lab
     dist/lab bend out/bend
     dist/lab stretch out/stretch
+    dist/lab finish out/finish
 
 The demo breaks eight cover glasses whose edges have slightly different chips. It writes
 `panels.csv`, and an SVG of each panel with its fragments in color, its cracks in red and a ring
-around its first failure.
+around its first failure. `finish` stretches eight with ground edges and eight with polished ones
+instead, and tables each one's failure load and its origin's place and depth.
 
 ## Call it
 Build this as the demo is built, with `-Ihosts/cpp` too. Units are millimetres, newtons and MPa.
@@ -67,12 +69,57 @@ int main() {
 
 [crack.hpp](hosts/cpp/crack.hpp) wraps the generated `crack.h`, which documents each field.
 
+## Break it from its edge finish
+Give the glass a toughness before you make the sheet, and it can have flaws that are microns deep.
+```cpp
+panel.flaws = {};
+panel.glass.strength = 1000;   // Now that of sound glass.
+panel.glass.toughness = 0.75;  // MPa √m
+panel.fine_flaws = {{.at = {30, 0}, .depth = 0.02}};
+panel.finishes = {{.region = rectangle(10, -1, 50, 1), .flaws_per_mm = 10,
+                   .median_depth = 0.01, .spread = 0.4}};
+```
+After the run, `first->fine_flaw` is the origin's place in `sheet.fine_flaws()`, if it has one. That
+lists the given flaws and then the drawn ones, each with its place, depth, opening tension, bond and
+finish.
+- With a **toughness,** a bond within 1.25 spacings of a broken or cut one falls to its tip strength,
+  if that's lower: toughness / (1.44 √spacing), times its own scatter and scratches' shares. `bonds()`
+  has each one's present strength.
+- A **fine flaw** lies at the nearest place on the edge, the outline's or a hole's. It opens when the
+  tension along the edge reaches toughness / (1.12 √(π × depth)), by weakening one bond within two
+  spacings. The lowest strength in a bond counts, and of flaws that tie, the first.
+- A **finish** scatters fine flaws along the edge in its region, by the seed. Their depths are
+  lognormal, and `spread` is the logarithm's standard deviation. A seed has the same flaws at any
+  spacing, and on whatever edge a new hole leaves. One with no bond in reach never opens.
+- **Refused:** fine flaws or finishes with no toughness; a depth or a median that's zero or beyond the
+  spacing, even if it's drawn; a given flaw that's over a spacing from the edge, or has no bond in
+  reach; a finish with no edge; and finishes that expect more flaws than `Limits.max_points`.
+
+Under a plain pull along a straight edge, away from corners and grips, a flaw opens within 3% of its
+tension if the edge is level or upright, and within 15% otherwise. The worst that was measured is 12%.
+**At a round hole it usually opens late,** since its bond lies inside the glass, where the stress has
+fallen off. These errors are against Kirsch's stress, for flaws within 12° of a hole's most stressed
+places, with the lattice at various angles:
+
+| Hole's radius, in spacings | Mean | Range |
+|-|-|-|
+| 2 | +51% | -11% to +94% |
+| 4 | +34% | -11% to +62% |
+| 8 | +21% | -20% to +42% |
+| 16 | +13% | -14% to +25% |
+
+- **The glass's width rounds to whole rows.** So in a strip that's 20 spacings wide, the tension can
+  be 5% more than the force over the section that you drew, and at 40 spacings 2.5% more.
+- **Make built-in stress at an edge two spacings deep or more.** A flaw only feels what its bond does.
+- **Enough compression breaks a flaw's bond too,** by shear, unless the edge is level. In an upright
+  edge that takes 13 times the opening tension at a Poisson's ratio of 0.22, and less at a lower one.
+
 ## Reading the results
 The lattice is triangular, and each bond resists stretching, sliding and bending. Its strength is
 drawn from a Weibull distribution, and its stress is the greatest tension on its face.
 - **Strength depends on spacing.** With no scatter, an open flaw that crosses the lattice's rows
-  squarely runs at a toughness of about 1.44 × strength × √spacing. Set `strength` from your glass's
-  toughness, as the demo does, and compare panels at one spacing. That's for a Poisson's ratio of
+  squarely runs at a toughness of about 1.44 × strength × √spacing. Give the glass its `toughness`,
+  or else set `strength` from that and compare panels at one spacing. That's for a Poisson's ratio of
   0.2 to 0.3. The toughness is 5% lower at 0.17, and 15% lower at 0.1.
 - **An open flaw's first failure depends on where its tip lies.** If the last bond that it cuts lies
   in a row, it first fails at that 1.44, and runs. If it also cuts the slanted bond beyond, one bond
@@ -108,14 +155,24 @@ Built-in stress about doubles the time to the first failure, since the sheet is 
 gripped. A sheet uses one core, and each thread may run its own. Running out of memory aborts the
 process, so `Limits.max_points` refuses more than a million points unless you raise it.
 
+Ten thousand fine flaws add about half a second to a rectangle of 100,000 points. The time goes by
+how many sides have flaws and how long they are, so spread over 160 round holes they add 8 s.
+
 ## What's proved
 - The lattice counts as settled just when every point's net force and turning moment are finite,
   and are within the tolerance that you set unless a grip holds the point that way. At load 0, no
   point counts as held.
-- A bond breaks only when the lattice has settled and the bond's stress is beyond its own strength.
-  It's then the most overloaded one, or the first of those that tie, and no other breaks in that step.
-- A bond starts cut just when an open flaw crosses it. A parted bond never heals, and no bond's
-  strength changes.
+- A bond breaks only when the lattice has settled and the bond's stress is beyond its present
+  strength. It's then the most overloaded one, or the first of those that tie, and no other breaks in
+  that step.
+- A bond starts cut just when an open flaw crosses it. A parted bond never heals.
+- Once a sheet is made, no bond's strength rises. It only falls to its tip strength, as a bond within
+  1.25 spacings breaks. That every bond so near a break or a cut does fall is only tested.
+- No bond is stronger than the `bond_strength` that's listed for a fine flaw in it. A break names the
+  first flaw that's listed with its bond and the strength at which it broke, or none if none is. That
+  this strength matches the flaw's opening tension is only tested.
+- The given fine flaws are listed first, each with its depth and a bond. No fine flaw is deeper than
+  the spacing or has a bond over two spacings away, and running a sheet never changes the list.
 - `breaks()` has each broken bond once, in order, with the load, its stress and the grips' readings
   from just before it broke. `first_failure()` is the first of them.
 - The load never changes while a bond is overloaded or the lattice hasn't settled. It only goes
@@ -143,9 +200,11 @@ give the same cracks.
 
 **Only tested:** that a bond really is overloaded wherever the load stops early, working out forces
 and stresses, closing the grips on the sheet at rest, that unmoved grips change nothing and bear no
-force, moving the grips with the load, geometry and the rest of building the lattice, bonds' strengths
-and built-in stress, refusing bad input, displacements, crack paths, fragments' areas and centers,
-and the C++ code. The tests compare whole runs of varied glasses with a plain dense model, and check
-that every result scales with the spacing. They compare the mechanics with beam theory, Kirsch's
-hole and an edge crack's stress intensity, and measure what "Reading the results" says of open
-flaws' tips and directions. None compares it with real glass.
+force, moving the grips with the load, geometry and the rest of building the lattice, bonds'
+strengths and built-in stress, finding the edge, where fine flaws lie and when they open, what
+finishes draw and that the spacing, grips, holes and later finishes don't change it, refusing bad
+input, displacements, crack paths, fragments' areas and centers, and the C++ code. The tests compare
+whole runs of varied glasses with a plain dense model, and check that every result scales with the
+spacing. They compare the mechanics with beam theory, Kirsch's hole and an edge crack's stress
+intensity, and measure what "Reading the results" says of open flaws' tips and directions. None
+compares it with real glass.

@@ -253,6 +253,11 @@ static void a_large_panel_places_ten_thousand_flaws() {
   for (const PlacedFlaw &flaw : sheet.fine_flaws()) EXPECT(flaw.bond.has_value());
 }
 
+// README.md gives this limit. No bond lies along an upright edge, so a push shears the flaw's bond.
+static void a_push_of_thirteen_times_its_tension_crushes_a_flaw_in_an_upright_edge() {
+  EXPECT(is_near(opening_force(finely_flawed_strip(0.5, 0.04), 90, strip_clamps, -1), -13 * 597, 0.05));
+}
+
 int main() {
   a_flawless_tough_strip_holds();
   an_open_flaw_runs_at_the_toughness();
@@ -268,4 +273,5 @@ int main() {
   compression_that_is_two_spacings_deep_counts_at_any_slope();
   a_fine_flaw_in_a_round_hole_opens_late();
   a_large_panel_places_ten_thousand_flaws();
+  a_push_of_thirteen_times_its_tension_crushes_a_flaw_in_an_upright_edge();
 }
