@@ -2,8 +2,9 @@
 
 ## Open questions about the spec
 - Should compression ever open a fine flaw? A flaw's bond "breaks by the usual rules", and those count
-  shear. So on an edge that isn't level, a compression of some 12 times the opening tension or more
-  breaks it, and the break names the flaw. That could matter for deep flaws in strengthened glass.
+  shear. So on an edge that isn't level, a compression of some 12 times the opening tension can
+  break it (5 times at a Poisson's ratio of 0), and the break names the flaw. That could matter for
+  deep flaws in strengthened glass.
 - Is a flaw's 3% measured against the tension in the lattice, or the force over the drawn section?
   It's taken as the first. The two differ by over 3% in some glass that's under 30 spacings wide.
 
