@@ -1,7 +1,11 @@
-import ./bonds { Flaw }
+import random
+import ./bonds { Flaw, StressZone }
+import ./finish { Finish }
 import ./geometry { Polygon }
-import ./samples { flaw, tough_plate }
-import ./sheet { Limits, Panel, Sheet }
+import ./rig { Grip, Pose, Stage }
+import ./samples { end_grips, flaw, tough_plate, turned, turned_point }
+import ./sheet { Break, Limits, Panel, Sheet }
+import ./springs { Stress }
 
 fn fine(x: F64, y: F64, depth: F64 = 0.01) -> FineFlaw { FineFlaw { at: Point { x, y }, depth } }
 
@@ -82,4 +86,71 @@ test "a fine flaw is refused if it's far from the edge, or from any bond" {
     index: 0,
     fault: :misses_lattice,
   }
+}
+
+// A strip of 20 by 10 in any glass, with flaws of any depth along the middles of its long edges.
+fn ground_strip(edit rng: random.Rng, degrees: F64, skin_stress: F64) -> Panel {
+  Point { x, y } = turned_point(1, 0, degrees)
+  Panel {
+    outline: turned(tough_plate.outline, degrees),
+    built_in: [-1.0, 8.0].map(bottom => StressZone {
+      region: turned(Polygon.rectangle(-1, bottom, 21, bottom + 3.0), degrees),
+      stress: Stress { xx: skin_stress * x * x, yy: skin_stress * y * y, xy: skin_stress * x * y },
+    }),
+    glass: Glass {
+      ..tough_plate.glass,
+      poissons_ratio: [0.0, 0.33, 0.33 * rng.float()][rng.below(3)],
+      strength: 3000.0,
+      weibull_modulus: 20.0 / rng.float(),
+      seed: rng.below(1000),
+    },
+    spacing: 1.0,
+    finishes: [
+      Finish {
+        region: turned(Polygon.rectangle(5, -1, 15, 11), degrees),
+        flaws_per_mm: 2.0,
+        median_depth: 10.0.pow(-2.0 * rng.float()),
+        spread: 0.0,
+      },
+    ],
+  }
+}
+
+// Each stage moves one clamp along the strip.
+fn first_failure_of(panel: Panel, degrees: F64, moves: [F64]) -> Break {
+  grips =
+    end_grips(20, 10, :clamp).map(grip => Grip { ..grip, region: turned(grip.region, degrees) })
+  schedule = moves.map(far => {
+    Point { x, y } = turned_point(far, 0, degrees)
+    Stage { poses: [Pose {}, Pose { x, y }] }
+  })
+
+  var sheet = Sheet(panel, grips, schedule, Limits {})
+  loop {
+    expect sheet.step() is :relaxed | :broke | :loaded
+    if sheet.first_failure() is some(first) { return first }
+  }
+}
+
+test "any strip that's compressed along its edges fails as it does with no fine flaws" (seed: u32) {
+  set_time_limit(120s)
+  var rng = random.new(seed)
+  degrees = if rng.chance(0.3) { 30.0 * F64(rng.below(12)) } else { 360.0 * rng.float() }
+  skin_stress = if rng.chance(0.5) { 0.0 } else { -1000.0 * rng.float() }
+  panel = ground_strip(edit rng, degrees, skin_stress)
+  flawed = first_failure_of(panel, degrees, [-20.0])
+  sound = first_failure_of(Panel { ..panel, finishes: [] }, degrees, [-20.0])
+  expect flawed == Break { ..sound, stress: flawed.stress }
+}
+
+test "any strip that has been pushed then fails from a flaw under the same pull" (seed: u32) {
+  set_time_limit(120s)
+  var rng = random.new(seed)
+  degrees = 360.0 * rng.float()
+  panel = ground_strip(edit rng, degrees, 0.0)
+  pushed = first_failure_of(panel, degrees, [-0.25 * rng.float(), 1.0])
+  fresh = first_failure_of(panel, degrees, [1.0])
+  expect fresh.fine_flaw is not none and pushed.fine_flaw is not none
+  expect pushed.grips[1].force_x.is_near(fresh.grips[1].force_x, 1e-3)
+  expect pushed.grips[1].force_y.is_near(fresh.grips[1].force_y, 1e-3)
 }

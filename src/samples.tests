@@ -40,12 +40,11 @@ pub fn end_grips(width: F64, height: F64, hold: Hold) -> List<Grip> {
 }
 
 // About the origin, counterclockwise.
-pub fn turned(polygon: Polygon, degrees: F64) -> Polygon {
+pub fn turned_point(x: F64, y: F64, degrees: F64) -> Point {
   (cos, sin) = (degrees.to_radians().cos(), degrees.to_radians().sin())
-  Polygon {
-    corners: polygon.corners.map(at => Point {
-      x: at.x * cos - at.y * sin,
-      y: at.x * sin + at.y * cos,
-    }),
-  }
+  Point { x: x * cos - y * sin, y: x * sin + y * cos }
+}
+
+pub fn turned(polygon: Polygon, degrees: F64) -> Polygon {
+  Polygon { corners: polygon.corners.map(at => turned_point(at.x, at.y, degrees)) }
 }

@@ -286,6 +286,11 @@ export fn Sheet.step(edit self) -> Step uses nothing {
     identical(@bonds, before.bonds) and identical(@breaks, before.breaks)
   }
 
+  // **Compression opens no flaw.** A break only names one if its bond was stretched.
+  claim if result == :broke and @breaks.last() is some(entry) and entry.fine_flaw is not none {
+    before.bonds[entry.bond].strain(before.movements)[0] > 0.0
+  }
+
   // **The load waits.**
   claim result == :loaded or identical(@load, before.load)
   claim if result is :loaded | :finished { before.has_settled() and not before.has_overload() }
