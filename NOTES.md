@@ -1,12 +1,7 @@
 # Notes
 
 ## Open questions about the spec
-- Should compression ever open a fine flaw? A flaw's bond "breaks by the usual rules", and those count
-  shear. So on an edge that isn't level, a compression of some 12 times the opening tension can
-  break it (5 times at a Poisson's ratio of 0), and the break names the flaw. That could matter for
-  deep flaws in strengthened glass.
-- Is a flaw's 3% measured against the tension in the lattice, or the force over the drawn section?
-  It's taken as the first. The two differ by over 3% in some glass that's under 30 spacings wide.
+None.
 
 ## Rules that must always hold
 1. A bond breaks only when it's stressed beyond its present strength, in a lattice that has settled.
@@ -23,7 +18,10 @@
    none, and the grips bear no force there, beyond the tolerance.
 10. A seed's fine flaws are the same at any spacing, with any grips or schedule. Adding a hole or a
     later finish changes none on the edge that remains.
-11. A break names a fine flaw just when that flaw set its strength.
+11. A break names a fine flaw just when that flaw's opening broke the bond. Of flaws that tie, it's
+    the first.
+12. A fine flaw opens only under tension. Fine flaws that are pressed shut don't change where or when
+    a panel breaks.
 
 ## Other rules
 - The first failure is the first bond to break, even if the crack then stops.
@@ -57,12 +55,15 @@
 - A toughness of 0 means that the glass has none.
 - A crack is within reach of an intact bond when a broken or cut bond's middle is within 1.25 spacings
   of its own, even across a slit. A parted bond keeps the strength that it had.
-- A fine flaw that ties with its bond's own strength or tip strength counts as having set it.
+- A fine flaw's opening broke a bond if the flaw set its strength, and its tension was beyond that,
+  even if its whole stress was beyond its shut strength too. A flaw that ties with its bond's own
+  strength or tip strength counts as having set it.
+- A fine flaw's 3% is against the tension in the lattice, not the force over the drawn section.
 - The glass's edge is wherever the outline or a hole has glass beside it. An open flaw's faces aren't
   part of it. A given flaw that's equally near two sides lies on the first, the outline's before a
   hole's.
 - A bond is in a fine flaw's reach if it's intact, its middle is within two spacings and on the glass's
-  side of the edge, and it bears at least a quarter of a tension along that edge.
+  side of the edge, and a flaw in it would feel at least a quarter of a tension along that edge.
 - An edge that runs along the border of a finish's region is in it, so the outline or a hole can be its
   own finish's region.
 - A finish is refused for a depth only if that flaw lies on the edge in its region. Of finishes that

@@ -122,11 +122,19 @@ fn Model.strain(self, bond: Bond, movements: [F64]) -> [F64; 3] {
   strain
 }
 
+fn Model.flaw_tension(self, bond: Bond, movements: [F64]) -> F64 {
+  [stretch, _, bend] = @strain(bond, movements)
+  if stretch <= 0.0 { return 0.0 }
+  @glass.youngs_modulus * min(stretch + bend.abs() / F64(12).sqrt(), 1.25 * stretch)
+}
+
 fn Model.stress(self, bond: Bond, movements: [F64]) -> F64 {
   if bond.state is not :intact { return 0.0 }
   strain = @strain(bond, movements)
   tension = strain[0] + strain[2].abs() / F64(12).sqrt()
-  @glass.youngs_modulus / 2.0 * (tension + tension.hypot(2.0 * @stiffness(1) * strain[1]))
+  whole = @glass.youngs_modulus / 2.0 * (tension + tension.hypot(2.0 * @stiffness(1) * strain[1]))
+  if bond.strength == bond.shut_strength { return whole }
+  max(@flaw_tension(bond, movements), whole * bond.strength / bond.shut_strength)
 }
 
 fn Model.middle(self, bond: Bond) -> Point {
@@ -139,7 +147,9 @@ fn Model.weaken_tips(edit self) {
   for index, bond in copy @bonds {
     middle = @middle(bond)
     is_at_tip = parted.any(other => (other.x - middle.x).hypot(other.y - middle.y) <= 1.25)
-    if bond.state is :intact and is_at_tip and bond.tip_strength < bond.strength {
+    if bond.state is not :intact or not is_at_tip { continue }
+    @bonds[index].shut_strength = min(bond.shut_strength, bond.tip_strength)
+    if bond.tip_strength < bond.strength {
       @bonds[index].strength = bond.tip_strength
       _ = @origins.swap_remove(index)
     }
@@ -152,6 +162,15 @@ fn Model.weaken_by(edit self, flaws: [PlacedFlaw]) {
       @bonds[bond].strength = placed.bond_strength
       @origins[bond] = number
     }
+  }
+}
+
+fn Model.opened_flaw(self, bond: Size, load: F64) -> Size? {
+  origin = try @origins.get(bond)
+  if @flaw_tension(@bonds[bond], @movements_at(load)) > @bonds[bond].strength {
+    origin
+  } else {
+    none
   }
 }
 
@@ -272,6 +291,14 @@ fn tough_panel(edit rng: random.Rng) -> Panel {
     depth: 1.0 - rng.float(),
   })
 
+  // A hole has upright edges, whose bonds are sheared.
+  panel.finishes = panel.holes.map(region => Finish {
+    region,
+    flaws_per_mm: 2.0,
+    median_depth: 1.0 - rng.float(),
+    spread: 0.0,
+  })
+
   panel
 }
 
@@ -287,7 +314,7 @@ test "each step is the one that the plain model calls for" (seed: u32) {
   schedule = poses.map(pose => Stage { poses: [Pose {}, pose] })
   panel = if each(false, true) { tough_panel(edit rng) } else { random_panel(edit rng) }
   var sheet = Sheet(panel, end_grips(width, height, :clamp), schedule, Limits {})
-  sound = Sheet(Panel { ..panel, fine_flaws: [] }, [], [], Limits {})
+  sound = Sheet(Panel { ..panel, fine_flaws: [], finishes: [] }, [], [], Limits {})
   var model = Model { glass: panel.glass, points: sheet.points(), bonds: sound.bonds(), poses }
   model.weaken_by(sheet.fine_flaws())
   model.weaken_tips()
@@ -308,7 +335,7 @@ test "each step is the one that the plain model calls for" (seed: u32) {
       expect at.x.is_near((from.x + to.x) / 2.0, 1e-12)
         and at.y.is_near((from.y + to.y) / 2.0, 1e-12)
       expect worst > 1.0 and (overloads[bond] / worst).is_near(1.0, 1e-5)
-      expect fine_flaw == model.origins.get(bond)
+      expect fine_flaw == model.opened_flaw(bond, load)
       model.bonds[bond].state = :broken
       model.weaken_tips()
     }

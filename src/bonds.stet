@@ -44,6 +44,8 @@ pub data Bond {
   // Its strain before anything has moved.
   built_in: Triple,
   state: BondState,
+  // What its strength would be with no fine flaws. It still bears that while they're shut.
+  shut_strength: F64,
 }
 
 // A crack reaches the bonds whose middles are within this many spacings of a parted bond's.
@@ -79,6 +81,10 @@ pub spec fn are_as_flawed(bonds: [Bond], lattice: Lattice, flaws: [Flaw]) -> Boo
   }
 }
 
+pub spec fn have_no_fine_flaws(bonds: [Bond]) -> Bool {
+  every bond in bonds { identical(bond.strength, bond.shut_strength) }
+}
+
 pub fn make_bonds(lattice: Lattice, glass: Glass, flaws: [Flaw], zones: [StressZone]) -> List<Bond>
     fails Problem {
   claim if succeeds {
@@ -86,6 +92,7 @@ pub fn make_bonds(lattice: Lattice, glass: Glass, flaws: [Flaw], zones: [StressZ
   }
 
   claim if succeeds { are_as_flawed(result, lattice, flaws) }
+  claim if succeeds { have_no_fine_flaws(result) }
 
   check_number([glass.thickness, glass.youngs_modulus, glass.strength].all(is_positive), :glass)
   check_number(0.0 <= glass.poissons_ratio <= 0.33 and glass.weibull_modulus >= 1.0, :glass)
@@ -96,6 +103,7 @@ pub fn make_bonds(lattice: Lattice, glass: Glass, flaws: [Flaw], zones: [StressZ
     Bond {
       link,
       strength: glass.strength * scatter,
+      shut_strength: glass.strength * scatter,
       tip_strength: tip_strength * scatter,
       built_in: [0.0; 3],
       state: :intact,
@@ -103,19 +111,19 @@ pub fn make_bonds(lattice: Lattice, glass: Glass, flaws: [Flaw], zones: [StressZ
   })
 
   for index, flaw in flaws {
-    invariant are_as_flawed(bonds, lattice, flaws[..index])
+    invariant are_as_flawed(bonds, lattice, flaws[..index]) and have_no_fine_flaws(bonds)
 
     add_flaw(edit bonds, lattice, flaw, index)
   }
 
   for index, zone in zones {
-    invariant are_as_flawed(bonds, lattice, flaws)
+    invariant are_as_flawed(bonds, lattice, flaws) and have_no_fine_flaws(bonds)
 
     add_zone(edit bonds, lattice, glass.elasticity(), zone, index)
   }
 
   for index, link in lattice.links {
-    invariant are_as_flawed(bonds, lattice, flaws)
+    invariant are_as_flawed(bonds, lattice, flaws) and have_no_fine_flaws(bonds)
 
     if bonds[index].state is :cut { weaken_around(edit bonds, lattice, link) }
   }
@@ -123,11 +131,18 @@ pub fn make_bonds(lattice: Lattice, glass: Glass, flaws: [Flaw], zones: [StressZ
   bonds
 }
 
-// Whether an intact bond's strength has fallen to its tip strength, and that's all.
+// Whether an intact bond's strengths have fallen to its tip strength, and that's all. A fine flaw's
+// stays if it's lower.
 pub spec fn has_fallen_to_tip(before: Bond, after: Bond) -> Bool {
-  before.state == :intact
-    and before.tip_strength < before.strength
-    and identical(after, Bond { ..before, strength: before.tip_strength })
+  before.state == :intact and before.tip_strength < before.shut_strength and identical(after, Bond {
+    ..before,
+    strength: if before.tip_strength <= before.strength {
+      before.tip_strength
+    } else {
+      before.strength
+    },
+    shut_strength: before.tip_strength,
+  })
 }
 
 // Call this when the bond at `parted` is cut or breaks.
@@ -141,8 +156,9 @@ pub fn weaken_around(edit bonds: [Bond], lattice: Lattice, parted: Link) {
 
   for index in lattice.links_within(tip_reach, lattice.middle(parted)) {
     edit bond = bonds[index]
-    if bond.state is :intact and bond.tip_strength < bond.strength {
-      bond.strength = bond.tip_strength
+    if bond.state is :intact and bond.tip_strength < bond.shut_strength {
+      bond.shut_strength = bond.tip_strength
+      if bond.tip_strength <= bond.strength { bond.strength = bond.tip_strength }
     }
   }
 }
@@ -167,6 +183,8 @@ fn add_flaw(edit bonds: [Bond], lattice: Lattice, flaw: Flaw, index: Size) fails
     }
   }
 
+  claim if have_no_fine_flaws(old bonds) { have_no_fine_flaws(bonds) }
+
   check_number(flaw.line.from.is_finite() and flaw.line.to.is_finite(), :flaw, index)
   check_number(0.0 <= flaw.strength_left <= 1.0, :flaw, index)
   var has_hit = false
@@ -174,6 +192,7 @@ fn add_flaw(edit bonds: [Bond], lattice: Lattice, flaw: Flaw, index: Size) fails
     if not flaw.line.cuts(lattice.segment(bond.link)) { continue }
     has_hit = true
     bond.strength *= flaw.strength_left
+    bond.shut_strength *= flaw.strength_left
     bond.tip_strength *= flaw.strength_left
     if flaw.strength_left == 0.0 { bond.state = :cut }
   }
@@ -189,7 +208,7 @@ fn add_zone(
   index: Size,
 ) fails Problem {
   claim every at, before in old bonds {
-    bonds[at].link == before.link and bonds[at].state == before.state
+    identical(bonds[at], Bond { ..before, built_in: bonds[at].built_in })
   }
 
   zone.region.check(:zone, index)
@@ -211,9 +230,70 @@ pub inline fn Bond.strain(self, movements: [F64]) -> Triple {
   [strain[0] + @built_in[0], strain[1] + @built_in[1], strain[2] + @built_in[2]]
 }
 
-// In MPa. A bond that has parted has none.
+// Whether a fine flaw makes it weaker than it would be.
+pub fn Bond.is_flawed(self) -> Bool { @strength < @shut_strength }
+
+// In MPa. A bond that has parted has none. A flawed one has its flaw's tension or, if it's more,
+// the share of `strength` that its whole stress is of `shut_strength`.
 pub fn Bond.stress(self, elasticity: Elasticity, movements: [F64]) -> F64 {
-  if @state is :intact { elasticity.stress(@strain(movements)) } else { 0.0 }
+  // A flawed bond is overloaded just when its flaw opens, or when it would be without the flaw.
+  claim if @state == :intact and @is_flawed() {
+    (result > @strength)
+      == (elasticity.opens(@strain(movements), @strength)
+        or elasticity.stress(@strain(movements)) > @shut_strength)
+  }
+
+  if @state is not :intact { return 0.0 }
+  strain = @strain(movements)
+  whole = elasticity.stress(strain)
+  if not @is_flawed() { return whole }
+
+  scaled = rescale(whole, @shut_strength, @strength)
+  if elasticity.opens(strain, scaled) { elasticity.tension(strain) } else { scaled }
+}
+
+// Returns the stress that's to the `lower` strength as this one is to the `higher`.
+fn rescale(stress: F64, higher: F64, lower: F64) -> F64 {
+  proved require lower < higher
+  claim if stress > higher { result > lower } else { result <= lower }
+
+  // With next to no strength, rounding could put it on the wrong side.
+  scaled = lower * (stress / higher)
+  if stress > higher {
+    if scaled > lower { scaled } else { stress }
+  } else {
+    if scaled <= lower { scaled } else { lower }
+  }
+}
+
+// An overloaded bond's stress over its strength. Unless a flaw opens, that's worked out just as it
+// would be with none, so that not even a tie goes another way.
+pub fn Bond.overload(self, elasticity: Elasticity, movements: [F64]) -> F64 {
+  spec is_open = elasticity.opens(@strain(movements), @strength)
+
+  claim if @state == :intact and (is_open or identical(@strength, @shut_strength)) {
+    identical(result, @stress(elasticity, movements) / @strength)
+  }
+
+  strain = @strain(movements)
+  if elasticity.opens(strain, @strength) {
+    @stress(elasticity, movements) / @strength
+  } else {
+    elasticity.stress(strain) / @shut_strength
+  }
+}
+
+// **A flaw that's pressed shut changes nothing:** not whether its bond is overloaded, nor how much.
+pub proof fn shut_flaws_are_harmless(bond: Bond, elasticity: Elasticity, movements: [F64]) {
+  require max(bond.link.from, bond.link.to) < movements.size / springs.freedoms
+
+  spec sound = Bond { ..bond, strength: bond.shut_strength }
+
+  claim if bond.state == :intact and bond.is_flawed() and bond.strain(movements)[0] <= 0.0 {
+    (bond.stress(elasticity, movements) > bond.strength)
+        == (sound.stress(elasticity, movements) > sound.strength)
+      and identical(bond.overload(elasticity, movements), sound.overload(elasticity, movements))
+  }
 }
 
 // Returns the net force of the bonds on each point.

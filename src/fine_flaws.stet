@@ -1,4 +1,5 @@
 // Flaws in the edge that are too shallow for the lattice to cut, so each weakens one bond instead.
+// That's only against tension, since compression presses a flaw shut.
 
 import math { pi }
 import ./bonds { Bond, Glass }
@@ -21,7 +22,7 @@ pub data PlacedFlaw {
   opening_tension: F64,
   // A drawn flaw may have none in reach, and then it never opens.
   bond: Size?,
-  // The bond's stress under that tension, or infinity if it has no bond.
+  // The bond's own tension under that one, or infinity if it has no bond.
   bond_strength: F64,
   // The finish that drew it, unless it was given.
   finish: Size? = none,
@@ -150,7 +151,7 @@ pub spec fn is_origin(origin: Size?, flaws: [PlacedFlaw], bond: Size, strength: 
   }
 }
 
-spec fn PlacedFlaw.gives(self, bond: Size, strength: F64) -> Bool {
+pub spec fn PlacedFlaw.gives(self, bond: Size, strength: F64) -> Bool {
   @bond == bond and @bond_strength == strength
 }
 

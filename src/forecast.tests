@@ -1,5 +1,7 @@
+import arrays
 import random
 import ./bonds { make_bonds }
+import ./lattice { Link }
 import ./samples { even_glass, plate }
 
 expect load_at_share(1.5, 2.0, 0.5) == 1.75
@@ -22,5 +24,50 @@ test "no bond fails before the share that's found" (seed: u32) {
     worst = bonds.map(bond => bond.stress(elasticity, movements)).max() else panic("no bonds")
     expect worst < 100.000_101
     if tenths == 10 and share < 1.0 { expect worst > 100.000_099 }
+  }
+}
+
+// One bond, whose far end moves and turns.
+fn flawed_bond(strength: F64, shut_strength: F64) -> Bond {
+  Bond {
+    link: Link { from: 0, to: 1, direction: :east },
+    strength,
+    shut_strength,
+    tip_strength: shut_strength,
+    built_in: [0.0; 3],
+    state: :intact,
+  }
+}
+
+test "the load stops for a flaw that would open on the way, and be shut again by the end" {
+  elasticity = Elasticity { youngs_modulus: 1e5, poissons_ratio: 0.22 }
+  now = [0.0, 0.0, 0.0, 0.99e-3, 0.0, 0.0]
+  ahead = [0.0, 0.0, 0.0, -1.01e-3, 0.0, each(12e-3, -12e-3) * F64(12).sqrt()]
+  expect share_until_overload([flawed_bond(100.0, 1e4)], elasticity, now, ahead).is_near(1e-3, 1e-6)
+}
+
+test "no flawed bond fails, either way, before the share that's found" (seed: u32) {
+  var rng = random.new(seed)
+  elasticity = even_glass.elasticity()
+  for _ in 0..20 {
+    [now, ahead] = arrays.map([1e-3, 1e-2], turn => [
+      0.0,
+      0.0,
+      0.0,
+      1e-3 * rng.normal(),
+      1e-3 * rng.normal(),
+      turn * rng.normal(),
+    ])
+    strain = flawed_bond(1.0, 1.0).strain(now)
+    strength = max(elasticity.tension(strain), 1.0) * (1.0 + 0.3 * rng.float())
+    bond = flawed_bond(strength, strength + elasticity.stress(strain) + 500.0 * rng.float())
+    share = share_until_overload([bond], elasticity, now, ahead)
+    for step in 0..=50 {
+      part = share * F64(step) / 50.0
+      movements = List.filled_by(6, place => (1.0 - part) * now[place] + part * ahead[place])
+      overload = bond.stress(elasticity, movements) / strength
+      expect overload < 1.000_001_01
+      if step == 50 and share < 1.0 { expect overload > 1.000_000_99 }
+    }
   }
 }

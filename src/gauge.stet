@@ -11,8 +11,9 @@ import ./lattice { Direction, Lattice, Link, edge_clearance }
 import ./solver { Setting, Solver }
 import ./springs { Elasticity, Stress, freedoms }
 
-// `share` is the bond's stress over the tension along the edge.
-pub data Gauge { bond: Size, share: F64 }
+// Under a unit tension along the edge, a flaw in the bond feels `share`, and the bond has `stress`,
+// which counts shear too.
+pub data Gauge { bond: Size, share: F64, stress: F64 }
 
 // These three are in spacings. Places on one section of a line share a patch.
 const reach = 2.0
@@ -51,7 +52,7 @@ pub fn Gauges.find(
     () => measure(lattice, elasticity, stretch, stretch.at(center)),
   ) {
     distance = lattice.distance(bonds[gauge.bond].link, place)
-    merit = gauge.share / (1.0 + distance)
+    merit = gauge.stress / (1.0 + distance)
     if bonds[gauge.bond].state is :intact and distance <= reach and merit > best_merit {
       (best, best_merit) = (gauge, merit)
     }
@@ -78,6 +79,7 @@ fn measure(
   bonds = patch.links.map(link => Bond {
     link,
     strength: F64.infinity(),
+    shut_strength: F64.infinity(),
     tip_strength: F64.infinity(),
     built_in: elasticity.strain_under(tension, link.direction),
     state: :intact,
@@ -91,11 +93,11 @@ fn measure(
 
   var gauges = List<Gauge>()
   for index, bond in bonds {
-    share = bond.stress(elasticity, movements)
+    share = elasticity.tension(bond.strain(movements))
     if share >= least_share
         and stretch.depth_of(patch.middle(bond.link)) > 0.0
         and patch.distance(bond.link, center) <= reach + section_length / 2.0 {
-      gauges.push(Gauge { bond: members[index], share })
+      gauges.push(Gauge { bond: members[index], share, stress: bond.stress(elasticity, movements) })
     }
   }
 

@@ -31,10 +31,9 @@ test "an outer bond of an upright edge bears what the lattice's equations say" {
   (ratio, band) = each((0.0, 0.0), (0.22, 0.0), (0.33, 1.0))
   root = (3.0 / (1.0 - 2.0 * ratio)).sqrt()
   narrowing = ratio + ratio * (root - 1.0) * ((1.0 - root) / (1.0 + root)).pow(band)
-  strain = [(3.0 - narrowing) / 4.0, F64(3).sqrt() * (1.0 + narrowing) / 4.0, 0.0]
-  expected = Elasticity { youngs_modulus: 1.0, poissons_ratio: ratio }.stress(strain)
+  stretch = (3.0 - narrowing) / 4.0
   (middle, share) = gauge_at(0, 13.2, ratio: ratio) else panic("no bond")
-  expect middle.x == 0.5 + band / 2.0 and (share / expected).is_near(1.0, 0.01)
+  expect middle.x == 0.5 + band / 2.0 and (share / stretch).is_near(1.0, 0.01)
 }
 
 test "a gauge is on its own side of a slit" {

@@ -49,7 +49,7 @@ export fn Limits.standard() -> Limits { Limits {} }
 
 // A bond's failure. `load` is the place in the schedule: 1.25 is a quarter of the way through the
 // second stage. `stress`, in MPa, and `grips` are from just before it broke. `fine_flaw` is the one
-// that set the strength at which it broke, if one did.
+// whose opening broke it, if one did.
 pub data Break {
   bond: Size,
   at: Point,
@@ -111,10 +111,16 @@ pub type Sheet {
   claim every later in 0..@breaks.size {
     every earlier in 0..later { @breaks[earlier].bond != @breaks[later].bond }
   }
-  // The lowest strength counts, and **a break names the fine flaw that set its strength.**
+  // The lowest strength counts, and a break only names the fine flaw that set its strength.
   claim are_weakened_by(@bonds, @fine_flaws)
   claim every entry in @breaks {
-    is_origin(entry.fine_flaw, @fine_flaws, entry.bond, @bonds[entry.bond].strength)
+    entry.fine_flaw is none
+      or is_origin(entry.fine_flaw, @fine_flaws, entry.bond, @bonds[entry.bond].strength)
+  }
+  // Only a fine flaw makes a bond's two strengths differ.
+  claim every index, bond in @bonds {
+    identical(bond.strength, bond.shut_strength)
+      or (bond.is_flawed() and any flaw in @fine_flaws { flaw.gives(index, bond.strength) })
   }
   // The load stays within the schedule, and no break has a load beyond that of a later one.
   claim 0.0 <= @load <= F64(@rig.schedule.size)
@@ -155,8 +161,6 @@ spec fn Sheet.has_overload(self) -> Bool {
 pub spec fn Sheet.is_finished(self) -> Bool {
   @load >= F64(@rig.schedule.size) and @has_settled() and not @has_overload()
 }
-
-spec fn Sheet.overload(self, bond: Size) -> F64 { @stress(bond) / @bonds[bond].strength }
 
 // No bond is more overloaded, and no earlier one ties with it.
 spec fn Sheet.is_most_overloaded(self, bond: Size) -> Bool {
@@ -286,6 +290,15 @@ export fn Sheet.step(edit self) -> Step uses nothing {
     identical(@bonds, before.bonds) and identical(@breaks, before.breaks)
   }
 
+  // **A break names a fine flaw just when that flaw's opening broke the bond.**
+  claim if result == :broke and @breaks.last() is some(entry) {
+    if before.is_pulled_open(entry.bond) {
+      is_origin(entry.fine_flaw, @fine_flaws, entry.bond, before.bonds[entry.bond].strength)
+    } else {
+      entry.fine_flaw is none
+    }
+  }
+
   // **Compression opens no flaw.** A break only names one if its bond was stretched.
   claim if result == :broke and @breaks.last() is some(entry) and entry.fine_flaw is not none {
     before.bonds[entry.bond].strain(before.movements)[0] > 0.0
@@ -341,7 +354,16 @@ fn Sheet.forces(self) -> List<F64> { forces_of(@bonds, @setting.elasticity, @mov
 
 fn Sheet.stress(self, bond: Size) -> F64 { @bonds[bond].stress(@setting.elasticity, @movements) }
 
-// Overload is stress over strength. Of bonds that tie, it returns the first.
+fn Sheet.overload(self, bond: Size) -> F64 {
+  @bonds[bond].overload(@setting.elasticity, @movements)
+}
+
+// Whether tension alone is beyond the bond's strength.
+fn Sheet.is_pulled_open(self, bond: Size) -> Bool {
+  @setting.elasticity.opens(@bonds[bond].strain(@movements), @bonds[bond].strength)
+}
+
+// Of bonds that tie, it returns the first.
 fn Sheet.most_overloaded(self) -> Size? {
   claim if result is some(bond) { @is_most_overloaded(bond) } else { not @has_overload() }
 
@@ -362,9 +384,8 @@ fn Sheet.most_overloaded(self) -> Size? {
       }
     }
 
-    stress = @stress(index)
-    if bond.state is :intact and stress > bond.strength {
-      overload = stress / bond.strength
+    if bond.state is :intact and @stress(index) > bond.strength {
+      overload = @overload(index)
       if worst is none or overload > worst_overload { (worst, worst_overload) = (index, overload) }
     }
   }
@@ -380,7 +401,12 @@ fn Sheet.break_bond(edit self, bond: Size) {
 
   link = @bonds[bond].link
   at = @lattice.middle(link)
-  fine_flaw = find_origin(@fine_flaws, bond, @bonds[bond].strength)
+  fine_flaw = if @is_pulled_open(bond) {
+    find_origin(@fine_flaws, bond, @bonds[bond].strength)
+  } else {
+    none
+  }
+
   @breaks.push(Break { bond, at, load: @load, stress: @stress(bond), grips: @grips(), fine_flaw })
   @bonds[bond].state = :broken
   weaken_around(edit @bonds, @lattice, link)
@@ -468,7 +494,8 @@ export fn Sheet.fine_flaws(self) -> [PlacedFlaw] {
   @fine_flaws
 }
 
-// Each bond's stress now, in MPa.
+// Each bond's stress now, in MPa. One that a fine flaw weakens has the flaw's tension or, if it's
+// more, its whole stress times its `strength` over its `shut_strength`.
 export fn Sheet.stresses(self) -> List<F64> {
   claim result.size == @bonds.size
     and every bond, stress in result { identical(stress, @stress(bond)) }

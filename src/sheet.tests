@@ -1,3 +1,4 @@
+import random
 import /crack { run }
 import ./rig { Hold, Pose }
 import ./samples { end_grips, even_glass, flaw, tough_plate }
@@ -83,19 +84,43 @@ test "grips close after the sheet relaxes, so they hold none of its built-in str
   expect sheet.breaks().is_empty() and sheet.grips()[1].force_x.abs() < 1e-4
 }
 
-// Each half is in a vise, so the bonds along the pull tie exactly, before and after each break.
-test "of bonds that tie, the first breaks" {
+// Each half is in a vise, so bonds that lie the same way tie exactly, before and after each break.
+fn after_vises(panel: Panel, pose: Pose) -> Sheet {
   vises = [-1.0, 6.5].map(x => Grip {
     region: Polygon.rectangle(x, -1, x + 7.5, 20),
     hold: :clamp,
     pivot: Point { x: 0.0, y: 0.0 },
   })
 
-  var sheet = Sheet(strip(), vises, [Stage { poses: [Pose {}, Pose { x: 0.0016 }] }], Limits {})
+  var sheet = Sheet(panel, vises, [Stage { poses: [Pose {}, pose] }], Limits {})
   expect run(edit sheet)
+  sheet
+}
+
+test "of bonds that tie, the first breaks" {
+  sheet = after_vises(strip(), Pose { x: 0.0016 })
   expect sheet.breaks().size == 10
   expect sheet.breaks().all(entry => entry.stress == first_break(sheet).stress)
   expect sheet.breaks().map(entry => entry.bond).is_sorted()
+}
+
+// The cut leaves the first flaw's bond its tip strength, which is more than a deep flaw's.
+test "shut flaws change no break in a crack that crosses them, even by a tie" (seed: u32) {
+  var rng = random.new(seed)
+  panel = Panel {
+    ..tough_plate,
+    flaws: if rng.chance(0.5) { [flaw(5.7, -1, 5.7, 0.4)] } else { [] },
+    fine_flaws: [0.0, 10.0].map(y => FineFlaw {
+      at: Point { x: 6.6, y },
+      depth: 1.0 - rng.float(),
+    }),
+  }
+
+  pose = Pose { x: -1.0, y: 0.2 + 0.3 * rng.float() }
+  (flawed, sound) = (after_vises(panel, pose), after_vises(Panel { ..panel, fine_flaws: [] }, pose))
+  expect flawed.breaks().any(entry => entry.bond == flawed.fine_flaws()[0].bond)
+  expect flawed.breaks().map(entry => Break { ..entry, stress: 0.0 })
+    == sound.breaks().map(entry => Break { ..entry, stress: 0.0 })
 }
 
 test "a lattice that won't settle takes no load, and breaks no bond" {
@@ -144,6 +169,22 @@ test "built-in tension alone can open a fine flaw" {
 
   var sheet = Sheet(panel, [], [], Limits {})
   expect run(edit sheet) and first_break(sheet).fine_flaw == 0
+}
+
+test "a fine flaw opens at its own stress, however strong the glass is" {
+  panel = Panel {
+    ..tough_plate,
+    glass: Glass {
+      ..tough_plate.glass,
+      strength: each(1e6, F64.max_value()),
+      weibull_modulus: 5.0,
+      seed: each(0..4),
+    },
+    fine_flaws: [FineFlaw { at: Point { x: 6.6, y: 0 }, depth: 0.01 }],
+  }
+
+  first = first_break(after_vises(panel, Pose { x: 0.01 }))
+  expect first.fine_flaw == 0 and first.stress.is_near(119.5, 0.1)
 }
 
 test "a stage whose end is too far to settle still has its failures" {

@@ -7,6 +7,7 @@
 // Movements here are in spacings and radians, and forces are in units of the strain that causes
 // them.
 
+import arrays
 import ./geometry { Point }
 import ./lattice { Direction, Link }
 
@@ -21,6 +22,10 @@ pub type Weights = [F64; 6]
 
 // The width of the face between two points' cells, in spacings.
 pub const face_width: F64 = 1.0 / F64(3).sqrt()
+
+// Bending adds at most this share to the tension on a fine flaw. That's as much as it adds around a
+// small hole. A bond that bends more is at a corner or a crack, where a flaw may well be shut.
+const most_bending = 0.25
 
 // Plane stress, in MPa. Tension is positive.
 pub data Stress { xx: F64 = 0.0, yy: F64 = 0.0, xy: F64 = 0.0 }
@@ -55,6 +60,26 @@ pub fn Elasticity.stress(self, strain: Triple) -> F64 {
   square = half_tension * half_tension + shear * shear
   radius = if square.is_finite() { square.sqrt() } else { half_tension.hypot(shear) }
   @youngs_modulus * (half_tension + radius)
+}
+
+// Returns what a fine flaw in the bond feels, in MPa. It leaves out shear, which a push causes just
+// as a pull does, and it's negative if the bond is compressed.
+pub fn Elasticity.tension(self, strain: Triple) -> F64 {
+  @youngs_modulus * (strain[0] + min(strain[2].abs() * face_width / 2.0, most_bending * strain[0]))
+}
+
+// Whether this strain opens a fine flaw that leaves its bond this strength.
+pub fn Elasticity.opens(self, strain: Triple, strength: F64) -> Bool {
+  strain[0] > 0.0 and @tension(strain) > strength
+}
+
+// As a strain changes steadily, its tension can only peak on the way where bending reaches its
+// most. Returns those two shares of the way, which may be outside it or not be numbers.
+pub fn tension_peaks(from: Triple, to: Triple) -> [F64; 2] {
+  arrays.map([face_width / 2.0, -face_width / 2.0], arm => {
+    (start, end) = (arm * from[2] - most_bending * from[0], arm * to[2] - most_bending * to[0])
+    start / (start - end)
+  })
 }
 
 pub inline fn weights_of(direction: Direction) -> [Weights; 3] {

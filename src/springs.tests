@@ -56,6 +56,14 @@ test "sliding and bending stress a bond, either way" {
   expect glass.stress([0.0, 0.0, sign * 1e-3]).is_near(20.207, 1e-3)
 }
 
+test "a flaw feels no sliding, and bending only in a bond that's stretched" {
+  sign = each(1.0, -1.0)
+  expect glass.tension([1e-3, sign, 0.0]) == 70.0
+  expect glass.tension([1e-3, 0.0, sign * 1e-4]).is_near(72.021, 1e-3)
+  expect glass.tension([1e-3, 0.0, sign]) == 87.5
+  expect glass.tension([0.0, sign, sign]) == 0.0 and glass.tension([-1e-9, sign, sign]) < 0.0
+}
+
 test "the inner loops agree with the weights" (numbers: [i8; 6], direction: Direction) {
   movements = numbers.map(number => F64(number))
   weights = weights_of(direction)
