@@ -1,14 +1,5 @@
 // Tests toughness and fine flaws in the built library.
-#include "cover_glass.hpp"
-#include "testing.hpp"
-
-// The strip in sound glass, whose tip strength is 23.29.
-static Panel tough_strip(double spacing = 0.5) {
-  Panel panel = {.outline = rectangle(0, 0, 40, 20), .glass = strip().glass, .spacing = spacing};
-  panel.glass.strength = 1000;
-  panel.glass.toughness = 0.75;
-  return panel;
-}
+#include "tough_strip.hpp"
 
 static int64_t breaks_naming_flaws(const Sheet &sheet) {
   return std::ranges::count_if(sheet.breaks(), [](const Break &entry) { return entry.fine_flaw.has_value(); });
@@ -37,12 +28,6 @@ static void an_open_flaw_runs_at_the_toughness() {
   EXPECT(breaks_naming_flaws(sheet) == 0 && breaks_naming_flaws(moved) == 0);
 }
 
-static Panel finely_flawed_strip(double spacing = 0.5, double depth = 0.01) {
-  Panel panel = tough_strip(spacing);
-  panel.fine_flaws = {{{20, 0}, depth}};
-  return panel;
-}
-
 static Break first_failure_of_strip(const Panel &panel) {
   Sheet sheet(panel, strip_clamps, {pull(0.2)});
   return first_failure(sheet);
@@ -61,48 +46,6 @@ static void a_fine_flaw_opens_at_its_tension_at_any_spacing() {
     EXPECT(are_same(first_failure_of_strip(panel), first));
     EXPECT(is_near(first_failure_of_strip(finely_flawed_strip(spacing, 0.04)).grips[1].force_x, 597, 0.03));
   }
-}
-
-static Point turned(Point point, double degrees) {
-  double cos = std::cos(degrees * std::numbers::pi / 180), sin = std::sin(degrees * std::numbers::pi / 180);
-  return {point.x * cos - point.y * sin, point.x * sin + point.y * cos};
-}
-
-// Turns a whole test against the lattice. Each stage moves the second grip along what was x.
-static Sheet turned_test(Panel panel, double degrees, const std::vector<double> &moves,
-                         std::vector<Grip> grips = strip_clamps) {
-  auto turn = [&](Polygon &polygon) {
-    for (Point &corner : polygon) corner = turned(corner, degrees);
-  };
-  turn(panel.outline);
-  for (Polygon &hole : panel.holes) turn(hole);
-  for (StressZone &zone : panel.built_in) {
-    turn(zone.region);
-    auto [x, y] = turned({1, 0}, degrees);
-    zone.stress = {zone.stress.xx * x * x, zone.stress.xx * y * y, zone.stress.xx * x * y};
-  }
-  for (Grip &grip : grips) turn(grip.region);
-  for (Flaw &flaw : panel.flaws) flaw.line = {turned(flaw.line.from, degrees), turned(flaw.line.to, degrees)};
-  for (FineFlaw &flaw : panel.fine_flaws) flaw.at = turned(flaw.at, degrees);
-  std::vector<Stage> schedule;
-  for (double move : moves) {
-    auto [x, y] = turned({move, 0}, degrees);
-    schedule.push_back({{0, 0, 0}, {x, y, 0}});
-  }
-  return Sheet(panel, grips, schedule);
-}
-
-static double pull_at(const Break &entry, double degrees) {
-  return turned({entry.grips[1].force_x, entry.grips[1].force_y}, -degrees).x;
-}
-
-// Returns the pull at which a turned test's one fine flaw opens.
-static double opening_force(const Panel &panel, double degrees, const std::vector<Grip> &grips = strip_clamps,
-                            double far = 0.2) {
-  Sheet sheet = turned_test(panel, degrees, {far}, grips);
-  Break first = first_failure(sheet);
-  EXPECT(first.fine_flaw == 0 && first.load > 0);
-  return pull_at(first, degrees);
 }
 
 static void a_fine_flaw_opens_at_its_tension_in_a_turned_strip() {
@@ -270,76 +213,6 @@ static void a_large_panel_places_ten_thousand_flaws() {
   for (const PlacedFlaw &flaw : sheet.fine_flaws()) EXPECT(flaw.bond.has_value());
 }
 
-// Its flaw opens at 37.8 MPa, or an eightieth of what the glass bears.
-static Panel deeply_flawed_strip() {
-  Panel panel = finely_flawed_strip(0.5, 0.1);
-  panel.glass.strength = 3000;
-  return panel;
-}
-
-static void compressed_skins_hold_a_flaw_shut_until_a_pull_overcomes_them() {
-  Panel panel = deeply_flawed_strip();
-  panel.built_in = {{rectangle(-1, -1, 41, 2), {-700, 0, 0}}, {rectangle(-1, 18, 41, 21), {-700, 0, 0}}};
-  Sheet untouched = turned_test(panel, 90, {}, {});
-  EXPECT(untouched.run() && untouched.breaks().empty());
-  EXPECT(is_near(opening_force(panel, 90, strip_clamps, 0.6), 6210, 0.01));
-  EXPECT(is_near(opening_force(panel, 0, strip_clamps, 0.6), 5884, 0.01));
-}
-
-static void a_push_opens_no_flaw_at_any_slope() {
-  Panel panel = deeply_flawed_strip();
-  for (double ratio : {0.22, 0.0}) {
-    panel.glass.poissons_ratio = ratio;
-    for (double degrees : {90, 3, 15, 30, 45}) {
-      Sheet sheet = turned_test(panel, degrees, {-0.4});
-      EXPECT(sheet.run() && sheet.breaks().empty());
-    }
-  }
-}
-
-static void a_flaw_that_was_pressed_shut_still_opens_at_its_tension() {
-  Sheet sheet = turned_test(deeply_flawed_strip(), 90, {-0.4, 0.2});
-  Break first = first_failure(sheet);
-  EXPECT(is_near(first.load, 1.70, 0.003) && is_near(pull_at(first, 90), 378, 0.03) && first.fine_flaw == 0);
-}
-
-// Returns an upright strip's first failure under a push, which its fine flaw must have no part in.
-static Break crushing_of(Panel panel) {
-  Sheet flawed = turned_test(panel, 90, {-20});
-  panel.fine_flaws.clear();
-  Sheet sound = turned_test(panel, 90, {-20});
-  Break first = first_failure(flawed), expected = first_failure(sound);
-  EXPECT(first.bond == expected.bond && first.load == expected.load && !first.fine_flaw);
-  return first;
-}
-
-static void a_strip_is_crushed_as_it_is_with_no_fine_flaw() {
-  Break first = crushing_of(deeply_flawed_strip());
-  EXPECT(is_near(pull_at(first, 90), -72'900, 0.01) && std::abs(first.at.y - 20) > 18);
-}
-
-static void a_scratched_bond_is_crushed_as_it_is_with_no_fine_flaw() {
-  Panel panel = deeply_flawed_strip();
-  panel.flaws = {{{{20, -1}, {20, 0.4}}, 0.1}};
-  Break first = crushing_of(panel);
-  EXPECT(is_near(pull_at(first, 90), -60'600, 0.01) && distance(first.at, {-0.25, 20}) < 0.01);
-  EXPECT(first.bond == turned_test(panel, 90, {}).fine_flaws()[0].bond);
-  EXPECT(is_near(opening_force(panel, 90), 378, 0.03));
-}
-
-static void a_ground_cover_glass_with_a_compressed_rim_stays_whole() {
-  Panel panel = {.outline = rounded_outline(6), .glass = deeply_flawed_strip().glass, .spacing = 1};
-  Polygon core;
-  for (auto [x, y] : rounded_outline(4)) core.push_back({x + (x < length / 2 ? 2 : -2), y + (y < width / 2 ? 2 : -2)});
-  panel.built_in = {{panel.outline, {-900, -900, 0}}, {core, {900, 900, 0}}};
-  panel.finishes = {{.region = panel.outline, .flaws_per_mm = 5, .median_depth = 0.025, .spread = 0.35}};
-  for (int seed = 1; seed <= 20; seed++) {
-    panel.glass.seed = seed;
-    Sheet sheet(panel, {}, {});
-    EXPECT(sheet.run() && sheet.breaks().empty());
-  }
-}
-
 int main() {
   a_flawless_tough_strip_holds();
   an_open_flaw_runs_at_the_toughness();
@@ -355,10 +228,4 @@ int main() {
   compression_that_is_two_spacings_deep_counts_at_any_slope();
   a_fine_flaw_in_a_round_hole_opens_late();
   a_large_panel_places_ten_thousand_flaws();
-  compressed_skins_hold_a_flaw_shut_until_a_pull_overcomes_them();
-  a_push_opens_no_flaw_at_any_slope();
-  a_flaw_that_was_pressed_shut_still_opens_at_its_tension();
-  a_strip_is_crushed_as_it_is_with_no_fine_flaw();
-  a_scratched_bond_is_crushed_as_it_is_with_no_fine_flaw();
-  a_ground_cover_glass_with_a_compressed_rim_stays_whole();
 }

@@ -1,0 +1,82 @@
+// Tests fine flaws that are pressed shut, in the built library.
+#include "cover_glass.hpp"
+#include "tough_strip.hpp"
+
+// Its flaw opens at 37.8 MPa, or an eightieth of what the glass bears.
+static Panel deeply_flawed_strip() {
+  Panel panel = finely_flawed_strip(0.5, 0.1);
+  panel.glass.strength = 3000;
+  return panel;
+}
+
+static void compressed_skins_hold_a_flaw_shut_until_a_pull_overcomes_them() {
+  Panel panel = deeply_flawed_strip();
+  panel.built_in = {{rectangle(-1, -1, 41, 2), {-700, 0, 0}}, {rectangle(-1, 18, 41, 21), {-700, 0, 0}}};
+  Sheet untouched = turned_test(panel, 90, {}, {});
+  EXPECT(untouched.run() && untouched.breaks().empty());
+  EXPECT(is_near(opening_force(panel, 90, strip_clamps, 0.6), 6210, 0.01));
+  EXPECT(is_near(opening_force(panel, 0, strip_clamps, 0.6), 5884, 0.01));
+}
+
+static void a_push_opens_no_flaw_at_any_slope() {
+  Panel panel = deeply_flawed_strip();
+  for (double ratio : {0.22, 0.0}) {
+    panel.glass.poissons_ratio = ratio;
+    for (double degrees : {90, 3, 15, 30, 45}) {
+      Sheet sheet = turned_test(panel, degrees, {-0.4});
+      EXPECT(sheet.run() && sheet.breaks().empty());
+    }
+  }
+}
+
+static void a_flaw_that_was_pressed_shut_still_opens_at_its_tension() {
+  Sheet sheet = turned_test(deeply_flawed_strip(), 90, {-0.4, 0.2});
+  Break first = first_failure(sheet);
+  EXPECT(is_near(first.load, 1.70, 0.003) && is_near(pull_at(first, 90), 378, 0.03) && first.fine_flaw == 0);
+}
+
+// Returns an upright strip's first failure under a push, which its fine flaw must have no part in.
+static Break crushing_of(Panel panel) {
+  Sheet flawed = turned_test(panel, 90, {-20});
+  panel.fine_flaws.clear();
+  Sheet sound = turned_test(panel, 90, {-20});
+  Break first = first_failure(flawed), expected = first_failure(sound);
+  EXPECT(first.bond == expected.bond && first.load == expected.load && !first.fine_flaw);
+  return first;
+}
+
+static void a_strip_is_crushed_as_it_is_with_no_fine_flaw() {
+  Break first = crushing_of(deeply_flawed_strip());
+  EXPECT(is_near(pull_at(first, 90), -72'900, 0.01) && std::abs(first.at.y - 20) > 18);
+}
+
+static void a_scratched_bond_is_crushed_as_it_is_with_no_fine_flaw() {
+  Panel panel = deeply_flawed_strip();
+  panel.flaws = {{{{20, -1}, {20, 0.4}}, 0.1}};
+  Break first = crushing_of(panel);
+  EXPECT(is_near(pull_at(first, 90), -60'600, 0.01) && distance(first.at, {-0.25, 20}) < 0.01);
+  EXPECT(first.bond == turned_test(panel, 90, {}).fine_flaws()[0].bond);
+  EXPECT(is_near(opening_force(panel, 90), 378, 0.03));
+}
+
+static void a_ground_cover_glass_with_a_compressed_rim_stays_whole() {
+  Panel panel = {.outline = rounded_outline(6), .glass = deeply_flawed_strip().glass, .spacing = 1};
+  Polygon core;
+  for (auto [x, y] : rounded_outline(4)) core.push_back({x + (x < length / 2 ? 2 : -2), y + (y < width / 2 ? 2 : -2)});
+  panel.built_in = {{panel.outline, {-900, -900, 0}}, {core, {900, 900, 0}}};
+  panel.finishes = {{.region = panel.outline, .flaws_per_mm = 5, .median_depth = 0.025, .spread = 0.35}};
+  for (int seed = 1; seed <= 20; seed++) {
+    panel.glass.seed = seed;
+    Sheet sheet(panel, {}, {});
+    EXPECT(sheet.run() && sheet.breaks().empty());
+  }
+}
+
+int main() {
+  compressed_skins_hold_a_flaw_shut_until_a_pull_overcomes_them();
+  a_push_opens_no_flaw_at_any_slope();
+  a_flaw_that_was_pressed_shut_still_opens_at_its_tension();
+  a_strip_is_crushed_as_it_is_with_no_fine_flaw();
+  a_scratched_bond_is_crushed_as_it_is_with_no_fine_flaw();
+  a_ground_cover_glass_with_a_compressed_rim_stays_whole();
+}
