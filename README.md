@@ -88,6 +88,13 @@ finish.
 - A **fine flaw** lies at the nearest place on the edge, the outline's or a hole's. It opens when the
   tension along the edge reaches toughness / (1.12 √(π × depth)), by weakening one bond within two
   spacings. The lowest strength in a bond counts, and of flaws that tie, the first.
+- **Compression presses a fine flaw shut.** Its bond then bears its `shut_strength`, which is what it
+  would have with no fine flaws, and which falls beside a crack as usual. A break at that strength
+  names no flaw. A flaw that was pressed shut still opens at its usual tension.
+- **A bond that a fine flaw weakens** has the flaw's `bond_strength` as its `strength`. Its stress, in
+  `stresses()` and `breaks()`, is the tension that the flaw feels: Young's modulus times its stretch,
+  and up to a quarter more for bending, with no shear. If it's more, it's the usual stress times
+  `strength` / `shut_strength` instead. So it's beyond `strength` whichever way the bond breaks.
 - A **finish** scatters fine flaws along the edge in its region, by the seed. Their depths are
   lognormal, and `spread` is the logarithm's standard deviation. A seed has the same flaws at any
   spacing, and on whatever edge a new hole leaves. One with no bond in reach never opens.
@@ -103,16 +110,23 @@ places, with the lattice at various angles:
 
 | Hole's radius, in spacings | Mean | Range |
 |-|-|-|
-| 2 | +51% | -11% to +94% |
-| 4 | +34% | -11% to +62% |
+| 2 | +51% | -12% to +94% |
+| 4 | +34% | -11% to +64% |
 | 8 | +21% | -20% to +42% |
 | 16 | +13% | -14% to +25% |
 
 - **The glass's width rounds to whole rows.** So in a strip that's 20 spacings wide, the tension can
   be 5% more than the force over the section that you drew, and at 40 spacings 2.5% more.
 - **Make built-in stress at an edge two spacings deep or more.** A flaw only feels what its bond does.
-- **Enough compression breaks a flaw's bond too,** by shear, unless the edge is level. In an upright
-  edge that takes 13 times the opening tension at a Poisson's ratio of 0.22, and less at a lower one.
+
+So a flaw can still open in compressed glass where its own bond is stretched. These are the most
+tension that one was found to feel, as a share of the compression, with the lattice at various angles:
+- **Within three spacings of a square corner,** 4% of a rim's that's two spacings deep, or 13% at a
+  Poisson's ratio of 0.33. Round the corners, or keep the finish off them.
+- **Under a grip that's only one spacing deep,** 37% of a push, or 70% at a Poisson's ratio of 0.33.
+  None did with grips that were two spacings deep.
+- **Beside a crack's mouth,** 45% of a push, out to the crack's depth and two spacings more. A crack's
+  faces don't press on each other, so the edge there isn't held shut.
 
 ## Reading the results
 The lattice is triangular, and each bond resists stretching, sliding and bending. Its strength is
@@ -164,13 +178,18 @@ how many sides have flaws and how long they are, so spread over 160 round holes 
   point counts as held.
 - A bond breaks only when the lattice has settled and the bond's stress is beyond its present
   strength. It's then the most overloaded one, or the first of those that tie, and no other breaks in
-  that step.
+  that step. Overload is stress over strength, or while a flaw is shut, what that would be without it.
 - A bond starts cut just when an open flaw crosses it. A parted bond never heals.
 - Once a sheet is made, no bond's strength rises. It only falls to its tip strength, as a bond within
   1.25 spacings breaks. That every bond so near a break or a cut does fall is only tested.
-- No bond is stronger than the `bond_strength` that's listed for a fine flaw in it. A break names the
-  first flaw that's listed with its bond and the strength at which it broke, or none if none is. That
-  this strength matches the flaw's opening tension is only tested.
+- No bond's `strength` is more than the `bond_strength` that's listed for a fine flaw in it. If a bond
+  breaks with a tension beyond its strength, the break names the first flaw that's listed with that
+  bond and strength, if any is. No other break names one, so nor does that of a bond that isn't
+  stretched. That this strength matches the flaw's opening tension is only tested.
+- A bond that a fine flaw weakens is overloaded just when its tension is beyond its `strength`, or its
+  usual stress is beyond its `shut_strength`. While it isn't stretched, that's just when it would be
+  without the flaw, and by as much. That compression along an edge leaves it unstretched is only
+  tested, as is that a whole panel then breaks as it does with no fine flaws.
 - The given fine flaws are listed first, each with its depth and a bond. No fine flaw is deeper than
   the spacing or has a bond over two spacings away, and running a sheet never changes the list.
 - `breaks()` has each broken bond once, in order, with the load, its stress and the grips' readings
@@ -181,8 +200,8 @@ how many sides have flaws and how long they are, so spread over 160 round holes 
   the stage's end, or at a nearer load that's beyond a failure. It stops early only where a bond is
   one part in a million beyond its strength (or a strain of 1e-12, if that's more), and every bond is
   short of that just before the stop or further along the line. Both hold to within the load's
-  rounding. That a bond which holds at two loads also holds between them is only tested, as is that
-  the lattice then follows the forecast.
+  rounding, and for each of a flawed bond's two strengths. That no bond fails earlier on the line and
+  then holds again is only tested, as is that the lattice then follows the forecast.
 - If `run` returns true, the schedule has ended, the lattice has settled and no bond is overloaded.
   It returns false only when an attempt to relax has failed. That it first finds every failure where
   the lattice can settle is only tested.

@@ -72,6 +72,54 @@ static void a_ground_cover_glass_with_a_compressed_rim_stays_whole() {
   }
 }
 
+// It's flawed all round, but too tough to break.
+static Panel unbreakable_strip(double ratio) {
+  Panel panel = tough_strip(1);
+  panel.glass.poissons_ratio = ratio;
+  panel.glass.strength = 1e15;
+  panel.glass.toughness = 1e4;
+  panel.finishes = {{.region = rectangle(-99, -99, 99, 99), .flaws_per_mm = 8, .median_depth = 0.01, .spread = 0}};
+  return panel;
+}
+
+// Runs it, and returns the most tension that a flaw feels if it's at least `clearance` from these places.
+static double most_tension(Sheet &sheet, const Polygon &places = {}, double clearance = 0) {
+  EXPECT(sheet.run() && sheet.breaks().empty());
+  std::vector<double> stresses = sheet.stresses();
+  double most = 0;
+  for (const PlacedFlaw &flaw : sheet.fine_flaws()) {
+    if (std::ranges::any_of(places, [&](Point place) { return distance(place, flaw.at) < clearance; })) continue;
+    most = std::max(most, stresses[flaw.bond.value()] / flaw.bond_strength * flaw.opening_tension);
+  }
+  return most;
+}
+
+// README.md gives these limits. The compression is 1,000 MPa.
+static void compression_only_pulls_on_flaws_near_corners_cracks_and_shallow_grips() {
+  for (double ratio : {0.0, 0.22, 0.33}) {
+    for (double degrees = 0; degrees <= 30; degrees += 2.5) {
+      Panel rimmed = unbreakable_strip(ratio), plain = rimmed, cracked = rimmed;
+      Polygon core = rectangle(2, 2, 38, 18);
+      for (Point &corner : rimmed.outline) corner = turned(corner, degrees);
+      for (Point &corner : core) corner = turned(corner, degrees);
+      rimmed.built_in = {{rimmed.outline, {-1000, -1000, 0}}, {core, {1000, 1000, 0}}};
+      Sheet at_rest(rimmed, {}, {});
+      EXPECT(most_tension(at_rest) < (ratio < 0.3 ? 45 : 135) && most_tension(at_rest, rimmed.outline, 3) < 0.01);
+
+      double push = -38 * 1000 / 72'000.0;
+      std::vector<Grip> deep_clamps = strip_clamps;
+      deep_clamps[0].region = rectangle(-1, -1, 2, 21);
+      deep_clamps[1].region = rectangle(38, -1, 41, 21);
+      Sheet shallow = turned_test(plain, degrees, {push}), deep = turned_test(plain, degrees, {push}, deep_clamps);
+      EXPECT(most_tension(shallow) < (ratio < 0.3 ? 375 : 705) && most_tension(deep) < 0.01);
+
+      cracked.flaws = {{{{20, -1}, {20, 1}}, 0}};
+      Sheet pushed = turned_test(cracked, degrees, {push * 36 / 38}, deep_clamps);
+      EXPECT(most_tension(pushed) < 450 && most_tension(pushed, {turned({20, 0}, degrees)}, 3) < 0.01);
+    }
+  }
+}
+
 int main() {
   compressed_skins_hold_a_flaw_shut_until_a_pull_overcomes_them();
   a_push_opens_no_flaw_at_any_slope();
@@ -79,4 +127,5 @@ int main() {
   a_strip_is_crushed_as_it_is_with_no_fine_flaw();
   a_scratched_bond_is_crushed_as_it_is_with_no_fine_flaw();
   a_ground_cover_glass_with_a_compressed_rim_stays_whole();
+  compression_only_pulls_on_flaws_near_corners_cracks_and_shallow_grips();
 }
