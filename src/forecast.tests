@@ -1,4 +1,3 @@
-import arrays
 import random
 import ./bonds { make_bonds }
 import ./lattice { Link }
@@ -46,18 +45,15 @@ test "the load stops for a flaw that would open on the way, and be shut again by
   expect share_until_overload([flawed_bond(100.0, 1e4)], elasticity, now, ahead).is_near(1e-3, 1e-6)
 }
 
+fn random_movements(edit rng: random.Rng, turn: F64) -> [F64; 6] {
+  [0.0, 0.0, 0.0, 1e-3 * rng.normal(), 1e-3 * rng.normal(), turn * rng.normal()]
+}
+
 test "no flawed bond fails, either way, before the share that's found" (seed: u32) {
   var rng = random.new(seed)
   elasticity = even_glass.elasticity()
   for _ in 0..20 {
-    [now, ahead] = arrays.map([1e-3, 1e-2], turn => [
-      0.0,
-      0.0,
-      0.0,
-      1e-3 * rng.normal(),
-      1e-3 * rng.normal(),
-      turn * rng.normal(),
-    ])
+    (now, ahead) = (random_movements(edit rng, 1e-3), random_movements(edit rng, 1e-2))
     strain = flawed_bond(1.0, 1.0).strain(now)
     strength = max(elasticity.tension(strain), 1.0) * (1.0 + 0.3 * rng.float())
     bond = flawed_bond(strength, strength + elasticity.stress(strain) + 500.0 * rng.float())

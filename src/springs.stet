@@ -7,7 +7,6 @@
 // Movements here are in spacings and radians, and forces are in units of the strain that causes
 // them.
 
-import arrays
 import ./geometry { Point }
 import ./lattice { Direction, Link }
 
@@ -76,10 +75,9 @@ pub fn Elasticity.opens(self, strain: Triple, strength: F64) -> Bool {
 // As a strain changes steadily, its tension can only peak on the way where bending reaches its
 // most. Returns those two shares of the way, which may be outside it or not be numbers.
 pub fn tension_peaks(from: Triple, to: Triple) -> [F64; 2] {
-  arrays.map([face_width / 2.0, -face_width / 2.0], arm => {
-    (start, end) = (arm * from[2] - most_bending * from[0], arm * to[2] - most_bending * to[0])
-    start / (start - end)
-  })
+  (most, most_rise) = (most_bending * from[0], most_bending * (to[0] - from[0]))
+  (bending, rise) = (from[2] * face_width / 2.0, (to[2] - from[2]) * face_width / 2.0)
+  [(most - bending) / (rise - most_rise), -(most + bending) / (rise + most_rise)]
 }
 
 pub inline fn weights_of(direction: Direction) -> [Weights; 3] {
