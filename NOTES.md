@@ -1,7 +1,9 @@
 # Notes
 
 ## Open questions about the spec
-None.
+- Should a caller be able to name a load that the sheet has already passed? The ticket doesn't say.
+  Rules 3 and 8 rule out going back, so such a load isn't reached, and changes nothing. That goes for
+  0 too, so only a sheet that's still at 0 can show the panel at rest.
 
 ## Rules that must always hold
 1. A bond breaks only when it's stressed beyond its present strength, in a lattice that has settled.
@@ -12,7 +14,8 @@ None.
 5. Every lattice point has at least one bond, intact or parted, and is in exactly one fragment. Two
    points share a fragment just when unbroken bonds join them.
 6. The first failure is reported at the load where it happens, however coarse the schedule is.
-7. The same panel, seed and schedule give the same cracks.
+7. The same panel, seed and schedule give the same cracks. Waiting at a named load where no bond is
+   due changes none of the breaks that follow.
 8. The load only goes forward through the schedule, and never passes the end of a stage in one step.
 9. Grips that haven't moved do nothing to a panel: the same bonds break at load 0 with any grips or
    none, and the grips bear no force there, beyond the tolerance.
@@ -22,6 +25,8 @@ None.
     the first.
 12. A fine flaw opens only under tension. Fine flaws that are pressed shut don't change where or when
     a panel breaks.
+13. When a sheet says that it got to a named load, its load is exactly that one, it has settled, and
+    no bond is overloaded.
 
 ## Other rules
 - The first failure is the first bond to break, even if the crack then stops.
@@ -39,7 +44,11 @@ None.
 - The load stops when a bond is one part in a million beyond its strength, or a strain of 1e-12
   beyond it if that's more, as it is for a bond of under 0.07 MPa in ordinary glass.
 - The load only moves to a stop once the lattice has been found to settle there or beyond it. If it
-  can't, the load stays where it was, and further steps change nothing.
+  can't, the load stays where it was, and further steps change nothing. Nor does naming a load.
+- The load stops at a load that the caller names, and never passes it in that call. One that's
+  negative, beyond the schedule's end or not a number isn't reached, and changes nothing. -0 is 0.
+- A bond is due at a named load if it's beyond its strength there at all, as at a stage's end.
+- A named load can be reached even if the lattice can't settle at the end of its stage.
 - The schedule and the list of grips may be empty.
 - Which points a grip holds, their arms about its pivot and what displacements count from all go by
   the panel as it's drawn, not as it comes to rest.
