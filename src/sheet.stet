@@ -4,6 +4,7 @@ import ./bonds {
   Bond, Flaw, Glass, StressZone, are_as_flawed, forces_of, has_fallen_to_tip, make_bonds,
   weaken_around,
 }
+import ./course { Course }
 import ./cracks { Crack, find_cracks }
 import ./edge { edge_of }
 import ./fine_flaws {
@@ -11,7 +12,7 @@ import ./fine_flaws {
   suit_lattice, weaken_by_flaws,
 }
 import ./finish { Finish, draw_flaws }
-import ./forecast { blend, is_at_share, is_first_failure, load_at_share, share_until_overload }
+import ./forecast { is_at_share, is_first_failure }
 import ./fragments { Fragments, find_fragments }
 import ./geometry { Point, Polygon }
 import ./lattice { Lattice }
@@ -427,15 +428,11 @@ fn Sheet.move_load(edit self) -> Bool {
 
   gripped = Setting { ..@setting, is_held: @rig.is_held }
   ahead = look_ahead(edit @solver, @rig, gripped, @bonds, @load, @movements) else return false
-  share = share_until_overload(@bonds, @setting.elasticity, @movements, ahead.movements)
-  next = load_at_share(@load, ahead.load, share)
-  taken = (next - @load) / (ahead.load - @load)
-  for place, target in ahead.movements {
-    @movements[place] = blend(@movements[place], target, taken)
-  }
-
-  @rig.move_grips(next, edit @movements)
-  (@setting, @load) = (gripped, next)
+  course =
+    Course(@bonds, @setting.elasticity, Outlook { load: @load, movements: @movements }, ahead)
+  course.move_points(course.stop, edit @movements)
+  @rig.move_grips(course.stop, edit @movements)
+  (@setting, @load) = (gripped, course.stop)
   true
 }
 
