@@ -26,5 +26,19 @@ export fn run(edit sheet: Sheet) -> Bool uses nothing {
   }
 }
 
+// Steps until the sheet has settled at this place in the schedule, with no bond overloaded. Returns
+// false if the lattice wouldn't settle on the way. It also returns false, and changes nothing, if
+// the sheet has passed that load or the schedule doesn't have it.
+export fn run_to(edit sheet: Sheet, load: F64) -> Bool uses nothing {
+  if not sheet.has_ahead(load) { return false }
+  loop {
+    match sheet.step_toward(load) {
+      :finished => return true
+      :unsettled => return false
+      :relaxed | :broke | :loaded => {}
+    }
+  }
+}
+
 // Says in English what's wrong.
 export fn describe(problem: Problem) -> Text { problem.text() }

@@ -302,15 +302,18 @@ fn tough_panel(edit rng: random.Rng) -> Panel {
   panel
 }
 
-test "each step is the one that the plain model calls for" (seed: u32) {
-  set_time_limit(120s)
-  var rng = random.new(seed)
-  poses = List.filled_by(1 + rng.below(3), _ => Pose {
+fn random_poses(edit rng: random.Rng) -> List<Pose> {
+  List.filled_by(1 + rng.below(3), _ => Pose {
     x: 0.01 * rng.normal(),
     y: 0.01 * rng.normal(),
     turn: 0.003 * rng.normal(),
   })
+}
 
+test "each step is the one that the plain model calls for" (seed: u32) {
+  set_time_limit(120s)
+  var rng = random.new(seed)
+  poses = random_poses(edit rng)
   schedule = poses.map(pose => Stage { poses: [Pose {}, pose] })
   panel = if each(false, true) { tough_panel(edit rng) } else { random_panel(edit rng) }
   var sheet = Sheet(panel, end_grips(width, height, :clamp), schedule, Limits {})
@@ -350,6 +353,24 @@ test "each step is the one that the plain model calls for" (seed: u32) {
   }
 
   expect sheet.load() == F64(poses.size) and sheet.bonds() == model.bonds
+}
+
+test "at each load that's named, a sheet reads as the plain model does" (seed: u32) {
+  set_time_limit(120s)
+  var rng = random.new(seed)
+  poses = random_poses(edit rng)
+  schedule = poses.map(pose => Stage { poses: [Pose {}, pose] })
+  panel = tough_panel(edit rng)
+  var sheet = Sheet(panel, end_grips(width, height, :clamp), schedule, Limits {})
+  var model = Model { glass: panel.glass, points: sheet.points(), bonds: sheet.bonds(), poses }
+
+  // Most bonds that break do so early.
+  for load in [0.0] + List.filled_by(4, _ => F64(poses.size) * rng.float().powi(3)).sorted() {
+    expect run_to(edit sheet, load) and sheet.load() == load
+    model.bonds = sheet.bonds()
+    model.expect_readings(sheet)
+    expect model.overloads_at(load).all(overload => overload < 1.0 + 1e-5)
+  }
 }
 
 // Goes one way, with a stage that ends at each of these distances. Returns the first bond to break,

@@ -131,7 +131,7 @@ pub type Sheet {
   // **No healing.** A strength never rises, and falls only as a bond breaks within reach.
   claim every method { has_only_cracked(@lattice, old @bonds, @bonds) }
   // **The load waits,** since only `move_load` changes it.
-  claim every method except [step, move_load] { identical(@load, old @load) }
+  claim every method except [step, step_toward, move_load] { identical(@load, old @load) }
 
 // All that can happen to a bond is that an intact one breaks, or falls to its tip strength as one
 // breaks within 1.25 spacings.
@@ -267,7 +267,15 @@ fn Panel.placed_flaws(self, lattice: Lattice, bonds: [Bond], limits: Limits) -> 
 // Does the first of these that's due: relaxes the lattice, breaks the most overloaded bond, or
 // moves the load on. The grips close when the load first moves, on the sheet as it has come to
 // rest.
-export fn Sheet.step(edit self) -> Step uses nothing {
+export fn Sheet.step(edit self) -> Step uses nothing { @step_toward(@rig.last_load()) }
+
+// Whether this load is the present one, or one that's still to come in the schedule.
+pub fn Sheet.has_ahead(self, load: F64) -> Bool { @load <= load <= @rig.last_load() }
+
+// Steps as if the schedule ended at `goal`.
+pub fn Sheet.step_toward(edit self, goal: F64) -> Step uses nothing {
+  proved require @has_ahead(goal)
+
   spec before = old self
 
   // **Breaking.** One bond breaks just when the lattice has settled with an overload. It's the most
@@ -339,8 +347,8 @@ export fn Sheet.step(edit self) -> Step uses nothing {
     return :broke
   }
 
-  if @load >= @rig.last_load() { return :finished }
-  if not @is_stuck and @move_load() { return :loaded }
+  if @load >= goal { return :finished }
+  if not @is_stuck and @move_load(goal) { return :loaded }
   @is_stuck = true
   :unsettled
 }
@@ -414,10 +422,10 @@ fn Sheet.break_bond(edit self, bond: Size) {
   @solver.remove(@setting, link)
 }
 
-// Moves the load on until a bond is just overloaded, or else to the end of its stage. Returns
-// false, and leaves the load, if the lattice can't settle there.
-fn Sheet.move_load(edit self) -> Bool {
-  proved require @has_settled() and not @has_overload() and @load < F64(@rig.schedule.size)
+// Moves the load on until a bond is just overloaded, or else to the end of its stage, but not past
+// `goal`. Returns false, and leaves the load, if the lattice can't settle there.
+fn Sheet.move_load(edit self, goal: F64) -> Bool {
+  proved require @has_settled() and not @has_overload() and @load < goal <= F64(@rig.schedule.size)
   claim if result { old @load < @load and @rig.skips_no_stage(old @load, @load) }
   claim if result { @is_next_stop(old @load, old @movements) }
 
@@ -430,9 +438,10 @@ fn Sheet.move_load(edit self) -> Bool {
   ahead = look_ahead(edit @solver, @rig, gripped, @bonds, @load, @movements) else return false
   course =
     Course(@bonds, @setting.elasticity, Outlook { load: @load, movements: @movements }, ahead)
-  course.move_points(course.stop, edit @movements)
-  @rig.move_grips(course.stop, edit @movements)
-  (@setting, @load) = (gripped, course.stop)
+  next = min(course.stop, goal)
+  course.move_points(next, edit @movements)
+  @rig.move_grips(next, edit @movements)
+  (@setting, @load) = (gripped, next)
   true
 }
 

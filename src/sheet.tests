@@ -1,5 +1,5 @@
 import random
-import /crack { run }
+import /crack { run, run_to }
 import ./rig { Hold, Pose }
 import ./samples { end_grips, even_glass, flaw, tough_plate }
 import ./springs { Stress }
@@ -349,4 +349,65 @@ test "glass that's made unbreakable still relaxes" {
   unbreakable = Glass { ..even_glass, strength: each(1e12, 1e30, F64.max_value()) }
   sheet = after_running(Panel { ..strip(), glass: unbreakable }, [Pose { x: 0.012 }])
   expect (sheet.grips()[1].force_x / (height * 0.5)).is_near(70.0, 1.0)
+}
+
+test "a sheet waits at each load that's named, in any stage" {
+  var sheet = mounted(strip(), [Pose { x: 0.012 }, Pose { x: -0.012 }])
+  for (load, share) in [(0.1, 0.1), (0.1, 0.1), (1.25, 0.5), (1.75, -0.5), (2.0, -1.0)] {
+    expect run_to(edit sheet, load) and sheet.load() == load and sheet.is_settled()
+    expect sheet.displacements()[12].x.is_near(share * 0.012, 1e-15)
+    expect (sheet.grips()[1].force_x / (share * height * 0.5)).is_near(70.0, 1.0)
+  }
+
+  expect sheet.step() == :finished
+}
+
+fn stressed_strip() -> Panel {
+  zone = StressZone { region: Polygon.rectangle(4, 3, 9, 6), stress: Stress { xx: 900.0 } }
+  Panel { ..strip(), built_in: [zone] }
+}
+
+test "naming 0 brings the panel to rest, with or without a schedule" {
+  var free = Sheet(stressed_strip(), [], [], Limits {})
+  expect run(edit free) and not free.breaks().is_empty()
+  var sheet = mounted(stressed_strip(), List.filled(each(0, 1), Pose { x: 1.0 }))
+  expect run_to(edit sheet, each(0.0, -0.0)) and sheet.load().bits() == 0
+  expect sheet.bonds() == free.bonds() and sheet.displacements() == free.displacements()
+  expect sheet.grips().all(reading => reading.force_x == 0.0)
+}
+
+test "a load that the schedule doesn't have isn't reached, and doesn't even relax the sheet" {
+  var sheet = mounted(stressed_strip(), [Pose { x: 1.0 }])
+  load = each(-5e-324, -1.0, 1.0.nextafter(2.0), F64.infinity(), -F64.infinity(), 0.0 / 0.0)
+  expect not run_to(edit sheet, load) and sheet.load() == 0.0 and not sheet.is_settled()
+}
+
+test "a load that has been passed isn't reached, and changes nothing" {
+  var sheet = mounted(strip(), [Pose { x: 0.012 }])
+  expect run_to(edit sheet, 0.5)
+  moved = sheet.displacements()
+  expect not run_to(edit sheet, each(0.0, 0.25, 0.5.nextafter(0.0)))
+  expect sheet.load() == 0.5 and sheet.displacements() == moved and run_to(edit sheet, 0.75)
+}
+
+// Left to itself, the load stops one part in a million beyond the bond's strength.
+test "a bond breaks at a named load just if it's beyond its strength there" {
+  panel = strip([flaw(6.5, -1, 6.5, 2.5)])
+  first = first_break(after_running(panel, [Pose { x: 0.02 }]))
+  (short_by, is_due) = each((0.0, true), (0.9e-6, true), (1.1e-6, false))
+  load = first.load * (1.0 - short_by)
+  var sheet = mounted(panel, [Pose { x: 0.02 }])
+  expect run_to(edit sheet, load) and sheet.load() == load
+  expect every bond, stress in sheet.stresses() { stress <= sheet.bonds()[bond].strength }
+  expect sheet.breaks().is_empty() != is_due
+  if is_due {
+    expect first_break(sheet).bond == first.bond and first_break(sheet).load == load
+  }
+}
+
+test "a sheet that won't settle gets to no load" {
+  limits = Limits { tolerance: 1e-30, max_iterations: 3 }
+  (panel, load) = each((strip(), 0.5), (stressed_strip(), 0.5), (stressed_strip(), 0.0))
+  var sheet = mounted(panel, [Pose { x: 1.0 }], limits: limits)
+  expect not run_to(edit sheet, load) and sheet.load() == 0.0 and sheet.breaks().is_empty()
 }
