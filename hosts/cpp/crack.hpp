@@ -205,6 +205,9 @@ class Sheet {
   // Returns false if the lattice wouldn't settle, so that the schedule wasn't finished.
   [[nodiscard]] bool run() { return crack_run(&sheet_); }
 
+  // Returns whether the sheet has settled at this load. It can't go back, or outside the schedule.
+  [[nodiscard]] bool run_to(double load) { return crack_run_to(&sheet_, load); }
+
   bool is_settled() const { return crack_Sheet_is_settled(&sheet_); }
   double load() const { return crack_Sheet_load(&sheet_); }
   std::vector<crack_Bond> bonds() const { return detail::copy(crack_Sheet_bonds(&sheet_)); }

@@ -1,0 +1,81 @@
+// Tests running a sheet to a named load, in the built library.
+#include "tough_strip.hpp"
+
+static const Stage bend = {{0, 0, -0.006}, {0, 0, 0.006}};
+
+static Sheet mounted(const std::vector<Stage> &schedule = {pull(0.2)}, const Panel &panel = finely_flawed_strip()) {
+  return Sheet(panel, strip_clamps, schedule);
+}
+
+// Whether it says that it got there. If so, that has to be true.
+static bool gets_to(Sheet &sheet, double load) {
+  if (!sheet.run_to(load)) return false;
+  EXPECT(sheet.load() == load && sheet.is_settled());
+  std::vector<crack_Bond> bonds = sheet.bonds();
+  std::vector<double> stresses = sheet.stresses();
+  for (size_t bond = 0; bond < bonds.size(); bond++) EXPECT(stresses[bond] <= bonds[bond].strength);
+  return true;
+}
+
+static bool pulls_with(const Sheet &sheet, double force) { return is_near(sheet.grips()[1].force_x, force, 1e-3); }
+
+static void a_strip_waits_at_each_load_before_it_fails() {
+  Sheet sheet = mounted();
+  for (int tenths : {1, 2, 3}) {
+    EXPECT(gets_to(sheet, tenths / 10.0) && sheet.breaks().empty());
+    EXPECT(is_near(sheet.grips()[1].pose.x, 0.02 * tenths, 1e-3) && pulls_with(sheet, 375 * tenths));
+  }
+}
+
+static void bonds_break_on_the_way_at_their_own_loads() {
+  Sheet sheet = mounted();
+  EXPECT(gets_to(sheet, 0.5) && sheet.breaks().size() == 91);
+  std::vector<crack_Piece> pieces = sheet.fragments().pieces;
+  EXPECT(pieces.size() == 2 && pieces[0].point_count == 1840 && pieces[1].point_count == 1840);
+  Break first = sheet.first_failure().value();
+  EXPECT(std::abs(first.load - 0.320) < 5e-4 && is_near(first.grips[1].force_x, 1199, 1e-3) && first.fine_flaw == 0);
+  EXPECT(gets_to(sheet, 1) && sheet.step() == crack_Step_finished);
+}
+
+static void a_crack_in_a_bent_strip_can_be_seen_as_it_grows() {
+  Sheet sheet = mounted({bend});
+  auto shows = [&](size_t breaks, double moment) {
+    return sheet.breaks().size() == breaks && is_near(sheet.grips()[1].moment, moment, 1e-3);
+  };
+  EXPECT(gets_to(sheet, 0.5) && shows(0, 3681));
+  EXPECT(gets_to(sheet, 0.6) && shows(174, 2186));
+  EXPECT(gets_to(sheet, 0.75) && shows(178, 2731));
+  EXPECT(sheet.run() && sheet.breaks().size() == 184);
+}
+
+static void a_load_may_be_in_a_later_stage() {
+  Sheet sheet = mounted({pull(0.05), pull(-0.05)});
+  EXPECT(gets_to(sheet, 1.25) && pulls_with(sheet, 468.7));
+  EXPECT(gets_to(sheet, 1.75) && pulls_with(sheet, -468.7) && sheet.breaks().empty());
+}
+
+static void load_0_is_the_panel_at_rest() {
+  Panel panel = finely_flawed_strip();
+  panel.built_in = {{rectangle(10, -1, 30, 2), {300, 0, 0}}};
+  Sheet sheet = mounted({pull(0.2)}, panel);
+  EXPECT(gets_to(sheet, 0) && sheet.breaks().size() == 337 && sheet.first_failure()->fine_flaw == 0);
+  for (const Reading &grip : sheet.grips()) EXPECT(are_same(grip, Reading{}));
+}
+
+static void a_load_outside_the_schedule_changes_nothing() {
+  Sheet sheet = mounted();
+  EXPECT(gets_to(sheet, 0.1));
+  for (double load : std::initializer_list<double>{-0.1, 1.5, INFINITY, NAN}) {
+    EXPECT(!gets_to(sheet, load) && sheet.load() == 0.1 && pulls_with(sheet, 375));
+  }
+  EXPECT(gets_to(sheet, 0.2) && pulls_with(sheet, 750));
+}
+
+int main() {
+  a_strip_waits_at_each_load_before_it_fails();
+  bonds_break_on_the_way_at_their_own_loads();
+  a_crack_in_a_bent_strip_can_be_seen_as_it_grows();
+  a_load_may_be_in_a_later_stage();
+  load_0_is_the_panel_at_rest();
+  a_load_outside_the_schedule_changes_nothing();
+}
