@@ -461,6 +461,40 @@ test "a run repeats exactly, even a step at a time beside another" (seed: u32) {
   expect stepped.displacements() == whole.displacements()
 }
 
+// Rounding decides which of two like bonds breaks first, so this has to be exact.
+test "naming loads changes no result, in any mix with steps" (seed: u32, hold: Hold) {
+  var rng = random.new(seed)
+  panel = if each(false, true) { tough_panel(edit rng) } else { random_panel(edit rng) }
+  grips = end_grips(width, height, hold)
+  schedule = random_poses(edit rng).map(pose => Stage { poses: [Pose {}, pose] })
+  var whole = Sheet(panel, grips, schedule, Limits {})
+  expect run(edit whole)
+
+  var filmed = Sheet(panel, grips, schedule, Limits {})
+  for frame in 0..=10 * schedule.size {
+    load = F64(frame) / 10.0
+    is_passed = load < filmed.load()
+    expect run_to(edit filmed, load) != is_passed
+
+    // Very rarely, a bond is due at a frame, just short of where the load would stop.
+    if load != load.floor()
+        and filmed.breaks().first_where(entry => entry.load == load) is some(due) {
+      strength = filmed.bonds()[due.bond].strength
+      expect due.stress - strength < 1.01 * max(1e-6 * strength, 1e-12 * panel.glass.youngs_modulus)
+      return
+    }
+
+    if not is_passed {
+      expect filmed.breaks() == whole.breaks().filter(entry => entry.load <= load)
+    }
+
+    if rng.chance(0.2) { expect filmed.step() != :unsettled }
+  }
+
+  expect filmed.step() == :finished and filmed.breaks() == whole.breaks()
+  expect filmed.displacements() == whole.displacements() and filmed.grips() == whole.grips()
+}
+
 fn Point.scaled(self, by: F64) -> Point { Point { x: by * @x, y: by * @y } }
 
 fn Polygon.scaled(self, by: F64) -> Polygon {

@@ -76,6 +76,9 @@ pub type Sheet {
   breaks: List<Break> = [],
   // Whether the load has failed to move on. It isn't tried again, since rounding could let it.
   is_stuck: Bool = false,
+  // The course that it's on, while it waits short of the next stop. A new one from here would round
+  // differently, and that can decide which way a crack goes.
+  course: Course? = none,
 }
   // Each point has its three movements. **Nothing holds the sheet at load 0,** and after that only
   // what the grips hold is excused from balancing.
@@ -420,6 +423,7 @@ fn Sheet.break_bond(edit self, bond: Size) {
   @bonds[bond].state = :broken
   weaken_around(edit @bonds, @lattice, link)
   @solver.remove(@setting, link)
+  @course = none
 }
 
 // Moves the load on until a bond is just overloaded, or else to the end of its stage, but not past
@@ -429,21 +433,29 @@ fn Sheet.move_load(edit self, goal: F64) -> Bool {
   claim if result { old @load < @load and @rig.skips_no_stage(old @load, @load) }
   claim if result { @is_next_stop(old @load, old @movements) }
 
+  course = @course.take() else @plot_course() else return false
+  next = min(course.stop, goal)
+  course.move_points(next, edit @movements)
+  @rig.move_grips(next, edit @movements)
+  (@setting, @load) = (@gripped(), next)
+  if next < course.stop { @course = course }
+  true
+}
+
+// Returns none if the lattice can't settle at the next stop.
+fn Sheet.plot_course(edit self) -> Course? {
+  proved require @load < F64(@rig.schedule.size)
+
   if @load == 0.0 {
     @rig.close_on(@movements)
     @solver.reset()
   }
 
-  gripped = Setting { ..@setting, is_held: @rig.is_held }
-  ahead = look_ahead(edit @solver, @rig, gripped, @bonds, @load, @movements) else return false
-  course =
-    Course(@bonds, @setting.elasticity, Outlook { load: @load, movements: @movements }, ahead)
-  next = min(course.stop, goal)
-  course.move_points(next, edit @movements)
-  @rig.move_grips(next, edit @movements)
-  (@setting, @load) = (gripped, next)
-  true
+  ahead = try look_ahead(edit @solver, @rig, @gripped(), @bonds, @load, @movements)
+  Course(@bonds, @setting.elasticity, Outlook { load: @load, movements: @movements }, ahead)
 }
+
+fn Sheet.gripped(self) -> Setting { Setting { ..@setting, is_held: @rig.is_held } }
 
 // The place in the schedule, from 0 to the number of stages.
 export fn Sheet.load(self) -> F64 {

@@ -393,7 +393,8 @@ test "a load that has been passed isn't reached, and changes nothing" {
 // Left to itself, the load stops one part in a million beyond the bond's strength.
 test "a bond breaks at a named load just if it's beyond its strength there" {
   panel = strip([flaw(6.5, -1, 6.5, 2.5)])
-  first = first_break(after_running(panel, [Pose { x: 0.02 }]))
+  whole = after_running(panel, [Pose { x: 0.02 }])
+  first = first_break(whole)
   (short_by, is_due) = each((0.0, true), (0.9e-6, true), (1.1e-6, false))
   load = first.load * (1.0 - short_by)
   var sheet = mounted(panel, [Pose { x: 0.02 }])
@@ -403,6 +404,9 @@ test "a bond breaks at a named load just if it's beyond its strength there" {
   if is_due {
     expect first_break(sheet).bond == first.bond and first_break(sheet).load == load
   }
+
+  expect run(edit sheet)
+  expect sheet.breaks().map(entry => entry.bond) == whole.breaks().map(entry => entry.bond)
 }
 
 test "a sheet that won't settle gets to no load" {

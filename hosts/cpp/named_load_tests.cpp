@@ -71,6 +71,16 @@ static void a_load_outside_the_schedule_changes_nothing() {
   EXPECT(gets_to(sheet, 0.2) && pulls_with(sheet, 750));
 }
 
+// This strip is symmetric, so the least change in rounding could break it at the other end.
+static void a_film_shows_the_cracks_that_a_plain_run_makes() {
+  Panel panel = strip();
+  panel.flaws = {};
+  Sheet whole = mounted({pull(0.2)}, panel), filmed = mounted({pull(0.2)}, panel);
+  EXPECT(whole.run() && !whole.breaks().empty());
+  for (int frame = 0; frame <= 100; frame++) EXPECT(gets_to(filmed, frame / 100.0));
+  EXPECT(std::ranges::equal(filmed.breaks(), whole.breaks(), [](auto &a, auto &b) { return are_same(a, b); }));
+}
+
 int main() {
   a_strip_waits_at_each_load_before_it_fails();
   bonds_break_on_the_way_at_their_own_loads();
@@ -78,4 +88,5 @@ int main() {
   a_load_may_be_in_a_later_stage();
   load_0_is_the_panel_at_rest();
   a_load_outside_the_schedule_changes_nothing();
+  a_film_shows_the_cracks_that_a_plain_run_makes();
 }
