@@ -19,7 +19,7 @@ const margins = [1.001, 1.03, 2.0]
 const largest_movement = 1e120
 
 // `now` is where the lattice has settled at `load`. Returns none if it settles neither at the next
-// failure nor at the stage's end.
+// failure nor at `end`, which has to be within the stage.
 pub fn look_ahead(
   edit solver: Solver,
   rig: Rig,
@@ -27,19 +27,19 @@ pub fn look_ahead(
   bonds: [Bond],
   load: F64,
   now: [F64],
+  end: F64,
 ) -> Outlook? {
-  proved require 0.0 <= load < F64(rig.schedule.size)
+  proved require 0.0 <= load < F64(rig.schedule.size) and load < end <= rig.end_of_stage(load)
   claim if result is some(ahead) {
-    load < ahead.load <= rig.end_of_stage(load)
+    load < ahead.load <= end
       and setting.keeps_held(rig.with_grips_at(ahead.load, now), ahead.movements)
       and setting.balances(forces_of(bonds, setting.elasticity, ahead.movements))
-      and (ahead.load == rig.end_of_stage(load)
+      and (ahead.load == end
         or share_until_overload(bonds, setting.elasticity, now, ahead.movements) < 1.0)
   } else {
     last Solver.relax returned none
   }
 
-  end = rig.end_of_stage(load)
   far = short_of_overflow(rig, load, end, now)
   estimate = solver.estimate(setting, bonds, rig.with_grips_at(far, now))
   if far == end and estimate.outcome is :settled {

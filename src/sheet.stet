@@ -433,7 +433,7 @@ fn Sheet.move_load(edit self, goal: F64) -> Bool {
   claim if result { old @load < @load and @rig.skips_no_stage(old @load, @load) }
   claim if result { @is_next_stop(old @load, old @movements) }
 
-  course = @course.take() else @plot_course() else return false
+  course = @course.take() else @plot_course(goal) else return false
   next = min(course.stop, goal)
   course.move_points(next, edit @movements)
   @rig.move_grips(next, edit @movements)
@@ -442,17 +442,23 @@ fn Sheet.move_load(edit self, goal: F64) -> Bool {
   true
 }
 
-// Returns none if the lattice can't settle at the next stop.
-fn Sheet.plot_course(edit self) -> Course? {
-  proved require @load < F64(@rig.schedule.size)
+// Aims at the stage's end, so that the course doesn't depend on `goal`. Only if the lattice can't
+// settle on that one does it aim at `goal`.
+fn Sheet.plot_course(edit self, goal: F64) -> Course? {
+  proved require @load < goal <= F64(@rig.schedule.size)
 
   if @load == 0.0 {
     @rig.close_on(@movements)
     @solver.reset()
   }
 
-  ahead = try look_ahead(edit @solver, @rig, @gripped(), @bonds, @load, @movements)
-  Course(@bonds, @setting.elasticity, Outlook { load: @load, movements: @movements }, ahead)
+  end = @rig.end_of_stage(@load)
+  var ahead = look_ahead(edit @solver, @rig, @gripped(), @bonds, @load, @movements, end)
+  if ahead is none and goal < end {
+    ahead = look_ahead(edit @solver, @rig, @gripped(), @bonds, @load, @movements, goal)
+  }
+
+  Course(@bonds, @setting.elasticity, Outlook { load: @load, movements: @movements }, try ahead)
 }
 
 fn Sheet.gripped(self) -> Setting { Setting { ..@setting, is_held: @rig.is_held } }

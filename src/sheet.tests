@@ -415,3 +415,23 @@ test "a sheet that won't settle gets to no load" {
   var sheet = mounted(panel, [Pose { x: 1.0 }], limits: limits)
   expect not run_to(edit sheet, load) and sheet.load() == 0.0 and sheet.breaks().is_empty()
 }
+
+test "a load can be reached in a stage whose end is too far to settle" {
+  panel = strip([flaw(6.5, -1, 6.5, 2.5)])
+  near = after_running(panel, [Pose { x: 1.0 }])
+  far = each(1e12, 1e300)
+  var sheet = mounted(panel, [Pose { x: far }])
+  for move in [0.001, 1.0, 2.0] {
+    expect run_to(edit sheet, move / far) and sheet.load() == move / far
+  }
+
+  expect sheet.breaks().map(entry => entry.bond) == near.breaks().map(entry => entry.bond)
+}
+
+test "once the load has failed to move on, only the present one can be named" {
+  var sheet = mounted(strip(), [Pose { x: 1e300 }])
+  expect not run_to(edit sheet, 0.5)
+  (load, moved) = (sheet.load(), sheet.displacements())
+  expect not run_to(edit sheet, 2.0 * load) and run_to(edit sheet, load)
+  expect sheet.load() == load and sheet.displacements() == moved
+}
