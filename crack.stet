@@ -30,8 +30,22 @@ export fn run(edit sheet: Sheet) -> Bool uses nothing {
 // false if the lattice wouldn't settle on the way. It also returns false, and changes nothing, if
 // the sheet has passed that load or the schedule doesn't have it.
 export fn run_to(edit sheet: Sheet, load: F64) -> Bool uses nothing {
+  spec before = old sheet
+
+  // **It got there,** if it says so.
+  claim if result { sheet.waits_at(load) }
+
+  // It never goes back or too far, and only gives up on a load that's ahead if it can't settle.
+  claim if before.has_ahead(load) {
+    before.load() <= sheet.load() <= load and (result or last Sheet.step_toward returned :unsettled)
+  } else {
+    not result and identical(sheet, before)
+  }
+
   if not sheet.has_ahead(load) { return false }
   loop {
+    invariant sheet.has_ahead(load) and before.load() <= sheet.load()
+
     match sheet.step_toward(load) {
       :finished => return true
       :unsettled => return false

@@ -4,7 +4,7 @@ import ./bonds {
   Bond, Flaw, Glass, StressZone, are_as_flawed, forces_of, has_fallen_to_tip, make_bonds,
   weaken_around,
 }
-import ./course { Course }
+import ./course { Course, plot_course }
 import ./cracks { Crack, find_cracks }
 import ./edge { edge_of }
 import ./fine_flaws {
@@ -12,11 +12,10 @@ import ./fine_flaws {
   suit_lattice, weaken_by_flaws,
 }
 import ./finish { Finish, draw_flaws }
-import ./forecast { is_at_share, is_first_failure }
 import ./fragments { Fragments, find_fragments }
 import ./geometry { Point, Polygon }
 import ./lattice { Lattice }
-import ./outlook { Outlook, look_ahead }
+import ./outlook { Outlook }
 import ./problem { Problem, check_number }
 import ./rig { Grip, Reading, Rig, Stage }
 import ./solver { Setting, Solver }
@@ -131,6 +130,10 @@ pub type Sheet {
   claim every later, entry in @breaks {
     0.0 <= entry.load <= @load and every earlier in 0..later { @breaks[earlier].load <= entry.load }
   }
+  // A course is only kept while the load is on it, and it's never out of date.
+  claim if @course is some(course) {
+    course.start.load < @load < course.stop and course.is_to_next_stop(@rig, @setting, @bonds)
+  }
   // **No healing.** A strength never rises, and falls only as a bond breaks within reach.
   claim every method { has_only_cracked(@lattice, old @bonds, @bonds) }
   // **The load waits,** since only `move_load` changes it.
@@ -162,9 +165,11 @@ spec fn Sheet.has_overload(self) -> Bool {
   any bond in 0..@bonds.size { @is_overloaded(bond) }
 }
 
-pub spec fn Sheet.is_finished(self) -> Bool {
-  @load >= F64(@rig.schedule.size) and @has_settled() and not @has_overload()
+pub spec fn Sheet.waits_at(self, load: F64) -> Bool {
+  @load == load and @has_settled() and not @has_overload()
 }
+
+pub spec fn Sheet.is_finished(self) -> Bool { @waits_at(F64(@rig.schedule.size)) }
 
 // No bond is more overloaded, and no earlier one ties with it.
 spec fn Sheet.is_most_overloaded(self, bond: Size) -> Bool {
@@ -176,20 +181,21 @@ spec fn Sheet.is_most_overloaded(self, bond: Size) -> Bool {
   }
 }
 
-// Whether the load is where a bond first fails, or else at the end of the stage, as the lattice
-// moves in a straight line from `load` and `now` to where it settles with the grips at some goal.
-// That's the end of the stage, or a load within it that's beyond a failure.
-spec fn Sheet.is_next_stop(self, load: F64, now: [F64]) -> Bool {
-  end = @rig.end_of_stage(load)
-  any ahead: Outlook {
-    load < ahead.load <= end
-      and @setting.keeps_held(@rig.with_grips_at(ahead.load, now), ahead.movements)
-      and @setting.balances(forces_of(@bonds, @setting.elasticity, ahead.movements))
-      and any share: F64 {
-        is_first_failure(share, @bonds, @setting.elasticity, now, ahead.movements)
-          and (ahead.load == end or share < 1.0)
-          and is_at_share(@load, load, ahead.load, share)
-      }
+// Where the load last stopped of its own accord, or where a bond last broke.
+spec fn Sheet.last_stop(self) -> Outlook {
+  if @course is some(course) {
+    course.start
+  } else {
+    Outlook { load: @load, movements: @movements }
+  }
+}
+
+// Whether the load has gone from `start` to its next stop, or else is at `goal`, short of that.
+spec fn Sheet.has_gone_to_next_stop(self, start: Outlook, goal: F64) -> Bool {
+  any course: Course {
+    identical(course.start, start)
+      and course.is_toward(goal, @rig, @setting, @bonds)
+      and @load == min(course.stop, goal)
   }
 }
 
@@ -270,10 +276,28 @@ fn Panel.placed_flaws(self, lattice: Lattice, bonds: [Bond], limits: Limits) -> 
 // Does the first of these that's due: relaxes the lattice, breaks the most overloaded bond, or
 // moves the load on. The grips close when the load first moves, on the sheet as it has come to
 // rest.
-export fn Sheet.step(edit self) -> Step uses nothing { @step_toward(@rig.last_load()) }
+export fn Sheet.step(edit self) -> Step uses nothing {
+  // It's one step toward the schedule's end, so all that's claimed of that holds of this.
+  claim Sheet.step_toward.calls.size == 1
+  claim before Sheet.step_toward(sheet, goal) {
+    identical(sheet, old self) and goal == F64(sheet.rig.schedule.size)
+  }
+
+  claim every Sheet.step_toward(sheet, _) returned step {
+    step == result and identical(sheet, self)
+  }
+
+  claim if result == :finished { @is_finished() and identical(self, old self) }
+
+  @step_toward(@rig.last_load())
+}
 
 // Whether this load is the present one, or one that's still to come in the schedule.
-pub fn Sheet.has_ahead(self, load: F64) -> Bool { @load <= load <= @rig.last_load() }
+pub fn Sheet.has_ahead(self, load: F64) -> Bool {
+  claim result == (load >= 0.0 and load >= @load and load <= F64(@rig.schedule.size))
+
+  @load <= load <= @rig.last_load()
+}
 
 // Steps as if the schedule ended at `goal`.
 pub fn Sheet.step_toward(edit self, goal: F64) -> Step uses nothing {
@@ -320,13 +344,20 @@ pub fn Sheet.step_toward(edit self, goal: F64) -> Step uses nothing {
   claim result == :loaded or identical(@load, before.load)
   claim if result is :loaded | :finished { before.has_settled() and not before.has_overload() }
 
-  // **The load only goes forward,** and no further than the end of the stage that it's in.
+  // **The load only goes forward,** and no further than the goal or the end of its stage.
   claim if result == :loaded {
-    before.load < @load and @rig.skips_no_stage(before.load, @load)
+    before.load < @load <= goal and @rig.skips_no_stage(before.load, @load)
   }
 
   // **The load stops at each failure,** however long the stage is.
-  claim if result == :loaded { @is_next_stop(before.load, before.movements) }
+  claim if result == :loaded { @has_gone_to_next_stop(before.last_stop(), goal) }
+
+  // **Waiting doesn't move the next stop,** unless a bond breaks.
+  claim if result != :broke and before.course is some(course) {
+    @load == course.stop or identical(@course, before.course)
+  }
+
+  claim if @course is some(course) { identical(course.start, before.last_stop()) }
 
   // Each answer means what it says.
   claim if result == :relaxed {
@@ -335,7 +366,7 @@ pub fn Sheet.step_toward(edit self, goal: F64) -> Step uses nothing {
       and @setting.keeps_held(before.movements, @movements)
   }
 
-  claim if result == :finished { @is_finished() and identical(self, before) }
+  claim if result == :finished { @waits_at(goal) and identical(self, before) }
   claim if result == :unsettled { before.is_stuck or last Solver.relax returned none }
   claim result == :unsettled or @is_stuck == before.is_stuck
   claim if result is :broke | :unsettled { identical(@movements, before.movements) }
@@ -430,38 +461,42 @@ fn Sheet.break_bond(edit self, bond: Size) {
 // `goal`. Returns false, and leaves the load, if the lattice can't settle there.
 fn Sheet.move_load(edit self, goal: F64) -> Bool {
   proved require @has_settled() and not @has_overload() and @load < goal <= F64(@rig.schedule.size)
-  claim if result { old @load < @load and @rig.skips_no_stage(old @load, @load) }
-  claim if result { @is_next_stop(old @load, old @movements) }
+  claim if result {
+    old @load < @load <= goal and @rig.skips_no_stage(old @load, @load)
+  }
 
-  course = @course.take() else @plot_course(goal) else return false
-  next = min(course.stop, goal)
-  course.move_points(next, edit @movements)
-  @rig.move_grips(next, edit @movements)
-  (@setting, @load) = (@gripped(), next)
-  if next < course.stop { @course = course }
+  claim if result { @has_gone_to_next_stop((old self).last_stop(), goal) }
+  claim result or last Solver.relax returned none
+
+  course = if @course.take() is some(kept) {
+    prove kept.is_toward(goal, @rig, @setting, @bonds)
+    kept
+  } else {
+    if @load == 0.0 {
+      @rig.close_on(@movements)
+      @solver.reset()
+    }
+
+    gripped = Setting { ..@setting, is_held: @rig.is_held }
+    here = Outlook { load: @load, movements: @movements }
+    plotted = plot_course(edit @solver, @rig, gripped, @bonds, here, goal) else return false
+    @setting = gripped
+    prove plotted.is_toward(goal, @rig, @setting, @bonds)
+    plotted
+  }
+
+  prove course.is_toward(goal, @rig, @setting, @bonds)
+  prove @rig.skips_no_stage(course.start.load, course.stop)
+  @load = min(course.stop, goal)
+  course.move_points(@load, edit @movements)
+  @rig.move_grips(@load, edit @movements)
+  if @load < course.stop {
+    prove course.is_to_next_stop(@rig, @setting, @bonds)
+    @course = course
+  }
+
   true
 }
-
-// Aims at the stage's end, so that the course doesn't depend on `goal`. Only if the lattice can't
-// settle on that one does it aim at `goal`.
-fn Sheet.plot_course(edit self, goal: F64) -> Course? {
-  proved require @load < goal <= F64(@rig.schedule.size)
-
-  if @load == 0.0 {
-    @rig.close_on(@movements)
-    @solver.reset()
-  }
-
-  end = @rig.end_of_stage(@load)
-  var ahead = look_ahead(edit @solver, @rig, @gripped(), @bonds, @load, @movements, end)
-  if ahead is none and goal < end {
-    ahead = look_ahead(edit @solver, @rig, @gripped(), @bonds, @load, @movements, goal)
-  }
-
-  Course(@bonds, @setting.elasticity, Outlook { load: @load, movements: @movements }, try ahead)
-}
-
-fn Sheet.gripped(self) -> Setting { Setting { ..@setting, is_held: @rig.is_held } }
 
 // The place in the schedule, from 0 to the number of stages.
 export fn Sheet.load(self) -> F64 {
