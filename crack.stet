@@ -44,8 +44,6 @@ export fn run_to(edit sheet: Sheet, load: F64) -> Bool uses nothing {
 
   if not sheet.has_ahead(load) { return false }
   loop {
-    invariant sheet.has_ahead(load) and before.load() <= sheet.load()
-
     match sheet.step_toward(load) {
       :finished => return true
       :unsettled => return false

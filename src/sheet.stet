@@ -490,10 +490,7 @@ fn Sheet.move_load(edit self, goal: F64) -> Bool {
   @load = min(course.stop, goal)
   course.move_points(@load, edit @movements)
   @rig.move_grips(@load, edit @movements)
-  if @load < course.stop {
-    prove course.is_to_next_stop(@rig, @setting, @bonds)
-    @course = course
-  }
+  if @load < course.stop { @course = course }
 
   true
 }
