@@ -4,6 +4,10 @@
 - Should a caller be able to name a load that the sheet has already passed? The ticket doesn't say.
   Rules 3 and 8 rule out going back, so such a load isn't reached, and changes nothing. That goes for
   0 too, so only a sheet that's still at 0 can show the panel at rest.
+- Is a bond due at a named load that's within the millionth between its strength and the load's own
+  stop? It's overloaded there, so by rules 4 and 13 it breaks. In a symmetric panel, that can mirror
+  the crack that a plain run makes, so rule 7 leaves this case out. Refusing the load would be the
+  only way to keep both.
 
 ## Rules that must always hold
 1. A bond breaks only when it's stressed beyond its present strength, in a lattice that has settled.
@@ -14,8 +18,8 @@
 5. Every lattice point has at least one bond, intact or parted, and is in exactly one fragment. Two
    points share a fragment just when unbroken bonds join them.
 6. The first failure is reported at the load where it happens, however coarse the schedule is.
-7. The same panel, seed and schedule give the same cracks. Waiting at a named load where no bond is
-   due changes none of the breaks that follow.
+7. The same panel, seed and schedule give the same cracks. Waiting at a named load changes none of
+   the breaks that follow, unless a bond is due there before the load would have stopped for it.
 8. The load only goes forward through the schedule, and never passes the end of a stage in one step.
 9. Grips that haven't moved do nothing to a panel: the same bonds break at load 0 with any grips or
    none, and the grips bear no force there, beyond the tolerance.
@@ -44,9 +48,9 @@
 - The load stops when a bond is one part in a million beyond its strength, or a strain of 1e-12
   beyond it if that's more, as it is for a bond of under 0.07 MPa in ordinary glass.
 - The load only moves to a stop once the lattice has been found to settle there or beyond it. If it
-  can't, the load stays where it was, and further steps change nothing. Nor does naming a load.
-- The load stops at a load that the caller names, and never passes it in that call. One that's
-  negative, beyond the schedule's end or not a number isn't reached, and changes nothing. -0 is 0.
+  can't, the load stays where it was, and further steps change nothing. Nor does naming a load,
+  even a nearer one.
+- Naming a load of -0 is naming 0.
 - A bond is due at a named load if it's beyond its strength there at all, as at a stage's end.
 - A named load can be reached even if the lattice can't settle at the end of its stage.
 - The schedule and the list of grips may be empty.

@@ -64,10 +64,39 @@ int main() {
   load 0, with no force on any grip. Then the grips close on their points where those lie, and poses
   count from there.
 - `breaks()` lists every break with the grips' forces just before it, and `cracks()` joins them into
-  paths. For a film, or to stop early, call `step()` in place of `run()`, and read `points()`,
+  paths. To see each break, or to stop early, call `step()` in place of `run()`, and read `points()`,
   `displacements()`, `bonds()` and `stresses()` as you go.
 
 [crack.hpp](hosts/cpp/crack.hpp) wraps the generated `crack.h`, which documents each field.
+
+## Film it
+`run_to(load)` runs the sheet to a load that you name, and says whether it got there. Bonds break on
+the way, each at its own load, and so do those that are due at yours. The sheet then waits, and all
+that you read is of that load. Include `<fstream>` and [picture.hpp](hosts/cpp/picture.hpp), and put
+this before the `run()` above, for a frame at every hundredth of the schedule.
+```cpp
+const int stages = 1, frames = 100;
+for (int frame = 0; frame <= frames; frame++) {
+  // Work each load out afresh. A running sum of 0.01s would overshoot the schedule's end.
+  if (!sheet.run_to(double(stages) * frame / frames)) return 1;
+  std::printf("%.2f: %.1f N\n", sheet.load(), sheet.grips()[1].force_x);
+  std::ofstream picture("frame-" + std::to_string(frame) + ".svg");
+  draw(picture, panel, sheet);
+}
+```
+- Mix `run_to()`, `step()` and `run()` as you like. Naming 0 gives the panel at rest under its
+  built-in stress, and naming the schedule's end finishes the test.
+- **A sheet can't go back.** To see half the failure load, find that load with one sheet, and run a
+  new one to half of it.
+- It's **false,** and changes nothing, for a load that's already passed, negative, beyond the
+  schedule's end or not a number. Otherwise it's false only if the lattice can't settle on the way,
+  and all that happened can still be read.
+- **A film has just the breaks that a plain run has,** with one exception. Left to itself, the load
+  stops one part in a million beyond a bond's strength. If you name a load within that margin, the
+  bond breaks there, and in a symmetric panel that can tip a tie the other way. A load that you take
+  from an earlier run's `breaks()` is safe, if you don't round it.
+- A frame with no break before it needs no solve. It takes 0.03 s at 100,000 points, and 0.3 s at a
+  million.
 
 ## Break it from its edge finish
 Give the glass a toughness before you make the sheet, and it can have flaws that are microns deep.
@@ -197,14 +226,20 @@ how many sides have flaws and how long they are, so spread over 160 round holes 
 - The load never changes while a bond is overloaded or the lattice hasn't settled. It only goes
   forward, stays within the schedule, and never passes the end of a stage in one step.
 - The load stops at each failure, as forecast along a straight line to where the lattice settles at
-  the stage's end, or at a nearer load that's beyond a failure. It stops early only where a bond is
-  one part in a million beyond its strength (or a strain of 1e-12, if that's more), and every bond is
-  short of that just before the stop or further along the line. Both hold to within the load's
-  rounding, and for each of a flawed bond's two strengths. That no bond fails earlier on the line and
-  then holds again is only tested, as is that the lattice then follows the forecast.
+  the stage's end, or at a nearer load that's beyond a failure. A named load stands in for the stage's
+  end if need be. It stops early only at a named load, or where a bond is one part in a million beyond
+  its strength (or a strain of 1e-12, if that's more), and every bond is short of that just before the
+  stop or further along the line. Both hold to within the load's rounding, and for each of a flawed
+  bond's two strengths. That no bond fails earlier on the line and then holds again is only tested, as
+  is that the lattice then follows the forecast.
 - If `run` returns true, the schedule has ended, the lattice has settled and no bond is overloaded.
   It returns false only when an attempt to relax has failed. That it first finds every failure where
   the lattice can settle is only tested.
+- If `run_to` returns true, the load is exactly the one named, the lattice has settled and no bond is
+  overloaded. The load never passes the one named. A load that's passed, outside the schedule or not a
+  number gets false, and changes nothing. Any other gets false only when an attempt to relax has failed.
+- Waiting at a named load doesn't change the forecast of the next stop, unless a bond breaks there.
+  That a whole film then has a plain run's breaks is only tested.
 - Every lattice point has a bond, intact or parted, and is in exactly one fragment. No unbroken bond
   joins two fragments, and no fragment can be divided without cutting one. Each has the number of
   points that it says.
@@ -214,10 +249,10 @@ a point is in a grip or a flaw crosses a bond. They cover calls that return. Tha
 is **checked on every step,** and it isn't proved that they ever will, or that a run ends.
 
 **Checked by the compiler:** making a sheet, running it and tracing its cracks use no clock, outside
-randomness or anything else beyond their arguments. So the same panel, grips, schedule and limits
-give the same cracks.
+randomness or anything else beyond their arguments. So the same panel, grips, schedule, limits and
+named loads give the same cracks.
 
-**Only tested:** that a bond really is overloaded wherever the load stops early, working out forces
+**Only tested:** that a bond really is overloaded wherever the load stops for one, working out forces
 and stresses, closing the grips on the sheet at rest, that unmoved grips change nothing and bear no
 force, moving the grips with the load, geometry and the rest of building the lattice, bonds'
 strengths and built-in stress, finding the edge, where fine flaws lie and when they open, what

@@ -75,10 +75,16 @@ static void a_load_outside_the_schedule_changes_nothing() {
 static void a_film_shows_the_cracks_that_a_plain_run_makes() {
   Panel panel = strip();
   panel.flaws = {};
-  Sheet whole = mounted({pull(0.2)}, panel), filmed = mounted({pull(0.2)}, panel);
+  Sheet whole = mounted({pull(0.2)}, panel);
   EXPECT(whole.run() && !whole.breaks().empty());
-  for (int frame = 0; frame <= 100; frame++) EXPECT(gets_to(filmed, frame / 100.0));
-  EXPECT(std::ranges::equal(filmed.breaks(), whole.breaks(), [](auto &a, auto &b) { return are_same(a, b); }));
+  std::vector<double> hundredths, failures;
+  for (int frame = 0; frame <= 100; frame++) hundredths.push_back(frame / 100.0);
+  for (const Break &entry : whole.breaks()) failures.push_back(entry.load);
+  for (const std::vector<double> &loads : {hundredths, failures}) {
+    Sheet filmed = mounted({pull(0.2)}, panel);
+    for (double load : loads) EXPECT(gets_to(filmed, load));
+    EXPECT(std::ranges::equal(filmed.breaks(), whole.breaks(), [](auto &a, auto &b) { return are_same(a, b); }));
+  }
 }
 
 int main() {
