@@ -90,7 +90,7 @@ for (int frame = 0; frame <= frames; frame++) {
   new one to half of it.
 - It's **false,** and changes nothing, for a load that's already passed, negative, beyond the
   schedule's end or not a number. Otherwise it's false only if the lattice can't settle on the way,
-  and all that happened can still be read.
+  and all that happened can still be read. After that the load stays put, even if you name a nearer one.
 - **A film has just the breaks that a plain run has,** with one exception. Left to itself, the load
   stops one part in a million beyond a bond's strength. If you name a load within that margin, the
   bond breaks there, and in a symmetric panel that can tip a tie the other way. A load that you take
@@ -202,63 +202,72 @@ Ten thousand fine flaws add about half a second to a rectangle of 100,000 points
 how many sides have flaws and how long they are, so spread over 160 round holes they add 8 s.
 
 ## What's proved
-- The lattice counts as settled just when every point's net force and turning moment are finite,
-  and are within the tolerance that you set unless a grip holds the point that way. At load 0, no
-  point counts as held.
+These rules speak of the forces and stresses that the library works out, and of its own answers to
+whether a point is in a grip or a flaw crosses a bond. They cover calls that return. That the forces
+balance is **checked on every step.** It isn't proved that they ever will, or that a run ends.
+
+**Bonds and fragments**
+- A bond starts cut just when an open flaw crosses it. A cut or broken bond never heals.
 - A bond breaks only when the lattice has settled and the bond's stress is beyond its present
-  strength. It's then the most overloaded one, or the first of those that tie, and no other breaks in
-  that step. Overload is stress over strength, or while a flaw is shut, what that would be without it.
-- A bond starts cut just when an open flaw crosses it. A parted bond never heals.
+  strength. One breaks at a time: the most overloaded for its strength, or the first of those that tie.
 - Once a sheet is made, no bond's strength rises. It only falls to its tip strength, as a bond within
   1.25 spacings breaks. That every bond so near a break or a cut does fall is only tested.
-- No bond's `strength` is more than the `bond_strength` that's listed for a fine flaw in it. If a bond
-  breaks with a tension beyond its strength, the break names the first flaw that's listed with that
-  bond and strength, if any is. No other break names one, so nor does that of a bond that isn't
-  stretched. That this strength matches the flaw's opening tension is only tested.
-- A bond that a fine flaw weakens is overloaded just when its tension is beyond its `strength`, or its
-  usual stress is beyond its `shut_strength`. While it isn't stretched, that's just when it would be
-  without the flaw, and by as much. That compression along an edge leaves it unstretched is only
-  tested, as is that a whole panel then breaks as it does with no fine flaws.
-- The given fine flaws are listed first, each with its depth and a bond. No fine flaw is deeper than
-  the spacing or has a bond over two spacings away, and running a sheet never changes the list.
 - `breaks()` has each broken bond once, in order, with the load, its stress and the grips' readings
   from just before it broke. `first_failure()` is the first of them.
-- The load never changes while a bond is overloaded or the lattice hasn't settled. It only goes
-  forward, stays within the schedule, and never passes the end of a stage in one step.
-- The load stops at each failure, as forecast along a straight line to where the lattice settles at
-  the stage's end, or at a nearer load that's beyond a failure. A named load stands in for the stage's
-  end if need be. It stops early only at a named load, or where a bond is one part in a million beyond
-  its strength (or a strain of 1e-12, if that's more), and every bond is short of that just before the
-  stop or further along the line. Both hold to within the load's rounding, and for each of a flawed
-  bond's two strengths. That no bond fails earlier on the line and then holds again is only tested, as
-  is that the lattice then follows the forecast.
-- If `run` returns true, the schedule has ended, the lattice has settled and no bond is overloaded.
-  It returns false only when an attempt to relax has failed. That it first finds every failure where
-  the lattice can settle is only tested.
-- If `run_to` returns true, the load is exactly the one named, the lattice has settled and no bond is
-  overloaded. The load never passes the one named. A load that's passed, outside the schedule or not a
-  number gets false, and changes nothing. Any other gets false only when an attempt to relax has failed.
-- Waiting at a named load doesn't change the forecast of the next stop, unless a bond breaks there.
-  That a whole film then has a plain run's breaks is only tested.
 - Every lattice point has a bond, intact or parted, and is in exactly one fragment. No unbroken bond
   joins two fragments, and no fragment can be divided without cutting one. Each has the number of
   points that it says.
 
-Those speak of the forces and stresses that the library works out, and of its own answers to whether
-a point is in a grip or a flaw crosses a bond. They cover calls that return. That the forces balance
-is **checked on every step,** and it isn't proved that they ever will, or that a run ends.
+**The load**
+- The lattice counts as settled just when every point's net force and turning moment are finite,
+  and are within the tolerance that you set unless a grip holds the point that way. At load 0, no
+  point counts as held.
+- The load never changes while a bond is overloaded or the lattice hasn't settled. It only goes
+  forward, stays within the schedule, and never passes the end of a stage in one step.
+- The load stops at the next failure that's forecast, unless the stage's end or a named load comes
+  first. The forecast is a straight line to where the lattice settles at a later load. It puts a
+  failure where a bond is one part in a million beyond its strength (or a strain of 1e-12, if that's
+  more), to within the load's rounding. It's only tested that the lattice follows the forecast, and
+  that the forecast misses no bond whose overload would come and go again.
+- If `run` returns true, the schedule has ended, the lattice has settled and no bond is overloaded.
+- If `run_to` returns true, the load is exactly the one named, the lattice has settled and no bond is
+  overloaded. The load never passes the one named. A load that's passed, outside the schedule or not a
+  number gets false, and changes nothing.
+- Otherwise, `run` and `run_to` return false only if an attempt to relax has failed, in that call or
+  an earlier one. That they first find every failure where the lattice can settle is only tested.
+- While a sheet keeps a forecast, waiting at a named load doesn't change it, unless a bond breaks
+  there. It's only tested that the sheet does keep the forecast that a plain run would make, and so
+  that a film has a plain run's breaks.
+
+**Fine flaws**
+- The given fine flaws are listed first, each with its depth and a bond. No fine flaw is deeper than
+  the spacing or has a bond over two spacings away, and running a sheet never changes the list.
+- No bond's `strength` is more than the `bond_strength` that's listed for a fine flaw in it. That this
+  matches the flaw's opening tension is only tested.
+- A bond that a fine flaw weakens is overloaded just when its tension is beyond its `strength`, or its
+  usual stress is beyond its `shut_strength`.
+- While such a bond isn't stretched, its flaw changes neither whether it's overloaded nor by how much.
+  That compression along an edge leaves it unstretched is only tested, as is that a whole panel then
+  breaks as it does with no fine flaws.
+- A break names a fine flaw just when the flaw's `bond_strength` was that bond's strength, and the
+  bond was stretched with a tension beyond it. Of flaws that tie, it names the first.
 
 **Checked by the compiler:** making a sheet, running it and tracing its cracks use no clock, outside
 randomness or anything else beyond their arguments. So the same panel, grips, schedule, limits and
 named loads give the same cracks.
 
-**Only tested:** that a bond really is overloaded wherever the load stops for one, working out forces
-and stresses, closing the grips on the sheet at rest, that unmoved grips change nothing and bear no
-force, moving the grips with the load, geometry and the rest of building the lattice, bonds'
-strengths and built-in stress, finding the edge, where fine flaws lie and when they open, what
-finishes draw and that the spacing, grips, holes and later finishes don't change it, refusing bad
-input, displacements, crack paths, fragments' areas and centers, and the C++ code. The tests compare
-whole runs of varied glasses with a plain dense model, and check that every result scales with the
-spacing. They compare the mechanics with beam theory, Kirsch's hole and an edge crack's stress
-intensity, and measure what "Reading the results" says of open flaws' tips and directions. None
-compares it with real glass.
+**Only tested,** besides what's named above:
+- forces, stresses, displacements, the grips' readings, and that a bond really is overloaded wherever
+  the load stops for one
+- closing the grips on the sheet at rest, moving them with the load, and that unmoved grips change
+  nothing and bear no force
+- geometry, building the lattice, and bonds' strengths and built-in stress
+- finding the edge, where fine flaws lie and when they open, what finishes draw, and that the spacing,
+  grips, holes and later finishes don't change it
+- crack paths, and fragments' areas and centers
+- refusing bad input, and the C++ code.
+
+The tests compare whole runs of varied glasses with a plain dense model, and check that every result
+scales with the spacing. They compare the mechanics with beam theory, Kirsch's hole and an edge
+crack's stress intensity, and measure what "Reading the results" says of open flaws' tips and
+directions. None compares it with real glass.
