@@ -1,5 +1,69 @@
 # Reviews
 
+## 2027-01-08, at d0bbc57
+A second look, where the review below didn't go. I found two bugs, and no panic. All of it was tried
+from C++, against a release build. The **glass** is 0.5 mm thick, with a modulus of 72,000, a
+Poisson's ratio of 0.22, a strength of 3,000, a toughness of 0.75 and no scatter.
+
+### Bug 1: on a round outline, a fine flaw can bear 2.5 times its opening tension
+- **Input.** A disc of the glass, `circle({0, 0}, 10)`, at a spacing of 0.5, with no grips or stages.
+  The zone `circle({0, 0}, 5)` has -1,500 MPa along both x and y. One fine flaw, 0.01 mm deep, is at
+  (-8.66, -5), which is 210° round the edge.
+- **Right answer.** The flaw opens and the disc cracks. By Lamé's solution, the tension all round the
+  edge is 1,500 × (1 - 0.22) × (5 / 10)² = 292 MPa, and `fine_flaws()` has the flaw opening at 119.5.
+  README.md says that a flaw opens at that tension. It allows 15% on a straight edge and up to 94% at
+  the smallest hole, and makes no exception for a curved outline.
+- **What it did.** `run()` is true, and nothing breaks until the tension is 304 MPa. The same flaw at
+  205° or 215°, under a millimetre away, opens at 116 or 117 MPa, and at (0, 10) it breaks 660 bonds.
+- **It can be early too, and a finer lattice doesn't cure it.** With both radii doubled, the flaw opens
+  at 78 MPa at 343.5°, and at 218 MPa at 147.5°. The table is for 720 places round the edge, worked
+  out from `stresses()`. A disc of 1,024 corners has errors of up to +151%, +34%, +44% and +20%.
+
+| Disc's radius, in spacings | Range of error | Places that are over 15% out |
+|-|-|-|
+| 20 | -21% to +155% | 112 |
+| 40 | -35% to +83% | 34 |
+| 80 | -9% to +69% | 30 |
+| 200 | -24% to +48% | 21 |
+
+### Bug 2: the picture of a very small panel has no cracks
+- **Input.** A 0.1 × 0.05 mm rectangle at a spacing of 0.001, as one might use to resolve a chip that's
+  microns deep. It's of the glass, but with a strength of 10,000, and has an open flaw from (0.05, -1)
+  to (0.05, 0.01). Clamps hold the last 0.004 mm of each end, and one moves 0.001 mm along x. Run it,
+  and call picture.hpp's `draw`, as README.md's film does.
+- **Right answer.** The SVG shows the crack of 92 breaks, the flaw and the ring at the first failure.
+- **What it did.** All three are drawn with `stroke-width='0.000'`, which SVG doesn't paint.
+
+### For the owner to decide
+1. **A shattered panel is reported as one fragment.** Take 40 × 20 mm of the glass at a spacing of
+   0.5, with no grips, 200 MPa both ways everywhere over 2 mm from the edge, and an open flaw from
+   (20, 8) to (20, 12). It breaks 1,116 bonds, and has one fragment. So did 11 more with scatter or
+   600 MPa, and a crushed panel that lost 16,056 bonds, about half of them. In 448 random panels, no
+   break ever freed a piece that no grip held. That follows from SPEC.md, since the last bond to such
+   a piece bears nothing. But fragments can't then measure how tempered glass dices, and README.md
+   doesn't say so. It even speaks of a point that "breaks leave loose".
+2. **A measured outline's roughness changes when fine flaws open.** Pull a 40 × 20 mm strip at a
+   spacing of 0.5, with one long edge drawn as a corner every 0.02 mm, each up to 0.005 mm off the
+   line. Flaws there open at up to 1.4 times their tension if the edge is level, and 2.0 if it's
+   upright. With the strip at 17°, it's from 0.68 to 2.0. README.md doesn't say to smooth an outline.
+3. **Other long lists are slow to load, as the zones below are.** On a busy machine, 10,000 scratches
+   of 1 mm took 63 s on 101,773 points. A disc of 9,062 points and 40,000 corners took 15 s, or 39 s
+   with one fine flaw, or 59 s with a finish.
+
+### What I tried, and found right
+- Cantilevers up to 670 times as long as they're deep, against beam theory and a tighter tolerance.
+  The two grips' forces only differed by over 2% where they were under 0.0001 N.
+- 448 random panels, each run again with its corners, holes, flaws and grips in reverse order. All
+  26,070 breaks were the same. Fragments' counts and centers and cracks' lengths matched my own.
+- Fine flaws beside slits of 0 to 1 mm, in narrow strips, and in the compressed rims of holes and discs.
+  None opened at rest under a rim of two spacings or more.
+- The draws of 1,000 seeds: flaws' counts and depths, bonds' scatter, and neighboring seeds.
+- Shattering, crushing and three-point bending on rollers, at 10,000 or 100,000 points. I stopped
+  the largest after 2,000 breaks. All settled, and breaks got no slower as they went on.
+- A sheet made, run, read and freed on different threads, a stack of 128 KB, a fork, and a host that
+  flushes tiny floats to zero. Memory stayed flat over 3,000 sheets and 1,500 refusals.
+- The demo's three tests at spacings from 0.5 to 4. At 4, a chip is refused as too small.
+
 ## 2027-01-08, at 8f57a83
 I found one bug, which is slowness, and no wrong answer or panic. All of it was tried from C++,
 against a release build.
