@@ -1,4 +1,6 @@
 // Tests fine flaws on curved edges, in the built library.
+#include <random>
+
 #include "tough_strip.hpp"
 
 // Its flaws open at 119.5 MPa. By Lamé's solution, the tension all round its edge is 0.195 times
@@ -41,8 +43,125 @@ static void so_does_a_flaw_at_any_half_degree() {
   }
 }
 
+static double between(double low, double high) {
+  static std::mt19937 random(1);
+  return low + (high - low) * random() / random.max();
+}
+
+// The panels below have a spacing of 1. They take the extremes of Poisson's ratio in turn, and are
+// too tough to break.
+static Panel unbreakable(const Polygon &outline, int draw) {
+  Panel panel = {.outline = outline, .glass = tough_strip().glass, .spacing = 1};
+  panel.glass.poissons_ratio = draw % 3 == 0 ? 0 : draw % 3 == 1 ? 0.22 : 0.33;
+  panel.glass.strength = 1e15;
+  panel.glass.toughness = 1e4;
+  return panel;
+}
+
+// It's about the origin, has both of its ends, and has 64 corners to the circle or more. They may be
+// uneven, and any may be repeated.
+static Polygon arc(double radius, double from, double to) {
+  double most = 360 / (between(0, 1) < 0.5 ? 64 : between(64, 256)), least = between(0, 1) < 0.7 ? most : 0;
+  Polygon corners;
+  for (double degrees = from; degrees < to; degrees += between(least, most)) {
+    corners.insert(corners.end(), between(0, 1) < 0.05 ? 2 : 1, turned({radius, 0}, degrees));
+  }
+  corners.push_back(turned({radius, 0}, to));
+  return corners;
+}
+
+static Polygon any_circle(double radius) {
+  double start = between(0, 360);
+  Polygon corners = arc(radius, start, start + 360);
+  if (between(0, 1) < 0.5) std::ranges::reverse(corners);
+  return corners;
+}
+
+static void add_flaws(Panel &panel, double radius, double from, double to) {
+  for (double degrees = from; degrees < to; degrees += 20 / radius) {
+    panel.fine_flaws.push_back({turned({radius, 0}, degrees), 0.01});
+  }
+}
+
+// The tension along the edge that each flaw acts as if it were under.
+static std::vector<double> felt_tensions(const Sheet &sheet) {
+  EXPECT(sheet.is_settled() && sheet.breaks().empty());
+  std::vector<double> stresses = sheet.stresses(), felt;
+  for (const PlacedFlaw &flaw : sheet.fine_flaws()) {
+    felt.push_back(stresses[flaw.bond.value()] / flaw.bond_strength * flaw.opening_tension);
+  }
+  return felt;
+}
+
+// Every flaw that's under tension opens within `errors` of it, and no other feels any.
+struct Errors {
+  double early, late;
+
+  void expect(const Sheet &sheet, auto tension_at_radius) const {
+    std::vector<double> felt = felt_tensions(sheet);
+    std::vector<PlacedFlaw> flaws = sheet.fine_flaws();
+    for (size_t flaw = 0; flaw < flaws.size(); flaw++) {
+      double tension = tension_at_radius(distance(flaws[flaw].at, {0, 0})), error = tension / felt[flaw] - 1;
+      bool is_right = tension > 0 ? early <= error && error <= late : felt[flaw] < -1e-6 * tension;
+      if (!is_right) std::fprintf(stderr, "a flaw under %g MPa feels %g\n", tension, felt[flaw]);
+      EXPECT(is_right);
+    }
+  }
+};
+
+// It has a hole unless `inner` is 0. By Lamé's solution, the tension at an edge is 1 - Poisson's
+// ratio times what the built-in stress there has over its mean.
+static void expect_of_ring(double inner, double outer, int draw, Errors errors) {
+  Panel panel = unbreakable(any_circle(outer), draw);
+  add_flaws(panel, outer, 0, 360);
+  if (inner > 0) {
+    panel.holes = {any_circle(inner)};
+    add_flaws(panel, inner, 0, 360);
+  }
+
+  double middle = (inner + outer) / 2, share = (middle * middle - inner * inner) / (outer * outer - inner * inner);
+  for (double stress : {-800, 800}) {
+    panel.built_in = {{circle({0, 0}, middle, 256), {stress, stress, 0}}};
+    Sheet sheet(panel, {}, {});
+    EXPECT(sheet.run());
+    errors.expect(sheet, [&](double radius) {
+      return (1 - panel.glass.poissons_ratio) * stress * ((radius < middle) - share);
+    });
+  }
+}
+
+// Half of a ring stands on rollers, which bend it one way and then the other. The tension is Golovin's.
+static void expect_of_arch(double inner, double outer, int draw, Errors errors) {
+  Panel panel = unbreakable(arc(inner, 0, 180), draw);
+  Polygon outside = arc(outer, 0, 180);
+  panel.outline.insert(panel.outline.end(), outside.rbegin(), outside.rend());
+  for (double radius : {inner, outer}) add_flaws(panel, radius, 45, 135);
+  std::vector<Grip> rollers = {{rectangle(0, -1, outer + 1, 1), crack_Hold_y_only, {0, 0}},
+                               {rectangle(-outer - 1, -1, 0, 1), crack_Hold_y_only, {0, 0}}};
+  Sheet sheet(panel, rollers, {{{0, 0, 1e-3}, {0, 0, -1e-3}}, {{0, 0, -1e-3}, {0, 0, 1e-3}}});
+  for (double load : {1, 2}) {
+    EXPECT(sheet.run_to(load));
+    double moment = sheet.grips()[0].moment / panel.glass.thickness, log = std::log(outer / inner);
+    double span = outer * outer - inner * inner, norm = span * span - std::pow(2 * inner * outer * log, 2);
+    errors.expect(sheet, [&](double radius) {
+      return 4 * moment / norm * (2 * std::pow(radius < (inner + outer) / 2 ? outer : inner, 2) * log - span);
+    });
+  }
+}
+
+static void a_flaw_on_any_wide_curve_opens_near_its_tension_and_never_under_compression() {
+  Errors errors = {-0.25, 0.25};
+  for (int draw = 0; draw < 6; draw++) {
+    double radius = 20 * std::pow(4, std::pow(between(0, 1), 2));
+    expect_of_ring(0, radius, draw, errors);
+    expect_of_ring(radius, radius + between(20, 30), draw, errors);
+    expect_of_arch(radius, radius + between(40, 50), draw, errors);
+  }
+}
+
 int main() {
   a_flaw_in_a_disc_opens_beyond_its_tension();
   a_flaw_in_a_disc_holds_short_of_its_tension();
   so_does_a_flaw_at_any_half_degree();
+  a_flaw_on_any_wide_curve_opens_near_its_tension_and_never_under_compression();
 }
