@@ -14,6 +14,9 @@ pub data Stretch {
   to: F64,
   // Places that are no further apart than this count as one.
   hair: F64,
+  // What it's part of. The outline is polygon 0, and the holes follow.
+  polygon: Size,
+  side: Size,
 }
 
 // A hair is this share of the coordinates, which is well beyond their rounding.
@@ -52,7 +55,7 @@ pub fn edge_of(outline: Polygon, holes: [Polygon]) -> List<Stretch> {
     earlier = sides_near(bounds[index], polygons[..index], bounds[..index])
     sides = earlier + sides_near(bounds[index], polygons[index..], bounds[index..])
     for number, side in polygon.sides() {
-      for piece in faces_of(side, size).flat_map(face => face.divided_by(sides)) {
+      for piece in faces_of(side, index, number, size).flat_map(face => face.divided_by(sides)) {
         (middle, beside) = (piece.beside_middle(0.0), piece.beside_middle(1.0))
         has_glass = outline.contains(beside)
           and not any at, hole in holes { bounds[at + 1].spans(beside) and hole.contains(beside) }
@@ -80,7 +83,7 @@ fn sides_near(area: Segment, polygons: [Polygon], bounds: [Segment]) -> List<Seg
 }
 
 // Glass may be on either side of a polygon's side, or on both if it's a slit with no width.
-fn faces_of(side: Segment, size: F64) -> List<Stretch> {
+fn faces_of(side: Segment, polygon: Size, number: Size, size: F64) -> List<Stretch> {
   [(side.from, side.to), (side.to, side.from)]
     .map(((from, to)) => {
       along = Segment { from, to }.direction()
@@ -90,6 +93,8 @@ fn faces_of(side: Segment, size: F64) -> List<Stretch> {
         from: along.dot(from),
         to: along.dot(to),
         hair: hair_share * max(size, (along.x * from.y).abs()),
+        polygon,
+        side: number,
       }
     })
     .filter(face => face.has_length())

@@ -58,6 +58,7 @@ pub fn place_flaws(
   lattice: Lattice,
   bonds: [Bond],
   glass: Glass,
+  take gauges: Gauges,
   edge: [Stretch],
   given: [FineFlaw],
   drawn: [DrawnFlaw],
@@ -67,7 +68,7 @@ pub fn place_flaws(
     lists_given_first(result, given) and suit_lattice(result, lattice, bonds)
   }
 
-  var placed = List<PlacedFlaw>(), gauges = Gauges(glass.poissons_ratio)
+  var placed = List<PlacedFlaw>()
   for index, flaw in given {
     check_number(flaw.at.is_finite() and 0.0 < flaw.depth <= lattice.spacing, :fine_flaw, index)
     (stretch, at) = nearest_place(edge, flaw.at, lattice.spacing)

@@ -5,28 +5,50 @@
 // it, by pulling a patch of the lattice along the edge and letting that relax.
 
 import ./bonds { Bond }
+import ./contour { Contour, Section }
 import ./edge { Stretch }
-import ./geometry { Point }
-import ./lattice { Direction, Lattice, Link, edge_clearance }
+import ./geometry { Point, Polygon, Segment }
+import ./lattice { Direction, Lattice, Link, Site, edge_clearance }
+import ./profile { Profile }
 import ./solver { Setting, Solver }
-import ./springs { Elasticity, Stress, freedoms }
+import ./springs { Elasticity, freedoms }
 
 // Under a unit tension along the edge, a flaw in the bond feels `share`, and the bond has `stress`,
 // which counts shear too.
 pub data Gauge { bond: Size, share: F64, stress: F64 }
 
-// These three are in spacings. Places on one section of a line share a patch.
+// These four are in spacings. Places on one section of a line or a curve share a patch.
 const reach = 2.0
 const section_length = 4.0
 const patch_radius = 10.0
+const curve_reach = 14  // Far enough along a curve to leave the patch.
+
+// In spacings. A hole that's narrower is measured as if each of its sides were straight. Following
+// its curve would be better on the whole, but worse for some flaws.
+const least_hole_width = 36.0
 
 // A bond that bears less than this lies across the edge or dangles from it, and other stresses
 // would decide when it broke.
 const least_share = 0.25
 
-pub type Gauges { poissons_ratio: F64, of_section: Map<List<u64>, List<Gauge>> = Map() }
+pub type Gauges {
+  // The outline's, and then each hole's if it's wide enough.
+  contours: List<Contour?>,
+  elasticity: Elasticity,
+  of_line: Map<List<u64>, List<Gauge>> = Map(),
+  of_curve: Map<(Size, Section), List<Gauge>> = Map(),
+}
 
-pub fn Gauges.new(poissons_ratio: F64) -> Gauges { Gauges { poissons_ratio } }
+pub fn Gauges.new(outline: Polygon, holes: [Polygon], spacing: F64, poissons_ratio: F64) -> Gauges {
+  var contours: List<Contour?> = [Contour(outline, spacing, section_length)]
+  for hole in holes {
+    Segment { from: low, to: high } = hole.bounds()
+    is_wide = min(high.x - low.x, high.y - low.y) >= least_hole_width * spacing
+    contours.push(if is_wide { Contour(hole, spacing, section_length) } else { none })
+  }
+
+  Gauges { contours, elasticity: Elasticity { youngs_modulus: 1.0, poissons_ratio } }
+}
 
 // Returns none if no bond is in reach. Every call has to pass the same lattice.
 pub fn Gauges.find(
@@ -42,15 +64,8 @@ pub fn Gauges.find(
       and lattice.distance(bonds[gauge.bond].link, place) <= 2.0
   }
 
-  length = section_length * lattice.spacing
-  center = (stretch.position_of(place) / length).round() * length
-  section = [stretch.along.x, stretch.along.y, stretch.offset, center].map(part => part.bits())
-  elasticity = Elasticity { youngs_modulus: 1.0, poissons_ratio: @poissons_ratio }
   var best: Gauge? = none, best_merit = 0.0
-  for gauge in @of_section.get_or_insert_by(
-    section,
-    () => measure(lattice, elasticity, stretch, stretch.at(center)),
-  ) {
+  for gauge in @of_section(lattice, stretch, place) {
     distance = lattice.distance(bonds[gauge.bond].link, place)
     merit = gauge.stress / (1.0 + distance)
     if bonds[gauge.bond].state is :intact and distance <= reach and merit > best_merit {
@@ -61,31 +76,47 @@ pub fn Gauges.find(
   best
 }
 
+// Each section is only measured once.
+fn Gauges.of_section(edit self, lattice: Lattice, stretch: Stretch, place: Point) -> List<Gauge> {
+  if @contours[stretch.polygon] is some(contour)
+      and contour.section_at(stretch, place) is some(section) {
+    return @of_curve.get_or_insert_by((stretch.polygon, section), () => {
+      stations = contour.stations(section, curve_reach)
+      measure(lattice, @elasticity, :curved(stations), stations[curve_reach].at)
+    })
+  }
+
+  length = section_length * lattice.spacing
+  center = (stretch.position_of(place) / length).round() * length
+  @of_line.get_or_insert_by(
+    [stretch.along.x, stretch.along.y, stretch.offset, center].map(part => part.bits()),
+    () => measure(lattice, @elasticity, :straight(stretch), stretch.at(center)),
+  )
+}
+
 // Returns the bonds that could serve the section around `center`. The patch has no flaws, since
 // what a cut does to the tension is real, and mustn't be allowed for.
 fn measure(
   lattice: Lattice,
   elasticity: Elasticity,
-  stretch: Stretch,
+  profile: Profile,
   center: Point,
 ) -> List<Gauge> {
   // A bond matters only if one of its ends is free, and its middle is half a spacing from each.
   members = lattice.links_within(patch_radius + 0.5, center).filter(
-    member => stretch.depth_of(lattice.middle(lattice.links[member])) > -0.5 * lattice.spacing
+    member => profile.depth_of(lattice.middle(lattice.links[member])) > -0.5 * lattice.spacing
   )
   patch = patch_of(lattice, members)
-  Point { x, y } = stretch.along
-  tension = Stress { xx: x * x, yy: y * y, xy: x * y }
   bonds = patch.links.map(link => Bond {
     link,
     strength: F64.infinity(),
     shut_strength: F64.infinity(),
     tip_strength: F64.infinity(),
-    built_in: elasticity.strain_under(tension, link.direction),
+    built_in: elasticity.strain_under(profile.stress_at(patch.middle(link)), link.direction),
     state: :intact,
   })
 
-  is_held = held_movements(patch, stretch, center)
+  is_held = held_movements(patch, profile, center)
   var solver = Solver(patch.sites)
   setting = Setting { elasticity, is_held, tolerance: 1e-6, max_iterations: 50 }
   movements = solver.relax(setting, bonds, List.filled(is_held.size, 0.0))
@@ -95,8 +126,8 @@ fn measure(
   for index, bond in bonds {
     share = elasticity.tension(bond.strain(movements))
     if share >= least_share
-        and stretch.depth_of(patch.middle(bond.link)) > 0.0
-        and patch.distance(bond.link, center) <= reach + section_length / 2.0 {
+        and patch.distance(bond.link, center) <= reach + section_length / 2.0
+        and profile.depth_of(patch.middle(bond.link)) > -profile.slack() * patch.spacing {
       gauges.push(Gauge { bond: members[index], share, stress: bond.stress(elasticity, movements) })
     }
   }
@@ -120,25 +151,33 @@ fn patch_of(lattice: Lattice, members: [Size]) -> Lattice {
   }
 }
 
-// The patch's rim is held. So is any point with fewer bonds than a straight edge would leave it, or
+// The patch's rim is held. So is any point with fewer bonds than the profile would leave it, or
 // the stress that a corner or a hole really gathers would be taken for the lattice's own.
-fn held_movements(patch: Lattice, stretch: Stretch, center: Point) -> List<Bool> {
+fn held_movements(patch: Lattice, profile: Profile, center: Point) -> List<Bool> {
   var bond_counts = List.filled(patch.sites.size, 0)
   for link in patch.links {
     bond_counts[link.from] += 1
     bond_counts[link.to] += 1
   }
 
-  rises = Direction.all.map(direction => stretch.along.cross(direction.unit()))
   var is_held = List<Bool>()
   for point, bond_count in bond_counts {
     position = patch.position(point)
-    depth = stretch.depth_of(position) / patch.spacing
-    neighbors = rises.count(rise => depth + rise > edge_clearance)
-      + rises.count(rise => depth - rise > edge_clearance)
-    is_rim = position.distance_to(center) >= patch_radius * patch.spacing
-    is_held.grow_by(freedoms, is_rim or depth <= 0.0 or bond_count < neighbors)
+    is_free = position.distance_to(center) < patch_radius * patch.spacing
+      and not profile.has_in_core(position)
+      and profile.depth_of(position) > -profile.slack() * patch.spacing
+      and (bond_count == 6 or bond_count >= neighbors_in_glass(patch, profile, patch.sites[point]))
+    is_held.grow_by(freedoms, not is_free)
   }
 
   is_held
+}
+
+// Counts the places around a site that are surely on the glass's side of the profile.
+fn neighbors_in_glass(patch: Lattice, profile: Profile, site: Site) -> Int {
+  [1, -1].sum(way => Direction.all.count(direction => {
+    place =
+      patch.place(F64(site.column + way * direction.columns), F64(site.row + way * direction.rows))
+    profile.depth_of(place) > (edge_clearance + profile.slack()) * patch.spacing
+  }))
 }

@@ -15,7 +15,7 @@ fn gauge_at(
 ) -> (Point, F64)? {
   lattice = Lattice(outline, holes, 1.0, 10_000)
   (stretch, place) = try nearest_place(edge_of(outline, holes), Point { x, y }, 10.0)
-  var gauges = Gauges(ratio)
+  var gauges = Gauges(outline, holes, 1.0, ratio)
   gauge = try gauges.find(lattice, make_bonds(lattice, even_glass, flaws, []), stretch, place)
   (lattice.middle(lattice.links[gauge.bond]), gauge.share)
 }

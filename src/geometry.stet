@@ -22,6 +22,12 @@ pub fn Point.cross(self, other: Point) -> F64 { @x * other.y - @y * other.x }
 
 pub fn Point.distance_to(self, other: Point) -> F64 { (@x - other.x).hypot(@y - other.y) }
 
+// The angle by which a path through these three places turns left at this one.
+pub fn Point.turn_between(self, before: Point, after: Point) -> F64 {
+  (first, second) = (@minus(before), after.minus(self))
+  first.cross(second).atan2(first.dot(second))
+}
+
 pub fn Segment.at(self, share: F64) -> Point {
   along = @to.minus(@from)
   Point { x: @from.x + share * along.x, y: @from.y + share * along.y }

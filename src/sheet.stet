@@ -13,6 +13,7 @@ import ./fine_flaws {
 }
 import ./finish { Finish, draw_flaws }
 import ./fragments { Fragments, find_fragments }
+import ./gauge { Gauges }
 import ./geometry { Point, Polygon }
 import ./lattice { Lattice }
 import ./outlook { Outlook }
@@ -270,7 +271,8 @@ fn Panel.placed_flaws(self, lattice: Lattice, bonds: [Bond], limits: Limits) -> 
 
   edge = edge_of(@outline, @holes)
   drawn = draw_flaws(edge, @finishes, @glass.seed, lattice.spacing, limits.max_points)
-  place_flaws(lattice, bonds, @glass, edge, @fine_flaws, drawn)
+  gauges = Gauges(@outline, @holes, lattice.spacing, @glass.poissons_ratio)
+  place_flaws(lattice, bonds, @glass, gauges, edge, @fine_flaws, drawn)
 }
 
 // Does the first of these that's due: relaxes the lattice, breaks the most overloaded bond, or

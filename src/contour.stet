@@ -1,0 +1,144 @@
+// Tells a polygon's curves from its straight sides, and follows a curve as if it were smooth.
+
+import ./edge { Stretch }
+import ./geometry { Point, Polygon, Segment }
+import ./lattice { edge_clearance }
+import ./profile { Station }
+
+// In radians. A corner that turns by less than the first is only rounding. One that turns by more
+// than the second is sharp, as those of a circle are if it has fewer than 24.
+const least_turn = 1e-9
+const most_turn = 0.27
+
+// In spacings. A curve's direction and curvature go by places that are at least this far each way.
+const least_smoothing = 2.0
+
+// In spacings. A tighter curve is a corner to the lattice, and following it would pick bonds that
+// compression stretches.
+const least_radius = 3.5
+
+// A polygon without its repeated corners, or those that lie in a straight side.
+pub type Contour {
+  sides: List<Side>,
+  // How far round each side starts, and last the perimeter.
+  starts: List<F64>,
+  // Sections are of one length, and count from the lowest corner. So they're the same wherever the
+  // polygon starts, and whichever way it goes round.
+  first_center: F64,
+  section_length: F64,
+  spacing: F64,
+}
+
+// `number` is that of its first corner as it was drawn, and `turn` is the angle at that corner.
+data Side { number: Size, line: Segment, length: F64, turn: F64 }
+
+// A short part of a curve. Its center is on this side, or on its line just beyond a sharp corner.
+pub data Section { number: Int, side: Int, has_glass_on_left: Bool }
+
+// `longest_section` is in spacings.
+pub fn Contour.new(drawn: Polygon, spacing: F64, longest_section: F64) -> Contour {
+  long = sides_from(drawn, List.filled_by(drawn.corners.size, number => number))
+    .filter(side => side.length > edge_clearance * spacing)
+  turning =
+    sides_from(drawn, long.map(side => side.number)).filter(side => side.turn.abs() > least_turn)
+  sides = sides_from(drawn, turning.map(side => side.number))
+
+  var starts: List<F64> = [0.0]
+  for index, side in sides { starts.push(starts[index] + side.length) }
+  perimeter = starts[sides.size]
+  lowest = sides.find_min_by(side => (side.line.from.y, side.line.from.x))
+  Contour {
+    sides,
+    starts,
+    first_center: if lowest is some(index) { starts[index] } else { 0.0 },
+    section_length: perimeter / (perimeter / (longest_section * spacing)).ceil(),
+    spacing,
+  }
+}
+
+// Returns the sides of the polygon that has just these corners.
+fn sides_from(drawn: Polygon, numbers: [Size]) -> List<Side> {
+  List.filled_by(numbers.size, index => {
+    before = drawn.corners[numbers[(index - 1).floor_mod(numbers.size)]]
+    (from, to) = (drawn.corners[numbers[index]], drawn.corners[numbers[(index + 1) % numbers.size]])
+    Side {
+      number: numbers[index],
+      line: Segment { from, to },
+      length: from.distance_to(to),
+      turn: from.turn_between(before, to),
+    }
+  })
+}
+
+// The count goes on round the polygon, either way, and so does the distance.
+fn Contour.side(self, index: Int) -> Side { @sides[index.floor_mod(@sides.size)] }
+
+fn Contour.start_of(self, index: Int) -> F64 {
+  @starts[index.floor_mod(@sides.size)] + F64(index.floor_div(@sides.size)) * @starts[@sides.size]
+}
+
+fn Contour.is_gentle(self, corner: Int) -> Bool { @side(corner).turn.abs() <= most_turn }
+
+// Whether a side leads to two gentle corners in a row, and is short for the radius at the second.
+// So the side between two round corners is straight, and so is one that only has a kink.
+fn Contour.is_curved(self, index: Int) -> Bool {
+  [(index, index - 1), (index + 1, index + 2)].any(((near, far)) => {
+    radius = (@side(far - 1).length + @side(far).length) / 2.0 / @side(far).turn.abs()
+    @is_gentle(near) and @is_gentle(far) and @side(index).length <= most_turn * radius
+  })
+}
+
+// Returns the section that has this place on one of the polygon's stretches, if it's on a curve.
+pub fn Contour.section_at(self, stretch: Stretch, place: Point) -> Section? {
+  index = @sides.partition_point(side => side.number <= stretch.side) - 1
+  if @sides.is_empty() or not @is_curved(index) { return none }
+
+  line = @side(index).line
+  distance = @start_of(index) + line.from.distance_to(place)
+  number = try ((distance - @first_center) / @section_length).round().to_int()
+  section = Section {
+    number,
+    side: @side_at(@center_of(number), index),
+    has_glass_on_left: line.to.minus(line.from).dot(stretch.along) > 0.0,
+  }
+
+  is_wide =
+    @stations(section, 2).all(station => station.curvature.abs() * least_radius * @spacing <= 1.0)
+  if is_wide { section } else { none }
+}
+
+fn Contour.center_of(self, section: Int) -> F64 { @first_center + F64(section) * @section_length }
+
+// Goes from the side `first` to the one that's this far round, but not past a sharp corner.
+fn Contour.side_at(self, distance: F64, first: Int) -> Int {
+  var index = first
+  while distance < @start_of(index) and @is_gentle(index) { index -= 1 }
+  while distance > @start_of(index + 1) and @is_gentle(index + 1) { index += 1 }
+  index
+}
+
+// Returns a station at the section's center, and one at each spacing for `reach` each way.
+pub fn Contour.stations(self, section: Section, reach: Size) -> List<Station> {
+  // Looking a whole side each way spreads a corner's turn evenly between it and the next.
+  index = section.side
+  shortest = min(@side(index).length, min(@side(index - 1).length, @side(index + 1).length))
+  smoothing = max(shortest, least_smoothing * @spacing)
+  lead = if section.has_glass_on_left { smoothing } else { -smoothing }
+  behind = @places_around(section, -lead, reach)
+  places = @places_around(section, 0.0, reach)
+  ahead = @places_around(section, lead, reach)
+  List.filled_by(places.size, step => Station(behind[step], places[step], ahead[step]))
+}
+
+// They're a spacing apart, about a place that's `shift` beyond the section's center. At a sharp
+// corner they go straight on.
+fn Contour.places_around(self, section: Section, shift: F64, reach: Size) -> List<Point> {
+  var index = section.side, places = List<Point>()
+  for step in -reach..=reach {
+    distance = @center_of(section.number) + shift + F64(step) * @spacing
+    index = @side_at(distance, index)
+    places.push(@side(index).line.at((distance - @start_of(index)) / @side(index).length))
+  }
+
+  places
+}
