@@ -27,8 +27,8 @@
     later finish changes none on the edge that remains.
 11. A break names a fine flaw just when that flaw's opening broke the bond. Of flaws that tie, it's
     the first.
-12. A fine flaw opens only under tension. Fine flaws that are pressed shut don't change where or when
-    a panel breaks.
+12. A fine flaw opens only under tension, on a round edge too. Fine flaws that are pressed shut don't
+    change where or when a panel breaks.
 13. When a sheet says that it got to a named load, its load is exactly that one, it has settled, and
     no bond is overloaded.
 
@@ -77,6 +77,8 @@
   hole's.
 - A bond is in a fine flaw's reach if it's intact, its middle is within two spacings and on the glass's
   side of the edge, and a flaw in it would feel at least a quarter of a tension along that edge.
+- A side is part of a curve if it leads to two corners in a row that each turn by 15° or less, and is
+  no longer than about a quarter of the radius there. Any other side is straight, even beside a curve.
 - An edge that runs along the border of a finish's region is in it, so the outline or a hole can be its
   own finish's region.
 - A finish is refused for a depth only if that flaw lies on the edge in its region. Of finishes that

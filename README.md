@@ -133,16 +133,34 @@ finish.
 
 Under a plain pull along a straight edge, away from corners and grips, a flaw opens within 3% of its
 tension if the edge is level or upright, and within 15% otherwise. The worst that was measured is 12%.
-**At a round hole it usually opens late,** since its bond lies inside the glass, where the stress has
-fallen off. These errors are against Kirsch's stress, for flaws within 12° of a hole's most stressed
-places, with the lattice at various angles:
+
+**On a curve with a radius of 20 spacings or more, it opens within 25%.** Draw the curve with 64
+corners to the circle or more, as `circle` does. These errors were measured against Lamé's solution
+for a disc, Golovin's for a bent arch, and a finer lattice for a plate that's compressed in its middle:
+
+| Outline's radius, in spacings | A disc | Inside a bend | A round corner |
+|-|-|-|-|
+| 4 | -41% to +82% | -16% to +8% | -47% to +79% |
+| 8 | -21% to +27% | -9% to +8% | -30% to +43% |
+| 16 | -9% to +9% | -9% to +8% | -19% to +22% |
+| 20 or more | -9% to +15% | -9% to +8% | -18% to +22% |
+
+- A curve that's tighter than 3.5 spacings is no better than a square corner.
+- The straight edge right beside a round corner was up to 35% out, at a radius of 20 spacings or more.
+- A flaw feels the glass up to two spacings away. So where a curve bears next to nothing and the
+  glass near it bears much more, the error is a larger share: 44% at a long plate's idle corners.
+
+A hole that's 36 spacings or more both wide and high does as the outline does, with errors of -7% to
++11% if it's round. **At a smaller round hole a flaw usually opens late,** since its bond lies
+inside the glass, where the stress has fallen off. These errors are against Kirsch's stress, for flaws
+within 12° of a hole's most stressed places, with the lattice at various angles:
 
 | Hole's radius, in spacings | Mean | Range |
 |-|-|-|
-| 2 | +51% | -12% to +94% |
+| 2 | +51% | -12% to +113% |
 | 4 | +34% | -11% to +64% |
-| 8 | +21% | -20% to +42% |
-| 16 | +13% | -14% to +25% |
+| 8 | +21% | -20% to +79% |
+| 16 | +13% | -14% to +27% |
 
 - **The glass's width rounds to whole rows.** So in a strip that's 20 spacings wide, the tension can
   be 5% more than the force over the section that you drew, and at 40 spacings 2.5% more.
@@ -268,6 +286,6 @@ named loads give the same cracks.
 - refusing bad input, and the C++ code.
 
 The tests compare whole runs of varied glasses with a plain dense model, and check that every result
-scales with the spacing. They compare the mechanics with beam theory, Kirsch's hole and an edge
-crack's stress intensity, and measure what "Reading the results" says of open flaws' tips and
-directions. None compares it with real glass.
+scales with the spacing. They compare the mechanics with beam theory, Kirsch's hole, Lamé's ring,
+Golovin's arch and an edge crack's stress intensity, and measure what "Reading the results" says of
+open flaws' tips and directions. None compares it with real glass.

@@ -97,14 +97,17 @@ static std::vector<double> felt_tensions(const Sheet &sheet) {
 struct Errors {
   double early, late;
 
+  bool allow(double tension, double felt) const {
+    bool is_right = tension > 0 ? early <= tension / felt - 1 && tension / felt - 1 <= late : felt < -1e-6 * tension;
+    if (!is_right) std::fprintf(stderr, "a flaw under %g MPa feels %g\n", tension, felt);
+    return is_right;
+  }
+
   void expect(const Sheet &sheet, auto tension_at_radius) const {
     std::vector<double> felt = felt_tensions(sheet);
     std::vector<PlacedFlaw> flaws = sheet.fine_flaws();
     for (size_t flaw = 0; flaw < flaws.size(); flaw++) {
-      double tension = tension_at_radius(distance(flaws[flaw].at, {0, 0})), error = tension / felt[flaw] - 1;
-      bool is_right = tension > 0 ? early <= error && error <= late : felt[flaw] < -1e-6 * tension;
-      if (!is_right) std::fprintf(stderr, "a flaw under %g MPa feels %g\n", tension, felt[flaw]);
-      EXPECT(is_right);
+      EXPECT(allow(tension_at_radius(distance(flaws[flaw].at, {0, 0})), felt[flaw]));
     }
   }
 };
@@ -149,8 +152,9 @@ static void expect_of_arch(double inner, double outer, int draw, Errors errors) 
   }
 }
 
+// README.md gives the errors in this test and the next two.
 static void a_flaw_on_any_wide_curve_opens_near_its_tension_and_never_under_compression() {
-  Errors errors = {-0.25, 0.25};
+  Errors errors = {-0.09, 0.15};
   for (int draw = 0; draw < 6; draw++) {
     double radius = 20 * std::pow(4, std::pow(between(0, 1), 2));
     expect_of_ring(0, radius, draw, errors);
@@ -159,9 +163,55 @@ static void a_flaw_on_any_wide_curve_opens_near_its_tension_and_never_under_comp
   }
 }
 
+static void a_tighter_curve_has_larger_errors() {
+  struct Case {
+    double radius;
+    Errors disc, bend;
+  };
+  for (auto [radius, disc, bend] : {Case{4, {-0.41, 0.82}, {-0.16, 0.08}}, Case{8, {-0.21, 0.27}, {-0.09, 0.08}},
+                                    Case{16, {-0.09, 0.09}, {-0.09, 0.08}}}) {
+    for (int draw = 0; draw < 3; draw++) {
+      expect_of_ring(0, radius * between(1, 1.1), draw, disc);
+      expect_of_arch(radius, radius + between(40, 50), draw, bend);
+    }
+  }
+}
+
+// It's 3 by 2.6 radii, and its middle is in compression. It has a flaw in each side of its corners.
+static std::vector<double> tensions_at_round_corners(double spacings_in_radius, double degrees) {
+  Panel panel = unbreakable({}, 1);
+  panel.spacing = 1 / spacings_in_radius;
+  panel.built_in = {{{}, {-800, -800, 0}}};
+  for (int quarter = 0; quarter < 4; quarter++) {
+    for (int step = 0; step <= 16; step++) {
+      auto [x, y] = turned({1, 0}, 90 * (quarter + step / 16.0));
+      Point at = turned({x + (quarter % 3 ? -0.5 : 0.5), y + (quarter < 2 ? 0.3 : -0.3)}, degrees);
+      Point last = step ? panel.outline.back() : at;
+      if (step) panel.fine_flaws.push_back({{(last.x + at.x) / 2, (last.y + at.y) / 2}, 0.001});
+      panel.outline.push_back(at);
+      panel.built_in[0].region.push_back({at.x / 2, at.y / 2});
+    }
+  }
+  Sheet sheet(panel, {}, {});
+  EXPECT(sheet.run());
+  return felt_tensions(sheet);
+}
+
+static void a_round_corner_has_about_the_tension_that_a_finer_lattice_finds() {
+  std::vector<double> fine = tensions_at_round_corners(70, 0);
+  for (auto [radius, errors] : {std::pair{4, Errors{-0.47, 0.79}}, {8, {-0.30, 0.43}}, {16, {-0.19, 0.22}}, {20, {-0.18, 0.22}}}) {
+    for (double degrees : {0, 7, 16, 26}) {
+      std::vector<double> felt = tensions_at_round_corners(radius, degrees);
+      for (size_t flaw = 0; flaw < felt.size(); flaw++) EXPECT(errors.allow(fine[flaw], felt[flaw]));
+    }
+  }
+}
+
 int main() {
   a_flaw_in_a_disc_opens_beyond_its_tension();
   a_flaw_in_a_disc_holds_short_of_its_tension();
   so_does_a_flaw_at_any_half_degree();
   a_flaw_on_any_wide_curve_opens_near_its_tension_and_never_under_compression();
+  a_tighter_curve_has_larger_errors();
+  a_round_corner_has_about_the_tension_that_a_finer_lattice_finds();
 }
