@@ -1,3 +1,5 @@
+import random
+import ./geometry { Point }
 import ./samples { even_glass, flaw, plate }
 
 const uneven_glass = Glass { ..even_glass, weibull_modulus: 5.0 }
@@ -151,4 +153,34 @@ test "a cut bond leaves the fourteen around it their tip strength, if that's low
   expect bonds.count(bond => bond.state is :cut) == 1
   expect bonds.count(bond => bond.strength.is_near(16.47, 0.01)) == weakened
   expect bonds.count(bond => bond.strength == 100.0) == bonds.size - 1 - weakened
+}
+
+// They're often on the lattice's points or its bonds' middles, and may be far off the glass.
+fn any_places(edit rng: random.Rng, lattice: Lattice, count: Size) -> List<Point> {
+  near = rng.below(lattice.links.size)
+  List.filled_by(count, _ => {
+    line =
+      lattice.segment(lattice.links[(near + rng.below(1 + rng.below(200))) % lattice.links.size])
+    line.at([0.0, 0.5, 1.0, rng.normal(), 100.0 * rng.normal()][rng.below(5)])
+  })
+}
+
+test "any flaw and zone change the bonds that a search of them all finds" (seed: u32) {
+  var rng = random.new(seed)
+  lattice = plate(F64(rng.between(8, 40)), F64(rng.between(8, 30)), [Polygon.rectangle(2, 2, 5, 4)])
+  ends = any_places(edit rng, lattice, 2)
+  scratch = flaw(ends[0].x, ends[0].y, ends[1].x, ends[1].y, 0.5)
+  crossed = lattice.links.filter(link => scratch.line.cuts(lattice.segment(link)))
+  expect crossed
+    == (make_bonds(lattice, even_glass, [scratch], []) catch _ { List<Bond>() })
+      .filter(bond => bond.strength == 50.0)
+      .map(bond => bond.link)
+
+  region = Polygon { corners: any_places(edit rng, lattice, 3 + rng.below(3)) }
+  zone = StressZone { region, stress: Stress { xx: 1.0, yy: 1.0 } }
+  held = lattice.links.filter(link => region.contains(lattice.middle(link)))
+  expect held
+    == (make_bonds(lattice, even_glass, [], [zone]) catch _ { List<Bond>() })
+      .filter(bond => (bond.built_in[0] * even_glass.youngs_modulus).is_near(0.78, 1e-9))
+      .map(bond => bond.link)
 }

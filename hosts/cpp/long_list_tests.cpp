@@ -1,6 +1,7 @@
 // Tests that long lists of zones and flaws load quickly, in the built library.
 #include <ctime>
 #include <memory>
+#include <random>
 
 #include "tough_strip.hpp"
 
@@ -52,7 +53,26 @@ static void ten_thousand_scratches_load_quickly() {
   EXPECT(scratched == 66'491 && sum_of_numbers == 10'156'477'231);
 }
 
+// Each item should cost about as much as the bonds around it, whatever its shape and place.
+static void any_long_list_of_small_zones_and_flaws_loads_quickly() {
+  std::mt19937 random(1);
+  auto between = [&](double low, double high) { return low + (high - low) * random() / random.max(); };
+  for (Point size : {Point{150, 60}, {900, 10}, {10, 900}}) {
+    Panel panel = large_panel();
+    panel.outline = rectangle(0, 0, size.x, size.y);
+    for (int item = 0; item < 10'000; item++) {
+      Point at = {between(0.5, size.x - 0.5), between(0.5, size.y - 0.5)};
+      Point arm = turned({between(0.4, 2), 0}, between(0, 360));
+      double strength_left = item % 4 ? between(0, 1) : 0;
+      panel.flaws.push_back({{{at.x - arm.x, at.y - arm.y}, {at.x + arm.x, at.y + arm.y}}, strength_left});
+      panel.built_in.push_back({circle(at, between(0.4, 1.5), 3 + item % 14), {between(-5, 5), 0, between(-5, 5)}});
+    }
+    made_within(5, panel);
+  }
+}
+
 int main() {
   a_map_of_squares_loads_quickly_and_acts_as_bands_do();
   ten_thousand_scratches_load_quickly();
+  any_long_list_of_small_zones_and_flaws_loads_quickly();
 }
