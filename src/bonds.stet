@@ -1,8 +1,9 @@
 // Turns the lattice's links into bonds of glass, with their strengths, flaws and built-in stress.
 
 import random
+import ./box_index { BoxIndex }
 import ./geometry { Polygon, Segment }
-import ./lattice { Lattice, Link }
+import ./lattice { Direction, Lattice, Link }
 import ./problem { Problem, check_number, is_positive, is_zero_or_more }
 import ./springs { Elasticity, Stress, Triple }
 
@@ -110,16 +111,18 @@ pub fn make_bonds(lattice: Lattice, glass: Glass, flaws: [Flaw], zones: [StressZ
     }
   })
 
+  // A measured map has thousands of zones, so each only tries the bonds near it.
+  extents = BoxIndex(lattice.links.map(link => lattice.segment(link).bounds()))
   for index, flaw in flaws {
     invariant are_as_flawed(bonds, lattice, flaws[..index]) and have_no_fine_flaws(bonds)
 
-    add_flaw(edit bonds, lattice, flaw, index)
+    add_flaw(edit bonds, lattice, extents, flaw, index)
   }
 
   for index, zone in zones {
     invariant are_as_flawed(bonds, lattice, flaws) and have_no_fine_flaws(bonds)
 
-    add_zone(edit bonds, lattice, glass.elasticity(), zone, index)
+    add_zone(edit bonds, lattice, extents, glass.elasticity(), zone, index)
   }
 
   for index, link in lattice.links {
@@ -175,7 +178,12 @@ fn draw_scatter(lattice: Lattice, glass: Glass, link: Link) -> F64 {
   (-chance.ln()).pow(1.0 / glass.weibull_modulus)
 }
 
-fn add_flaw(edit bonds: [Bond], lattice: Lattice, flaw: Flaw, index: Size) fails Problem {
+fn add_flaw(edit bonds: [Bond], lattice: Lattice, extents: BoxIndex, flaw: Flaw, index: Size)
+    fails Problem {
+  proved require every at, bond in bonds {
+    if flaw.line.cuts(lattice.segment(bond.link)) { extents.is_near(at, flaw.line.bounds()) }
+  }
+
   claim if succeeds {
     every at, before in old bonds {
       bonds[at].link == before.link
@@ -188,7 +196,16 @@ fn add_flaw(edit bonds: [Bond], lattice: Lattice, flaw: Flaw, index: Size) fails
   check_number(flaw.line.from.is_finite() and flaw.line.to.is_finite(), :flaw, index)
   check_number(0.0 <= flaw.strength_left <= 1.0, :flaw, index)
   var has_hit = false
-  for edit bond in bonds {
+  near = extents.near(flaw.line.bounds())
+  spec start = bonds
+  for done, number in near {
+    invariant every at, bond in start {
+      bonds[at].link == bond.link
+        and bonds[at].state
+          == if near[..done].has(at) and flaw.parts(lattice, bond.link) { :cut } else { bond.state }
+    }
+
+    edit bond = bonds[number]
     if not flaw.line.cuts(lattice.segment(bond.link)) { continue }
     has_hit = true
     bond.strength *= flaw.strength_left
@@ -203,6 +220,7 @@ fn add_flaw(edit bonds: [Bond], lattice: Lattice, flaw: Flaw, index: Size) fails
 fn add_zone(
   edit bonds: [Bond],
   lattice: Lattice,
+  extents: BoxIndex,
   elasticity: Elasticity,
   zone: StressZone,
   index: Size,
@@ -215,10 +233,12 @@ fn add_zone(
   stress = zone.stress
   check_number([stress.xx, stress.yy, stress.xy].all(part => part.is_finite()), :zone, index)
   var has_hit = false
-  for edit bond in bonds {
+  strains = Direction.all.map(direction => elasticity.strain_under(stress, direction))
+  for number in extents.near(zone.region.bounds()) {
+    edit bond = bonds[number]
     if not zone.region.contains(lattice.middle(bond.link)) { continue }
     has_hit = true
-    strain = elasticity.strain_under(stress, bond.link.direction)
+    strain = strains[Int(bond.link.direction)]
     for spring in 0..3 { bond.built_in[spring] += strain[spring] }
   }
 

@@ -76,7 +76,9 @@ fn Segment.side_of_tip(self, tip: Point) -> F64 {
 pub fn Segment.cuts(self, bond: Segment) -> Bool {
   if @has_on_left(bond.from) == @has_on_left(bond.to) { return false }
   (first, second) = (bond.side_of_tip(@from), bond.side_of_tip(@to))
-  min(first, second) <= 0.0 <= max(first, second)
+
+  // The second test adds nothing in exact numbers. It's what lets a search skip the distant bonds.
+  min(first, second) <= 0.0 <= max(first, second) and bond.bounds().overlaps(@bounds())
 }
 
 pub fn Segment.is_within(self, distance: F64, point: Point) -> Bool {
@@ -123,7 +125,10 @@ pub fn Polygon.has_edge_within(self, distance: F64, point: Point) -> Bool {
 }
 
 pub fn Polygon.cuts(self, segment: Segment) -> Bool {
-  any index in 0..@corners.size { @edge(index).cuts(segment) }
+  area = segment.bounds()
+  any index in 0..@corners.size {
+    @edge(index).bounds().overlaps(area) and @edge(index).cuts(segment)
+  }
 }
 
 // Returns the diagonal of the smallest upright rectangle with this margin around it, from the lower
@@ -140,6 +145,22 @@ pub fn Polygon.bounds(self, margin: F64 = 0.0) -> Segment {
   Segment {
     from: Point { x: low.x - margin, y: low.y - margin },
     to: Point { x: high.x + margin, y: high.y + margin },
+  }
+}
+
+// The same for a segment.
+pub fn Segment.bounds(self) -> Segment {
+  Segment { from: @from, to: @from }.joined(Segment { from: @to, to: @to })
+}
+
+// Returns the diagonal of the smallest upright rectangle around those that have these two.
+pub fn Segment.joined(self, other: Segment) -> Segment {
+  Segment {
+    from: Point {
+      x: @from.x.min_ignoring_nan(other.from.x),
+      y: @from.y.min_ignoring_nan(other.from.y),
+    },
+    to: Point { x: @to.x.max_ignoring_nan(other.to.x), y: @to.y.max_ignoring_nan(other.to.y) },
   }
 }
 
