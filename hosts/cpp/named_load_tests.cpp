@@ -17,6 +17,10 @@ static bool gets_to(Sheet &sheet, double load) {
   return true;
 }
 
+static bool have_same_breaks(const Sheet &one, const Sheet &other) {
+  return std::ranges::equal(one.breaks(), other.breaks(), [](auto &a, auto &b) { return are_same(a, b); });
+}
+
 static bool pulls_with(const Sheet &sheet, double force) { return is_near(sheet.grips()[1].force_x, force, 1e-3); }
 
 static void a_strip_waits_at_each_load_before_it_fails() {
@@ -83,7 +87,28 @@ static void a_film_shows_the_cracks_that_a_plain_run_makes() {
   for (const std::vector<double> &loads : {hundredths, failures}) {
     Sheet filmed = mounted({pull(0.2)}, panel);
     for (double load : loads) EXPECT(gets_to(filmed, load));
-    EXPECT(std::ranges::equal(filmed.breaks(), whole.breaks(), [](auto &a, auto &b) { return are_same(a, b); }));
+    EXPECT(have_same_breaks(filmed, whole));
+  }
+}
+
+static Sheet drilled_strip() {
+  Panel panel = tough_strip();
+  panel.glass.strength = 100;
+  panel.glass.toughness = 0;
+  panel.holes = {circle({20, 10}, 3)};
+  return mounted({pull(0.2)}, panel);
+}
+
+// Two bonds all but tie, and both are just beyond their strength at the second load.
+static void naming_a_load_just_short_of_a_failure_changes_no_break() {
+  Sheet whole = drilled_strip(), filmed = drilled_strip();
+  EXPECT(whole.run() && whole.breaks().size() == 62 && std::abs(whole.first_failure()->load - 0.0877402) < 5e-8);
+  EXPECT(gets_to(filmed, 0.08774011) && filmed.breaks().empty());
+
+  Sheet early = drilled_strip();
+  for (Sheet *sheet : {&early, &filmed}) {
+    gets_to(*sheet, 0.08774015);
+    EXPECT(sheet->load() <= 0.08774015 && sheet->run() && have_same_breaks(*sheet, whole));
   }
 }
 
@@ -95,4 +120,5 @@ int main() {
   load_0_is_the_panel_at_rest();
   a_load_outside_the_schedule_changes_nothing();
   a_film_shows_the_cracks_that_a_plain_run_makes();
+  naming_a_load_just_short_of_a_failure_changes_no_break();
 }
