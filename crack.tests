@@ -495,6 +495,46 @@ test "naming loads changes no result, in any mix with steps" (seed: u32, hold: H
   expect filmed.displacements() == whole.displacements() and filmed.grips() == whole.grips()
 }
 
+// A load that's a few roundings to a thousandth away from this one.
+fn near_load(edit rng: random.Rng, load: F64) -> F64 {
+  load * (1.0 + F64(rng.between(-2, 1)) * 10.0.pow(-3.0 - 13.0 * rng.float()))
+}
+
+// Near the limit of rounding, the lattice may have to relax at a named load, and may settle there
+// though it can't at a plain run's next stop.
+test "a film has a plain run's results, however near a failure or the limit of rounding" (
+  seed: u32,
+  hold: Hold,
+) {
+  set_time_limit(120s)
+  var rng = random.new(seed)
+  var panel = tough_panel(edit rng)
+  if rng.chance(0.3) { panel.flaws[0].strength_left = 10.0.pow(-20.0 * rng.float()) }
+  grips = end_grips(width, height, hold)
+  schedule = random_poses(edit rng).map(pose => Stage { poses: [Pose {}, pose] })
+  limits = each(
+    Limits {},
+    Limits { tolerance: 10.0.pow(-14.0 - 2.0 * rng.float()), max_iterations: 1 + rng.below(4) },
+  )
+
+  var whole = Sheet(panel, grips, schedule, limits)
+  has_ended = run(edit whole)
+  stops =
+    whole.breaks().map(entry => entry.load) + List.filled_by(schedule.size + 1, end => F64(end))
+  loads = stops.flat_map(stop => [stop, near_load(edit rng, stop), stop + rng.float().powi(4)])
+
+  var filmed = Sheet(panel, grips, schedule, limits)
+  for load in loads.filter(load => 0.0 <= load <= F64(schedule.size) and rng.chance(0.7)).sorted() {
+    is_reached = run_to(edit filmed, load)
+    expect filmed.breaks() == whole.breaks().filter(entry => entry.load <= load)
+    expect filmed.load() <= load and (filmed.load() == load or not is_reached)
+    if has_ended and stops.has(load) { expect is_reached }
+  }
+
+  expect run(edit filmed) == has_ended and filmed.breaks() == whole.breaks()
+  if has_ended { expect filmed.displacements() == whole.displacements() }
+}
+
 fn Point.scaled(self, by: F64) -> Point { Point { x: by * @x, y: by * @y } }
 
 fn Polygon.scaled(self, by: F64) -> Polygon {

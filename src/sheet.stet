@@ -354,9 +354,11 @@ pub fn Sheet.step_toward(edit self, goal: F64) -> Step uses nothing {
   // **The load stops at each failure,** however long the stage is.
   claim if result == :loaded { @has_gone_to_next_stop(before.last_stop(), goal) }
 
-  // **Waiting doesn't move the next stop,** unless a bond breaks.
-  claim if result != :broke and before.course is some(course) {
-    @load == course.stop or identical(@course, before.course)
+  // **Waiting changes nothing that's to come:** no bond, nor the next stop, nor how it's rounded.
+  claim if before.course is some(course) {
+    identical(@bonds, before.bonds)
+      and identical(@solver, before.solver)
+      and (@load == course.stop or identical(@course, before.course))
   }
 
   claim if @course is some(course) { identical(course.start, before.last_stop()) }
