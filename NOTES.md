@@ -1,13 +1,7 @@
 # Notes
 
 ## Open questions about the spec
-- Should a caller be able to name a load that the sheet has already passed? The ticket doesn't say.
-  Rules 3 and 8 rule out going back, so such a load isn't reached, and changes nothing. That goes for
-  0 too, so only a sheet that's still at 0 can show the panel at rest.
-- Is a bond due at a named load that's within the millionth between its strength and the load's own
-  stop? It's overloaded there, so by rules 4 and 13 it breaks. In a symmetric panel, that can mirror
-  the crack that a plain run makes, so rule 7 leaves this case out. Refusing the load would be the
-  only way to keep both.
+None.
 
 ## Rules that must always hold
 1. A bond breaks only when it's stressed beyond its present strength, in a lattice that has settled.
@@ -18,8 +12,7 @@
 5. Every lattice point has at least one bond, intact or parted, and is in exactly one fragment. Two
    points share a fragment just when unbroken bonds join them.
 6. The first failure is reported at the load where it happens, however coarse the schedule is.
-7. The same panel, seed and schedule give the same cracks. Waiting at a named load changes none of
-   the breaks that follow, unless a bond is due there before the load would have stopped for it.
+7. The same panel, seed and schedule give the same cracks, whatever loads are named on the way.
 8. The load only goes forward through the schedule, and never passes the end of a stage in one step.
 9. Grips that haven't moved do nothing to a panel: the same bonds break at load 0 with any grips or
    none, and the grips bear no force there, beyond the tolerance.
@@ -50,9 +43,11 @@
 - The load only moves to a stop once the lattice has been found to settle there or beyond it. If it
   can't, the load stays where it was, and further steps change nothing. Nor does naming a load,
   even a nearer one.
-- Naming a load of -0 is naming 0.
-- A bond is due at a named load if it's beyond its strength there at all, as at a stage's end.
-- A named load can be reached even if the lattice can't settle at the end of its stage.
+- Naming a load of -0 is naming 0. Only a sheet that's still at 0 can show the panel at rest.
+- A named load is declined if a bond is beyond its strength there at all, unless it's where the load
+  would stop anyway. The sheet stays at the last stop or named load before it.
+- A named load can be reached even if the lattice can't settle at the end of its stage. But a plain
+  run ends there, so the sheet is then stuck if it would have to break a bond or finish the stage.
 - The schedule and the list of grips may be empty.
 - Which points a grip holds, their arms about its pivot and what displacements count from all go by
   the panel as it's drawn, not as it comes to rest.

@@ -71,14 +71,17 @@ int main() {
 
 ## Film it
 `run_to(load)` runs the sheet to a load that you name, and says whether it got there. Bonds break on
-the way, each at its own load, and so do those that are due at yours. The sheet then waits, and all
-that you read is of that load. Include `<fstream>` and [picture.hpp](hosts/cpp/picture.hpp), and put
-this before the `run()` above, for a frame at every hundredth of the schedule.
+the way, each at its own load, up to and including yours. The sheet then waits, and all that you read
+is of that load. Include `<fstream>` and [picture.hpp](hosts/cpp/picture.hpp), and put this before
+the `run()` above, for a frame at every hundredth of the schedule.
 ```cpp
 const int stages = 1, frames = 100;
 for (int frame = 0; frame <= frames; frame++) {
   // Work each load out afresh. A running sum of 0.01s would overshoot the schedule's end.
-  if (!sheet.run_to(double(stages) * frame / frames)) return 1;
+  if (!sheet.run_to(double(stages) * frame / frames)) {
+    if (sheet.is_stuck()) return 1;  // The lattice wouldn't settle.
+    continue;                        // The sheet declined this load, so skip the frame.
+  }
   std::printf("%.2f: %.1f N\n", sheet.load(), sheet.grips()[1].force_x);
   std::ofstream picture("frame-" + std::to_string(frame) + ".svg");
   draw(picture, panel, sheet);
@@ -88,13 +91,16 @@ for (int frame = 0; frame <= frames; frame++) {
   built-in stress, and naming the schedule's end finishes the test.
 - **A sheet can't go back.** To see half the failure load, find that load with one sheet, and run a
   new one to half of it.
+- **A film has just the breaks that a plain run has,** whatever loads you name.
+- So the sheet may **decline** a load. Left to itself, the load stops one part in a million beyond a
+  bond's strength, and breaking the bond within that margin could tip a tie the other way. `run_to()`
+  is then false and `is_stuck()` is too. The sheet is short of that load, and can go on to a later one.
+  With a tolerance at the limit of rounding, it also declines a load where it can't readily settle.
+  It never declines a stage's end, or a load from a plain run's `breaks()` if you don't round it.
 - It's **false,** and changes nothing, for a load that's already passed, negative, beyond the
-  schedule's end or not a number. Otherwise it's false only if the lattice can't settle on the way,
-  and all that happened can still be read. After that the load stays put, even if you name a nearer one.
-- **A film has just the breaks that a plain run has,** with one exception. Left to itself, the load
-  stops one part in a million beyond a bond's strength. If you name a load within that margin, the
-  bond breaks there, and in a symmetric panel that can tip a tie the other way. A load that you take
-  from an earlier run's `breaks()` is safe, if you don't round it.
+  schedule's end or not a number. Otherwise it's false only if the lattice can't settle on the way.
+  Then `is_stuck()` is true, and all that happened can still be read. After that the load stays put,
+  even if you name a nearer one.
 - A frame with no break before it needs no solve. It takes 0.03 s at 100,000 points, and 0.3 s at a
   million.
 
@@ -252,10 +258,12 @@ balance is **checked on every step.** It isn't proved that they ever will, or th
   overloaded. The load never passes the one named. A load that's passed, outside the schedule or not a
   number gets false, and changes nothing.
 - Otherwise, `run` and `run_to` return false only if an attempt to relax has failed, in that call or
-  an earlier one. That they first find every failure where the lattice can settle is only tested.
-- While a sheet keeps a forecast, waiting at a named load doesn't change it, unless a bond breaks
-  there. It's only tested that the sheet does keep the forecast that a plain run would make, and so
-  that a film has a plain run's breaks.
+  an earlier one, and then the sheet is stuck. That they first find every failure where the lattice can
+  settle is only tested. `run_to` may also decline a load that's strictly between two of the load's own
+  stops, and then the sheet isn't stuck. That it only declines one for good reason is only tested.
+- While a sheet waits between stops, no bond changes, and nor does the forecast or the solver. Once
+  the lattice can't settle at its next stop, no bond ever breaks and the load stays within the stage.
+  That a whole film then has a plain run's breaks is only tested.
 
 **Fine flaws**
 - The given fine flaws are listed first, each with its depth and a bond. No fine flaw is deeper than

@@ -27,17 +27,22 @@ export fn run(edit sheet: Sheet) -> Bool uses nothing {
 }
 
 // Steps until the sheet has settled at this place in the schedule, with no bond overloaded. Returns
-// false if the lattice wouldn't settle on the way. It also returns false, and changes nothing, if
-// the sheet has passed that load or the schedule doesn't have it.
+// false if the lattice wouldn't settle on the way, and then the sheet is stuck. It returns false
+// short of the load, and can go on, if waiting there could change the breaks. It also returns
+// false, and changes nothing, if the sheet has passed that load or the schedule doesn't have it.
 export fn run_to(edit sheet: Sheet, load: F64) -> Bool uses nothing {
   spec before = old sheet
 
   // **It got there,** if it says so.
   claim if result { sheet.waits_at(load) }
 
-  // It never goes back or too far, and only gives up on a load that's ahead if it can't settle.
+  // It never goes back or too far, and only gives up on a load that's ahead if it can't settle, or
+  // if that's none of a plain run's stops.
   claim if before.has_ahead(load) {
-    before.load() <= sheet.load() <= load and (result or last Sheet.step_toward returned :unsettled)
+    before.load() <= sheet.load() <= load
+      and (result
+        or sheet.is_bound_beyond(load)
+        or (sheet.is_stuck() and last Sheet.step_toward returned :unsettled))
   } else {
     not result and identical(sheet, before)
   }
@@ -45,7 +50,7 @@ export fn run_to(edit sheet: Sheet, load: F64) -> Bool uses nothing {
   if not sheet.has_ahead(load) { return false }
   loop {
     match sheet.step_toward(load) {
-      :finished => return true
+      :finished => return sheet.load() == load
       :unsettled => return false
       :relaxed | :broke | :loaded => {}
     }

@@ -474,16 +474,11 @@ test "naming loads changes no result, in any mix with steps" (seed: u32, hold: H
   for frame in 0..=10 * schedule.size {
     load = F64(frame) / 10.0
     is_passed = load < filmed.load()
-    expect run_to(edit filmed, load) != is_passed
+    is_reached = run_to(edit filmed, load)
 
     // Very rarely, a bond is due at a frame, just short of where the load would stop.
-    if load != load.floor()
-        and filmed.breaks().first_where(entry => entry.load == load) is some(due) {
-      strength = filmed.bonds()[due.bond].strength
-      expect due.stress - strength < 1.01 * max(1e-6 * strength, 1e-12 * panel.glass.youngs_modulus)
-      return
-    }
-
+    is_just_short = whole.breaks().any(entry => load < entry.load < load + 1e-5)
+    expect is_reached != is_passed or (is_just_short and not is_reached and load != load.floor())
     if not is_passed {
       expect filmed.breaks() == whole.breaks().filter(entry => entry.load <= load)
     }
@@ -528,10 +523,13 @@ test "a film has a plain run's results, however near a failure or the limit of r
     is_reached = run_to(edit filmed, load)
     expect filmed.breaks() == whole.breaks().filter(entry => entry.load <= load)
     expect filmed.load() <= load and (filmed.load() == load or not is_reached)
-    if has_ended and stops.has(load) { expect is_reached }
+    if has_ended {
+      expect not filmed.is_stuck() and (is_reached or not stops.has(load))
+    }
   }
 
-  expect run(edit filmed) == has_ended and filmed.breaks() == whole.breaks()
+  expect run(edit filmed) == has_ended and filmed.is_stuck() != has_ended
+  expect filmed.breaks() == whole.breaks()
   if has_ended { expect filmed.displacements() == whole.displacements() }
 }
 

@@ -13,7 +13,7 @@ pub data Course { start: Outlook, ahead: Outlook, stop: F64 }
 // Whether it stops where a bond first fails, or else at `end`, as the lattice moves in a straight
 // line to where it settles with the grips at some load. That's `end`, or a nearer load that's
 // beyond a failure.
-spec fn Course.stops_by(self, end: F64, rig: Rig, setting: Setting, bonds: [Bond]) -> Bool {
+pub spec fn Course.stops_by(self, end: F64, rig: Rig, setting: Setting, bonds: [Bond]) -> Bool {
   0.0 <= @start.load < @stop <= @ahead.load <= end
     and setting.keeps_held(rig.with_grips_at(@ahead.load, @start.movements), @ahead.movements)
     and setting.balances(forces_of(bonds, setting.elasticity, @ahead.movements))
@@ -37,32 +37,25 @@ pub spec fn Course.is_toward(self, goal: F64, rig: Rig, setting: Setting, bonds:
       or (goal < rig.end_of_stage(@start.load) and @stops_by(goal, rig, setting, bonds)))
 }
 
-// Aims at the stage's end, so that the course doesn't depend on `goal`. Only if the lattice can't
-// settle on that one does it aim at `goal`.
+// Aims at `end`. Returns none if the lattice settles neither there nor at a failure on the way.
 pub fn plot_course(
   edit solver: Solver,
   rig: Rig,
   setting: Setting,
   bonds: [Bond],
   take start: Outlook,
-  goal: F64,
+  end: F64,
 ) -> Course? {
-  proved require 0.0 <= start.load < goal <= F64(rig.schedule.size)
+  proved require 0.0 <= start.load < F64(rig.schedule.size)
+    and start.load < end <= rig.end_of_stage(start.load)
   claim if result is some(found) {
-    identical(found.start, old start) and found.is_toward(goal, rig, setting, bonds)
+    identical(found.start, old start) and found.stops_by(end, rig, setting, bonds)
   }
 
   claim if result is none { last Solver.relax returned none }
 
-  end = rig.end_of_stage(start.load)
-  var ahead = look_ahead(edit solver, rig, setting, bonds, start.load, start.movements, end)
-  if ahead is none and goal < end {
-    ahead = look_ahead(edit solver, rig, setting, bonds, start.load, start.movements, goal)
-  }
-
-  course = Course(bonds, setting.elasticity, start, try ahead)
-  prove course.is_toward(goal, rig, setting, bonds)
-  course
+  ahead = try look_ahead(edit solver, rig, setting, bonds, start.load, start.movements, end)
+  Course(bonds, setting.elasticity, start, ahead)
 }
 
 // It stops where a bond is just overloaded, or else at `ahead`.
@@ -85,4 +78,33 @@ pub fn Course.move_points(self, load: F64, edit movements: [F64]) {
   for place, target in @ahead.movements {
     movements[place] = blend(@start.movements[place], target, taken)
   }
+}
+
+// Whether the lattice has settled, with no bond overloaded.
+pub spec fn can_wait(setting: Setting, bonds: [Bond], movements: [F64]) -> Bool {
+  setting.balances(forces_of(bonds, setting.elasticity, movements)) and every bond in bonds {
+    not (bond.state == :intact and bond.stress(setting.elasticity, movements) > bond.strength)
+  }
+}
+
+// Returns where the lattice settles at a load on the way, or none if it can't wait there. A bond
+// that broke short of its stop could be another than the one that breaks at it.
+pub fn Course.waiting_place(
+  self,
+  load: F64,
+  rig: Rig,
+  setting: Setting,
+  bonds: [Bond],
+  solver: Solver,
+) -> List<F64>? {
+  claim if result is some(movements) { can_wait(setting, bonds, movements) }
+
+  var rough = List.filled(@ahead.movements.size, 0.0)
+  @move_points(load, edit rough)
+  rig.move_grips(load, edit rough)
+  movements = try solver.touch_up(setting, bonds, rough)
+  is_due = bonds.any(
+    bond => bond.state is :intact and bond.stress(setting.elasticity, movements) > bond.strength
+  )
+  if is_due { none } else { movements }
 }

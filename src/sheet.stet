@@ -4,7 +4,7 @@ import ./bonds {
   Bond, Flaw, Glass, StressZone, are_as_flawed, forces_of, has_fallen_to_tip, make_bonds,
   weaken_around,
 }
-import ./course { Course, plot_course }
+import ./course { Course, can_wait, plot_course }
 import ./cracks { Crack, find_cracks }
 import ./edge { edge_of }
 import ./fine_flaws {
@@ -74,11 +74,15 @@ pub type Sheet {
   movements: List<F64>,
   load: F64 = 0.0,
   breaks: List<Break> = [],
-  // Whether the load has failed to move on. It isn't tried again, since rounding could let it.
+  // Whether the lattice has failed to settle. The load isn't tried again, since rounding could let
+  // it move on.
   is_stuck: Bool = false,
   // The course that it's on, while it waits short of the next stop. A new one from here would round
   // differently, and that can decide which way a crack goes.
   course: Course? = none,
+  // Whether it has no next stop that the lattice can settle at. A plain run ends there, so named
+  // loads may take it further, but never to a break or out of the stage.
+  is_past_last_stop: Bool = false,
 }
   // Each point has its three movements. **Nothing holds the sheet at load 0,** and after that only
   // what the grips hold is excused from balancing.
@@ -133,8 +137,12 @@ pub type Sheet {
   }
   // A course is only kept while the load is on it, and it's never out of date.
   claim if @course is some(course) {
-    course.start.load < @load < course.stop and course.is_to_next_stop(@rig, @setting, @bonds)
+    course.start.load <= @load < course.stop
+      and course.is_to_next_stop(@rig, Setting { ..@setting, is_held: @rig.is_held }, @bonds)
+      and not @is_past_last_stop
   }
+  // **Only the load's own stops have work to do,** so a named load can't break a bond.
+  claim if @course is not none or @is_past_last_stop { can_wait(@setting, @bonds, @movements) }
   // **No healing.** A strength never rises, and falls only as a bond breaks within reach.
   claim every method { has_only_cracked(@lattice, old @bonds, @bonds) }
   // **The load waits,** since only `move_load` changes it.
@@ -172,6 +180,11 @@ pub spec fn Sheet.waits_at(self, load: F64) -> Bool {
 
 pub spec fn Sheet.is_finished(self) -> Bool { @waits_at(F64(@rig.schedule.size)) }
 
+// Whether it's still short of this load, and a plain run would go past it without stopping.
+pub spec fn Sheet.is_bound_beyond(self, load: F64) -> Bool {
+  not @is_stuck and @course is some(course) and @load < load < course.stop
+}
+
 // No bond is more overloaded, and no earlier one ties with it.
 spec fn Sheet.is_most_overloaded(self, bond: Size) -> Bool {
   bond < @bonds.size and @is_overloaded(bond) and every other in 0..@bonds.size {
@@ -182,7 +195,7 @@ spec fn Sheet.is_most_overloaded(self, bond: Size) -> Bool {
   }
 }
 
-// Where the load last stopped of its own accord, or where a bond last broke.
+// Where its course starts, if it's on one.
 spec fn Sheet.last_stop(self) -> Outlook {
   if @course is some(course) {
     course.start
@@ -195,7 +208,7 @@ spec fn Sheet.last_stop(self) -> Outlook {
 spec fn Sheet.has_gone_to_next_stop(self, start: Outlook, goal: F64) -> Bool {
   any course: Course {
     identical(course.start, start)
-      and course.is_toward(goal, @rig, @setting, @bonds)
+      and course.is_toward(goal, @rig, @gripped(), @bonds)
       and @load == min(course.stop, goal)
   }
 }
@@ -301,7 +314,7 @@ pub fn Sheet.has_ahead(self, load: F64) -> Bool {
   @load <= load <= @rig.last_load()
 }
 
-// Steps as if the schedule ended at `goal`.
+// Steps as if the schedule ended at `goal`. It finishes short of that if it can't wait there.
 pub fn Sheet.step_toward(edit self, goal: F64) -> Step uses nothing {
   proved require @has_ahead(goal)
 
@@ -361,6 +374,12 @@ pub fn Sheet.step_toward(edit self, goal: F64) -> Step uses nothing {
       and (@load == course.stop or identical(@course, before.course))
   }
 
+  claim if before.is_past_last_stop {
+    @is_past_last_stop
+      and identical(@bonds, before.bonds)
+      and (result != :loaded or @load < @rig.end_of_stage(before.load))
+  }
+
   claim if @course is some(course) { identical(course.start, before.last_stop()) }
 
   // Each answer means what it says.
@@ -370,23 +389,39 @@ pub fn Sheet.step_toward(edit self, goal: F64) -> Step uses nothing {
       and @setting.keeps_held(before.movements, @movements)
   }
 
-  claim if result == :finished { @waits_at(goal) and identical(self, before) }
-  claim if result == :unsettled { before.is_stuck or last Solver.relax returned none }
-  claim result == :unsettled or @is_stuck == before.is_stuck
-  claim if result is :broke | :unsettled { identical(@movements, before.movements) }
+  claim if result == :finished {
+    (@waits_at(goal) and identical(self, before))
+      or (@is_bound_beyond(goal) and goal < F64(@rig.schedule.size))
+  }
 
-  if not @is_settled() {
-    @movements = @solver.relax(@setting, @bonds, @movements) else return :unsettled
+  claim if result == :unsettled {
+    before.is_stuck or @is_past_last_stop or last Solver.relax returned none
+  }
+
+  claim @is_past_last_stop == before.is_past_last_stop or Solver.relax returned none
+  claim @is_stuck == (before.is_stuck or result == :unsettled)
+  claim if result is :broke | :finished | :unsettled { identical(@movements, before.movements) }
+
+  is_at_stop = @course is none and not @is_past_last_stop
+  if is_at_stop and not @is_settled() {
+    @movements = @solver.relax(@setting, @bonds, @movements) else {
+      @is_stuck = true
+      return :unsettled
+    }
+
     return :relaxed
   }
 
-  if @most_overloaded() is some(bond) {
+  if is_at_stop and @most_overloaded() is some(bond) {
     @break_bond(bond)
     return :broke
   }
 
   if @load >= goal { return :finished }
-  if not @is_stuck and @move_load(goal) { return :loaded }
+  if @is_stuck { return :unsettled }
+  if is_at_stop { @find_next_stop() }
+  if @move_load(goal) { return :loaded }
+  if @course is not none { return :finished }
   @is_stuck = true
   :unsettled
 }
@@ -396,6 +431,15 @@ export fn Sheet.is_settled(self) -> Bool {
 
   @setting.is_balanced(@forces())
 }
+
+// Whether the lattice has failed to settle, so that the load will go no further.
+export fn Sheet.is_stuck(self) -> Bool {
+  claim result == @is_stuck
+
+  @is_stuck
+}
+
+fn Sheet.gripped(self) -> Setting { Setting { ..@setting, is_held: @rig.is_held } }
 
 fn Sheet.forces(self) -> List<F64> { forces_of(@bonds, @setting.elasticity, @movements) }
 
@@ -458,44 +502,74 @@ fn Sheet.break_bond(edit self, bond: Size) {
   @bonds[bond].state = :broken
   weaken_around(edit @bonds, @lattice, link)
   @solver.remove(@setting, link)
-  @course = none
 }
 
-// Moves the load on until a bond is just overloaded, or else to the end of its stage, but not past
-// `goal`. Returns false, and leaves the load, if the lattice can't settle there.
+// That's where a bond is just overloaded, or else the stage's end. No named load has a say in it.
+fn Sheet.find_next_stop(edit self) {
+  proved require @has_settled() and not @has_overload() and @load < F64(@rig.schedule.size)
+  proved require @course is none and not @is_past_last_stop
+  claim if @course is some(course) {
+    identical(course.start, (old self).last_stop())
+  } else {
+    @is_past_last_stop and last Solver.relax returned none
+  }
+
+  if @load == 0.0 {
+    @rig.close_on(@movements)
+    @solver.reset()
+  }
+
+  here = Outlook { load: @load, movements: @movements }
+  gripped = Setting { ..@setting, is_held: @rig.is_held }
+  @course = plot_course(edit @solver, @rig, gripped, @bonds, here, @rig.end_of_stage(@load))
+  @is_past_last_stop = @course is none
+}
+
+// Moves the load to its next stop, or to `goal` if that's nearer. Returns false, and leaves the
+// load, if the lattice can't wait at `goal`.
 fn Sheet.move_load(edit self, goal: F64) -> Bool {
-  proved require @has_settled() and not @has_overload() and @load < goal <= F64(@rig.schedule.size)
+  proved require @course is not none or @is_past_last_stop
+  proved require @load < goal <= F64(@rig.schedule.size)
   claim if result {
     old @load < @load <= goal and @rig.skips_no_stage(old @load, @load)
   }
 
   claim if result { @has_gone_to_next_stop((old self).last_stop(), goal) }
-  claim result or last Solver.relax returned none
-
-  course = if @course.take() is some(kept) {
-    prove kept.is_toward(goal, @rig, @setting, @bonds)
-    kept
+  claim if old @course is some(course) {
+    identical(@solver, old @solver)
+      and if course.stop <= goal {
+        result and @load == course.stop and @course is none
+      } else {
+        identical(@course, old @course)
+      }
   } else {
-    if @load == 0.0 {
-      @rig.close_on(@movements)
-      @solver.reset()
-    }
-
-    gripped = Setting { ..@setting, is_held: @rig.is_held }
-    here = Outlook { load: @load, movements: @movements }
-    plotted = plot_course(edit @solver, @rig, gripped, @bonds, here, goal) else return false
-    @setting = gripped
-    prove plotted.is_toward(goal, @rig, @setting, @bonds)
-    plotted
+    @course is none and (not result or @load < @rig.end_of_stage(old @load))
   }
 
-  prove course.is_toward(goal, @rig, @setting, @bonds)
-  prove @rig.skips_no_stage(course.start.load, course.stop)
-  @load = min(course.stop, goal)
-  course.move_points(@load, edit @movements)
-  @rig.move_grips(@load, edit @movements)
-  if @load < course.stop { @course = course }
+  gripped = @gripped()
+  if @course is some(course) {
+    prove course.is_toward(goal, @rig, gripped, @bonds)
+    prove @rig.skips_no_stage(course.start.load, course.stop)
+    if goal < course.stop {
+      @movements = course.waiting_place(goal, @rig, gripped, @bonds, @solver) else return false
+      @load = goal
+    } else {
+      @load = course.stop
+      course.move_points(@load, edit @movements)
+      @rig.move_grips(@load, edit @movements)
+      @course = none
+    }
+  } else {
+    if goal >= @rig.end_of_stage(@load) { return false }
+    here = Outlook { load: @load, movements: @movements }
+    detour = plot_course(edit @solver, @rig, gripped, @bonds, here, goal) else return false
+    prove detour.is_toward(goal, @rig, gripped, @bonds)
+    if detour.stop < goal { return false }
+    @movements = detour.waiting_place(goal, @rig, gripped, @bonds, @solver) else return false
+    @load = goal
+  }
 
+  @setting = gripped
   true
 }
 

@@ -391,22 +391,23 @@ test "a load that has been passed isn't reached, and changes nothing" {
 }
 
 // Left to itself, the load stops one part in a million beyond the bond's strength.
-test "a bond breaks at a named load just if it's beyond its strength there" {
+test "a named load is declined just if a bond is beyond its strength there, short of its stop" {
   panel = strip([flaw(6.5, -1, 6.5, 2.5)])
   whole = after_running(panel, [Pose { x: 0.02 }])
   first = first_break(whole)
-  (short_by, is_due) = each((0.0, true), (0.9e-6, true), (1.1e-6, false))
-  load = first.load * (1.0 - short_by)
+  (short_by, is_declined) = each((0.0, false), (1e-15, true), (0.9e-6, true), (1.1e-6, false))
+  (start, load) = (each(0.0, first.load / 2.0), first.load * (1.0 - short_by))
   var sheet = mounted(panel, [Pose { x: 0.02 }])
-  expect run_to(edit sheet, load) and sheet.load() == load
+  expect run_to(edit sheet, start) and run_to(edit sheet, load) != is_declined
+  expect sheet.load() == if is_declined { start } else { load }
+  expect sheet.is_settled() and not sheet.is_stuck()
   expect every bond, stress in sheet.stresses() { stress <= sheet.bonds()[bond].strength }
-  expect sheet.breaks().is_empty() != is_due
-  if is_due {
-    expect first_break(sheet).bond == first.bond and first_break(sheet).load == load
+  expect sheet.breaks() == whole.breaks().filter(entry => entry.load <= load)
+  if is_declined {
+    expect not run_to(edit sheet, load) and run_to(edit sheet, 0.75 * first.load)
   }
 
-  expect run(edit sheet)
-  expect sheet.breaks().map(entry => entry.bond) == whole.breaks().map(entry => entry.bond)
+  expect run(edit sheet) and sheet.breaks() == whole.breaks()
 }
 
 test "a sheet that won't settle gets to no load" {
@@ -414,6 +415,7 @@ test "a sheet that won't settle gets to no load" {
   (panel, load) = each((strip(), 0.5), (stressed_strip(), 0.5), (stressed_strip(), 0.0))
   var sheet = mounted(panel, [Pose { x: 1.0 }], limits: limits)
   expect not run_to(edit sheet, load) and sheet.load() == 0.0 and sheet.breaks().is_empty()
+  expect sheet.is_stuck()
 }
 
 test "a load can be reached in a stage whose end is too far to settle" {

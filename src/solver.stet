@@ -91,6 +91,17 @@ pub fn Solver.relax(edit self, setting: Setting, bonds: [Bond], start: [F64]) ->
   if attempt.outcome is :settled { attempt.movements } else { none }
 }
 
+// Like `relax`, but it only uses the factor that it has. A new one would round later answers
+// differently.
+pub fn Solver.touch_up(self, setting: Setting, bonds: [Bond], start: [F64]) -> List<F64>? {
+  claim if result is some(movements) {
+    setting.balances(forces_of(bonds, setting.elasticity, movements))
+  }
+
+  attempt = descend(try @factor, setting, bonds, start, stops_at_rounding: false)
+  if attempt.outcome is :settled { attempt.movements } else { none }
+}
+
 // Like `relax`, but it returns what it has even if that hasn't settled, and spends no iterations on
 // forces that may be only rounding.
 pub fn Solver.estimate(edit self, setting: Setting, bonds: [Bond], start: [F64]) -> Attempt {

@@ -205,8 +205,12 @@ class Sheet {
   // Returns false if the lattice wouldn't settle, so that the schedule wasn't finished.
   [[nodiscard]] bool run() { return crack_run(&sheet_); }
 
-  // Returns whether the sheet has settled at this load. It can't go back, or outside the schedule.
+  // Returns whether the sheet has settled at this load. It can't go back, or outside the schedule, and
+  // it declines a load where waiting could change the breaks.
   [[nodiscard]] bool run_to(double load) { return crack_run_to(&sheet_, load); }
+
+  // Whether the lattice has failed to settle, so that the load will go no further.
+  bool is_stuck() const { return crack_Sheet_is_stuck(&sheet_); }
 
   bool is_settled() const { return crack_Sheet_is_settled(&sheet_); }
   double load() const { return crack_Sheet_load(&sheet_); }

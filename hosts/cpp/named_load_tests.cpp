@@ -107,9 +107,14 @@ static void naming_a_load_just_short_of_a_failure_changes_no_break() {
 
   Sheet early = drilled_strip();
   for (Sheet *sheet : {&early, &filmed}) {
-    gets_to(*sheet, 0.08774015);
-    EXPECT(sheet->load() <= 0.08774015 && sheet->run() && have_same_breaks(*sheet, whole));
+    EXPECT(!gets_to(*sheet, 0.08774015) && !sheet->is_stuck() && sheet->load() < 0.08774015);
+    EXPECT(gets_to(*sheet, 0.5) && sheet->run() && have_same_breaks(*sheet, whole));
   }
+}
+
+static void a_lattice_that_wont_settle_is_stuck() {
+  Sheet sheet(finely_flawed_strip(), strip_clamps, {pull(0.2)}, {.max_points = 9999, .max_iterations = 3, .tolerance = 1e-30});
+  EXPECT(!sheet.is_stuck() && !gets_to(sheet, 0.1) && sheet.is_stuck());
 }
 
 int main() {
@@ -121,4 +126,5 @@ int main() {
   a_load_outside_the_schedule_changes_nothing();
   a_film_shows_the_cracks_that_a_plain_run_makes();
   naming_a_load_just_short_of_a_failure_changes_no_break();
+  a_lattice_that_wont_settle_is_stuck();
 }
