@@ -96,15 +96,11 @@ pub fn Contour.section_at(self, stretch: Stretch, place: Point) -> Section? {
   line = @side(index).line
   distance = @start_of(index) + line.from.distance_to(place)
   number = try ((distance - @first_center) / @section_length).round().to_int()
-  section = Section {
+  Section {
     number,
     side: @side_at(@center_of(number), index),
     has_glass_on_left: line.to.minus(line.from).dot(stretch.along) > 0.0,
   }
-
-  is_wide =
-    @stations(section, 2).all(station => station.curvature.abs() * least_radius * @spacing <= 1.0)
-  if is_wide { section } else { none }
 }
 
 fn Contour.center_of(self, section: Int) -> F64 { @first_center + F64(section) * @section_length }
@@ -118,7 +114,10 @@ fn Contour.side_at(self, distance: F64, first: Int) -> Int {
 }
 
 // Returns a station at the section's center, and one at each spacing for `reach` each way.
-pub fn Contour.stations(self, section: Section, reach: Size) -> List<Station> {
+// Returns none if the curve is too tight within two spacings of the center.
+pub fn Contour.stations(self, section: Section, reach: Size) -> List<Station>? {
+  require reach >= 2
+
   // Looking a whole side each way spreads a corner's turn evenly between it and the next.
   index = section.side
   shortest = min(@side(index).length, min(@side(index - 1).length, @side(index + 1).length))
@@ -127,7 +126,11 @@ pub fn Contour.stations(self, section: Section, reach: Size) -> List<Station> {
   behind = @places_around(section, -lead, reach)
   places = @places_around(section, 0.0, reach)
   ahead = @places_around(section, lead, reach)
-  List.filled_by(places.size, step => Station(behind[step], places[step], ahead[step]))
+  stations = List.filled_by(places.size, step => Station(behind[step], places[step], ahead[step]))
+  is_wide = stations[reach - 2..reach + 3].all(
+    station => station.curvature.abs() * least_radius * @spacing <= 1.0
+  )
+  if is_wide { stations } else { none }
 }
 
 // They're a spacing apart, about a place that's `shift` beyond the section's center. At a sharp

@@ -36,7 +36,8 @@ pub type Gauges {
   contours: List<Contour?>,
   elasticity: Elasticity,
   of_line: Map<List<u64>, List<Gauge>> = Map(),
-  of_curve: Map<(Size, Section), List<Gauge>> = Map(),
+  // A curve that's too tight has none, and is measured by its lines.
+  of_curve: Map<(Size, Section), List<Gauge>?> = Map(),
 }
 
 pub fn Gauges.new(outline: Polygon, holes: [Polygon], spacing: F64, poissons_ratio: F64) -> Gauges {
@@ -80,10 +81,12 @@ pub fn Gauges.find(
 fn Gauges.of_section(edit self, lattice: Lattice, stretch: Stretch, place: Point) -> List<Gauge> {
   if @contours[stretch.polygon] is some(contour)
       and contour.section_at(stretch, place) is some(section) {
-    return @of_curve.get_or_insert_by((stretch.polygon, section), () => {
-      stations = contour.stations(section, curve_reach)
-      measure(lattice, @elasticity, :curved(stations), stations[curve_reach].at)
+    found = @of_curve.get_or_insert_by((stretch.polygon, section), () => {
+      contour.stations(section, curve_reach)
+        .map(stations => measure(lattice, @elasticity, :curved(stations), stations[curve_reach].at))
     })
+
+    if found is some(gauges) { return gauges }
   }
 
   length = section_length * lattice.spacing
