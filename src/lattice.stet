@@ -148,6 +148,8 @@ fn Lattice.trimmed(self, polygon: Polygon, keeps_inside: Bool) -> Lattice {
   // edges.
   bounds = polygon.bounds(margin: 2.0 * @spacing)
   var sites = List<Site>(), numbers = List<Size?>()
+  sites.reserve(@sites.size)
+  numbers.reserve(@sites.size)
   for point, site in @sites {
     position = @position(point)
     is_kept = if bounds.spans(position) {
@@ -162,6 +164,7 @@ fn Lattice.trimmed(self, polygon: Polygon, keeps_inside: Bool) -> Lattice {
   }
 
   var links = List<Link>()
+  links.reserve(@links.size)
   for link in @links {
     from = numbers[link.from] else continue
     to = numbers[link.to] else continue
