@@ -47,7 +47,7 @@ int main() {
 }
 ```
 - A **flaw** is a line. The bonds that it crosses keep `strength_left` of their strength, so 0 is an
-  open cut.
+  open cut. [Don't compress one.](#compression-beside-a-cut-or-a-crack)
 - A **grip** holds the points in a region, as a clamp or as rollers (`x_only`, `y_only`). Each
   **stage** moves every grip steadily to a new pose. Move grips apart to stretch, and turn them to bend.
 - A **load** is a place in the schedule: 1.25 is a quarter of the way through the second stage. It
@@ -179,7 +179,33 @@ tension that one was found to feel, as a share of the compression, with the latt
 - **Under a grip that's only one spacing deep,** 37% of a push, or 70% at a Poisson's ratio of 0.33.
   None did with grips that were two spacings deep.
 - **Beside a crack's mouth,** 45% of a push, out to the crack's depth and two spacings more. A crack's
-  faces don't press on each other, so the edge there isn't held shut.
+  faces don't press on each other, so the edge there isn't held shut. See the next section too.
+
+## Compression beside a cut or a crack
+**A few tens of MPa of compression crumble the glass beside an open flaw or a crack. Don't trust
+those breaks, or any that follow them.** Real glass doesn't do this, since a crack's faces press on
+each other. Here they pass through each other, so the tip is strained as much as by a pull.
+
+It starts at some two to eight times the pull that first breaks the same panel. That goes by the tip
+strength, so with a toughness it's the same however strong the glass is. These pushes first break a
+40 × 20 × 0.5 mm strip, with a spacing of 0.5, a toughness of 0.75 and a Poisson's ratio of 0.22:
+
+| Open flaw's depth | Upright, in a level edge | The least found, with it or the lattice slanted |
+|-|-|-|
+| 0.5 mm | 63 MPa | 44 MPa |
+| 3 mm | 29 MPa, or 292 N | 26 MPa |
+| 10 mm | 15 MPa | 8 MPa |
+
+- **A longer cut takes less still,** and a crack that has run does the same. One that a bend left in
+  that strip crumbled under 11 MPa.
+- **Built-in compression counts too.** With rims 2 mm deep and no grips, an open chip of 0.5 mm starts
+  to crumble at 80 MPa. At 700 MPa it shatters the panel at load 0, with over a thousand breaks.
+- **So give a chip in strengthened glass as a fine flaw** of the chip's depth, which compression
+  presses shut. That same chip then breaks nothing at rest, and opens under a pull of 567 MPa. If it's
+  deeper than the spacing, use a coarser one, while the rim stays two spacings deep. Or else draw it as
+  a hole that notches the edge, with a fine flaw at its root.
+- **With no cut or crack,** a push crushes the strip at 2.1 to 3.4 times its `strength`, by the
+  lattice's angle, or 1.4 to 5 times at other Poisson's ratios. Those breaks are the lattice's too.
 
 ## Reading the results
 The lattice is triangular, and each bond resists stretching, sliding and bending. Its strength is
@@ -209,8 +235,7 @@ drawn from a Weibull distribution, and its stress is the greatest tension on its
 - **Narrow glass may not hold together.** A place that the outline and the holes leave with no bond
   isn't a lattice point. But glass that's narrower than a spacing can leave a few joined points apart
   from the rest, and they count as a fragment. So does a point that flaws or breaks leave loose.
-- **Strains are small and slow.** There's no inertia, fatigue or buckling, and the faces of a crack
-  don't press on each other. A push of about five to ten times the strength crushes the glass.
+- **Strains are small and slow.** There's no inertia, fatigue or buckling.
 
 | Lattice points | Memory | To the first failure | Each break after it |
 |-|-|-|-|
