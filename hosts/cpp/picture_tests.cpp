@@ -76,6 +76,29 @@ static void a_very_small_panel_shows_its_crack() {
   expect_true_picture(panel, sheet);
 }
 
+// The long panel has more than 400 spacings in its width, so its lines are thicker than a spacing.
+static void a_picture_shows_the_same_at_any_scale_and_place() {
+  for (double unit = 1.3e-12; unit < 1e9; unit *= 7) {
+    for (Point size : {Point{12, 8}, {8, 30}, {900, 4}}) {
+      Point low = {size.y == 8 ? 0 : -1e5 * unit, size.y == 30 ? 3e4 * unit : 0};
+      auto at = [&](double x, double y) { return Point{low.x + x * unit, low.y + y * unit}; };
+      auto band = [&](double left, double right, double bottom, double top) {
+        return Polygon{at(left, bottom), at(right, bottom), at(right, top), at(left, top)};
+      };
+      Panel panel = {.outline = band(0, size.x, 0, size.y),
+                     .flaws = {{{at(size.x / 2 + 0.1, -1), at(size.x / 2 + 0.3, 1.5)}, 0}},
+                     .glass = strip().glass,
+                     .spacing = unit};
+      std::vector<Grip> clamps = {{band(-1, 1, -1, 99), crack_Hold_clamp, low},
+                                  {band(size.x - 1, size.x + 1, -1, 99), crack_Hold_clamp, low}};
+      Sheet sheet(panel, clamps, {pull(size.x * unit / 1000)});
+      first_failure(sheet);
+      expect_true_picture(panel, sheet);
+    }
+  }
+}
+
 int main() {
   a_very_small_panel_shows_its_crack();
+  a_picture_shows_the_same_at_any_scale_and_place();
 }
