@@ -37,7 +37,10 @@ inline void draw(std::ostream &out, const crack::Panel &panel, const crack::Shee
   auto [left, right] = std::ranges::minmax(panel.outline, {}, &crack::Point::x);
   auto [bottom, top] = std::ranges::minmax(panel.outline, {}, &crack::Point::y);
   double width = right.x - left.x, margin = width / 40, pen = width / 400;
-  out << std::fixed << std::setprecision(3) << "<svg xmlns='http://www.w3.org/2000/svg' viewBox='"
+
+  // The pen and the spacing each get three figures, however small the panel is.
+  int decimals = std::max(3, 2 - int(std::floor(std::log10(std::min(pen, panel.spacing)))));
+  out << std::fixed << std::setprecision(decimals) << "<svg xmlns='http://www.w3.org/2000/svg' viewBox='"
       << left.x - margin << ' ' << -top.y - margin << ' ' << width + 2 * margin << ' '
       << top.y - bottom.y + 2 * margin << "'>\n<g transform='scale(1 -1)'>\n";
   draw_fragments(out, sheet, panel.spacing);
