@@ -101,7 +101,7 @@ for (int frame = 0; frame <= frames; frame++) {
   schedule's end or not a number. Otherwise it's false only if the lattice can't settle on the way.
   Then `is_stuck()` is true, and all that happened can still be read. After that the load stays put,
   even if you name a nearer one.
-- A frame with no break before it needs no solve. It takes 0.03 s at 100,000 points, and 0.3 s at a
+- A frame with no break before it needs no solve. It takes 0.02 s at 100,000 points, and 0.2 s at a
   million.
 
 ## Break it from its edge finish
@@ -247,8 +247,21 @@ Built-in stress about doubles the time to the first failure, since the sheet is 
 gripped. A sheet uses one core, and each thread may run its own. Running out of memory aborts the
 process, so `Limits.max_points` refuses more than a million points unless you raise it.
 
-Ten thousand fine flaws add about half a second to a rectangle of 100,000 points. The time goes by
-how many sides have flaws and how long they are, so spread over 160 round holes they add 8 s.
+A zone or a flaw only costs as much as the bonds in the upright rectangle around it. Some other long
+lists are still slow. Making a sheet of 100,000 points takes 0.1 s, or with one of these:
+
+| List | Time | It goes by |
+|-|-|-|
+| 36,000 small zones | 0.5 s | their number; 370,000 on a million points take 7 s |
+| 10,000 short scratches | 0.2 s | their number |
+| 1,000 zones that each cover the panel | 12 s | their number and corners; 60 s with 64 each |
+| 1,000 flaws from corner to corner | 9 s | their number |
+| An outline of 10,000 corners | 13 s | its corners; 20,000 take 37 s |
+| That outline with fine flaws or a finish | up to 21 s | the square of its corners, for the extra |
+| 1,000 round holes | 7 s | their number |
+| 1,000 grips | 2 s | their number and corners |
+| 10,000 fine flaws on a rectangle | 0.5 s | how much of the edge has flaws |
+| The same on 160 small round holes | 9 s | how many sides have flaws |
 
 ## What's proved
 These rules speak of the forces and stresses that the library works out, and of its own answers to
@@ -312,11 +325,11 @@ named loads give the same cracks.
   the load stops for one
 - closing the grips on the sheet at rest, moving them with the load, and that unmoved grips change
   nothing and bear no force
-- geometry, building the lattice, and bonds' strengths and built-in stress
-- finding the edge, where fine flaws lie and when they open, what finishes draw, and that the spacing,
-  grips, holes and later finishes don't change it
+- geometry, building the lattice, bonds' strengths and built-in stress, and how long loading takes
+- finding the edge and its curves, where fine flaws lie and when they open, what finishes draw, and
+  that the spacing, grips, holes and later finishes don't change it
 - crack paths, and fragments' areas and centers
-- refusing bad input, and the C++ code.
+- refusing bad input, and the C++ code, whose pictures are read back at many scales.
 
 The tests compare whole runs of varied glasses with a plain dense model, and check that every result
 scales with the spacing. They compare the mechanics with beam theory, Kirsch's hole, Lamé's ring,
