@@ -2,7 +2,7 @@ import random
 import ./bonds { Flaw, make_bonds }
 import ./edge { edge_of, nearest_place }
 import ./geometry { Polygon }
-import ./samples { even_glass, flaw }
+import ./samples { even_glass, flaw, turned_point }
 
 const outline = Polygon.rectangle(0, 0, 30, 26)
 
@@ -63,4 +63,39 @@ test "a patch settles however holes have broken it up" (seed: u32) {
       is some((_, share)) {
     expect 0.25 <= share < 2.5
   }
+}
+
+test "a patch settles on any wavy outline, even one that crosses itself" (seed: u32) {
+  var rng = random.new(seed)
+  (radius, wave, waves) = (1.0 + 11.0 * rng.float(), 8.0 * rng.float(), F64(rng.below(6)))
+  count = rng.between(24, 200)
+  wavy = Polygon {
+    corners: List.filled_by(count, corner => {
+      degrees = 360.0 * F64(corner) / F64(count)
+      turned_point(radius + wave * (waves * degrees).to_radians().sin(), 0, degrees)
+    }),
+  }
+
+  lattice = Lattice(wavy, [], 1.0, 10_000)
+  stretch = rng.choice(edge_of(wavy, [])) else panic("it has no edge")
+  var gauges = Gauges(wavy, [], 1.0, 0.33 * rng.float())
+  bonds = make_bonds(lattice, even_glass, [], [])
+  if gauges.find(lattice, bonds, stretch, stretch.at(stretch.from)) is some(gauge) {
+    expect 0.25 <= gauge.share < 4.0
+  }
+}
+
+// The hole gathers real stress at the edge, which the flaw has to feel.
+test "a hole beside a curve isn't taken for the lattice's own unevenness" {
+  disc = Polygon { corners: List.filled_by(64, corner => turned_point(20, 0, 5.625 * F64(corner))) }
+  shares = [List<Polygon>(), [Polygon.rectangle(-3, 10, 3, 16.5)]].map(holes => {
+    lattice = Lattice(disc, holes, 1.0, 10_000)
+    (stretch, place) =
+      nearest_place(edge_of(disc, holes), Point { x: 0.3, y: 20 }, 1.0) else panic("no edge")
+    var gauges = Gauges(disc, holes, 1.0, 0.22)
+    gauges.find(lattice, make_bonds(lattice, even_glass, [], []), stretch, place)?.share
+      else panic("no bond")
+  })
+
+  expect (shares[1] / shares[0]).is_near(1.0, 0.1)
 }

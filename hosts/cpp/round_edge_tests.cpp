@@ -152,7 +152,7 @@ static void expect_of_arch(double inner, double outer, int draw, Errors errors) 
   }
 }
 
-// README.md gives the errors in this test and the next two.
+// README.md gives the errors in this test, and those of tighter curves and round corners.
 static void a_flaw_on_any_wide_curve_opens_near_its_tension_and_never_under_compression() {
   Errors errors = {-0.09, 0.15};
   for (int draw = 0; draw < 6; draw++) {
@@ -174,6 +174,22 @@ static void a_tighter_curve_has_larger_errors() {
       expect_of_ring(0, radius * between(1, 1.1), draw, disc);
       expect_of_arch(radius, radius + between(40, 50), draw, bend);
     }
+  }
+}
+
+static void a_compressed_rim_of_two_spacings_holds_every_flaw_on_a_curve_shut() {
+  for (int draw = 0; draw < 9; draw++) {
+    double inner = draw < 6 ? 0 : between(18, 25), outer = inner > 0 ? inner + 15 : between(4, 30);
+    Panel panel = unbreakable(any_circle(outer), draw);
+    panel.built_in = {{panel.outline, {-900, -900, 0}}, {circle({0, 0}, outer - 2), {900, 900, 0}}};
+    add_flaws(panel, outer, 0, 360);
+    if (inner > 0) {
+      panel.holes = {any_circle(inner)};
+      panel.built_in.push_back({circle({0, 0}, inner + 2), {-900, -900, 0}});
+      add_flaws(panel, inner, 0, 360);
+    }
+    Sheet sheet(panel, {}, {});
+    EXPECT(sheet.run() && std::ranges::max(felt_tensions(sheet)) < 0.01);
   }
 }
 
@@ -213,5 +229,6 @@ int main() {
   so_does_a_flaw_at_any_half_degree();
   a_flaw_on_any_wide_curve_opens_near_its_tension_and_never_under_compression();
   a_tighter_curve_has_larger_errors();
+  a_compressed_rim_of_two_spacings_holds_every_flaw_on_a_curve_shut();
   a_round_corner_has_about_the_tension_that_a_finer_lattice_finds();
 }
