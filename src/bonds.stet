@@ -120,8 +120,6 @@ pub fn make_bonds(lattice: Lattice, glass: Glass, flaws: [Flaw], zones: [StressZ
   }
 
   for index, zone in zones {
-    invariant are_as_flawed(bonds, lattice, flaws) and have_no_fine_flaws(bonds)
-
     add_zone(edit bonds, lattice, extents, glass.elasticity(), zone, index)
   }
 

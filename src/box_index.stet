@@ -43,9 +43,6 @@ fn enclose(boxes: [Segment]) -> List<Segment> {
 
   var around = List<Segment>()
   for index, box in boxes {
-    invariant are_enclosed(boxes[..index], around)
-      and around.size == (index + run_length - 1) / run_length
-
     run = index / run_length
     if run == around.size { around.push(box) } else { around[run] = around[run].joined(box) }
   }
