@@ -470,15 +470,13 @@ test "naming loads changes no result, in any mix with steps" (seed: u32, hold: H
   var whole = Sheet(panel, grips, schedule, Limits {})
   expect run(edit whole)
 
-  var filmed = Sheet(panel, grips, schedule, Limits {})
+  var filmed = Sheet(panel, grips, schedule, Limits {}), declined = List<F64>()
   for frame in 0..=10 * schedule.size {
     load = F64(frame) / 10.0
     is_passed = load < filmed.load()
     is_reached = run_to(edit filmed, load)
-
-    // Very rarely, a bond is due at a frame, just short of where the load would stop.
-    is_just_short = whole.breaks().any(entry => load < entry.load < load + 1e-5)
-    expect is_reached != is_passed or (is_just_short and not is_reached and load != load.floor())
+    expect not (is_reached and is_passed)
+    if not is_reached and not is_passed { declined.push(load) }
     if not is_passed {
       expect filmed.breaks() == whole.breaks().filter(entry => entry.load <= load)
     }
@@ -486,6 +484,8 @@ test "naming loads changes no result, in any mix with steps" (seed: u32, hold: H
     if rng.chance(0.2) { expect filmed.step() != :unsettled }
   }
 
+  // Very rarely, a bond is due at a frame, just short of where the load would stop.
+  expect declined.size <= 1 and declined.all(load => load != load.floor())
   expect filmed.step() == :finished and filmed.breaks() == whole.breaks()
   expect filmed.displacements() == whole.displacements() and filmed.grips() == whole.grips()
 }
