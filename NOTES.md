@@ -1,7 +1,9 @@
 # Notes
 
 ## Open questions about the spec
-None.
+- Does the 25% for flaws on curves apply where the curve bears next to nothing, as at the corners of a
+  long plate that's stressed in its middle? A flaw only feels its own bond, up to two spacings away, so
+  there it can be 44% out. It's taken to apply where the tension changes little over that distance.
 
 ## Rules that must always hold
 1. A bond breaks only when it's stressed beyond its present strength, in a lattice that has settled.

@@ -140,9 +140,10 @@ finish.
 Under a plain pull along a straight edge, away from corners and grips, a flaw opens within 3% of its
 tension if the edge is level or upright, and within 15% otherwise. The worst that was measured is 12%.
 
-**On a curve with a radius of 20 spacings or more, it opens within 25%.** Draw the curve with 64
-corners to the circle or more, as `circle` does. These errors were measured against Lamé's solution
-for a disc, Golovin's for a bent arch, and a finer lattice for a plate that's compressed in its middle:
+**On a curve with a radius of 20 spacings or more, it opens within 25%,** unless the curve bears next
+to nothing. Draw it with 64 corners to the circle or more, as `circle` does. These errors were measured
+against Lamé's solution for a disc, Golovin's for a bent arch, and a finer lattice for a plate that's
+compressed in its middle:
 
 | Outline's radius, in spacings | A disc | Inside a bend | A round corner |
 |-|-|-|-|
