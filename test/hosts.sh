@@ -29,6 +29,12 @@ for test in stretch bend; do
   grep -q "polyline stroke='#c1121f'" "$results/$test/panel-2.svg"
 done
 
+diff - "$results/printed" <<'END'
+panel 1: first failure at (69.5, 4.0) under 2296 Nmm, peak 2296 Nmm, fragments: 1
+panel 2: first failure at (57.5, 4.0) under 2162 Nmm, peak 2261 Nmm, fragments: 1
+peaks: least 2261, median 2278, most 2296 Nmm
+END
+
 # Each origin is on a long edge, and its depth gives the load on the panel's 30 square millimetres,
 # once the 1.8 MPa that's left of the edge's compression is overcome.
 dist/lab finish "$results/finish" 2 2 > "$results/printed"

@@ -213,6 +213,70 @@ static void a_large_panel_places_ten_thousand_flaws() {
   for (const PlacedFlaw &flaw : sheet.fine_flaws()) EXPECT(flaw.bond.has_value());
 }
 
+static void a_shattered_panel_is_still_one_fragment() {
+  Panel panel = tough_strip();
+  panel.glass.strength = 3000;
+  panel.built_in = {{rectangle(2, 2, 38, 18), {200, 200, 0}}};
+  panel.flaws = {{{{20, 8}, {20, 12}}, 0}};
+  Sheet sheet(panel, {}, {});
+  EXPECT(sheet.run() && sheet.breaks().size() == 1116 && sheet.breaks().back().load == 0);
+  auto pieces = sheet.fragments().pieces;
+  EXPECT(pieces.size() == 1 && pieces[0].point_count == 3680);
+}
+
+static void a_sharp_notch_that_is_a_hole_ignores_the_toughness() {
+  Panel notched = tough_strip(), cut = notched;
+  notched.holes = {{{19.99, -1}, {20.01, -1}, {20, 3}}};
+  cut.flaws = {{{{20, -1}, {20, 3}}, 0}};
+  for (auto [panel, force] : {std::pair{notched, 2867.0}, {cut, 66.8}}) {
+    Sheet sheet(panel, strip_clamps, {pull(0.2)});
+    EXPECT(sheet.run() && sheet.breaks().size() == 78);
+    Break first = sheet.first_failure().value();
+    EXPECT(distance(first.at, {20.125, 3.288}) < 1e-3 && is_near(first.grips[1].force_x, force, 7e-4));
+    auto pieces = sheet.fragments().pieces;
+    EXPECT(pieces.size() == 2 && pieces[0].point_count == 1840 && pieces[1].point_count == 1840);
+  }
+}
+
+static void a_rough_edge_changes_when_a_fine_flaw_opens() {
+  auto opening_at = [](double x, double roughness) {
+    Panel panel = tough_strip();
+    Polygon teeth;
+    for (int i = 1; i < 2000; i++) teeth.push_back({i / 50.0, i % 2 * roughness});
+    panel.outline.insert(panel.outline.begin() + 1, teeth.begin(), teeth.end());
+    panel.fine_flaws = {{{x, roughness / 2}, 0.01}};
+    return std::lround(opening_force(panel, 0, strip_clamps, 0.4));
+  };
+  EXPECT(opening_at(20.01, 0.005) == 1223 && opening_at(20.03, 0.005) == 1599);
+  EXPECT(opening_at(20.01, 0) == 1199 && opening_at(20.03, 0) == 1199);
+}
+
+static void of_several_mistakes_the_first_is_named() {
+  Panel panel = tough_strip();
+  panel.holes = {circle({100, 10}, 2)};
+  panel.glass.toughness = -1;
+  panel.fine_flaws = {{{20, 10}, 0.01}};
+  std::vector<Grip> grips = strip_clamps;
+  grips[1].region = rectangle(50, 0, 51, 20);
+  auto is_refused_for = [&](crack_Part part, int64_t index) {
+    try {
+      Sheet sheet(panel, grips, {Stage{Pose{}}});
+      return false;
+    } catch (const Refused &refused) {
+      return refused.problem.part == part && refused.problem.index == index;
+    }
+  };
+  EXPECT(is_refused_for(crack_Part_hole, 0));
+  panel.holes = {};
+  EXPECT(is_refused_for(crack_Part_glass, 0));
+  panel.glass.toughness = 0.75;
+  EXPECT(is_refused_for(crack_Part_fine_flaw, 0));
+  panel.fine_flaws[0].at = {20, 0};
+  EXPECT(is_refused_for(crack_Part_grip, 1));
+  grips = strip_clamps;
+  EXPECT(is_refused_for(crack_Part_stage, 0));
+}
+
 int main() {
   a_flawless_tough_strip_holds();
   an_open_flaw_runs_at_the_toughness();
@@ -228,4 +292,8 @@ int main() {
   compression_that_is_two_spacings_deep_counts_at_any_slope();
   a_fine_flaw_in_a_round_hole_opens_late();
   a_large_panel_places_ten_thousand_flaws();
+  a_shattered_panel_is_still_one_fragment();
+  a_sharp_notch_that_is_a_hole_ignores_the_toughness();
+  a_rough_edge_changes_when_a_fine_flaw_opens();
+  of_several_mistakes_the_first_is_named();
 }

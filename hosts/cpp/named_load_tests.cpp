@@ -117,6 +117,15 @@ static void a_lattice_that_wont_settle_is_stuck() {
   EXPECT(!sheet.is_stuck() && !gets_to(sheet, 0.1) && sheet.is_stuck());
 }
 
+// The stage's end is too far for the lattice to settle, so a plain run ends at the last break.
+static void a_sheet_gets_past_its_last_stop_until_it_is_stuck() {
+  Sheet sheet = mounted({{{0, 0, 0}, {1e7, 3e6, 0.3}}}, finely_flawed_strip(1));
+  EXPECT(gets_to(sheet, 1e-9) && sheet.breaks().empty());
+  EXPECT(gets_to(sheet, 1e-5) && sheet.breaks().size() == 46 && !sheet.is_stuck());
+  EXPECT(!gets_to(sheet, 1) && sheet.is_stuck() && sheet.load() == 1e-5);
+  EXPECT(!gets_to(sheet, 2e-5) && gets_to(sheet, 1e-5) && sheet.is_stuck());
+}
+
 int main() {
   a_strip_waits_at_each_load_before_it_fails();
   bonds_break_on_the_way_at_their_own_loads();
@@ -127,4 +136,5 @@ int main() {
   a_film_shows_the_cracks_that_a_plain_run_makes();
   naming_a_load_just_short_of_a_failure_changes_no_break();
   a_lattice_that_wont_settle_is_stuck();
+  a_sheet_gets_past_its_last_stop_until_it_is_stuck();
 }

@@ -98,7 +98,26 @@ static void a_picture_shows_the_same_at_any_scale_and_place() {
   }
 }
 
+static void a_picture_shows_the_sheet_at_its_present_load() {
+  Panel panel = finely_flawed_strip();
+  Sheet sheet(panel, strip_clamps, {pull(0.2)});
+  std::string svg;
+  auto draw_at = [&](double load) {
+    EXPECT(sheet.run_to(load));
+    std::ostringstream out;
+    draw(out, panel, sheet);
+    svg = out.str();
+  };
+  auto count = [&](const std::string &text) { return values_after(svg, text).size(); };
+  draw_at(0.3);
+  EXPECT(count("<rect") == 46 && count("fill='#a9d6e5") == 46 && count("<polyline") == 0);
+  draw_at(0.5);
+  EXPECT(count("<rect") == 92 && count("fill='#a9d6e5") == 46 && count("fill='#f4d58d") == 46);
+  EXPECT(count("<polyline") == 2 && count("stroke='#c1121f") == 1 && count("stroke='#003049") == 1);
+}
+
 int main() {
   a_very_small_panel_shows_its_crack();
   a_picture_shows_the_same_at_any_scale_and_place();
+  a_picture_shows_the_sheet_at_its_present_load();
 }

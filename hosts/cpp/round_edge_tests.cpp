@@ -223,6 +223,17 @@ static void a_round_corner_has_about_the_tension_that_a_finer_lattice_finds() {
   }
 }
 
+static void a_finished_disc_breaks_at_rest_from_one_of_its_flaws() {
+  Panel panel = disc(10, 450, {});
+  panel.glass.seed = 1;
+  panel.finishes = {{.region = rectangle(-11, -11, 11, 11), .flaws_per_mm = 5, .median_depth = 0.01, .spread = 0.4}};
+  Sheet sheet(panel, {}, {});
+  Break first = first_failure(sheet);
+  EXPECT(sheet.fine_flaws().size() == 302 && first.load == 0 && first.fine_flaw == 123);
+  PlacedFlaw origin = sheet.fine_flaws()[123];
+  EXPECT(is_near(origin.depth, 0.02796, 2e-4) && distance(origin.at, {-8.446, 5.336}) < 1e-3);
+}
+
 int main() {
   a_flaw_in_a_disc_opens_beyond_its_tension();
   a_flaw_in_a_disc_holds_short_of_its_tension();
@@ -231,4 +242,5 @@ int main() {
   a_tighter_curve_has_larger_errors();
   a_compressed_rim_of_two_spacings_holds_every_flaw_on_a_curve_shut();
   a_round_corner_has_about_the_tension_that_a_finer_lattice_finds();
+  a_finished_disc_breaks_at_rest_from_one_of_its_flaws();
 }
