@@ -8,9 +8,10 @@ import ./src/fine_flaws { FineFlaw, PlacedFlaw }
 import ./src/finish { Finish }
 import ./src/fragments { Piece }
 import ./src/geometry { Point, Polygon, Segment }
+import ./src/panel { Limits, Panel }
 import ./src/rig { Grip, Hold, Pose, Reading, Stage }
 import ./src/samples { end_grips, flaw }
-import ./src/sheet { Break, Limits, Panel }
+import ./src/sheet { Break }
 import ./src/springs { Stress }
 
 const width = 6.0

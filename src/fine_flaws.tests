@@ -2,9 +2,10 @@ import random
 import ./bonds { Flaw, StressZone }
 import ./finish { Finish }
 import ./geometry { Polygon }
+import ./panel { Limits, Panel }
 import ./rig { Grip, Pose, Stage }
 import ./samples { end_grips, flaw, tough_plate, turned, turned_point }
-import ./sheet { Break, Limits, Panel, Sheet }
+import ./sheet { Break, Sheet }
 import ./springs { Stress }
 
 fn fine(x: F64, y: F64, depth: F64 = 0.01) -> FineFlaw { FineFlaw { at: Point { x, y }, depth } }

@@ -1,9 +1,10 @@
 import ./bonds { Glass }
 import ./edge { edge_of, nearest_place }
 import ./fine_flaws { FineFlaw, PlacedFlaw }
+import ./panel { Limits, Panel }
 import ./rig { Pose, Stage }
 import ./samples { end_grips, tough_plate, turned }
-import ./sheet { Limits, Panel, Sheet }
+import ./sheet { Sheet }
 
 const ground = Finish {
   region: Polygon.rectangle(-100, -100, 100, 100),

@@ -3,8 +3,8 @@
 import ./bonds { Flaw, Glass }
 import ./geometry { Point, Polygon, Segment }
 import ./lattice { Lattice }
+import ./panel { Panel }
 import ./rig { Grip, Hold }
-import ./sheet { Panel }
 
 // Every bond of it has the same strength.
 pub const even_glass = Glass {

@@ -1,52 +1,20 @@
 // A sheet under test. This is the only module that can break a bond or move the load.
 
-import ./bonds {
-  Bond, Flaw, Glass, StressZone, are_as_flawed, forces_of, has_fallen_to_tip, make_bonds,
-  weaken_around,
-}
+import ./bonds { Bond, are_as_flawed, forces_of, has_fallen_to_tip, weaken_around }
 import ./course { Course, can_wait, plot_course }
 import ./cracks { Crack, find_cracks }
-import ./edge { edge_of }
 import ./fine_flaws {
-  FineFlaw, PlacedFlaw, are_weakened_by, find_origin, is_origin, lists_given_first, place_flaws,
-  suit_lattice, weaken_by_flaws,
+  PlacedFlaw, are_weakened_by, find_origin, is_origin, lists_given_first, suit_lattice,
 }
-import ./finish { Finish, draw_flaws }
 import ./fragments { Fragments, find_fragments }
-import ./gauge { Gauges }
-import ./geometry { Point, Polygon }
+import ./geometry { Point }
 import ./lattice { Lattice }
 import ./outlook { Outlook }
-import ./problem { Problem, check_number }
+import ./panel { Limits, Panel, Specimen }
+import ./problem { Problem }
 import ./rig { Grip, Reading, Rig, Stage }
 import ./solver { Setting, Solver }
 import ./springs
-
-// Lengths are in millimetres. A hole that crosses the outline makes a notch.
-pub data Panel {
-  outline: Polygon,
-  holes: List<Polygon> = [],
-  flaws: List<Flaw> = [],
-  built_in: List<StressZone> = [],
-  glass: Glass,
-  // The length of a bond.
-  spacing: F64,
-  fine_flaws: List<FineFlaw> = [],
-  finishes: List<Finish> = [],
-}
-
-pub data Limits {
-  // The most lattice points that the rectangle around the outline may need, and the most fine flaws
-  // that the finishes may expect.
-  max_points: Int = 1_000_000,
-  // How many iterations one attempt to relax may take. It usually needs one or two.
-  max_iterations: Int = 50,
-  // The lattice has settled when no free point has a net force of more than this share of the force
-  // that breaks a typical bond. It has to be more than 0 and less than 1.
-  tolerance: F64 = 1e-8,
-}
-
-export fn Limits.standard() -> Limits { Limits {} }
 
 // A bond's failure. `load` is the place in the schedule: 1.25 is a quarter of the way through the
 // second stage. `stress`, in MPa, and `grips` are from just before it broke. `fine_flaw` is the one
@@ -239,21 +207,9 @@ export fn Sheet.new(panel: Panel, grips: [Grip], schedule: [Stage], limits: Limi
     suit_lattice(result.fine_flaws, result.lattice, result.bonds)
   }
 
-  check_number(limits.max_points >= 1 and limits.max_iterations >= 1, :limits)
-  check_number(0.0 < limits.tolerance < 1.0, :limits)
-  lattice = Lattice(panel.outline, panel.holes, panel.spacing, limits.max_points)
-  var bonds = make_bonds(lattice, panel.glass, panel.flaws, panel.built_in)
-  fine_flaws = panel.placed_flaws(lattice, bonds, limits)
-  weaken_by_flaws(edit bonds, fine_flaws)
+  Specimen { lattice, bonds, fine_flaws } = take panel.build(limits)
   rig = Rig(lattice, grips, schedule)
-  typical_strength = min(panel.glass.strength, panel.glass.tip_strength(panel.spacing))
-  setting = Setting {
-    elasticity: panel.glass.elasticity(),
-    is_held: List.filled(rig.is_held.size, false),
-    tolerance: limits.tolerance * min(typical_strength / panel.glass.youngs_modulus, 1.0),
-    max_iterations: limits.max_iterations,
-  }
-
+  setting = panel.free_setting(limits, rig.is_held.size)
   movements = List.filled(rig.is_held.size, 0.0)
   solver = Solver(lattice.sites)
   Sheet {
@@ -266,26 +222,6 @@ export fn Sheet.new(panel: Panel, grips: [Grip], schedule: [Stage], limits: Limi
     fine_flaws,
     movements,
   }
-}
-
-fn Panel.placed_flaws(self, lattice: Lattice, bonds: [Bond], limits: Limits) -> List<PlacedFlaw>
-    fails Problem {
-  claim if succeeds {
-    lists_given_first(result, @fine_flaws) and suit_lattice(result, lattice, bonds)
-  }
-
-  if @fine_flaws.is_empty() and @finishes.is_empty() { return [] }
-  if @glass.toughness == 0.0 {
-    fail Problem {
-      part: if @fine_flaws.is_empty() { :finish } else { :fine_flaw },
-      fault: :needs_toughness,
-    }
-  }
-
-  edge = edge_of(@outline, @holes)
-  drawn = draw_flaws(edge, @finishes, @glass.seed, lattice.spacing, limits.max_points)
-  gauges = Gauges(@outline, @holes, lattice.spacing, @glass.poissons_ratio)
-  place_flaws(lattice, bonds, @glass, gauges, edge, @fine_flaws, drawn)
 }
 
 // Does the first of these that's due: relaxes the lattice, breaks the most overloaded bond, or
