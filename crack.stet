@@ -50,8 +50,8 @@ export fn run_to(edit sheet: Sheet, load: F64) -> Bool uses nothing {
   if not sheet.has_ahead(load) { return false }
   loop {
     match sheet.step_toward(load) {
-      :finished => return sheet.load() == load
-      :unsettled => return false
+      :arrived => return true
+      :declined | :unsettled => return false
       :relaxed | :broke | :loaded => {}
     }
   }

@@ -37,8 +37,27 @@ pub spec fn Course.is_toward(self, goal: F64, rig: Rig, setting: Setting, bonds:
       or (goal < rig.end_of_stage(@start.load) and @stops_by(goal, rig, setting, bonds)))
 }
 
-// Aims at `end`. Returns none if the lattice settles neither there nor at a failure on the way.
-pub fn plot_course(
+// Returns none if the lattice settles neither at the stage's end nor at a failure on the way.
+pub fn plot_to_next_stop(
+  edit solver: Solver,
+  rig: Rig,
+  setting: Setting,
+  bonds: [Bond],
+  take start: Outlook,
+) -> Course? {
+  proved require 0.0 <= start.load < F64(rig.schedule.size)
+  claim if result is some(found) {
+    identical(found.start, old start) and found.is_to_next_stop(rig, setting, bonds)
+  } else {
+    last Solver.relax returned none
+  }
+
+  end = rig.end_of_stage(start.load)
+  plot_course(edit solver, rig, setting, bonds, start, end)
+}
+
+// The same, but it aims at `end`.
+fn plot_course(
   edit solver: Solver,
   rig: Rig,
   setting: Setting,
@@ -97,7 +116,9 @@ pub fn Course.waiting_place(
   bonds: [Bond],
   solver: Solver,
 ) -> List<F64>? {
-  claim if result is some(movements) { can_wait(setting, bonds, movements) }
+  claim if result is some(movements) {
+    movements.size == setting.is_held.size and can_wait(setting, bonds, movements)
+  }
 
   var rough = List.filled(@ahead.movements.size, 0.0)
   @move_points(load, edit rough)
@@ -107,4 +128,33 @@ pub fn Course.waiting_place(
     bond => bond.state is :intact and bond.stress(setting.elasticity, movements) > bond.strength
   )
   if is_due { none } else { movements }
+}
+
+// Returns where the lattice waits at `goal`, by a course that aims no further. Returns none if it
+// can't wait there, or if a failure or the stage's end comes first.
+pub fn find_detour(
+  edit solver: Solver,
+  rig: Rig,
+  setting: Setting,
+  bonds: [Bond],
+  take start: Outlook,
+  goal: F64,
+) -> List<F64>? {
+  proved require 0.0 <= start.load < goal <= F64(rig.schedule.size)
+  claim if result is some(movements) {
+    movements.size == setting.is_held.size
+      and can_wait(setting, bonds, movements)
+      and goal < rig.end_of_stage((old start).load)
+      and any detour: Course {
+        identical(detour.start, old start)
+          and detour.is_toward(goal, rig, setting, bonds)
+          and detour.stop == goal
+      }
+  }
+
+  if goal >= rig.end_of_stage(start.load) { return none }
+  detour = try plot_course(edit solver, rig, setting, bonds, start, goal)
+  prove detour.is_toward(goal, rig, setting, bonds)
+  if detour.stop < goal { return none }
+  detour.waiting_place(goal, rig, setting, bonds, solver)
 }

@@ -1,7 +1,7 @@
 // A sheet under test. This is the only module that can break a bond or move the load.
 
 import ./bonds { Bond, are_as_flawed, forces_of, has_fallen_to_tip, weaken_around }
-import ./course { Course, can_wait, plot_course }
+import ./course { Course, can_wait, find_detour, plot_to_next_stop }
 import ./cracks { Crack, find_cracks }
 import ./fine_flaws {
   PlacedFlaw, are_weakened_by, find_origin, is_origin, lists_given_first, suit_lattice,
@@ -31,6 +31,35 @@ pub data Break {
 // What one step did. After `finished` or `unsettled`, another step changes nothing.
 pub type Step = relaxed | broke | loaded | finished | unsettled
 
+// What one step toward a named load did, and how a step toward the schedule's end reports that.
+pub table Progress | step: Step? {
+  relaxed          | :relaxed
+  broke            | :broke
+  loaded           | :loaded
+  // It's at the goal, and has nothing left to do there.
+  arrived          | :finished
+  // It's short of the goal, since waiting there could change the breaks. It can still go beyond.
+  declined         | none
+  unsettled        | :unsettled
+}
+
+// Where the load stands. Left to itself, it goes from stop to stop: load 0, each failure and each
+// stage's end. Only a named load leaves it anywhere else.
+type Standing =
+  // The lattice may have to relax, and bonds to break, before the load goes on.
+  | at_stop
+  // It waits short of the next stop. It keeps its course, since a new one from here would round
+  // differently, and that can decide which way a crack goes.
+  | on_course(Course)
+  // The lattice can settle at no further stop. A plain run ends here, so named loads may take it
+  // further, but never to a break or out of the stage.
+  | past_last_stop
+  // It's stuck at a stop, where the lattice has failed to settle.
+  | cannot_settle
+  // It's stuck past its last stop, with the lattice settled. The load isn't tried again, since
+  // rounding could let it move on.
+  | cannot_move_on
+
 pub type Sheet {
   lattice: Lattice,
   rig: Rig,
@@ -42,15 +71,7 @@ pub type Sheet {
   movements: List<F64>,
   load: F64 = 0.0,
   breaks: List<Break> = [],
-  // Whether the lattice has failed to settle. The load isn't tried again, since rounding could let
-  // it move on.
-  is_stuck: Bool = false,
-  // The course that it's on, while it waits short of the next stop. A new one from here would round
-  // differently, and that can decide which way a crack goes.
-  course: Course? = none,
-  // Whether it has no next stop that the lattice can settle at. A plain run ends there, so named
-  // loads may take it further, but never to a break or out of the stage.
-  is_past_last_stop: Bool = false,
+  standing: Standing = :at_stop,
 }
   // Each point has its three movements. **Nothing holds the sheet at load 0,** and after that only
   // what the grips hold is excused from balancing.
@@ -104,17 +125,22 @@ pub type Sheet {
     0.0 <= entry.load <= @load and every earlier in 0..later { @breaks[earlier].load <= entry.load }
   }
   // A course is only kept while the load is on it, and it's never out of date.
-  claim if @course is some(course) {
+  claim if @standing is :on_course(course) {
     course.start.load <= @load < course.stop
       and course.is_to_next_stop(@rig, Setting { ..@setting, is_held: @rig.is_held }, @bonds)
-      and not @is_past_last_stop
   }
   // **Only the load's own stops have work to do,** so a named load can't break a bond.
-  claim if @course is not none or @is_past_last_stop { can_wait(@setting, @bonds, @movements) }
+  claim match @standing {
+    :at_stop => true
+    :cannot_settle => not @has_settled()
+    :on_course(_) | :past_last_stop | :cannot_move_on => can_wait(@setting, @bonds, @movements)
+  }
   // **No healing.** A strength never rises, and falls only as a bond breaks within reach.
   claim every method { has_only_cracked(@lattice, old @bonds, @bonds) }
-  // **The load waits,** since only `move_load` changes it.
-  claim every method except [step, step_toward, move_load] { identical(@load, old @load) }
+  // **The load waits,** since only `follow_course` and `detour_to` change it.
+  claim every method except [step, step_toward, follow_course, detour_to] {
+    identical(@load, old @load)
+  }
 
 // All that can happen to a bond is that an intact one breaks, or falls to its tip strength as one
 // breaks within 1.25 spacings.
@@ -150,8 +176,10 @@ pub spec fn Sheet.is_finished(self) -> Bool { @waits_at(F64(@rig.schedule.size))
 
 // Whether it's still short of this load, and a plain run would go past it without stopping.
 pub spec fn Sheet.is_bound_beyond(self, load: F64) -> Bool {
-  not @is_stuck and @course is some(course) and @load < load < course.stop
+  @standing is :on_course(course) and @load < load < course.stop
 }
+
+spec fn Sheet.is_past_last_stop(self) -> Bool { @standing is :past_last_stop | :cannot_move_on }
 
 // No bond is more overloaded, and no earlier one ties with it.
 spec fn Sheet.is_most_overloaded(self, bond: Size) -> Bool {
@@ -165,11 +193,7 @@ spec fn Sheet.is_most_overloaded(self, bond: Size) -> Bool {
 
 // Where its course starts, if it's on one.
 spec fn Sheet.last_stop(self) -> Outlook {
-  if @course is some(course) {
-    course.start
-  } else {
-    Outlook { load: @load, movements: @movements }
-  }
+  if @standing is :on_course(course) { course.start } else { @here() }
 }
 
 // Whether the load has gone from `start` to its next stop, or else is at `goal`, short of that.
@@ -196,7 +220,7 @@ export fn Sheet.new(panel: Panel, grips: [Grip], schedule: [Stage], limits: Limi
   }
 
   claim if succeeds {
-    result.load == 0.0 and not result.is_stuck and identical(result.rig.schedule, schedule)
+    result.load == 0.0 and not result.is_stuck() and identical(result.rig.schedule, schedule)
   }
 
   claim if succeeds { result.setting.max_iterations == limits.max_iterations }
@@ -234,13 +258,13 @@ export fn Sheet.step(edit self) -> Step uses nothing {
     identical(sheet, old self) and goal == F64(sheet.rig.schedule.size)
   }
 
-  claim every Sheet.step_toward(sheet, _) returned step {
-    step == result and identical(sheet, self)
+  claim every Sheet.step_toward(sheet, _) returned progress {
+    progress.step == result and identical(sheet, self)
   }
 
   claim if result == :finished { @is_finished() and identical(self, old self) }
 
-  @step_toward(@rig.last_load())
+  @step_toward(@rig.last_load()).step else panic("the schedule's end is never declined")
 }
 
 // Whether this load is the present one, or one that's still to come in the schedule.
@@ -250,8 +274,8 @@ pub fn Sheet.has_ahead(self, load: F64) -> Bool {
   @load <= load <= @rig.last_load()
 }
 
-// Steps as if the schedule ended at `goal`. It finishes short of that if it can't wait there.
-pub fn Sheet.step_toward(edit self, goal: F64) -> Step uses nothing {
+// Steps as if the schedule ended at `goal`.
+pub fn Sheet.step_toward(edit self, goal: F64) -> Progress uses nothing {
   proved require @has_ahead(goal)
 
   spec before = old self
@@ -293,7 +317,9 @@ pub fn Sheet.step_toward(edit self, goal: F64) -> Step uses nothing {
 
   // **The load waits.**
   claim result == :loaded or identical(@load, before.load)
-  claim if result is :loaded | :finished { before.has_settled() and not before.has_overload() }
+  claim if result is :loaded | :arrived | :declined {
+    before.has_settled() and not before.has_overload()
+  }
 
   // **The load only goes forward,** and no further than the goal or the end of its stage.
   claim if result == :loaded {
@@ -304,19 +330,22 @@ pub fn Sheet.step_toward(edit self, goal: F64) -> Step uses nothing {
   claim if result == :loaded { @has_gone_to_next_stop(before.last_stop(), goal) }
 
   // **Waiting changes nothing that's to come:** no bond, nor the next stop, nor how it's rounded.
-  claim if before.course is some(course) {
+  claim if before.standing is :on_course(course) {
     identical(@bonds, before.bonds)
       and identical(@solver, before.solver)
-      and (@load == course.stop or identical(@course, before.course))
+      and (@load == course.stop or identical(@standing, before.standing))
   }
 
-  claim if before.is_past_last_stop {
-    @is_past_last_stop
+  claim if before.is_past_last_stop() {
+    @is_past_last_stop()
       and identical(@bonds, before.bonds)
       and (result != :loaded or @load < @rig.end_of_stage(before.load))
   }
 
-  claim if @course is some(course) { identical(course.start, before.last_stop()) }
+  claim if @standing is :on_course(course) { identical(course.start, before.last_stop()) }
+
+  // **A sheet that's stuck never changes.**
+  claim if before.is_stuck() { identical(self, before) }
 
   // Each answer means what it says.
   claim if result == :relaxed {
@@ -325,41 +354,46 @@ pub fn Sheet.step_toward(edit self, goal: F64) -> Step uses nothing {
       and @setting.keeps_held(before.movements, @movements)
   }
 
-  claim if result == :finished {
-    (@waits_at(goal) and identical(self, before))
-      or (@is_bound_beyond(goal) and goal < F64(@rig.schedule.size))
-  }
-
+  claim if result == :arrived { @waits_at(goal) and identical(self, before) }
+  claim if result == :declined { @is_bound_beyond(goal) and goal < F64(@rig.schedule.size) }
   claim if result == :unsettled {
-    before.is_stuck or @is_past_last_stop or last Solver.relax returned none
+    before.is_stuck() or @is_past_last_stop() or last Solver.relax returned none
   }
 
-  claim @is_past_last_stop == before.is_past_last_stop or Solver.relax returned none
-  claim @is_stuck == (before.is_stuck or result == :unsettled)
-  claim if result is :broke | :finished | :unsettled { identical(@movements, before.movements) }
+  claim @is_past_last_stop() == before.is_past_last_stop() or Solver.relax returned none
+  claim @is_stuck() == (before.is_stuck() or result == :unsettled)
+  claim if result is :broke | :arrived | :declined | :unsettled {
+    identical(@movements, before.movements)
+  }
 
-  is_at_stop = @course is none and not @is_past_last_stop
-  if is_at_stop and not @is_settled() {
-    @movements = @solver.relax(@setting, @bonds, @movements) else {
-      @is_stuck = true
-      return :unsettled
+  if @standing is :at_stop {
+    if not @is_settled() { return @relax() }
+    if @most_overloaded() is some(bond) {
+      @break_bond(bond)
+      return :broke
     }
 
-    return :relaxed
+    if @load < goal { @find_next_stop() }
   }
 
-  if is_at_stop and @most_overloaded() is some(bond) {
-    @break_bond(bond)
-    return :broke
+  match @standing {
+    :on_course(_) if @load < goal => @follow_course(goal)
+    :past_last_stop if @load < goal => @detour_to(goal)
+    :cannot_move_on if @load < goal => :unsettled
+    :cannot_settle => :unsettled
+    :at_stop | :on_course(_) | :past_last_stop | :cannot_move_on => :arrived
+  }
+}
+
+fn Sheet.relax(edit self) -> Progress {
+  proved require @standing is :at_stop and not @has_settled()
+
+  @movements = @solver.relax(@setting, @bonds, @movements) else {
+    @standing = :cannot_settle
+    return :unsettled
   }
 
-  if @load >= goal { return :finished }
-  if @is_stuck { return :unsettled }
-  if is_at_stop { @find_next_stop() }
-  if @move_load(goal) { return :loaded }
-  if @course is not none { return :finished }
-  @is_stuck = true
-  :unsettled
+  :relaxed
 }
 
 export fn Sheet.is_settled(self) -> Bool {
@@ -369,13 +403,11 @@ export fn Sheet.is_settled(self) -> Bool {
 }
 
 // Whether the lattice has failed to settle, so that the load will go no further.
-export fn Sheet.is_stuck(self) -> Bool {
-  claim result == @is_stuck
-
-  @is_stuck
-}
+export fn Sheet.is_stuck(self) -> Bool { @standing is :cannot_settle | :cannot_move_on }
 
 fn Sheet.gripped(self) -> Setting { Setting { ..@setting, is_held: @rig.is_held } }
+
+fn Sheet.here(self) -> Outlook { Outlook { load: @load, movements: @movements } }
 
 fn Sheet.forces(self) -> List<F64> { forces_of(@bonds, @setting.elasticity, @movements) }
 
@@ -443,11 +475,11 @@ fn Sheet.break_bond(edit self, bond: Size) {
 // That's where a bond is just overloaded, or else the stage's end. No named load has a say in it.
 fn Sheet.find_next_stop(edit self) {
   proved require @has_settled() and not @has_overload() and @load < F64(@rig.schedule.size)
-  proved require @course is none and not @is_past_last_stop
-  claim if @course is some(course) {
+  proved require @standing is :at_stop
+  claim if @standing is :on_course(course) {
     identical(course.start, (old self).last_stop())
   } else {
-    @is_past_last_stop and last Solver.relax returned none
+    @standing is :past_last_stop and last Solver.relax returned none
   }
 
   if @load == 0.0 {
@@ -455,58 +487,72 @@ fn Sheet.find_next_stop(edit self) {
     @solver.reset()
   }
 
-  here = Outlook { load: @load, movements: @movements }
-  gripped = Setting { ..@setting, is_held: @rig.is_held }
-  @course = plot_course(edit @solver, @rig, gripped, @bonds, here, @rig.end_of_stage(@load))
-  @is_past_last_stop = @course is none
+  course = plot_to_next_stop(edit @solver, @rig, @gripped(), @bonds, @here()) else {
+    @standing = :past_last_stop
+    return
+  }
+
+  @standing = :on_course(course)
 }
 
-// Moves the load to its next stop, or to `goal` if that's nearer. Returns false, and leaves the
-// load, if the lattice can't wait at `goal`.
-fn Sheet.move_load(edit self, goal: F64) -> Bool {
-  proved require @course is not none or @is_past_last_stop
-  proved require @load < goal <= F64(@rig.schedule.size)
-  claim if result {
+// Moves the load to its next stop, or to `goal` if that's nearer and the lattice can wait there.
+fn Sheet.follow_course(edit self, goal: F64) -> Progress {
+  proved require @standing is :on_course(_) and @load < goal <= F64(@rig.schedule.size)
+  claim if result == :loaded {
     old @load < @load <= goal and @rig.skips_no_stage(old @load, @load)
-  }
-
-  claim if result { @has_gone_to_next_stop((old self).last_stop(), goal) }
-  claim if old @course is some(course) {
-    identical(@solver, old @solver)
-      and if course.stop <= goal {
-        result and @load == course.stop and @course is none
-      } else {
-        identical(@course, old @course)
-      }
   } else {
-    @course is none and (not result or @load < @rig.end_of_stage(old @load))
+    result == :declined and identical(self, old self)
   }
 
-  gripped = @gripped()
-  if @course is some(course) {
-    prove course.is_toward(goal, @rig, gripped, @bonds)
-    prove @rig.skips_no_stage(course.start.load, course.stop)
-    if goal < course.stop {
-      @movements = course.waiting_place(goal, @rig, gripped, @bonds, @solver) else return false
-      @load = goal
+  claim if result == :loaded { @has_gone_to_next_stop((old self).last_stop(), goal) }
+  claim old @standing is :on_course(course)
+    and identical(@solver, old @solver)
+    and if course.stop <= goal {
+      result == :loaded and @load == course.stop and @standing is :at_stop
     } else {
-      @load = course.stop
-      course.move_points(@load, edit @movements)
-      @rig.move_grips(@load, edit @movements)
-      @course = none
+      identical(@standing, old @standing)
     }
-  } else {
-    if goal >= @rig.end_of_stage(@load) { return false }
-    here = Outlook { load: @load, movements: @movements }
-    detour = plot_course(edit @solver, @rig, gripped, @bonds, here, goal) else return false
-    prove detour.is_toward(goal, @rig, gripped, @bonds)
-    if detour.stop < goal { return false }
-    @movements = detour.waiting_place(goal, @rig, gripped, @bonds, @solver) else return false
+
+  :on_course(course) = @standing else panic("it has no course")
+  gripped = @gripped()
+  prove course.is_toward(goal, @rig, gripped, @bonds)
+  prove @rig.skips_no_stage(course.start.load, course.stop)
+  if goal < course.stop {
+    @movements = course.waiting_place(goal, @rig, gripped, @bonds, @solver) else return :declined
     @load = goal
+  } else {
+    @load = course.stop
+    course.move_points(@load, edit @movements)
+    @rig.move_grips(@load, edit @movements)
+    @standing = :at_stop
   }
 
   @setting = gripped
-  true
+  :loaded
+}
+
+// Moves the load to `goal` with no stop to aim at, or else leaves the sheet stuck.
+fn Sheet.detour_to(edit self, goal: F64) -> Progress {
+  proved require @standing is :past_last_stop and @load < goal <= F64(@rig.schedule.size)
+  claim if result == :loaded {
+    @standing is :past_last_stop
+      and @load == goal < @rig.end_of_stage(old @load)
+      and @rig.skips_no_stage(old @load, @load)
+  } else {
+    result == :unsettled and @standing is :cannot_move_on
+  }
+
+  claim if result == :loaded { @has_gone_to_next_stop((old self).last_stop(), goal) }
+
+  gripped = @gripped()
+  @movements = find_detour(edit @solver, @rig, gripped, @bonds, @here(), goal) else {
+    @standing = :cannot_move_on
+    return :unsettled
+  }
+
+  @load = goal
+  @setting = gripped
+  :loaded
 }
 
 // The place in the schedule, from 0 to the number of stages.

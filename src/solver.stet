@@ -95,7 +95,8 @@ pub fn Solver.relax(edit self, setting: Setting, bonds: [Bond], start: [F64]) ->
 // differently.
 pub fn Solver.touch_up(self, setting: Setting, bonds: [Bond], start: [F64]) -> List<F64>? {
   claim if result is some(movements) {
-    setting.balances(forces_of(bonds, setting.elasticity, movements))
+    setting.keeps_held(start, movements)
+      and setting.balances(forces_of(bonds, setting.elasticity, movements))
   }
 
   attempt = descend(try @factor, setting, bonds, start, stops_at_rounding: false)
