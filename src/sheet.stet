@@ -1,4 +1,9 @@
 // A sheet under test. This is the only module that can break a bond or move the load.
+//
+// This file has what a sheet holds, the rules that it keeps and what C++ can call. Its two parts
+// have the work of a step.
+
+part sheet_load, sheet_steps
 
 import ./bonds { Bond, are_as_flawed, forces_of, has_fallen_to_tip, weaken_around }
 import ./course { Course, can_wait, find_detour, plot_to_next_stop }
@@ -30,35 +35,6 @@ pub data Break {
 
 // What one step did. After `finished` or `unsettled`, another step changes nothing.
 pub type Step = relaxed | broke | loaded | finished | unsettled
-
-// What one step toward a named load did, and how a step toward the schedule's end reports that.
-pub table Progress | step: Step? {
-  relaxed          | :relaxed
-  broke            | :broke
-  loaded           | :loaded
-  // It's at the goal, and has nothing left to do there.
-  arrived          | :finished
-  // It's short of the goal, since waiting there could change the breaks. It can still go beyond.
-  declined         | none
-  unsettled        | :unsettled
-}
-
-// Where the load stands. Left to itself, it goes from stop to stop: load 0, each failure and each
-// stage's end. Only a named load leaves it anywhere else.
-type Standing =
-  // The lattice may have to relax, and bonds to break, before the load goes on.
-  | at_stop
-  // It waits short of the next stop. It keeps its course, since a new one from here would round
-  // differently, and that can decide which way a crack goes.
-  | on_course(Course)
-  // The lattice can settle at no further stop. A plain run ends here, so named loads may take it
-  // further, but never to a break or out of the stage.
-  | past_last_stop
-  // It's stuck at a stop, where the lattice has failed to settle.
-  | cannot_settle
-  // It's stuck past its last stop, with the lattice settled. The load isn't tried again, since
-  // rounding could let it move on.
-  | cannot_move_on
 
 pub type Sheet {
   lattice: Lattice,
@@ -174,37 +150,6 @@ pub spec fn Sheet.waits_at(self, load: F64) -> Bool {
 
 pub spec fn Sheet.is_finished(self) -> Bool { @waits_at(F64(@rig.schedule.size)) }
 
-// Whether it's still short of this load, and a plain run would go past it without stopping.
-pub spec fn Sheet.is_bound_beyond(self, load: F64) -> Bool {
-  @standing is :on_course(course) and @load < load < course.stop
-}
-
-spec fn Sheet.is_past_last_stop(self) -> Bool { @standing is :past_last_stop | :cannot_move_on }
-
-// No bond is more overloaded, and no earlier one ties with it.
-spec fn Sheet.is_most_overloaded(self, bond: Size) -> Bool {
-  bond < @bonds.size and @is_overloaded(bond) and every other in 0..@bonds.size {
-    if @is_overloaded(other) {
-      not (@overload(other) > @overload(bond))
-        and not (other < bond and @overload(other) == @overload(bond))
-    }
-  }
-}
-
-// Where its course starts, if it's on one.
-spec fn Sheet.last_stop(self) -> Outlook {
-  if @standing is :on_course(course) { course.start } else { @here() }
-}
-
-// Whether the load has gone from `start` to its next stop, or else is at `goal`, short of that.
-spec fn Sheet.has_gone_to_next_stop(self, start: Outlook, goal: F64) -> Bool {
-  any course: Course {
-    identical(course.start, start)
-      and course.is_toward(goal, @rig, @gripped(), @bonds)
-      and @load == min(course.stop, goal)
-  }
-}
-
 // Makes a sheet that nothing holds, and that hasn't yet relaxed.
 export fn Sheet.new(panel: Panel, grips: [Grip], schedule: [Stage], limits: Limits) -> Sheet
     fails Problem uses nothing {
@@ -267,135 +212,6 @@ export fn Sheet.step(edit self) -> Step uses nothing {
   @step_toward(@rig.last_load()).step else panic("the schedule's end is never declined")
 }
 
-// Whether this load is the present one, or one that's still to come in the schedule.
-pub fn Sheet.has_ahead(self, load: F64) -> Bool {
-  claim result == (load >= 0.0 and load >= @load and load <= F64(@rig.schedule.size))
-
-  @load <= load <= @rig.last_load()
-}
-
-// Steps as if the schedule ended at `goal`.
-pub fn Sheet.step_toward(edit self, goal: F64) -> Progress uses nothing {
-  proved require @has_ahead(goal)
-
-  spec before = old self
-
-  // **Breaking.** One bond breaks just when the lattice has settled with an overload. It's the most
-  // overloaded, or the first of those that tie, and it's added to the breaks.
-  claim (result == :broke) == (before.has_settled() and before.has_overload())
-  claim if result == :broke {
-    @breaks.size == before.breaks.size + 1
-      and identical(@breaks[..before.breaks.size], before.breaks)
-      and @breaks.last() is some(entry)
-      and before.is_most_overloaded(entry.bond)
-      and identical(entry.load, before.load)
-      and identical(entry.stress, before.stress(entry.bond))
-      and identical(entry.grips, before.grips())
-      and every index, bond in before.bonds {
-        index == entry.bond
-          or identical(@bonds[index], bond)
-          or (has_fallen_to_tip(bond, @bonds[index])
-            and @lattice.distance(bond.link, entry.at) <= 1.25)
-      }
-  } else {
-    identical(@bonds, before.bonds) and identical(@breaks, before.breaks)
-  }
-
-  // **A break names a fine flaw just when that flaw's opening broke the bond.**
-  claim if result == :broke and @breaks.last() is some(entry) {
-    if before.is_pulled_open(entry.bond) {
-      is_origin(entry.fine_flaw, @fine_flaws, entry.bond, before.bonds[entry.bond].strength)
-    } else {
-      entry.fine_flaw is none
-    }
-  }
-
-  // **Compression opens no flaw.** A break only names one if its bond was stretched.
-  claim if result == :broke and @breaks.last() is some(entry) and entry.fine_flaw is not none {
-    before.bonds[entry.bond].strain(before.movements)[0] > 0.0
-  }
-
-  // **The load waits.**
-  claim result == :loaded or identical(@load, before.load)
-  claim if result is :loaded | :arrived | :declined {
-    before.has_settled() and not before.has_overload()
-  }
-
-  // **The load only goes forward,** and no further than the goal or the end of its stage.
-  claim if result == :loaded {
-    before.load < @load <= goal and @rig.skips_no_stage(before.load, @load)
-  }
-
-  // **The load stops at each failure,** however long the stage is.
-  claim if result == :loaded { @has_gone_to_next_stop(before.last_stop(), goal) }
-
-  // **Waiting changes nothing that's to come:** no bond, nor the next stop, nor how it's rounded.
-  claim if before.standing is :on_course(course) {
-    identical(@bonds, before.bonds)
-      and identical(@solver, before.solver)
-      and (@load == course.stop or identical(@standing, before.standing))
-  }
-
-  claim if before.is_past_last_stop() {
-    @is_past_last_stop()
-      and identical(@bonds, before.bonds)
-      and (result != :loaded or @load < @rig.end_of_stage(before.load))
-  }
-
-  claim if @standing is :on_course(course) { identical(course.start, before.last_stop()) }
-
-  // **A sheet that's stuck never changes.**
-  claim if before.is_stuck() { identical(self, before) }
-
-  // Each answer means what it says.
-  claim if result == :relaxed {
-    not before.has_settled()
-      and @has_settled()
-      and @setting.keeps_held(before.movements, @movements)
-  }
-
-  claim if result == :arrived { @waits_at(goal) and identical(self, before) }
-  claim if result == :declined { @is_bound_beyond(goal) and goal < F64(@rig.schedule.size) }
-  claim if result == :unsettled {
-    before.is_stuck() or @is_past_last_stop() or last Solver.relax returned none
-  }
-
-  claim @is_past_last_stop() == before.is_past_last_stop() or Solver.relax returned none
-  claim @is_stuck() == (before.is_stuck() or result == :unsettled)
-  claim if result is :broke | :arrived | :declined | :unsettled {
-    identical(@movements, before.movements)
-  }
-
-  if @standing is :at_stop {
-    if not @is_settled() { return @relax() }
-    if @most_overloaded() is some(bond) {
-      @break_bond(bond)
-      return :broke
-    }
-
-    if @load < goal { @find_next_stop() }
-  }
-
-  match @standing {
-    :on_course(_) if @load < goal => @follow_course(goal)
-    :past_last_stop if @load < goal => @detour_to(goal)
-    :cannot_move_on if @load < goal => :unsettled
-    :cannot_settle => :unsettled
-    :at_stop | :on_course(_) | :past_last_stop | :cannot_move_on => :arrived
-  }
-}
-
-fn Sheet.relax(edit self) -> Progress {
-  proved require @standing is :at_stop and not @has_settled()
-
-  @movements = @solver.relax(@setting, @bonds, @movements) else {
-    @standing = :cannot_settle
-    return :unsettled
-  }
-
-  :relaxed
-}
-
 export fn Sheet.is_settled(self) -> Bool {
   claim result == @has_settled()
 
@@ -405,155 +221,9 @@ export fn Sheet.is_settled(self) -> Bool {
 // Whether the lattice has failed to settle, so that the load will go no further.
 export fn Sheet.is_stuck(self) -> Bool { @standing is :cannot_settle | :cannot_move_on }
 
-fn Sheet.gripped(self) -> Setting { Setting { ..@setting, is_held: @rig.is_held } }
-
-fn Sheet.here(self) -> Outlook { Outlook { load: @load, movements: @movements } }
-
 fn Sheet.forces(self) -> List<F64> { forces_of(@bonds, @setting.elasticity, @movements) }
 
 fn Sheet.stress(self, bond: Size) -> F64 { @bonds[bond].stress(@setting.elasticity, @movements) }
-
-fn Sheet.overload(self, bond: Size) -> F64 {
-  @bonds[bond].overload(@setting.elasticity, @movements)
-}
-
-// Whether tension alone is beyond the bond's strength.
-fn Sheet.is_pulled_open(self, bond: Size) -> Bool {
-  @setting.elasticity.opens(@bonds[bond].strain(@movements), @bonds[bond].strength)
-}
-
-// Of bonds that tie, it returns the first.
-fn Sheet.most_overloaded(self) -> Size? {
-  claim if result is some(bond) { @is_most_overloaded(bond) } else { not @has_overload() }
-
-  var worst: Size? = none, worst_overload = 0.0
-  for index, bond in @bonds {
-    invariant if worst is some(found) {
-      found < index
-        and @is_overloaded(found)
-        and identical(worst_overload, @overload(found))
-        and every other in 0..found {
-          not (@is_overloaded(other) and @overload(other) == worst_overload)
-        }
-    }
-
-    invariant every other in 0..index {
-      if @is_overloaded(other) {
-        worst is not none and not (@overload(other) > worst_overload)
-      }
-    }
-
-    if bond.state is :intact and @stress(index) > bond.strength {
-      overload = @overload(index)
-      if worst is none or overload > worst_overload { (worst, worst_overload) = (index, overload) }
-    }
-  }
-
-  worst
-}
-
-fn Sheet.break_bond(edit self, bond: Size) {
-  proved require @has_settled() and @is_most_overloaded(bond)
-
-  // Without this the results would be the same, but far slower, so no test would notice.
-  claim Solver.remove called
-
-  link = @bonds[bond].link
-  at = @lattice.middle(link)
-  fine_flaw = if @is_pulled_open(bond) {
-    find_origin(@fine_flaws, bond, @bonds[bond].strength)
-  } else {
-    none
-  }
-
-  @breaks.push(Break { bond, at, load: @load, stress: @stress(bond), grips: @grips(), fine_flaw })
-  @bonds[bond].state = :broken
-  weaken_around(edit @bonds, @lattice, link)
-  @solver.remove(@setting, link)
-}
-
-// That's where a bond is just overloaded, or else the stage's end. No named load has a say in it.
-fn Sheet.find_next_stop(edit self) {
-  proved require @has_settled() and not @has_overload() and @load < F64(@rig.schedule.size)
-  proved require @standing is :at_stop
-  claim if @standing is :on_course(course) {
-    identical(course.start, (old self).last_stop())
-  } else {
-    @standing is :past_last_stop and last Solver.relax returned none
-  }
-
-  if @load == 0.0 {
-    @rig.close_on(@movements)
-    @solver.reset()
-  }
-
-  course = plot_to_next_stop(edit @solver, @rig, @gripped(), @bonds, @here()) else {
-    @standing = :past_last_stop
-    return
-  }
-
-  @standing = :on_course(course)
-}
-
-// Moves the load to its next stop, or to `goal` if that's nearer and the lattice can wait there.
-fn Sheet.follow_course(edit self, goal: F64) -> Progress {
-  proved require @standing is :on_course(_) and @load < goal <= F64(@rig.schedule.size)
-  claim if result == :loaded {
-    old @load < @load <= goal and @rig.skips_no_stage(old @load, @load)
-  } else {
-    result == :declined and identical(self, old self)
-  }
-
-  claim if result == :loaded { @has_gone_to_next_stop((old self).last_stop(), goal) }
-  claim old @standing is :on_course(course)
-    and identical(@solver, old @solver)
-    and if course.stop <= goal {
-      result == :loaded and @load == course.stop and @standing is :at_stop
-    } else {
-      identical(@standing, old @standing)
-    }
-
-  :on_course(course) = @standing else panic("it has no course")
-  gripped = @gripped()
-  prove course.is_toward(goal, @rig, gripped, @bonds)
-  prove @rig.skips_no_stage(course.start.load, course.stop)
-  if goal < course.stop {
-    @movements = course.waiting_place(goal, @rig, gripped, @bonds, @solver) else return :declined
-    @load = goal
-  } else {
-    @load = course.stop
-    course.move_points(@load, edit @movements)
-    @rig.move_grips(@load, edit @movements)
-    @standing = :at_stop
-  }
-
-  @setting = gripped
-  :loaded
-}
-
-// Moves the load to `goal` with no stop to aim at, or else leaves the sheet stuck.
-fn Sheet.detour_to(edit self, goal: F64) -> Progress {
-  proved require @standing is :past_last_stop and @load < goal <= F64(@rig.schedule.size)
-  claim if result == :loaded {
-    @standing is :past_last_stop
-      and @load == goal < @rig.end_of_stage(old @load)
-      and @rig.skips_no_stage(old @load, @load)
-  } else {
-    result == :unsettled and @standing is :cannot_move_on
-  }
-
-  claim if result == :loaded { @has_gone_to_next_stop((old self).last_stop(), goal) }
-
-  gripped = @gripped()
-  @movements = find_detour(edit @solver, @rig, gripped, @bonds, @here(), goal) else {
-    @standing = :cannot_move_on
-    return :unsettled
-  }
-
-  @load = goal
-  @setting = gripped
-  :loaded
-}
 
 // The place in the schedule, from 0 to the number of stages.
 export fn Sheet.load(self) -> F64 {
