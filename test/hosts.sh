@@ -1,67 +1,37 @@
 #!/bin/sh
-# Builds the library for C++, and runs the C++ tests. It runs in the package's folder.
+# Builds the library once, and runs the tests in hosts/cpp/tests side by side. To run just some, name
+# their files. It runs in the package's folder.
 set -eu
 
-stet build --lib c crack.stet -o dist/c
 compile() {
-  name=$1
-  shift
-  c++ -std=c++20 -O2 -Wall -Wextra -Werror -isystem dist/c "$@" "hosts/cpp/$name.cpp" dist/c/libcrack.a -pthread -o "dist/$name"
+  c++ -std=c++20 -O2 -Wall -Wextra -Werror -isystem dist/c -Ihosts/cpp "$1" dist/c/libcrack.a -pthread -o "$2"
 }
 
-compile tests
-dist/tests
+# A test is a C++ program, or a script that can call `compile`.
+run_test() {
+  case $1 in
+    *.sh) . "$1" ;;
+    *)
+      program=dist/$(basename "$1" .cpp)
+      compile "$1" "$program"
+      "$program"
+      ;;
+  esac
+}
 
-# The demo has to write its table and pictures, and to say so when it can't.
-compile lab
-results=$(mktemp -d)
-trap 'rm -rf "$results"' EXIT
-for test in stretch bend; do
-  dist/lab $test "$results/$test" 2 2 > "$results/printed"
-  test "$(wc -l < "$results/$test/panels.csv")" -eq 3
-
-  # Each row has what was printed for its panel, and no peak is below its first failure.
-  awk -F, 'NR == 1 { unit = substr($3, 6) } NR > 1 && $2 <= $3 {
-    printf "panel %d: first failure at (%.1f, %.1f) under %.0f %s, peak %.0f %s, fragments: %d\n",
-      $1, $4, $5, $2, unit, $3, unit, $8
-  }' "$results/$test/panels.csv" > "$results/rows"
-  grep '^panel' "$results/printed" | diff - "$results/rows"
-  grep -q "polyline stroke='#c1121f'" "$results/$test/panel-2.svg"
+stet build --lib c crack.stet -o dist/c
+[ $# -gt 0 ] || set -- hosts/cpp/tests/*_tests.*
+started=
+for file in "$@"; do
+  run_test "$file" &
+  started="$started $!:$file"
 done
 
-diff - "$results/printed" <<'END'
-panel 1: first failure at (69.5, 4.0) under 2296 Nmm, peak 2296 Nmm, fragments: 1
-panel 2: first failure at (57.5, 4.0) under 2162 Nmm, peak 2261 Nmm, fragments: 1
-peaks: least 2261, median 2278, most 2296 Nmm
-END
-
-# Each origin is on a long edge, and its depth gives the load on the panel's 30 square millimetres,
-# once the 1.8 MPa that's left of the edge's compression is overcome.
-dist/lab finish "$results/finish" 2 2 > "$results/printed"
-test "$(cut -d, -f1 "$results/finish/panels.csv" | tr '\n' ' ')" = "finish ground ground polished polished "
-awk -F, 'NR > 1 && ($5 == 0 || $5 == 60) {
-  share = ($3 / 30 - 1.8) / (0.75 / (1.12 * sqrt(3.14159 * $6 / 1000)))
-  if (share < 0.95 || share > 1.05) next
-  printf "panel %d, %s: failed under %.0f N, from a flaw %.1f microns deep at (%.1f, %.1f)\n",
-    $2, $1, $3, 1000 * $6, $4, $5
-}' "$results/finish/panels.csv" > "$results/rows"
-grep '^panel' "$results/printed" | diff - "$results/rows"
-grep -q "polyline stroke='#c1121f'" "$results/finish/panel-4.svg"
-
-expect_exit() {
-  expected=$1
-  shift
-  status=0
-  "$@" 2> "$results/errors" || status=$?
-  test $status -eq "$expected"
-}
-
-expect_exit 2 dist/lab twist "$results"
-expect_exit 1 dist/lab bend "$results" 1 0.001
-grep -q "the spacing needs more lattice points than max_points allows" "$results/errors"
-
-# The peaks' summary is only printed, so losing it is a failure too.
-if [ -w /dev/full ]; then
-  expect_exit 1 dist/lab bend "$results" 1 2 > /dev/full
-  grep -q "can't write the summary" "$results/errors"
-fi
+status=0
+for job in $started; do
+  if ! wait "${job%%:*}"; then
+    echo "${job#*:} failed" >&2
+    status=1
+  fi
+done
+exit $status

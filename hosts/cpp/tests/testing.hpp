@@ -9,10 +9,10 @@
 
 using namespace crack;
 
-#define EXPECT(condition) ((condition) ? void() : fail(__LINE__, #condition))
+#define EXPECT(condition) ((condition) ? void() : fail(__FILE__, __LINE__, #condition))
 
-[[noreturn]] inline void fail(int line, const char *condition) {
-  std::fprintf(stderr, "tests.cpp:%d: failed: %s\n", line, condition);
+[[noreturn]] inline void fail(const char *file, int line, const char *condition) {
+  std::fprintf(stderr, "%s:%d: failed: %s\n", file, line, condition);
   std::exit(1);
 }
 
