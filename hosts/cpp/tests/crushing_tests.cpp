@@ -1,5 +1,5 @@
 // Holds README.md's figures for how much compression breaks glass, in the built library.
-#include "tough_strip.hpp"
+#include "turned.hpp"
 
 // In MPa, over the strip's whole section.
 static double first_failure_under(const Panel &panel, double move, double degrees = 0) {
@@ -64,7 +64,7 @@ static void sound_glass_is_crushed_by_a_few_times_its_strength() {
 static Panel strengthened_panel(double compression = 700) {
   Panel panel = tough_strip();
   panel.glass.strength = 3000;
-  panel.built_in = {{rectangle(-1, -1, 41, 2), {-compression, 0, 0}}, {rectangle(-1, 18, 41, 21), {-compression, 0, 0}}};
+  panel.built_in = compressed_edges(2, compression);
   return panel;
 }
 

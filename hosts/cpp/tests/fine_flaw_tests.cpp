@@ -1,5 +1,5 @@
 // Tests toughness and fine flaws in the built library.
-#include "tough_strip.hpp"
+#include "turned.hpp"
 
 static int64_t breaks_naming_flaws(const Sheet &sheet) {
   return std::ranges::count_if(sheet.breaks(), [](const Break &entry) { return entry.fine_flaw.has_value(); });
@@ -78,7 +78,7 @@ static void the_deepest_fine_flaw_is_the_origin() {
 
 static void built_in_compression_holds_a_fine_flaw_shut() {
   Panel panel = finely_flawed_strip();
-  panel.built_in = {{rectangle(-1, -1, 41, 4), {-100, 0, 0}}, {rectangle(-1, 16, 41, 21), {-100, 0, 0}}};
+  panel.built_in = compressed_edges(4, 100);
   EXPECT(is_near(opening_force(panel, 0), 1800, 0.03));
 }
 
@@ -179,11 +179,12 @@ static void a_bad_finish_is_refused() {
 // A tenth of the compression relaxes away.
 static void compression_that_is_two_spacings_deep_counts_at_any_slope() {
   Panel panel = finely_flawed_strip();
-  panel.built_in = {{rectangle(-1, -1, 41, 1), {-100, 0, 0}}, {rectangle(-1, 19, 41, 21), {-100, 0, 0}}};
+  panel.built_in = compressed_edges(1, 100);
   for (double degrees : {0, 3, 15, 27, 90}) EXPECT(is_near(opening_force(panel, degrees), 1195 + 900, 0.03));
 }
 
-// README.md gives these errors. The tension at the side of a hole in a wide plate is three times the pull.
+// README.md gives these means. Its ranges are wider, since they're from a larger sweep that no test
+// repeats. The tension at the side of a hole in a wide plate is three times the pull.
 static void a_fine_flaw_in_a_round_hole_opens_late() {
   struct Case {
     double radius, least, mean, most;

@@ -1,9 +1,8 @@
 // Tests that long lists of zones and flaws load quickly, in the built library.
 #include <ctime>
 #include <memory>
-#include <random>
 
-#include "tough_strip.hpp"
+#include "turned.hpp"
 
 // It has 101,773 points.
 static Panel large_panel() {
@@ -55,8 +54,6 @@ static void ten_thousand_scratches_load_quickly() {
 
 // Each item should cost about as much as the bonds around it, whatever its shape and place.
 static void any_long_list_of_small_zones_and_flaws_loads_quickly() {
-  std::mt19937 random(1);
-  auto between = [&](double low, double high) { return low + (high - low) * random() / random.max(); };
   for (Point size : {Point{150, 60}, {900, 10}, {10, 900}}) {
     Panel panel = large_panel();
     panel.outline = rectangle(0, 0, size.x, size.y);

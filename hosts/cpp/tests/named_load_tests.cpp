@@ -1,5 +1,5 @@
 // Tests running a sheet to a named load, in the built library.
-#include "tough_strip.hpp"
+#include "samples.hpp"
 
 static const Stage bend = {{0, 0, -0.006}, {0, 0, 0.006}};
 

@@ -2,7 +2,7 @@
 #include <sstream>
 
 #include "picture.hpp"
-#include "tough_strip.hpp"
+#include "samples.hpp"
 
 // Returns the numbers in each value that follows this text.
 static std::vector<std::vector<double>> values_after(const std::string &svg, const std::string &text) {

@@ -1,7 +1,5 @@
 // Tests fine flaws on curved edges, in the built library.
-#include <random>
-
-#include "tough_strip.hpp"
+#include "turned.hpp"
 
 // Its flaws open at 119.5 MPa. By Lamé's solution, the tension all round its edge is 0.195 times
 // the compression in its middle.
@@ -43,20 +41,8 @@ static void so_does_a_flaw_at_any_half_degree() {
   }
 }
 
-static double between(double low, double high) {
-  static std::mt19937 random(1);
-  return low + (high - low) * random() / random.max();
-}
-
-// The panels below have a spacing of 1. They take the extremes of Poisson's ratio in turn, and are
-// too tough to break.
-static Panel unbreakable(const Polygon &outline, int draw) {
-  Panel panel = {.outline = outline, .glass = tough_strip().glass, .spacing = 1};
-  panel.glass.poissons_ratio = draw % 3 == 0 ? 0 : draw % 3 == 1 ? 0.22 : 0.33;
-  panel.glass.strength = 1e15;
-  panel.glass.toughness = 1e4;
-  return panel;
-}
+// The draws take the extremes of Poisson's ratio in turn.
+static double ratio_of(int draw) { return draw % 3 == 0 ? 0 : draw % 3 == 1 ? 0.22 : 0.33; }
 
 // It's about the origin, has both of its ends, and has 64 corners to the circle or more. They may be
 // uneven, and any may be repeated.
@@ -83,16 +69,6 @@ static void add_flaws(Panel &panel, double radius, double from, double to) {
   }
 }
 
-// The tension along the edge that each flaw acts as if it were under.
-static std::vector<double> felt_tensions(const Sheet &sheet) {
-  EXPECT(sheet.is_settled() && sheet.breaks().empty());
-  std::vector<double> stresses = sheet.stresses(), felt;
-  for (const PlacedFlaw &flaw : sheet.fine_flaws()) {
-    felt.push_back(stresses[flaw.bond.value()] / flaw.bond_strength * flaw.opening_tension);
-  }
-  return felt;
-}
-
 // Every flaw that's under tension opens within `errors` of it, and no other feels any.
 struct Errors {
   double early, late;
@@ -115,7 +91,7 @@ struct Errors {
 // It has a hole unless `inner` is 0. By Lamé's solution, the tension at an edge is 1 - Poisson's
 // ratio times what the built-in stress there has over its mean.
 static void expect_of_ring(double inner, double outer, int draw, Errors errors) {
-  Panel panel = unbreakable(any_circle(outer), draw);
+  Panel panel = unbreakable(any_circle(outer), ratio_of(draw));
   add_flaws(panel, outer, 0, 360);
   if (inner > 0) {
     panel.holes = {any_circle(inner)};
@@ -135,7 +111,7 @@ static void expect_of_ring(double inner, double outer, int draw, Errors errors) 
 
 // Half of a ring stands on rollers, which bend it one way and then the other. The tension is Golovin's.
 static void expect_of_arch(double inner, double outer, int draw, Errors errors) {
-  Panel panel = unbreakable(arc(inner, 0, 180), draw);
+  Panel panel = unbreakable(arc(inner, 0, 180), ratio_of(draw));
   Polygon outside = arc(outer, 0, 180);
   panel.outline.insert(panel.outline.end(), outside.rbegin(), outside.rend());
   for (double radius : {inner, outer}) add_flaws(panel, radius, 45, 135);
@@ -180,8 +156,8 @@ static void a_tighter_curve_has_larger_errors() {
 static void a_compressed_rim_of_two_spacings_holds_every_flaw_on_a_curve_shut() {
   for (int draw = 0; draw < 9; draw++) {
     double inner = draw < 6 ? 0 : between(18, 25), outer = inner > 0 ? inner + 15 : between(4, 30);
-    Panel panel = unbreakable(any_circle(outer), draw);
-    panel.built_in = {{panel.outline, {-900, -900, 0}}, {circle({0, 0}, outer - 2), {900, 900, 0}}};
+    Panel panel = unbreakable(any_circle(outer), ratio_of(draw));
+    panel.built_in = compressed_rim(panel.outline, circle({0, 0}, outer - 2), 900);
     add_flaws(panel, outer, 0, 360);
     if (inner > 0) {
       panel.holes = {any_circle(inner)};
@@ -195,7 +171,7 @@ static void a_compressed_rim_of_two_spacings_holds_every_flaw_on_a_curve_shut() 
 
 // It's 3 by 2.6 radii, and its middle is in compression. It has a flaw in each side of its corners.
 static std::vector<double> tensions_at_round_corners(double spacings_in_radius, double degrees) {
-  Panel panel = unbreakable({}, 1);
+  Panel panel = unbreakable({}, 0.22);
   panel.spacing = 1 / spacings_in_radius;
   panel.built_in = {{{}, {-800, -800, 0}}};
   for (int quarter = 0; quarter < 4; quarter++) {

@@ -3,7 +3,7 @@
 #include <future>
 
 #include "cover_glass.hpp"
-#include "testing.hpp"
+#include "turned.hpp"
 
 static Panel plate(double width, double height, double weibull_modulus = INFINITY, int64_t seed = 0) {
   return {.outline = rectangle(0, 0, width, height),
@@ -199,24 +199,14 @@ struct Forces {
 // Pulls apart a strip with an open flaw in its lower edge. The whole test is turned against the
 // lattice by `degrees`.
 static Forces break_strip(double x, double depth, double degrees = 0, double ratio = 0.22) {
-  double cos = std::cos(degrees * std::numbers::pi / 180), sin = std::sin(degrees * std::numbers::pi / 180);
-  auto turned = [&](Polygon points) {
-    for (Point &point : points) point = {point.x * cos - point.y * sin, point.x * sin + point.y * cos};
-    return points;
-  };
-  Polygon line = turned({{x, -1}, {x, depth}});
-  Panel panel = {.outline = turned(rectangle(0, 0, 40, 20)),
-                 .flaws = {{{line[0], line[1]}, 0}},
-                 .glass = {.thickness = 0.5, .youngs_modulus = 72'000, .poissons_ratio = ratio, .strength = 23.29,
-                           .weibull_modulus = INFINITY, .seed = 0},
-                 .spacing = 0.5};
-  std::vector<Grip> grips = end_grips(40, 20, crack_Hold_clamp);
-  for (Grip &grip : grips) grip.region = turned(grip.region);
-  Sheet sheet(panel, grips, {{{0, 0, 0}, {0.2 * cos, 0.2 * sin, 0}}});
-  EXPECT(sheet.run() && distance(sheet.first_failure().value().at, line[1]) < 0.75);
+  Panel panel = strip();
+  panel.flaws[0].line = {{x, -1}, {x, depth}};
+  panel.glass.poissons_ratio = ratio;
+  Sheet sheet = turned_test(panel, degrees, {0.2});
+  EXPECT(sheet.run() && distance(sheet.first_failure().value().at, turned({x, depth}, degrees)) < 0.75);
 
   std::vector<double> forces;
-  for (const Break &entry : sheet.breaks()) forces.push_back(entry.grips[1].force_x * cos + entry.grips[1].force_y * sin);
+  for (const Break &entry : sheet.breaks()) forces.push_back(pull_at(entry, degrees));
   return {forces[0], std::ranges::max(forces)};
 }
 

@@ -1,6 +1,6 @@
 // Tests fine flaws that are pressed shut, in the built library.
 #include "cover_glass.hpp"
-#include "tough_strip.hpp"
+#include "turned.hpp"
 
 // Its flaw opens at 37.8 MPa, or an eightieth of what the glass bears.
 static Panel deeply_flawed_strip() {
@@ -11,7 +11,7 @@ static Panel deeply_flawed_strip() {
 
 static void compressed_skins_hold_a_flaw_shut_until_a_pull_overcomes_them() {
   Panel panel = deeply_flawed_strip();
-  panel.built_in = {{rectangle(-1, -1, 41, 2), {-700, 0, 0}}, {rectangle(-1, 18, 41, 21), {-700, 0, 0}}};
+  panel.built_in = compressed_edges(2, 700);
   Sheet untouched = turned_test(panel, 90, {}, {});
   EXPECT(untouched.run() && untouched.breaks().empty());
   EXPECT(is_near(opening_force(panel, 90, strip_clamps, 0.6), 6210, 0.01));
@@ -63,7 +63,7 @@ static void a_ground_cover_glass_with_a_compressed_rim_stays_whole() {
   Panel panel = {.outline = rounded_outline(6), .glass = deeply_flawed_strip().glass, .spacing = 1};
   Polygon core;
   for (auto [x, y] : rounded_outline(4)) core.push_back({x + (x < length / 2 ? 2 : -2), y + (y < width / 2 ? 2 : -2)});
-  panel.built_in = {{panel.outline, {-900, -900, 0}}, {core, {900, 900, 0}}};
+  panel.built_in = compressed_rim(panel.outline, core, 900);
   panel.finishes = {{.region = panel.outline, .flaws_per_mm = 5, .median_depth = 0.025, .spread = 0.35}};
   for (int seed = 1; seed <= 20; seed++) {
     panel.glass.seed = seed;
@@ -72,24 +72,15 @@ static void a_ground_cover_glass_with_a_compressed_rim_stays_whole() {
   }
 }
 
-// It's flawed all round, but too tough to break.
-static Panel unbreakable_strip(double ratio) {
-  Panel panel = tough_strip(1);
-  panel.glass.poissons_ratio = ratio;
-  panel.glass.strength = 1e15;
-  panel.glass.toughness = 1e4;
-  panel.finishes = {{.region = rectangle(-99, -99, 99, 99), .flaws_per_mm = 8, .median_depth = 0.01, .spread = 0}};
-  return panel;
-}
-
 // Runs it, and returns the most tension that a flaw feels if it's at least `clearance` from these places.
 static double most_tension(Sheet &sheet, const Polygon &places = {}, double clearance = 0) {
-  EXPECT(sheet.run() && sheet.breaks().empty());
-  std::vector<double> stresses = sheet.stresses();
+  EXPECT(sheet.run());
+  std::vector<double> felt = felt_tensions(sheet);
+  std::vector<PlacedFlaw> flaws = sheet.fine_flaws();
   double most = 0;
-  for (const PlacedFlaw &flaw : sheet.fine_flaws()) {
-    if (std::ranges::any_of(places, [&](Point place) { return distance(place, flaw.at) < clearance; })) continue;
-    most = std::max(most, stresses[flaw.bond.value()] / flaw.bond_strength * flaw.opening_tension);
+  for (size_t flaw = 0; flaw < flaws.size(); flaw++) {
+    auto is_close = [&](Point place) { return distance(place, flaws[flaw].at) < clearance; };
+    if (std::ranges::none_of(places, is_close)) most = std::max(most, felt[flaw]);
   }
   return most;
 }
@@ -98,13 +89,13 @@ static double most_tension(Sheet &sheet, const Polygon &places = {}, double clea
 static void compression_only_pulls_on_flaws_near_corners_cracks_and_shallow_grips() {
   for (double ratio : {0.0, 0.22, 0.33}) {
     for (double degrees = 0; degrees <= 30; degrees += 2.5) {
-      Panel rimmed = unbreakable_strip(ratio), plain = rimmed, cracked = rimmed;
-      Polygon core = rectangle(2, 2, 38, 18);
-      for (Point &corner : rimmed.outline) corner = turned(corner, degrees);
-      for (Point &corner : core) corner = turned(corner, degrees);
-      rimmed.built_in = {{rimmed.outline, {-1000, -1000, 0}}, {core, {1000, 1000, 0}}};
-      Sheet at_rest(rimmed, {}, {});
-      EXPECT(most_tension(at_rest) < (ratio < 0.3 ? 45 : 135) && most_tension(at_rest, rimmed.outline, 3) < 0.01);
+      Panel plain = unbreakable(rectangle(0, 0, 40, 20), ratio);
+      plain.finishes = {{.region = rectangle(-99, -99, 99, 99), .flaws_per_mm = 8, .median_depth = 0.01, .spread = 0}};
+      Panel rimmed = plain, cracked = plain;
+      rimmed.built_in = compressed_rim(plain.outline, rectangle(2, 2, 38, 18), 1000);
+      Sheet at_rest = turned_test(rimmed, degrees, {}, {});
+      Polygon corners = turned_polygon(plain.outline, degrees);
+      EXPECT(most_tension(at_rest) < (ratio < 0.3 ? 45 : 135) && most_tension(at_rest, corners, 3) < 0.01);
 
       double push = -38 * 1000 / 72'000.0;
       std::vector<Grip> deep_clamps = strip_clamps;

@@ -1,9 +1,10 @@
-// What the C++ tests share.
+// How the C++ tests check things, and read a sheet.
 #pragma once
 
 #include <algorithm>
 #include <cstdio>
 #include <cstdlib>
+#include <random>
 
 #include "crack.hpp"
 
@@ -22,12 +23,11 @@ inline bool is_near(double value, double expected, double share) {
   return is_near;
 }
 
-inline std::vector<Grip> end_grips(double width, double height, crack_Hold hold) {
-  return {{rectangle(-1, -1, 1, height + 1), hold, {0, height / 2}},
-          {rectangle(width - 1, -1, width + 1, height + 1), hold, {width, height / 2}}};
+// Each program draws the same numbers on every run.
+inline double between(double low, double high) {
+  static std::mt19937 random(1);
+  return low + (high - low) * random() / random.max();
 }
-
-inline Stage pull(double distance) { return {{0, 0, 0}, {distance, 0, 0}}; }
 
 inline Break first_failure(Sheet &sheet) {
   while (!sheet.first_failure()) {
@@ -49,21 +49,12 @@ inline bool are_same(const Break &a, const Break &b) {
          std::ranges::equal(a.grips, b.grips, [](const Reading &x, const Reading &y) { return are_same(x, y); });
 }
 
-// README.md's strip, with an open flaw in its lower edge and tension along x below `top`.
-inline Panel strip(double tension = 0, double top = 21) {
-  return {.outline = rectangle(0, 0, 40, 20),
-          .flaws = {{{{20, -1}, {20, 3}}, 0}},
-          .built_in = {{rectangle(-1, -1, 41, top), {tension, 0, 0}}},
-          .glass = {.thickness = 0.5, .youngs_modulus = 72'000, .poissons_ratio = 0.22, .strength = 23.29,
-                    .weibull_modulus = INFINITY, .seed = 0},
-          .spacing = 0.5};
-}
-
-inline const std::vector<Grip> strip_clamps = end_grips(40, 20, crack_Hold_clamp);
-
-// The load counts from `start`, so that it's compared to five figures in any stage.
-inline bool first_fails_at_tip(const Sheet &sheet, double load, double force, double start = 0) {
-  std::optional<Break> first = sheet.first_failure();
-  return first && distance(first->at, {20.125, 3.288}) < 1e-3 && is_near(first->load - start, load, 5e-5) &&
-         is_near(first->grips[1].force_x, force, 0.05 / force);
+// The tension along the edge that each fine flaw acts as if it were under.
+inline std::vector<double> felt_tensions(const Sheet &sheet) {
+  EXPECT(sheet.is_settled() && sheet.breaks().empty());
+  std::vector<double> stresses = sheet.stresses(), felt;
+  for (const PlacedFlaw &flaw : sheet.fine_flaws()) {
+    felt.push_back(stresses[flaw.bond.value()] / flaw.bond_strength * flaw.opening_tension);
+  }
+  return felt;
 }
