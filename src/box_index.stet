@@ -3,24 +3,23 @@
 // Each run of rectangles has a larger one around it, and so has each run of those. So it's quick if
 // neighbors in the list are mostly near each other, as the lattice's links are.
 
-import ./geometry { Segment }
+import ./geometry { Bounds }
 
 const run_length = 32
 
-// Each rectangle is given by its diagonal, from the lower left.
-pub type BoxIndex { pub readonly size: Size, runs: List<Segment>, groups: List<Segment> }
+pub type BoxIndex { pub readonly size: Size, runs: List<Bounds>, groups: List<Bounds> }
   claim @size <= @runs.size * run_length and @runs.size <= @groups.size * run_length
 
 // Whether the area meets both of the rectangles around this one.
-pub spec fn BoxIndex.is_near(self, index: Int, area: Segment) -> Bool {
+pub spec fn BoxIndex.is_near(self, index: Int, area: Bounds) -> Bool {
   0 <= index < @size
     and @runs[index / run_length].overlaps(area)
     and @groups[index / run_length / run_length].overlaps(area)
 }
 
-pub fn BoxIndex.new(boxes: [Segment]) -> BoxIndex {
+pub fn BoxIndex.new(boxes: [Bounds]) -> BoxIndex {
   claim every index, box in boxes {
-    every area: Segment {
+    every area: Bounds {
       if box.overlaps(area) { result.is_near(index, area) }
     }
   }
@@ -30,18 +29,18 @@ pub fn BoxIndex.new(boxes: [Segment]) -> BoxIndex {
 }
 
 // Whether all that meets a box meets the one around its run.
-spec fn are_enclosed(boxes: [Segment], around: [Segment]) -> Bool {
+spec fn are_enclosed(boxes: [Bounds], around: [Bounds]) -> Bool {
   boxes.size <= around.size * run_length and every index, box in boxes {
-    every area: Segment {
+    every area: Bounds {
       if box.overlaps(area) { around[index / run_length].overlaps(area) }
     }
   }
 }
 
-fn enclose(boxes: [Segment]) -> List<Segment> {
+fn enclose(boxes: [Bounds]) -> List<Bounds> {
   claim are_enclosed(boxes, result)
 
-  var around = List<Segment>()
+  var around = List<Bounds>()
   for index, box in boxes {
     run = index / run_length
     if run == around.size { around.push(box) } else { around[run] = around[run].joined(box) }
@@ -51,7 +50,7 @@ fn enclose(boxes: [Segment]) -> List<Segment> {
 }
 
 // Returns their places in the list, in order. Some of them may not meet the area.
-pub fn BoxIndex.near(self, area: Segment) -> List<Size> {
+pub fn BoxIndex.near(self, area: Bounds) -> List<Size> {
   claim every index in 0..@size {
     if @is_near(index, area) { result.has(index) }
   }
@@ -63,7 +62,7 @@ pub fn BoxIndex.near(self, area: Segment) -> List<Size> {
 }
 
 // Returns what's in those of these runs that meet the area, out of `count` in all.
-fn members_of(runs: [Size], around: [Segment], area: Segment, count: Size) -> List<Size> {
+fn members_of(runs: [Size], around: [Bounds], area: Bounds, count: Size) -> List<Size> {
   proved require count <= around.size * run_length
   claim every index in 0..count {
     if runs.has(index / run_length) and around[index / run_length].overlaps(area) {

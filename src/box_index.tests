@@ -1,8 +1,8 @@
 import random
-import ./geometry { Point }
+import ./geometry { Point, Segment }
 
 // They're on a grid, so many only touch.
-fn box_near(edit rng: random.Rng, x: Int) -> Segment {
+fn box_near(edit rng: random.Rng, x: Int) -> Bounds {
   [from, to] = List.filled_by(2, _ => Point { x: F64(x + rng.below(3)), y: F64(rng.below(4)) })
     else panic("there are two")
   Segment { from, to }.bounds()

@@ -1,7 +1,7 @@
 // Finds the glass's edge: the parts of the outline and of the holes that have glass beside them.
 // It goes by the panel as it's drawn, so it's the same at any spacing.
 
-import ./geometry { Point, Polygon, Segment }
+import ./geometry { Bounds, Point, Polygon, Segment }
 
 // A straight part of the edge, with the glass on its left. Its line is `offset` to the left of the
 // origin, and positions on it count from the place that's nearest to the origin. So a place has the
@@ -46,7 +46,7 @@ pub fn nearest_place(edge: [Stretch], place: Point, limit: F64) -> (Stretch, Poi
 
 // Where sides lie on each other, only the first is listed.
 pub fn edge_of(outline: Polygon, holes: [Polygon]) -> List<Stretch> {
-  Segment { from: low, to: high } = outline.bounds()
+  Bounds { low, high } = outline.bounds()
   size = max(max(-low.x, high.x), max(-low.y, high.y))
   polygons = [outline] + holes
   bounds = polygons.map(polygon => polygon.bounds(margin: 2.0 * hair_share * size))
@@ -57,8 +57,10 @@ pub fn edge_of(outline: Polygon, holes: [Polygon]) -> List<Stretch> {
     for number, side in polygon.sides() {
       for piece in faces_of(side, index, number, size).flat_map(face => face.divided_by(sides)) {
         (middle, beside) = (piece.beside_middle(0.0), piece.beside_middle(1.0))
-        has_glass = outline.contains(beside)
-          and not any at, hole in holes { bounds[at + 1].spans(beside) and hole.contains(beside) }
+        has_glass = outline.contains(beside) and not any at, hole in holes {
+          bounds[at + 1].contains(beside) and hole.contains(beside)
+        }
+
         if has_glass
             and not sides[..earlier.size + number].any(
               other => other.is_within(piece.hair, middle)
@@ -73,7 +75,7 @@ pub fn edge_of(outline: Polygon, holes: [Polygon]) -> List<Stretch> {
 }
 
 // Most holes are too far apart for their sides to meet.
-fn sides_near(area: Segment, polygons: [Polygon], bounds: [Segment]) -> List<Segment> {
+fn sides_near(area: Bounds, polygons: [Polygon], bounds: [Bounds]) -> List<Segment> {
   var sides = List<Segment>()
   for index, polygon in polygons {
     if bounds[index].overlaps(area) { sides.append(polygon.sides()) }

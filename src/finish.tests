@@ -51,7 +51,7 @@ test "a new hole, anywhere in the list, changes no flaw on the edge that remains
     expect twins == if remains { 1 } else { 0 }
   }
 
-  expect after.all(mark => before.has(mark) or hole.has_edge_within(1e-9, mark.at))
+  expect after.all(mark => before.has(mark) or hole.has_side_within(1e-9, mark.at))
 }
 
 test "a later finish adds flaws of its own, even if it's just like an earlier one" (seed: Int) {

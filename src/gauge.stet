@@ -7,7 +7,7 @@
 import ./bonds { Bond }
 import ./contour { Contour, Section }
 import ./edge { Stretch }
-import ./geometry { Point, Polygon, Segment }
+import ./geometry { Point, Polygon }
 import ./lattice { Direction, Lattice, Link, Site, edge_clearance }
 import ./profile { Profile }
 import ./solver { Setting, Solver }
@@ -43,8 +43,8 @@ pub type Gauges {
 pub fn Gauges.new(outline: Polygon, holes: [Polygon], spacing: F64, poissons_ratio: F64) -> Gauges {
   var contours: List<Contour?> = [Contour(outline, spacing, section_length)]
   for hole in holes {
-    Segment { from: low, to: high } = hole.bounds()
-    is_wide = min(high.x - low.x, high.y - low.y) >= least_hole_width * spacing
+    size = hole.bounds().size()
+    is_wide = min(size.x, size.y) >= least_hole_width * spacing
     contours.push(if is_wide { Contour(hole, spacing, section_length) } else { none })
   }
 

@@ -1,4 +1,4 @@
-// Points, segments and polygons in the sheet's plane.
+// Points, segments, polygons and their bounds, in the sheet's plane.
 
 import math
 import ./problem { Part, Problem, check_number }
@@ -9,8 +9,11 @@ pub data Point { x: F64, y: F64 }
 pub data Segment { from: Point, to: Point }
 
 // The corners may go round either way, and the last one joins the first. Where a polygon overlaps
-// itself, a place is inside if an odd number of edges separate it from the outside.
+// itself, a place is inside if an odd number of sides separate it from the outside.
 pub data Polygon { corners: List<Point> }
+
+// An upright rectangle, by its lower left and upper right corners.
+pub data Bounds { low: Point, high: Point }
 
 pub fn Point.is_finite(self) -> Bool { @x.is_finite() and @y.is_finite() }
 
@@ -100,19 +103,19 @@ pub fn Polygon.rectangle(left: F64, bottom: F64, right: F64, top: F64) -> Polygo
   }
 }
 
-fn Polygon.edge(self, index: Size) -> Segment {
+fn Polygon.side(self, index: Size) -> Segment {
   next = if index + 1 == @corners.size { 0 } else { index + 1 }
   Segment { from: @corners[index], to: @corners[next] }
 }
 
-pub fn Polygon.sides(self) -> List<Segment> { List.filled_by(@corners.size, index => @edge(index)) }
+pub fn Polygon.sides(self) -> List<Segment> { List.filled_by(@corners.size, index => @side(index)) }
 
 pub fn Polygon.contains(self, point: Point) -> Bool {
   var is_inside = false
   for index in 0..@corners.size {
-    edge = @edge(index)
-    rises = edge.to.y > point.y
-    if rises != (edge.from.y > point.y) and rises == edge.has_on_left(point) {
+    side = @side(index)
+    rises = side.to.y > point.y
+    if rises != (side.from.y > point.y) and rises == side.has_on_left(point) {
       is_inside = not is_inside
     }
   }
@@ -120,20 +123,20 @@ pub fn Polygon.contains(self, point: Point) -> Bool {
   is_inside
 }
 
-pub fn Polygon.has_edge_within(self, distance: F64, point: Point) -> Bool {
-  any index in 0..@corners.size { @edge(index).is_within(distance, point) }
+pub fn Polygon.has_side_within(self, distance: F64, point: Point) -> Bool {
+  any index in 0..@corners.size { @side(index).is_within(distance, point) }
 }
 
 pub fn Polygon.cuts(self, segment: Segment) -> Bool {
+  // `Segment.cuts` ends with this test of bounds too. It's far quicker than the rest and rules out
+  // most sides, so here it also goes first.
   area = segment.bounds()
   any index in 0..@corners.size {
-    @edge(index).bounds().overlaps(area) and @edge(index).cuts(segment)
+    @side(index).bounds().overlaps(area) and @side(index).cuts(segment)
   }
 }
 
-// Returns the diagonal of the smallest upright rectangle with this margin around it, from the lower
-// left.
-pub fn Polygon.bounds(self, margin: F64 = 0.0) -> Segment {
+pub fn Polygon.bounds(self, margin: F64 = 0.0) -> Bounds {
   require not @corners.is_empty()
 
   var low = @corners[0], high = @corners[0]
@@ -142,39 +145,42 @@ pub fn Polygon.bounds(self, margin: F64 = 0.0) -> Segment {
     high = Point { x: max(high.x, corner.x), y: max(high.y, corner.y) }
   }
 
-  Segment {
-    from: Point { x: low.x - margin, y: low.y - margin },
-    to: Point { x: high.x + margin, y: high.y + margin },
+  Bounds {
+    low: Point { x: low.x - margin, y: low.y - margin },
+    high: Point { x: high.x + margin, y: high.y + margin },
   }
 }
 
-// The same for a segment.
-pub fn Segment.bounds(self) -> Segment {
-  Segment { from: @from, to: @from }.joined(Segment { from: @to, to: @to })
+pub fn Segment.bounds(self) -> Bounds {
+  Bounds { low: @from, high: @from }.joined(Bounds { low: @to, high: @to })
 }
 
-// Returns the diagonal of the smallest upright rectangle around those that have these two.
-pub fn Segment.joined(self, other: Segment) -> Segment {
-  Segment {
-    from: Point {
-      x: @from.x.min_ignoring_nan(other.from.x),
-      y: @from.y.min_ignoring_nan(other.from.y),
+// Returns the smallest bounds that hold both.
+pub fn Bounds.joined(self, other: Bounds) -> Bounds {
+  Bounds {
+    low: Point { x: @low.x.min_ignoring_nan(other.low.x), y: @low.y.min_ignoring_nan(other.low.y) },
+    high: Point {
+      x: @high.x.max_ignoring_nan(other.high.x),
+      y: @high.y.max_ignoring_nan(other.high.y),
     },
-    to: Point { x: @to.x.max_ignoring_nan(other.to.x), y: @to.y.max_ignoring_nan(other.to.y) },
   }
 }
 
-// Whether the point is in the upright rectangle that has this diagonal, from the lower left.
-pub fn Segment.spans(self, point: Point) -> Bool {
-  @from.x <= point.x <= @to.x and @from.y <= point.y <= @to.y
+// Its width and its height.
+pub fn Bounds.size(self) -> Point { @high.minus(@low) }
+
+pub fn Bounds.center(self) -> Point { Segment { from: @low, to: @high }.at(0.5) }
+
+// This and `overlaps` count the border as inside.
+pub fn Bounds.contains(self, point: Point) -> Bool {
+  @low.x <= point.x <= @high.x and @low.y <= point.y <= @high.y
 }
 
-// Whether the upright rectangles that have these diagonals meet.
-pub fn Segment.overlaps(self, other: Segment) -> Bool {
-  @from.x <= other.to.x
-    and other.from.x <= @to.x
-    and @from.y <= other.to.y
-    and other.from.y <= @to.y
+pub fn Bounds.overlaps(self, other: Bounds) -> Bool {
+  @low.x <= other.high.x
+    and other.low.x <= @high.x
+    and @low.y <= other.high.y
+    and other.low.y <= @high.y
 }
 
 pub fn Polygon.check(self, part: Part, index: Size = 0) fails Problem {

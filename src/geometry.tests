@@ -21,18 +21,19 @@ test "a concave polygon contains the same points whichever way it goes round" {
 }
 
 test "the bounds are those of the furthest corners" {
-  expect letter_l().bounds() == segment(0, 0, 4, 4)
+  expect letter_l().bounds() == Bounds { low: at(0, 0), high: at(4, 4) }
+  expect segment(3, 1, 2, 5).bounds() == Bounds { low: at(2, 1), high: at(3, 5) }
 }
 
-test "nearness is to an edge, and not to the line that it lies on" {
-  expect letter_l().has_edge_within(0.1, at(3, 2.05))
-  expect not letter_l().has_edge_within(0.1, at(1, 2))
+test "nearness is to a side, and not to the line that it lies on" {
+  expect letter_l().has_side_within(0.1, at(3, 2.05))
+  expect not letter_l().has_side_within(0.1, at(1, 2))
 }
 
 test "a repeated corner is harmless" {
   polygon = Polygon { corners: [at(0, 0), at(4, 0), at(4, 0), at(0, 4), at(0, 0)] }
   expect polygon.contains(at(1, 1))
-  expect not polygon.has_edge_within(0.1, at(1, 1))
+  expect not polygon.has_side_within(0.1, at(1, 1))
   expect not polygon.cuts(segment(1, 1, 2, 1))
 }
 

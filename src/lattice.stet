@@ -1,6 +1,6 @@
 // Lays a lattice of equal-sided triangles over an outline, and cuts the holes out of it.
 
-import ./geometry { Point, Polygon, Segment }
+import ./geometry { Bounds, Point, Polygon, Segment }
 import ./problem { Problem, check_number, is_positive }
 
 // The distance between rows, in spacings.
@@ -108,9 +108,9 @@ fn Lattice.links_before(self, row: Int, column: F64) -> Size {
 }
 
 // The grid is centered, so that the cells of its points cover the rectangle as nearly as they can.
-fn grid_over(bounds: Segment, spacing: F64, max_points: Int) -> Lattice fails Problem {
+fn grid_over(bounds: Bounds, spacing: F64, max_points: Int) -> Lattice fails Problem {
   too_fine = Problem { part: :spacing, fault: :too_many_points }
-  size = bounds.to.minus(bounds.from)
+  size = bounds.size()
   columns = (2.0 * size.x / spacing).round().to_int() else fail too_fine
   rows = (size.y / (spacing * row_height)).round().to_int() else fail too_fine
   if columns == 0 or rows == 0 { fail Problem { part: :outline, fault: :misses_lattice } }
@@ -132,7 +132,7 @@ fn grid_over(bounds: Segment, spacing: F64, max_points: Int) -> Lattice fails Pr
     }
   }
 
-  center = bounds.at(0.5)
+  center = bounds.center()
   origin = Point {
     x: center.x - F64(columns - 1) * spacing / 4.0,
     y: center.y - F64(rows - 1) * spacing * row_height / 2.0,
@@ -141,20 +141,20 @@ fn grid_over(bounds: Segment, spacing: F64, max_points: Int) -> Lattice fails Pr
   Lattice { spacing, origin, sites, links }
 }
 
-// Keeps one side of a polygon. A link that crosses an edge goes even if both of its ends stay, so
-// that a slit parts the glass however narrow it is.
+// Keeps what's inside a polygon, or outside. A link that crosses a side goes even if both of its
+// ends stay, so that a slit parts the glass however narrow it is.
 fn Lattice.trimmed(self, polygon: Polygon, keeps_inside: Bool) -> Lattice {
   // Most points are too far from a hole for it to touch them or their links, so they skip its
-  // edges.
+  // sides.
   bounds = polygon.bounds(margin: 2.0 * @spacing)
   var sites = List<Site>(), numbers = List<Size?>()
   sites.reserve(@sites.size)
   numbers.reserve(@sites.size)
   for point, site in @sites {
     position = @position(point)
-    is_kept = if bounds.spans(position) {
+    is_kept = if bounds.contains(position) {
       polygon.contains(position) == keeps_inside
-        and not polygon.has_edge_within(edge_clearance * @spacing, position)
+        and not polygon.has_side_within(edge_clearance * @spacing, position)
     } else {
       not keeps_inside
     }
@@ -168,7 +168,7 @@ fn Lattice.trimmed(self, polygon: Polygon, keeps_inside: Bool) -> Lattice {
   for link in @links {
     from = numbers[link.from] else continue
     to = numbers[link.to] else continue
-    is_cut = bounds.spans(@position(link.from)) and polygon.cuts(@segment(link))
+    is_cut = bounds.contains(@position(link.from)) and polygon.cuts(@segment(link))
     if not is_cut { links.push(Link { ..link, from, to }) }
   }
 

@@ -77,7 +77,7 @@ fn expect_exact_hole(seed: u32) {
       )
 }
 
-fn takes(hole: Polygon, at: Point) -> Bool { hole.contains(at) or hole.has_edge_within(1e-6, at) }
+fn takes(hole: Polygon, at: Point) -> Bool { hole.contains(at) or hole.has_side_within(1e-6, at) }
 
 test "any hole takes just the points that it holds and the links that it touches" (seed: u32) {
   expect_exact_hole(seed)
