@@ -99,7 +99,7 @@ pub fn Contour.section_at(self, stretch: Stretch, place: Point) -> Section? {
   Section {
     number,
     side: @side_at(@center_of(number), index),
-    has_glass_on_left: line.to.minus(line.from).dot(stretch.along) > 0.0,
+    has_glass_on_left: line.to.minus(line.from).dot(stretch.line.along) > 0.0,
   }
 }
 

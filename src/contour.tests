@@ -1,11 +1,11 @@
 import random
-import ./edge { edge_of, nearest_place }
+import ./edge { Edge }
 import ./profile { Profile }
 import ./samples { turned, turned_point }
 
 // They're of the section at the nearest place on the outline, if that's on a curve.
 fn stations_near(outline: Polygon, near: Point) -> List<Station>? {
-  (stretch, place) = nearest_place(edge_of(outline, []), near, 1.0) else panic("it's off the edge")
+  (stretch, place) = Edge(outline, []).nearest_place(near, 1.0) else panic("it's off the edge")
   contour = Contour(outline, 1.0, 4.0)
   contour.stations(try contour.section_at(stretch, place), 14)
 }

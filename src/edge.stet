@@ -3,54 +3,60 @@
 
 import ./geometry { Bounds, Point, Polygon, Segment }
 
-// A straight part of the edge, with the glass on its left. Its line is `offset` to the left of the
-// origin, and positions on it count from the place that's nearest to the origin. So a place has the
-// same position however the line is divided.
+// The outline is the first polygon, and the holes follow.
+pub type Edge { pub readonly polygons: List<Polygon>, pub readonly stretches: List<Stretch> }
+
+// A straight part of the edge, with the glass on its left. It's a whole side of a polygon, or a
+// piece of one between the places where others cross it.
 pub data Stretch {
-  // Its length is 1.
-  along: Point,
-  offset: F64,
+  line: Line,
+  // Its ends' positions on the line.
   from: F64,
   to: F64,
   // Places that are no further apart than this count as one.
   hair: F64,
-  // What it's part of. The outline is polygon 0, and the holes follow.
+  // Which of the edge's polygons it's part of, and which of that one's sides.
   polygon: Size,
   side: Size,
 }
 
+// An endless line that's `offset` to the left of the origin. The length of `along` is 1. Positions
+// count from the place that's nearest to the origin, so a place has the same one however the line
+// is divided.
+pub data Line { along: Point, offset: F64 }
+
 // A hair is this share of the coordinates, which is well beyond their rounding.
 const hair_share = 1e-12
 
-pub fn Stretch.position_of(self, place: Point) -> F64 { @along.dot(place) }
+pub fn Line.position_of(self, place: Point) -> F64 { @along.dot(place) }
 
 // How far a place is from the line, on the side of the glass.
-pub fn Stretch.depth_of(self, place: Point) -> F64 { @along.cross(place) - @offset }
+pub fn Line.depth_of(self, place: Point) -> F64 { @along.cross(place) - @offset }
 
-pub fn Stretch.at(self, position: F64, depth: F64 = 0.0) -> Point {
+pub fn Line.at(self, position: F64, depth: F64 = 0.0) -> Point {
   left = @offset + depth
   Point { x: position * @along.x - left * @along.y, y: position * @along.y + left * @along.x }
 }
 
 fn Stretch.nearest_to(self, place: Point) -> Point {
-  @at(min(max(@position_of(place), @from), @to))
+  @line.at(min(max(@line.position_of(place), @from), @to))
 }
 
 // Returns the nearest place on the edge, and its stretch, unless that's beyond `limit`.
-pub fn nearest_place(edge: [Stretch], place: Point, limit: F64) -> (Stretch, Point)? {
-  near = edge.filter(stretch => stretch.depth_of(place).abs() <= limit + stretch.hair)
+pub fn Edge.nearest_place(self, place: Point, limit: F64) -> (Stretch, Point)? {
+  near = @stretches.filter(stretch => stretch.line.depth_of(place).abs() <= limit + stretch.hair)
   stretch = try near.min_by(other => other.nearest_to(place).distance_to(place))
   nearest = stretch.nearest_to(place)
   if nearest.distance_to(place) <= limit + stretch.hair { (stretch, nearest) } else { none }
 }
 
 // Where sides lie on each other, only the first is listed.
-pub fn edge_of(outline: Polygon, holes: [Polygon]) -> List<Stretch> {
+pub fn Edge.new(outline: Polygon, holes: [Polygon]) -> Edge {
   Bounds { low, high } = outline.bounds()
   size = max(max(-low.x, high.x), max(-low.y, high.y))
   polygons = [outline] + holes
   bounds = polygons.map(polygon => polygon.bounds(margin: 2.0 * hair_share * size))
-  var edge = List<Stretch>()
+  var stretches = List<Stretch>()
   for index, polygon in polygons {
     earlier = sides_near(bounds[index], polygons[..index], bounds[..index])
     sides = earlier + sides_near(bounds[index], polygons[index..], bounds[index..])
@@ -65,13 +71,13 @@ pub fn edge_of(outline: Polygon, holes: [Polygon]) -> List<Stretch> {
             and not sides[..earlier.size + number].any(
               other => other.is_within(piece.hair, middle)
             ) {
-          edge.push(piece)
+          stretches.push(piece)
         }
       }
     }
   }
 
-  edge
+  Edge { polygons, stretches }
 }
 
 // Most holes are too far apart for their sides to meet.
@@ -90,8 +96,7 @@ fn faces_of(side: Segment, polygon: Size, number: Size, size: F64) -> List<Stret
     .map(((from, to)) => {
       along = Segment { from, to }.direction()
       Stretch {
-        along,
-        offset: along.cross(from),
+        line: Line { along, offset: along.cross(from) },
         from: along.dot(from),
         to: along.dot(to),
         hair: hair_share * max(size, (along.x * from.y).abs()),
@@ -104,18 +109,18 @@ fn faces_of(side: Segment, polygon: Size, number: Size, size: F64) -> List<Stret
 
 fn Stretch.has_length(self) -> Bool { @to - @from > @hair }
 
-fn Stretch.beside_middle(self, hairs: F64) -> Point { @at((@from + @to) / 2.0, hairs * @hair) }
+fn Stretch.beside_middle(self, hairs: F64) -> Point { @line.at((@from + @to) / 2.0, hairs * @hair) }
 
 // Returns the pieces between the places where these sides cross it or touch it.
 fn Stretch.divided_by(self, sides: [Segment]) -> List<Stretch> {
   var ends: List<F64> = [@from, @to]
   for side in sides {
-    (first, second) = (@depth_of(side.from), @depth_of(side.to))
+    (first, second) = (@line.depth_of(side.from), @line.depth_of(side.to))
     if first.abs() <= @hair {
-      ends.push(@position_of(side.from))
+      ends.push(@line.position_of(side.from))
     } else if second.abs() > @hair and (first < 0.0) != (second < 0.0) {
       way = side.direction()
-      ends.push(way.cross(side.from.minus(@at(0.0))) / way.cross(@along))
+      ends.push(way.cross(side.from.minus(@line.at(0.0))) / way.cross(@line.along))
     }
   }
 

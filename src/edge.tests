@@ -3,6 +3,8 @@ import ./samples { turned }
 
 const strip = Polygon.rectangle(0, 0, 40, 20)
 
+fn edge_of(outline: Polygon, holes: [Polygon]) -> List<Stretch> { Edge(outline, holes).stretches }
+
 fn length_of(edge: [Stretch]) -> F64 { edge.sum(stretch => stretch.to - stretch.from) }
 
 test "the edge has the glass on its left, whichever way a polygon goes round" {
@@ -13,7 +15,7 @@ test "the edge has the glass on its left, whichever way a polygon goes round" {
 
   expect edge.size == 8 and length_of(edge) == 134.0
   for stretch in edge {
-    inside = stretch.at(stretch.from + 0.1, depth: 0.1)
+    inside = stretch.line.at(stretch.from + 0.1, depth: 0.1)
     expect strip.contains(inside) and not hole.contains(inside)
   }
 }
@@ -73,10 +75,10 @@ test "a path enters and leaves the glass just where it crosses the edge" (seed: 
     path = Segment { from: outside, to: Point { x: 4.0 * rng.float(), y: 4.0 * rng.float() } }
     entries = edge
       .filter(stretch => path.cuts(Segment {
-        from: stretch.at(stretch.from),
-        to: stretch.at(stretch.to),
+        from: stretch.line.at(stretch.from),
+        to: stretch.line.at(stretch.to),
       }))
-      .sum(stretch => if stretch.depth_of(path.to) > 0.0 { 1 } else { -1 })
+      .sum(stretch => if stretch.line.depth_of(path.to) > 0.0 { 1 } else { -1 })
     is_glass = outline.contains(path.to) and not holes.any(hole => hole.contains(path.to))
     expect entries == if is_glass { 1 } else { 0 }
   }

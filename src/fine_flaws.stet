@@ -3,7 +3,7 @@
 
 import math { pi }
 import ./bonds { Bond, Glass }
-import ./edge { Stretch, nearest_place }
+import ./edge { Edge, Stretch }
 import ./finish { DrawnFlaw }
 import ./gauge { Gauges }
 import ./geometry { Point }
@@ -58,8 +58,7 @@ pub fn place_flaws(
   lattice: Lattice,
   bonds: [Bond],
   glass: Glass,
-  take gauges: Gauges,
-  edge: [Stretch],
+  edge: Edge,
   given: [FineFlaw],
   drawn: [DrawnFlaw],
 ) -> List<PlacedFlaw> fails Problem {
@@ -68,10 +67,11 @@ pub fn place_flaws(
     lists_given_first(result, given) and suit_lattice(result, lattice, bonds)
   }
 
+  var gauges = Gauges(edge, lattice.spacing, glass.poissons_ratio)
   var placed = List<PlacedFlaw>()
   for index, flaw in given {
     check_number(flaw.at.is_finite() and 0.0 < flaw.depth <= lattice.spacing, :fine_flaw, index)
-    (stretch, at) = nearest_place(edge, flaw.at, lattice.spacing)
+    (stretch, at) = edge.nearest_place(flaw.at, lattice.spacing)
       else fail Problem { part: :fine_flaw, index, fault: :misses_edge }
     entry = place(edit gauges, lattice, bonds, glass, stretch, at, flaw.depth)
     if entry.bond is none {

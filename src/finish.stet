@@ -4,7 +4,7 @@
 // edge has those that lie on it. So neither the lattice nor the rest of the edge can change them.
 
 import random
-import ./edge { Stretch }
+import ./edge { Edge, Line, Stretch }
 import ./geometry { Point, Polygon }
 import ./problem { Problem, check_number, is_zero_or_more }
 
@@ -23,7 +23,7 @@ pub data DrawnFlaw { finish: Size, stretch: Stretch, at: Point, depth: F64 }
 
 // Returns the flaws of each finish in turn. The spacing only decides what's refused.
 pub fn draw_flaws(
-  edge: [Stretch],
+  edge: Edge,
   finishes: [Finish],
   seed: Int,
   spacing: F64,
@@ -38,7 +38,7 @@ pub fn draw_flaws(
     finish.region.check(:finish, index)
     check_number([finish.flaws_per_mm, finish.spread].all(is_zero_or_more), :finish, index)
     check_number(0.0 < finish.median_depth <= spacing, :finish, index)
-    parts = edge.flat_map(stretch => stretch.parts_in(finish.region))
+    parts = edge.stretches.flat_map(stretch => stretch.parts_in(finish.region))
     if parts.is_empty() { fail Problem { part: :finish, index, fault: :misses_edge } }
     expected += finish.flaws_per_mm * parts.sum(part => part.to - part.from)
     if expected > F64(max_flaws) {
@@ -64,7 +64,7 @@ fn Finish.flaws_on(self, stretch: Stretch, index: Size, seed: Int) -> List<Drawn
   too_many = Problem { part: :finish, index, fault: :too_many_flaws }
   first = (stretch.from * @flaws_per_mm).floor().to_int() else fail too_many
   last = (stretch.to * @flaws_per_mm).floor().to_int() else fail too_many
-  line_seed = seed_of_line(stretch, index, seed)
+  line_seed = seed_of_line(stretch.line, index, seed)
   var flaws = List<DrawnFlaw>()
   for cell in first..=last {
     var rng = random.stream(line_seed, cell), share = 0.0
@@ -75,7 +75,7 @@ fn Finish.flaws_on(self, stretch: Stretch, index: Size, seed: Int) -> List<Drawn
       position = (F64(cell) + share) / @flaws_per_mm
       depth = @median_depth * (@spread * rng.normal()).exp()
       if stretch.from <= position < stretch.to {
-        flaws.push(DrawnFlaw { finish: index, stretch, at: stretch.at(position), depth })
+        flaws.push(DrawnFlaw { finish: index, stretch, at: stretch.line.at(position), depth })
       }
     }
   }
@@ -85,9 +85,9 @@ fn Finish.flaws_on(self, stretch: Stretch, index: Size, seed: Int) -> List<Drawn
 
 // The line's numbers are rounded, so that two holes whose sides are in line agree on it. Bonds'
 // scatter uses the seed's streams from 0 up.
-fn seed_of_line(stretch: Stretch, finish: Size, seed: Int) -> u64 {
+fn seed_of_line(line: Line, finish: Size, seed: Int) -> u64 {
   var rng = random.stream(seed, -1 - finish)
-  for number in [stretch.along.x, stretch.along.y, stretch.offset] {
+  for number in [line.along.x, line.along.y, line.offset] {
     rounded = (number * F64(1 << 24)).round() + 0.0  // The sum turns -0 into 0.
     rng = random.new(rng.next() ^ rounded.bits())
   }

@@ -1,5 +1,4 @@
 import ./bonds { Glass }
-import ./edge { edge_of, nearest_place }
 import ./fine_flaws { FineFlaw, PlacedFlaw }
 import ./panel { Limits, Panel }
 import ./rig { Pose, Stage }
@@ -16,7 +15,7 @@ const ground = Finish {
 data Mark { at: Point, depth: F64, finish: Size }
 
 fn marks_on(outline: Polygon, holes: [Polygon], finishes: [Finish], seed: Int) -> List<Mark> {
-  draw_flaws(edge_of(outline, holes), finishes, seed, 1.0, 1_000_000)
+  draw_flaws(Edge(outline, holes), finishes, seed, 1.0, 1_000_000)
     .map(flaw => Mark { at: flaw.at, depth: flaw.depth, finish: flaw.finish })
 }
 
@@ -43,9 +42,9 @@ test "a new hole, anywhere in the list, changes no flaw on the edge that remains
   hole = turned(random_box(edit rng), degrees)
   holes.insert(rng.below(holes.size + 1), hole)
   after = marks_on(outline, holes, [ground], seed)
-  edge = edge_of(outline, holes)
+  edge = Edge(outline, holes)
   for mark in before {
-    remains = nearest_place(edge, mark.at, 1e-9) is not none
+    remains = edge.nearest_place(mark.at, 1e-9) is not none
     twins =
       after.count(other => other.depth == mark.depth and other.at.distance_to(mark.at) < 1e-12)
     expect twins == if remains { 1 } else { 0 }

@@ -6,8 +6,8 @@
 
 import ./bonds { Bond }
 import ./contour { Contour, Section }
-import ./edge { Stretch }
-import ./geometry { Point, Polygon }
+import ./edge { Edge, Stretch }
+import ./geometry { Point }
 import ./lattice { Direction, Lattice, Link, Site, edge_clearance }
 import ./profile { Profile }
 import ./solver { Setting, Solver }
@@ -32,7 +32,7 @@ const least_hole_width = 36.0
 const least_share = 0.25
 
 pub type Gauges {
-  // The outline's, and then each hole's if it's wide enough.
+  // One for each of the edge's polygons, unless it's a narrow hole.
   contours: List<Contour?>,
   elasticity: Elasticity,
   of_line: Map<List<u64>, List<Gauge>> = Map(),
@@ -40,12 +40,12 @@ pub type Gauges {
   of_curve: Map<(Size, Section), List<Gauge>?> = Map(),
 }
 
-pub fn Gauges.new(outline: Polygon, holes: [Polygon], spacing: F64, poissons_ratio: F64) -> Gauges {
-  var contours: List<Contour?> = [Contour(outline, spacing, section_length)]
-  for hole in holes {
-    size = hole.bounds().size()
-    is_wide = min(size.x, size.y) >= least_hole_width * spacing
-    contours.push(if is_wide { Contour(hole, spacing, section_length) } else { none })
+pub fn Gauges.new(edge: Edge, spacing: F64, poissons_ratio: F64) -> Gauges {
+  var contours = List<Contour?>()
+  for index, polygon in edge.polygons {
+    size = polygon.bounds().size()
+    is_followed = index == 0 or min(size.x, size.y) >= least_hole_width * spacing
+    contours.push(if is_followed { Contour(polygon, spacing, section_length) } else { none })
   }
 
   Gauges { contours, elasticity: Elasticity { youngs_modulus: 1.0, poissons_ratio } }
@@ -90,10 +90,12 @@ fn Gauges.of_section(edit self, lattice: Lattice, stretch: Stretch, place: Point
   }
 
   length = section_length * lattice.spacing
-  center = (stretch.position_of(place) / length).round() * length
+  center = (stretch.line.position_of(place) / length).round() * length
   @of_line.get_or_insert_by(
-    [stretch.along.x, stretch.along.y, stretch.offset, center].map(part => part.bits()),
-    () => measure(lattice, @elasticity, :straight(stretch), stretch.at(center)),
+    [stretch.line.along.x, stretch.line.along.y, stretch.line.offset, center].map(
+      part => part.bits()
+    ),
+    () => measure(lattice, @elasticity, :straight(stretch.line), stretch.line.at(center)),
   )
 }
 

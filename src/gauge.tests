@@ -1,6 +1,5 @@
 import random
 import ./bonds { Flaw, make_bonds }
-import ./edge { edge_of, nearest_place }
 import ./geometry { Polygon }
 import ./samples { even_glass, flaw, turned_point }
 
@@ -14,8 +13,8 @@ fn gauge_at(
   ratio: F64 = 0.22,
 ) -> (Point, F64)? {
   lattice = Lattice(outline, holes, 1.0, 10_000)
-  (stretch, place) = try nearest_place(edge_of(outline, holes), Point { x, y }, 10.0)
-  var gauges = Gauges(outline, holes, 1.0, ratio)
+  (stretch, place) = try Edge(outline, holes).nearest_place(Point { x, y }, 10.0)
+  var gauges = Gauges(Edge(outline, holes), 1.0, ratio)
   gauge = try gauges.find(lattice, make_bonds(lattice, even_glass, flaws, []), stretch, place)
   (lattice.middle(lattice.links[gauge.bond]), gauge.share)
 }
@@ -77,10 +76,10 @@ test "a patch settles on any wavy outline, even one that crosses itself" (seed: 
   }
 
   lattice = Lattice(wavy, [], 1.0, 10_000)
-  stretch = rng.choice(edge_of(wavy, [])) else panic("it has no edge")
-  var gauges = Gauges(wavy, [], 1.0, 0.33 * rng.float())
+  stretch = rng.choice(Edge(wavy, []).stretches) else panic("it has no edge")
+  var gauges = Gauges(Edge(wavy, []), 1.0, 0.33 * rng.float())
   bonds = make_bonds(lattice, even_glass, [], [])
-  if gauges.find(lattice, bonds, stretch, stretch.at(stretch.from)) is some(gauge) {
+  if gauges.find(lattice, bonds, stretch, stretch.line.at(stretch.from)) is some(gauge) {
     expect 0.25 <= gauge.share < 4.0
   }
 }
@@ -91,8 +90,8 @@ test "a hole beside a curve isn't taken for the lattice's own unevenness" {
   shares = [List<Polygon>(), [Polygon.rectangle(-3, 10, 3, 16.5)]].map(holes => {
     lattice = Lattice(disc, holes, 1.0, 10_000)
     (stretch, place) =
-      nearest_place(edge_of(disc, holes), Point { x: 0.3, y: 20 }, 1.0) else panic("no edge")
-    var gauges = Gauges(disc, holes, 1.0, 0.22)
+      Edge(disc, holes).nearest_place(Point { x: 0.3, y: 20 }, 1.0) else panic("no edge")
+    var gauges = Gauges(Edge(disc, holes), 1.0, 0.22)
     gauges.find(lattice, make_bonds(lattice, even_glass, [], []), stretch, place)?.share
       else panic("no bond")
   })

@@ -1,12 +1,11 @@
 // A panel as its caller describes it, and the lattice of bonds that's built from that.
 
 import ./bonds { Bond, Flaw, Glass, StressZone, make_bonds }
-import ./edge { edge_of }
+import ./edge { Edge }
 import ./fine_flaws {
   FineFlaw, PlacedFlaw, lists_given_first, place_flaws, suit_lattice, weaken_by_flaws,
 }
 import ./finish { Finish, draw_flaws }
-import ./gauge { Gauges }
 import ./geometry { Polygon }
 import ./lattice { Lattice }
 import ./problem { Problem, check_number }
@@ -66,10 +65,9 @@ fn Panel.placed_flaws(self, lattice: Lattice, bonds: [Bond], limits: Limits) -> 
     }
   }
 
-  edge = edge_of(@outline, @holes)
+  edge = Edge(@outline, @holes)
   drawn = draw_flaws(edge, @finishes, @glass.seed, lattice.spacing, limits.max_points)
-  gauges = Gauges(@outline, @holes, lattice.spacing, @glass.poissons_ratio)
-  place_flaws(lattice, bonds, @glass, gauges, edge, @fine_flaws, drawn)
+  place_flaws(lattice, bonds, @glass, edge, @fine_flaws, drawn)
 }
 
 // Returns how to relax it while nothing holds any of its movements.

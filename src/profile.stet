@@ -1,11 +1,11 @@
 // The shape of the edge near a place, and the stress that a tension along it puts in the glass.
 
-import ./edge { Stretch }
+import ./edge { Line }
 import ./geometry { Point, Segment }
 import ./springs { Stress }
 
 // A curve has a station at every spacing along it, and counts as the circle at the nearest one.
-pub type Profile = straight(Stretch) | curved(List<Station>)
+pub type Profile = straight(Line) | curved(List<Station>)
 
 // The glass is to the left of `along`, whose length is 1. The curvature is positive where the glass
 // bulges out.
@@ -41,7 +41,7 @@ fn nearest(stations: [Station], place: Point) -> Station {
 // How far a place is from the edge, on the side of the glass.
 pub fn Profile.depth_of(self, place: Point) -> F64 {
   match self {
-    :straight(stretch) => stretch.depth_of(place)
+    :straight(line) => line.depth_of(place)
     :curved(stations) => {
       station = nearest(stations, place)
       (offset, round) = (place.minus(station.at), station.round_at(place))
@@ -65,8 +65,8 @@ pub fn Profile.has_in_core(self, place: Point) -> Bool {
 // Returns the stress at a place when there's a unit tension along the edge, and nothing across it.
 pub fn Profile.stress_at(self, place: Point) -> Stress {
   match self {
-    :straight(stretch) => {
-      Point { x, y } = stretch.along
+    :straight(line) => {
+      Point { x, y } = line.along
       Stress { xx: x * x, yy: y * y, xy: x * y }
     }
     :curved(stations) => {
