@@ -17,26 +17,27 @@ const least_smoothing = 2.0
 // compression stretches.
 const least_radius = 3.5
 
-// A polygon without its repeated corners, or those that lie in a straight side.
+// A polygon without its repeated corners, or those that lie in a straight side. Its lengths are
+// in millimetres.
 pub type Contour {
   sides: List<Side>,
   // How far round each side starts, and last the perimeter.
   starts: List<F64>,
-  // Sections are of one length, and count from the lowest corner. So they're the same wherever the
+  // Arcs are of one length, and count from the lowest corner. So they're the same wherever the
   // polygon starts, and whichever way it goes round.
   first_center: F64,
-  section_length: F64,
+  arc_length: F64,
   spacing: F64,
 }
 
-// `number` is that of its first corner as it was drawn, and `turn` is the angle at that corner.
+// It may join several sides that were drawn in line. `number` is that of its first corner as it was
+// drawn, and `turn` is the angle at that corner.
 data Side { number: Size, line: Segment, length: F64, turn: F64 }
 
 // A short part of a curve. Its center is on this side, or on its line just beyond a sharp corner.
-pub data Section { number: Int, side: Int, has_glass_on_left: Bool }
+pub data Arc { number: Int, side: Int, has_glass_on_left: Bool }
 
-// `longest_section` is in spacings.
-pub fn Contour.new(drawn: Polygon, spacing: F64, longest_section: F64) -> Contour {
+pub fn Contour.new(drawn: Polygon, spacing: F64, longest_arc: F64) -> Contour {
   long = sides_from(drawn, List.filled_by(drawn.corners.size, number => number))
     .filter(side => side.length > edge_clearance * spacing)
   turning =
@@ -51,7 +52,7 @@ pub fn Contour.new(drawn: Polygon, spacing: F64, longest_section: F64) -> Contou
     sides,
     starts,
     first_center: if lowest is some(index) { starts[index] } else { 0.0 },
-    section_length: perimeter / (perimeter / (longest_section * spacing)).ceil(),
+    arc_length: perimeter / (perimeter / longest_arc).ceil(),
     spacing,
   }
 }
@@ -88,22 +89,22 @@ fn Contour.is_curved(self, index: Int) -> Bool {
   })
 }
 
-// Returns the section that has this place on one of the polygon's stretches, if it's on a curve.
-pub fn Contour.section_at(self, stretch: Stretch, place: Point) -> Section? {
+// Returns the arc that has this place on one of the polygon's stretches, if it's on a curve.
+pub fn Contour.arc_at(self, stretch: Stretch, place: Point) -> Arc? {
   index = @sides.partition_point(side => side.number <= stretch.side) - 1
   if @sides.is_empty() or not @is_curved(index) { return none }
 
   line = @side(index).line
   distance = @start_of(index) + line.from.distance_to(place)
-  number = try ((distance - @first_center) / @section_length).round().to_int()
-  Section {
+  number = try ((distance - @first_center) / @arc_length).round().to_int()
+  Arc {
     number,
     side: @side_at(@center_of(number), index),
     has_glass_on_left: line.to.minus(line.from).dot(stretch.line.along) > 0.0,
   }
 }
 
-fn Contour.center_of(self, section: Int) -> F64 { @first_center + F64(section) * @section_length }
+fn Contour.center_of(self, arc: Int) -> F64 { @first_center + F64(arc) * @arc_length }
 
 // Goes from the side `first` to the one that's this far round, but not past a sharp corner.
 fn Contour.side_at(self, distance: F64, first: Int) -> Int {
@@ -113,19 +114,19 @@ fn Contour.side_at(self, distance: F64, first: Int) -> Int {
   index
 }
 
-// Returns a station at the section's center, and one at each spacing for `reach` each way.
+// Returns a station at the arc's center, and one at each spacing for `reach` each way.
 // Returns none if the curve is too tight within two spacings of the center.
-pub fn Contour.stations(self, section: Section, reach: Size) -> List<Station>? {
+pub fn Contour.stations(self, arc: Arc, reach: Size) -> List<Station>? {
   require reach >= 2
 
   // Looking a whole side each way spreads a corner's turn evenly between it and the next.
-  index = section.side
+  index = arc.side
   shortest = min(@side(index).length, min(@side(index - 1).length, @side(index + 1).length))
   smoothing = max(shortest, least_smoothing * @spacing)
-  lead = if section.has_glass_on_left { smoothing } else { -smoothing }
-  behind = @places_around(section, -lead, reach)
-  places = @places_around(section, 0.0, reach)
-  ahead = @places_around(section, lead, reach)
+  lead = if arc.has_glass_on_left { smoothing } else { -smoothing }
+  behind = @places_around(arc, -lead, reach)
+  places = @places_around(arc, 0.0, reach)
+  ahead = @places_around(arc, lead, reach)
   stations = List.filled_by(places.size, step => Station(behind[step], places[step], ahead[step]))
   is_wide = stations[reach - 2..reach + 3].all(
     station => station.curvature.abs() * least_radius * @spacing <= 1.0
@@ -133,12 +134,12 @@ pub fn Contour.stations(self, section: Section, reach: Size) -> List<Station>? {
   if is_wide { stations } else { none }
 }
 
-// They're a spacing apart, about a place that's `shift` beyond the section's center. At a sharp
+// They're a spacing apart, about a place that's `shift` beyond the arc's center. At a sharp
 // corner they go straight on.
-fn Contour.places_around(self, section: Section, shift: F64, reach: Size) -> List<Point> {
-  var index = section.side, places = List<Point>()
+fn Contour.places_around(self, arc: Arc, shift: F64, reach: Size) -> List<Point> {
+  var index = arc.side, places = List<Point>()
   for step in -reach..=reach {
-    distance = @center_of(section.number) + shift + F64(step) * @spacing
+    distance = @center_of(arc.number) + shift + F64(step) * @spacing
     index = @side_at(distance, index)
     places.push(@side(index).line.at((distance - @start_of(index)) / @side(index).length))
   }

@@ -3,11 +3,11 @@ import ./edge { Edge }
 import ./profile { Profile }
 import ./samples { turned, turned_point }
 
-// They're of the section at the nearest place on the outline, if that's on a curve.
+// They're of the arc at the nearest place on the outline, if that's on a curve.
 fn stations_near(outline: Polygon, near: Point) -> List<Station>? {
   (stretch, place) = Edge(outline, []).nearest_place(near, 1.0) else panic("it's off the edge")
   contour = Contour(outline, 1.0, 4.0)
-  contour.stations(try contour.section_at(stretch, place), 14)
+  contour.stations(try contour.arc_at(stretch, place), 14)
 }
 
 fn is_curved_at(outline: Polygon, x: F64, y: F64) -> Bool {
@@ -85,7 +85,7 @@ test "a circle's profile has its depths and Lamé's stress, whichever way it goe
   expect (stress.xx + stress.yy).is_near(1.0, 1e-12)
 }
 
-test "a place has the same section wherever its polygon starts, and whichever way it goes" {
+test "a place has the same arc wherever its polygon starts, and whichever way it goes" {
   plate = turned(rounded_plate(20), 17)
   corners = plate.corners[23..] + plate.corners[..23]
   place = plate.sides()[each(0, 15, 17, 23, 40, 66)].at(0.3)

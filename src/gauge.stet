@@ -3,13 +3,24 @@
 // The lattice's edge is stepped, so an outer bond's stress can be half or double what its direction
 // suggests. Deeper bonds are steadier, but miss what happens right at the edge. So this measures
 // it, by pulling a patch of the lattice along the edge and letting that relax.
+//
+// A flaw gets its bond in four steps.
+// 1. The flaw lies on a `Stretch`, which is a straight part of the `Edge` as it was drawn
+//    (edge.stet). A curve is drawn as many short ones.
+// 2. Its place there is in a `Section`, a few spacings of edge whose flaws share one patch
+//    (section.stet). That's straight, or it's an `Arc` of a curve. To tell which, each polygon has
+//    a `Contour`, whose `Side`s run between the corners that really turn (contour.stet).
+// 3. The section has a `Profile`, which is the smooth shape of the edge around it (profile.stet).
+//    That's a line, or a row of `Station`s that each have a curve's direction and curvature.
+// 4. The patch is put under the profile's stress, and each bond that bears enough of it is a
+//    `Gauge`. The flaw takes the best one that's near it.
 
 import ./bonds { Bond }
-import ./contour { Contour, Section }
 import ./edge { Edge, Stretch }
 import ./geometry { Point }
 import ./lattice { Direction, Lattice, Link, Site, edge_clearance }
 import ./profile { Profile }
+import ./section { Section, Sections, spacings_per_section }
 import ./solver { Setting, Solver }
 import ./springs { Elasticity, freedoms }
 
@@ -17,38 +28,26 @@ import ./springs { Elasticity, freedoms }
 // which counts shear too.
 pub data Gauge { bond: Size, share: F64, stress: F64 }
 
-// These four are in spacings. Places on one section of a line or a curve share a patch.
+// These three are in spacings.
 const reach = 2.0
-const section_length = 4.0
 const patch_radius = 10.0
-const curve_reach = 14  // Far enough along a curve to leave the patch.
-
-// In spacings. A hole that's narrower is measured as if each of its sides were straight. Following
-// its curve would be better on the whole, but worse for some flaws.
-const least_hole_width = 36.0
+const profile_reach = 14  // Far enough along a curve to leave the patch.
 
 // A bond that bears less than this lies across the edge or dangles from it, and other stresses
 // would decide when it broke.
 const least_share = 0.25
 
 pub type Gauges {
-  // One for each of the edge's polygons, unless it's a narrow hole.
-  contours: List<Contour?>,
+  sections: Sections,
   elasticity: Elasticity,
-  of_line: Map<List<u64>, List<Gauge>> = Map(),
-  // A curve that's too tight has none, and is measured by its lines.
-  of_curve: Map<(Size, Section), List<Gauge>?> = Map(),
+  measured: Map<Section, List<Gauge>?> = Map(),
 }
 
 pub fn Gauges.new(edge: Edge, spacing: F64, poissons_ratio: F64) -> Gauges {
-  var contours = List<Contour?>()
-  for index, polygon in edge.polygons {
-    size = polygon.bounds().size()
-    is_followed = index == 0 or min(size.x, size.y) >= least_hole_width * spacing
-    contours.push(if is_followed { Contour(polygon, spacing, section_length) } else { none })
+  Gauges {
+    sections: Sections(edge, spacing),
+    elasticity: Elasticity { youngs_modulus: 1.0, poissons_ratio },
   }
-
-  Gauges { contours, elasticity: Elasticity { youngs_modulus: 1.0, poissons_ratio } }
 }
 
 // Returns none if no bond is in reach. Every call has to pass the same lattice.
@@ -66,7 +65,7 @@ pub fn Gauges.find(
   }
 
   var best: Gauge? = none, best_merit = 0.0
-  for gauge in @of_section(lattice, stretch, place) {
+  for gauge in @around(lattice, stretch, place) {
     distance = lattice.distance(bonds[gauge.bond].link, place)
     merit = gauge.stress / (1.0 + distance)
     if bonds[gauge.bond].state is :intact and distance <= reach and merit > best_merit {
@@ -77,26 +76,23 @@ pub fn Gauges.find(
   best
 }
 
-// Each section is only measured once.
-fn Gauges.of_section(edit self, lattice: Lattice, stretch: Stretch, place: Point) -> List<Gauge> {
-  if @contours[stretch.polygon] is some(contour)
-      and contour.section_at(stretch, place) is some(section) {
-    found = @of_curve.get_or_insert_by((stretch.polygon, section), () => {
-      contour.stations(section, curve_reach)
-        .map(stations => measure(lattice, @elasticity, :curved(stations), stations[curve_reach].at))
-    })
-
-    if found is some(gauges) { return gauges }
+// A curve that's too tight to follow is measured as if each of its sides were straight.
+fn Gauges.around(edit self, lattice: Lattice, stretch: Stretch, place: Point) -> List<Gauge> {
+  if @sections.curved_at(stretch, place) is some(section)
+      and @of_section(lattice, section) is some(gauges) {
+    return gauges
   }
 
-  length = section_length * lattice.spacing
-  center = (stretch.line.position_of(place) / length).round() * length
-  @of_line.get_or_insert_by(
-    [stretch.line.along.x, stretch.line.along.y, stretch.line.offset, center].map(
-      part => part.bits()
-    ),
-    () => measure(lattice, @elasticity, :straight(stretch.line), stretch.line.at(center)),
-  )
+  @of_section(lattice, @sections.straight_at(stretch, place))
+    else panic("a straight section has a profile")
+}
+
+// Returns none if the section has no profile. Each is only measured once.
+fn Gauges.of_section(edit self, lattice: Lattice, section: Section) -> List<Gauge>? {
+  @measured.get_or_insert_by(section, () => {
+    (profile, center) = try @sections.profile_of(section, profile_reach)
+    measure(lattice, @elasticity, profile, center)
+  })
 }
 
 // Returns the bonds that could serve the section around `center`. The patch has no flaws, since
@@ -131,7 +127,7 @@ fn measure(
   for index, bond in bonds {
     share = elasticity.tension(bond.strain(movements))
     if share >= least_share
-        and patch.distance(bond.link, center) <= reach + section_length / 2.0
+        and patch.distance(bond.link, center) <= reach + spacings_per_section / 2.0
         and profile.depth_of(patch.middle(bond.link)) > -profile.slack() * patch.spacing {
       gauges.push(Gauge { bond: members[index], share, stress: bond.stress(elasticity, movements) })
     }
