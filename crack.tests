@@ -2,12 +2,14 @@
 // one dense matrix from the points' positions, and solves it afresh for each question.
 
 import random
-import ./src/bonds { Bond, Flaw, Glass, StressZone }
+import ./src/bonding { Flaw, StressZone }
+import ./src/bonds { Bond }
 import ./src/cracks { Crack, CrackPath }
 import ./src/fine_flaws { FineFlaw, PlacedFlaw }
 import ./src/finish { Finish }
 import ./src/fragments { Piece }
 import ./src/geometry { Point, Polygon, Segment }
+import ./src/glass { Glass }
 import ./src/panel { Limits, Panel }
 import ./src/rig { Grip, Hold, Pose, Reading, Stage }
 import ./src/samples { end_grips, flaw }

@@ -1,4 +1,4 @@
-import ./bonds { make_bonds }
+import ./bonding { make_bonds }
 import ./samples { even_glass, plate }
 
 // The plate is stretched evenly along x, by this share of the strain that breaks it.

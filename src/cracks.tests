@@ -1,5 +1,5 @@
 import random
-import ./bonds { Flaw, make_bonds }
+import ./bonding { Flaw, make_bonds }
 import ./geometry { Segment }
 import ./samples { even_glass, flaw, plate }
 

@@ -2,11 +2,12 @@
 // That's only against tension, since compression presses a flaw shut.
 
 import math { pi }
-import ./bonds { Bond, Glass }
+import ./bonds { Bond }
 import ./edge { Edge, Stretch }
 import ./finish { DrawnFlaw }
 import ./gauge { Gauges }
 import ./geometry { Point }
+import ./glass { Glass }
 import ./lattice { Lattice }
 import ./problem { Problem, check_number }
 

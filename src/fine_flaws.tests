@@ -1,5 +1,5 @@
 import random
-import ./bonds { Flaw, StressZone }
+import ./bonding { Flaw, StressZone }
 import ./finish { Finish }
 import ./geometry { Polygon }
 import ./panel { Limits, Panel }

@@ -1,5 +1,5 @@
-import ./bonds { Glass }
 import ./fine_flaws { FineFlaw, PlacedFlaw }
+import ./glass { Glass }
 import ./panel { Limits, Panel }
 import ./rig { Pose, Stage }
 import ./samples { end_grips, tough_plate, turned }

@@ -1,5 +1,5 @@
 import random
-import ./bonds { make_bonds }
+import ./bonding { make_bonds }
 import ./lattice { Link }
 import ./samples { even_glass, plate }
 

@@ -1,5 +1,5 @@
 import random
-import ./bonds { make_bonds }
+import ./bonding { make_bonds }
 import ./samples { even_glass, flaw, plate }
 
 test "a cut right across leaves two pieces, and one that stops short leaves one" {

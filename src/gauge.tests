@@ -1,5 +1,5 @@
 import random
-import ./bonds { Flaw, make_bonds }
+import ./bonding { Flaw, make_bonds }
 import ./geometry { Polygon }
 import ./samples { even_glass, flaw, turned_point }
 

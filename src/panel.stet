@@ -1,12 +1,14 @@
 // A panel as its caller describes it, and the lattice of bonds that's built from that.
 
-import ./bonds { Bond, Flaw, Glass, StressZone, make_bonds }
+import ./bonding { Flaw, StressZone, make_bonds }
+import ./bonds { Bond }
 import ./edge { Edge }
 import ./fine_flaws {
   FineFlaw, PlacedFlaw, lists_given_first, place_flaws, suit_lattice, weaken_by_flaws,
 }
 import ./finish { Finish, draw_flaws }
 import ./geometry { Polygon }
+import ./glass { Glass }
 import ./lattice { Lattice }
 import ./problem { Problem, check_number }
 import ./solver { Setting }

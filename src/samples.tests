@@ -1,7 +1,8 @@
 // What several modules' tests start from.
 
-import ./bonds { Flaw, Glass }
+import ./bonding { Flaw }
 import ./geometry { Point, Polygon, Segment }
+import ./glass { Glass }
 import ./lattice { Lattice }
 import ./panel { Panel }
 import ./rig { Grip, Hold }

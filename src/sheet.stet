@@ -5,7 +5,8 @@
 
 part sheet_load, sheet_steps
 
-import ./bonds { Bond, are_as_flawed, forces_of, has_fallen_to_tip, weaken_around }
+import ./bonding { are_as_flawed }
+import ./bonds { Bond, forces_of, has_fallen_to_tip, weaken_around }
 import ./course { Course, can_wait, find_detour, plot_to_next_stop }
 import ./cracks { Crack, find_cracks }
 import ./fine_flaws {

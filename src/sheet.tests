@@ -1,8 +1,9 @@
 import random
 import /crack { run, run_to }
-import ./bonds { Flaw, Glass, StressZone }
+import ./bonding { Flaw, StressZone }
 import ./fine_flaws { FineFlaw }
 import ./geometry { Polygon }
+import ./glass { Glass }
 import ./rig { Hold, Pose }
 import ./samples { end_grips, even_glass, flaw, tough_plate }
 import ./springs { Stress }

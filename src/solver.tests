@@ -1,5 +1,5 @@
 import random
-import ./bonds { StressZone, make_bonds }
+import ./bonding { StressZone, make_bonds }
 import ./geometry { Polygon }
 import ./lattice { Lattice }
 import ./rig { Hold, Pose, Reading, Rig, Stage }
