@@ -47,14 +47,7 @@ pub fn make_bonds(lattice: Lattice, glass: Glass, flaws: [Flaw], zones: [StressZ
   tip_strength = glass.tip_strength(lattice.spacing)
   var bonds = lattice.links.map(link => {
     scatter = draw_scatter(lattice, glass, link)
-    Bond {
-      link,
-      strength: glass.strength * scatter,
-      shut_strength: glass.strength * scatter,
-      tip_strength: tip_strength * scatter,
-      built_in: [0.0; 3],
-      state: :intact,
-    }
+    Bond(link, glass.strength * scatter, tip_strength * scatter)
   })
 
   // A measured map has thousands of zones, so each only tries the bonds near it.
@@ -120,10 +113,7 @@ fn add_flaw(edit bonds: [Bond], lattice: Lattice, extents: BoxIndex, flaw: Flaw,
     edit bond = bonds[number]
     if not flaw.line.cuts(lattice.segment(bond.link)) { continue }
     has_hit = true
-    bond.strength *= flaw.strength_left
-    bond.shut_strength *= flaw.strength_left
-    bond.tip_strength *= flaw.strength_left
-    if flaw.strength_left == 0.0 { bond.state = :cut }
+    bond.scratch(flaw.strength_left)
   }
 
   if not has_hit { fail Problem { part: :flaw, index, fault: :misses_lattice } }

@@ -1,4 +1,17 @@
 // A bond, and how it bears its load while a sheet runs.
+//
+// A bond has three strengths, since the lattice is too coarse to show the real stress at a crack's
+// tip or in a fine flaw. It lowers the strength there instead.
+// - `shut_strength` is the one that its whole stress has to pass. It starts as the sound glass's.
+// - `tip_strength` is what makes a crack run at the glass's toughness. No stress is compared with
+//   it, but the other two fall to it once a crack is within reach.
+// - `strength` is the same as `shut_strength`, unless a fine flaw makes it lower. Only tension
+//   opens such a flaw, so then the bond has two ways to break: its tension passes `strength`, or
+//   its whole stress passes `shut_strength`.
+//
+// Callers compare one stress with `strength` whichever way a bond breaks, so `Bond.stress` scales
+// the second way to match the first. That rounds, so `Bond.overload` doesn't use it for a flaw
+// that's shut, which mustn't change even a tie.
 
 import ./lattice { Lattice, Link }
 import ./springs { Elasticity, Triple }
@@ -21,6 +34,34 @@ pub data Bond {
 
 // A crack reaches the bonds whose middles are within this many spacings of a parted bond's.
 const tip_reach = 1.25
+
+// It's intact, with no flaw and no built-in stress.
+pub fn Bond.new(link: Link, strength: F64, tip_strength: F64) -> Bond {
+  Bond { link, strength, shut_strength: strength, tip_strength, built_in: [0.0; 3], state: :intact }
+}
+
+// Whether a fine flaw makes it weaker than it would be.
+pub fn Bond.is_flawed(self) -> Bool { @strength < @shut_strength }
+
+// A flaw that crosses it leaves this share of every strength.
+pub fn Bond.scratch(edit self, strength_left: F64) {
+  @strength *= strength_left
+  @shut_strength *= strength_left
+  @tip_strength *= strength_left
+  if strength_left == 0.0 { @state = :cut }
+}
+
+// Of several fine flaws, the weakest counts.
+pub fn Bond.add_fine_flaw(edit self, strength: F64) {
+  if strength < @strength { @strength = strength }
+}
+
+fn Bond.fall_to_tip(edit self) {
+  if @state is :intact and @tip_strength < @shut_strength {
+    @shut_strength = @tip_strength
+    if @tip_strength <= @strength { @strength = @tip_strength }
+  }
+}
 
 // Whether an intact bond's strengths have fallen to its tip strength, and that's all. A fine flaw's
 // stays if it's lower.
@@ -46,11 +87,7 @@ pub fn weaken_around(edit bonds: [Bond], lattice: Lattice, parted: Link) {
   }
 
   for index in lattice.links_within(tip_reach, lattice.middle(parted)) {
-    edit bond = bonds[index]
-    if bond.state is :intact and bond.tip_strength < bond.shut_strength {
-      bond.shut_strength = bond.tip_strength
-      if bond.tip_strength <= bond.strength { bond.strength = bond.tip_strength }
-    }
+    bonds[index].fall_to_tip()
   }
 }
 
@@ -58,9 +95,6 @@ pub inline fn Bond.strain(self, movements: [F64]) -> Triple {
   strain = springs.strain_of(@link, movements)
   [strain[0] + @built_in[0], strain[1] + @built_in[1], strain[2] + @built_in[2]]
 }
-
-// Whether a fine flaw makes it weaker than it would be.
-pub fn Bond.is_flawed(self) -> Bool { @strength < @shut_strength }
 
 // In MPa. A bond that has parted has none. A flawed one has its flaw's tension or, if it's more,
 // the share of `strength` that its whole stress is of `shut_strength`.
@@ -95,8 +129,7 @@ fn rescale(stress: F64, higher: F64, lower: F64) -> F64 {
   }
 }
 
-// An overloaded bond's stress over its strength. Unless a flaw opens, that's worked out just as it
-// would be with none, so that not even a tie goes another way.
+// An overloaded bond's stress over its strength.
 pub fn Bond.overload(self, elasticity: Elasticity, movements: [F64]) -> F64 {
   spec is_open = elasticity.opens(@strain(movements), @strength)
 

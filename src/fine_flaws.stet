@@ -136,8 +136,7 @@ pub fn weaken_by_flaws(edit bonds: [Bond], flaws: [PlacedFlaw]) {
   }
 
   for flaw in flaws {
-    edit bond = bonds[flaw.bond else continue]
-    if flaw.bond_strength < bond.strength { bond.strength = flaw.bond_strength }
+    if flaw.bond is some(bond) { bonds[bond].add_fine_flaw(flaw.bond_strength) }
   }
 }
 

@@ -109,12 +109,8 @@ fn measure(
   )
   patch = patch_of(lattice, members)
   bonds = patch.links.map(link => Bond {
-    link,
-    strength: F64.infinity(),
-    shut_strength: F64.infinity(),
-    tip_strength: F64.infinity(),
+    ..Bond(link, F64.infinity(), F64.infinity()),
     built_in: elasticity.strain_under(profile.stress_at(patch.middle(link)), link.direction),
-    state: :intact,
   })
 
   is_held = held_movements(patch, profile, center)
