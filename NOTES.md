@@ -36,7 +36,10 @@
   still be reached further on, but the sheet is stuck if it would have to break a bond or finish the
   stage.
 - A named load is declined if a bond is beyond its strength there at all, unless it's where the load
-  would stop anyway. The sheet stays at the last stop or named load before it.
+  would stop anyway, since breaking the bond early could tip a tie the other way. With a tolerance at
+  the limit of rounding, so is one where the lattice can't readily settle. The sheet stays at the last
+  stop or named load before it. A stage's end is never declined, nor is a load from a plain run's
+  `breaks()` if it isn't rounded.
 - Naming a load of -0 is naming 0.
 
 **Grips and stages**
@@ -63,8 +66,16 @@
 - The glass's edge is wherever the outline or a hole has glass beside it. An open flaw's faces aren't
   part of it. A given flaw that's equally near two sides lies on the first, the outline's before a
   hole's.
+- The lowest strength in a bond counts. Under compression, a flawed bond bears its `shut_strength`,
+  which is what it would have with no fine flaws, and which falls beside a crack as usual. A flaw that
+  was pressed shut still opens at its usual tension.
+- A bond that a fine flaw weakens has the flaw's `bond_strength` as its `strength`. Its stress, in
+  `stresses()` and `breaks()`, is the tension that the flaw feels: Young's modulus times its stretch,
+  and up to a quarter more for bending, with no shear. If it's more, it's the usual stress times
+  `strength` / `shut_strength` instead. So it's beyond `strength` whichever way the bond breaks.
 - A bond is in a fine flaw's reach if it's intact, its middle is within two spacings and on the glass's
-  side of the edge, and a flaw in it would feel at least a quarter of a tension along that edge.
+  side of the edge, and a flaw in it would feel at least a quarter of a tension along that edge. A
+  drawn flaw with no bond in reach never opens.
 - A side is part of a curve if it leads to two corners in a row that each turn by 15° or less, and is
   no longer than about a quarter of the radius there. Any other side is straight, even beside a curve.
 - How nearly a fine flaw opens at its tension is judged against the tension in the lattice, not the
@@ -72,5 +83,8 @@
   spacings.
 - An edge that runs along the border of a finish's region is in it, so the outline or a hole can be its
   own finish's region.
+- These are refused: fine flaws or finishes with no toughness; a depth or a median that's zero or beyond
+  the spacing, even if it's drawn; a given flaw that's over a spacing from the edge, or has no bond in
+  reach; a finish with no edge; and finishes that expect more flaws than `Limits.max_points`.
 - A finish is refused for a depth only if that flaw lies on the edge in its region. Of finishes that
   together expect too many flaws, the one that passes the limit is named.

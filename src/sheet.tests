@@ -206,7 +206,7 @@ test "a load that overflows is reported as unsettled, with the sheet as it last 
   expect sheet.breaks().last()?.load == sheet.load()
 }
 
-// README.md gives this limit. Just beyond 1, loads are an epsilon apart.
+// ACCURACY.md gives this limit. Just beyond 1, loads are an epsilon apart.
 test "after the first stage, a failure is placed to within the load's rounding" {
   panel = strip([flaw(6.5, -1, 6.5, 2.5)])
   exact = first_break(after_running(panel, [Pose { x: 1.0 }])).grips[1].pose.x

@@ -1,4 +1,4 @@
-// Holds README.md's figures for how much compression breaks glass, in the built library.
+// Holds ACCURACY.md's figures for how much compression breaks glass, in the built library.
 #include "turned.hpp"
 
 // In MPa, over the strip's whole section.

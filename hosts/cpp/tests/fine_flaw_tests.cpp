@@ -183,8 +183,8 @@ static void compression_that_is_two_spacings_deep_counts_at_any_slope() {
   for (double degrees : {0, 3, 15, 27, 90}) EXPECT(is_near(opening_force(panel, degrees), 1195 + 900, 0.03));
 }
 
-// README.md gives these means. Its ranges are wider, since they're from a larger sweep that no test
-// repeats. The tension at the side of a hole in a wide plate is three times the pull.
+// ACCURACY.md gives these means. Its ranges are wider, since they're from a larger sweep that no
+// test repeats. The tension at the side of a hole in a wide plate is three times the pull.
 static void a_fine_flaw_in_a_round_hole_opens_late() {
   struct Case {
     double radius, least, mean, most;

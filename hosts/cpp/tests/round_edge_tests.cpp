@@ -128,7 +128,7 @@ static void expect_of_arch(double inner, double outer, int draw, Errors errors) 
   }
 }
 
-// README.md gives the errors in this test, and those of tighter curves and round corners.
+// ACCURACY.md gives the errors in this test, and those of tighter curves and round corners.
 static void a_flaw_on_any_wide_curve_opens_near_its_tension_and_never_under_compression() {
   Errors errors = {-0.09, 0.15};
   for (int draw = 0; draw < 6; draw++) {

@@ -183,7 +183,7 @@ static double first_toughness(double rows, double beyond) {
   return sheet.grips()[1].force_x / (height * 0.5) / tip_stress * intensity(rows * row, height);
 }
 
-// README.md gives the numbers in this test and the next five. The second flaw also cuts the slanted
+// ACCURACY.md gives the numbers in this test and the next five. The second flaw also cuts the slanted
 // bond that shares the load at the first one's tip.
 static void each_kind_of_tip_first_fails_at_its_own_stress_intensity() {
   for (double rows : {8, 16, 32}) {

@@ -85,7 +85,7 @@ static double most_tension(Sheet &sheet, const Polygon &places = {}, double clea
   return most;
 }
 
-// README.md gives these limits. The compression is 1,000 MPa.
+// ACCURACY.md gives these limits. The compression is 1,000 MPa.
 static void compression_only_pulls_on_flaws_near_corners_cracks_and_shallow_grips() {
   for (double ratio : {0.0, 0.22, 0.33}) {
     for (double degrees = 0; degrees <= 30; degrees += 2.5) {
