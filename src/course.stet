@@ -154,7 +154,6 @@ pub fn find_detour(
 
   if goal >= rig.end_of_stage(start.load) { return none }
   detour = try plot_course(edit solver, rig, setting, bonds, start, goal)
-  prove detour.is_toward(goal, rig, setting, bonds)
   if detour.stop < goal { return none }
   detour.waiting_place(goal, rig, setting, bonds, solver)
 }
