@@ -28,7 +28,11 @@ spec fn Sheet.is_past_last_stop(self) -> Bool { @standing is :past_last_stop | :
 
 // Where its course starts, if it's on one.
 spec fn Sheet.last_stop(self) -> Outlook {
-  if @standing is :on_course(course) { course.start } else { @here() }
+  if @standing is :on_course(course) {
+    course.start
+  } else {
+    Outlook { load: @load, movements: @movements }
+  }
 }
 
 // Whether the load has gone from `start` to its next stop, or else is at `goal`, short of that.
