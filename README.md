@@ -268,5 +268,5 @@ open flaws' tips and directions. None compares it with real glass.
 ## Work on it
 [NOTES.md](NOTES.md) has the rules that must always hold, and the finer ones that this page leaves out.
 In src/, panel.stet builds a panel, sheet.stet runs it, and gauge.stet says how a fine flaw gets its
-bond. Check a change with `stet prove` and `stet test --scripts`. That also runs the C++ tests in
-hosts/cpp/tests, and `test/hosts.sh FILE` runs just one of those.
+bond. Check a change with `stet prove` and `stet test --scripts`. That also runs the demo, this page's
+examples and the C++ tests in hosts/cpp/tests. `test/hosts.sh FILE` runs just one of those tests.

@@ -3,24 +3,16 @@
 # their files. It runs in the package's folder.
 set -eu
 
-compile() {
-  c++ -std=c++20 -O2 -Wall -Wextra -Werror -isystem dist/c -Ihosts/cpp "$1" dist/c/libcrack.a -pthread -o "$2"
-}
+build=dist/hosts
+. test/build.inc
 
-# A test is a C++ program, or a script that can call `compile`.
 run_test() {
-  case $1 in
-    *.sh) . "$1" ;;
-    *)
-      program=dist/$(basename "$1" .cpp)
-      compile "$1" "$program"
-      "$program"
-      ;;
-  esac
+  name=$(basename "$1" .cpp)
+  compile "$1" "$name"
+  "$build/$name"
 }
 
-stet build --lib c crack.stet -o dist/c
-[ $# -gt 0 ] || set -- hosts/cpp/tests/*_tests.*
+[ $# -gt 0 ] || set -- hosts/cpp/tests/*_tests.cpp
 started=
 for file in "$@"; do
   run_test "$file" &

@@ -1,10 +1,16 @@
-# The demo has to write its table and pictures, and to say so when it can't. test/hosts.sh runs this.
+#!/bin/sh
+# Runs what a user starts from: the demo, and README.md's examples. It runs in the package's folder.
+set -eu
 
-compile hosts/cpp/lab.cpp dist/lab
+build=dist/examples
+. test/build.inc
+
+# The demo has to write its table and pictures, and to say so when it can't.
+compile hosts/cpp/lab.cpp lab
 results=$(mktemp -d)
 trap 'rm -rf "$results"' EXIT
 for test in stretch bend; do
-  dist/lab $test "$results/$test" 2 2 > "$results/printed"
+  $build/lab $test "$results/$test" 2 2 > "$results/printed"
   test "$(wc -l < "$results/$test/panels.csv")" -eq 3
 
   # Each row has what was printed for its panel, and no peak is below its first failure.
@@ -24,7 +30,7 @@ END
 
 # Each origin is on a long edge, and its depth gives the load on the panel's 30 square millimetres,
 # once the 1.8 MPa that's left of the edge's compression is overcome.
-dist/lab finish "$results/finish" 2 2 > "$results/printed"
+$build/lab finish "$results/finish" 2 2 > "$results/printed"
 test "$(cut -d, -f1 "$results/finish/panels.csv" | tr '\n' ' ')" = "finish ground ground polished polished "
 awk -F, 'NR > 1 && ($5 == 0 || $5 == 60) {
   share = ($3 / 30 - 1.8) / (0.75 / (1.12 * sqrt(3.14159 * $6 / 1000)))
@@ -43,12 +49,34 @@ expect_exit() {
   test $status -eq "$expected"
 }
 
-expect_exit 2 dist/lab twist "$results"
-expect_exit 1 dist/lab bend "$results" 1 0.001
+expect_exit 2 $build/lab twist "$results"
+expect_exit 1 $build/lab bend "$results" 1 0.001
 grep -q "the spacing needs more lattice points than max_points allows" "$results/errors"
 
 # The peaks' summary is only printed, so losing it is a failure too.
 if [ -w /dev/full ]; then
-  expect_exit 1 dist/lab bend "$results" 1 2 > /dev/full
+  expect_exit 1 $build/lab bend "$results" 1 2 > /dev/full
   grep -q "can't write the summary" "$results/errors"
 fi
+
+# Prints README.md's block of this kind and number.
+block() {
+  awk -v fence="\`\`\`$1" -v number="$2" '/^```/ { is_in = $0 == fence && ++count == number; next } is_in' README.md
+}
+
+block cpp 1 > "$results/1.cpp"
+block cpp 2 > "$results/2.cpp"
+
+# The third goes into the first, just before it makes the sheet.
+block cpp 3 > "$results/lines"
+sed "/Stage pull = /r $results/lines" "$results/1.cpp" > "$results/3.cpp"
+
+# Each has to print what README.md shows.
+for example in 1 2 3; do
+  compile "$results/$example.cpp" example
+  (cd "$results" && "$OLDPWD/$build/example" > printed)
+  block text $example | diff - "$results/printed"
+done
+
+# Each of the film's pictures is different.
+test "$(cksum "$results"/frame-*.svg | cut -d' ' -f1 | sort -u | wc -l)" -eq 10
